@@ -1,0 +1,120 @@
+// One list's progress through the waves, and the receipts that it has had.
+import json { Json }
+import ./plan { Plan, Wave, Waves }
+import ./version { Version }
+
+pub type Verdict = accepted | rejected(reason: Text)
+
+pub data Receipt { branch: Text, version: Version, verdict: Verdict }
+
+pub type Cause = operator | rejections
+
+pub type State = active | halted(Cause) | rolled_back(Cause)
+
+pub type Rollout {
+  pub readonly version: Version,
+  // This is a copy of the plan, so that editing the plan can't move a wave that has opened.
+  pub readonly waves: Waves,
+  pub readonly open_waves: Int,
+  pub readonly state: State,
+  // A branch that accepts the list and later rejects it is in both of these.
+  pub readonly accepted: Set<Text>,
+  pub readonly rejected: Map<Text, Text>,
+}
+  claim 1 <= @open_waves <= @waves.size
+  // Each wave that has been passed had its required acceptances.
+  claim every index in 0..@open_waves - 1 {
+    @waves[index].branches.count(branch => @accepted.has(branch)) >= @waves[index].required
+  }
+
+pub Rollout is Json
+
+pub fn Rollout.new(version: Version, plan: Plan) -> Rollout {
+  claim result.version == version and identical(result.waves, plan.waves)
+  claim result.open_waves == 1 and result.state == :active
+  claim result.accepted.is_empty() and result.rejected.is_empty()
+
+  Rollout {
+    version,
+    waves: plan.waves,
+    open_waves: 1,
+    state: :active,
+    accepted: Set(),
+    rejected: Map(),
+  }
+}
+
+// Returns whether the branch is in a wave that has opened.
+pub fn Rollout.reaches(self, branch: Str) -> Bool {
+  claim result == any index in 0..@open_waves { @waves[index].branches.has(branch) }
+
+  @waves[..@open_waves].any(wave => wave.branches.has(branch))
+}
+
+pub fn Rollout.is_fully_open(self) -> Bool { @open_waves == @waves.size }
+
+pub fn Rollout.newest_wave(self) -> read Wave { @waves[@open_waves - 1] }
+
+// Counts the wave's branches that accepted the list, and haven't rejected it since.
+pub fn Rollout.acceptances(self, wave: Wave) -> Int {
+  wave.branches.count(branch => @accepted.has(branch) and not @rejected.has(branch))
+}
+
+pub fn Rollout.rejections(self, wave: Wave) -> Int {
+  wave.branches.count(branch => @rejected.has(branch))
+}
+
+// Recording a receipt again changes nothing, so a branch's receipts can be read any number of
+// times.
+pub fn Rollout.record(edit self, receipt: Receipt) {
+  claim if receipt.version != @version or not (old self).reaches(receipt.branch) {
+    identical(self, old self)
+  }
+
+  claim @version == old @version and @open_waves == old @open_waves
+  claim every branch: Text {
+    if branch != receipt.branch { @accepted.has(branch) == (old @accepted).has(branch) }
+  }
+
+  claim if receipt.verdict is :rejected(_) { identical(@accepted, old @accepted) }
+  claim if old @state is :rolled_back(_) { @state == old @state }
+
+  if receipt.version != @version or not @reaches(receipt.branch) { return }
+  match receipt.verdict {
+    :accepted => @accepted.add(receipt.branch)
+    :rejected(reason) => {
+      is_new = not @rejected.has(receipt.branch)
+      @rejected[receipt.branch] = reason
+
+      // Only a new rejection is judged, or an old one would halt a resumed rollout again.
+      if is_new { @state = @state_after_rejection(receipt.branch) }
+    }
+  }
+}
+
+fn Rollout.state_after_rejection(self, branch: Str) -> State {
+  wave = @waves.first_where(wave => wave.branches.has(branch))
+    else panic("a rejection is only recorded for a branch that's in a wave")
+  rejections = @rejections(wave)
+  match @state {
+    :active | :halted(_) if rejections >= wave.roll_back_at => :rolled_back(:rejections)
+    :active if rejections >= wave.halt_at => :halted(:rejections)
+    :active | :halted(_) | :rolled_back(_) => @state
+  }
+}
+
+// Opens the next wave, if the newest one has its acceptances.
+pub fn Rollout.widen(edit self) {
+  claim @open_waves == old @open_waves + if (old self).has_earned_next_wave() { 1 } else { 0 }
+  claim @version == old @version and @state == old @state and identical(@waves, old @waves)
+  claim identical(@accepted, old @accepted) and identical(@rejected, old @rejected)
+
+  if @state is not :active or @is_fully_open() { return }
+  if @acceptances(@newest_wave()) >= @newest_wave().required { @open_waves += 1 }
+}
+
+spec fn Rollout.has_earned_next_wave(self) -> Bool {
+  wave = @waves[@open_waves - 1]
+  in_favor = wave.branches.count(branch => @accepted.has(branch) and not @rejected.has(branch))
+  @state == :active and @open_waves < @waves.size and in_favor >= wave.required
+}

@@ -1,0 +1,59 @@
+const first = Version { number: 1, checksum: "1111111111111111" }
+
+fn started() -> Rollout {
+  waves: List<Wave> = [
+    Wave { branches: Set.of(["a", "b", "c"]), required: 2 },
+    Wave { branches: Set.of(["d", "e", "f"]), required: 1, halt_at: 2, roll_back_at: 3 },
+    Wave { branches: Set.of(["g"]), required: 1 },
+  ]
+
+  Rollout.new(first, Plan { waves })
+}
+
+fn Rollout.hear(edit self, verdict: Verdict, branches: Str, version: Version = first) {
+  for branch in branches.words() { @record(Receipt { branch, version, verdict }) }
+  @widen()
+}
+
+test "a wave opens at the required number of branches, however often one accepts" {
+  var rollout = started()
+  rollout.hear(:accepted, "a a a")
+  expect rollout.open_waves == 1 and not rollout.reaches("d")
+  rollout.hear(:accepted, "c")
+  expect rollout.open_waves == 2 and rollout.reaches("d") and not rollout.reaches("g")
+
+  // The first wave's third acceptance says nothing about the second wave.
+  rollout.hear(:accepted, "b")
+  expect rollout.open_waves == 2
+}
+
+test "a receipt counts only for its exact version, and from a wave that has opened" {
+  var rollout = started()
+  verdict = each(Verdict.accepted, Verdict.rejected("no"))
+  rollout.hear(verdict, "a b", Version { ..first, number: 2 })
+  rollout.hear(verdict, "a b", Version { ..first, checksum: "2222222222222222" })
+  rollout.hear(verdict, "d e f stranger")
+  expect rollout == started()
+}
+
+test "one rejection halts, even beside enough acceptances, and a second rolls back" {
+  var rollout = started()
+  rollout.record(Receipt { branch: "c", version: first, verdict: :rejected("no") })
+  rollout.hear(:accepted, "a b")
+  rollout.hear(:rejected("no"), "c")
+  expect rollout.state == :halted(:rejections) and rollout.open_waves == 1
+  rollout.hear(:rejected("the tills froze"), "a")
+  expect rollout.state == :rolled_back(:rejections)
+}
+
+test "each wave has its own limits, and an acceptance that's taken back doesn't count" {
+  var rollout = started()
+  rollout.hear(:accepted, "a b")
+  rollout.record(Receipt { branch: "d", version: first, verdict: :accepted })
+  rollout.hear(:rejected("no"), "d")
+  expect rollout.state == :active and rollout.open_waves == 2
+  rollout.hear(:rejected("no"), "e")
+  expect rollout.state == :halted(:rejections)
+  rollout.hear(:rejected("no"), "f")
+  expect rollout.state == :rolled_back(:rejections)
+}
