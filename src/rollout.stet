@@ -26,6 +26,10 @@ pub type Rollout {
   claim every index in 0..@open_waves - 1 {
     @waves[index].branches.count(branch => @accepted.has(branch)) >= @waves[index].required
   }
+  // Only a branch that the list has reached can have accepted it.
+  claim every branch in @accepted {
+    any index in 0..@open_waves { @waves[index].branches.has(branch) }
+  }
 
 pub Rollout is Json
 
@@ -49,6 +53,10 @@ pub fn Rollout.reaches(self, branch: Str) -> Bool {
   claim result == any index in 0..@open_waves { @waves[index].branches.has(branch) }
 
   @waves[..@open_waves].any(wave => wave.branches.has(branch))
+}
+
+pub fn Rollout.is_bad_for(self, branch: Str) -> Bool {
+  @state is :rolled_back(_) or @rejected.has(branch)
 }
 
 pub fn Rollout.is_fully_open(self) -> Bool { @open_waves == @waves.size }

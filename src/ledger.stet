@@ -1,0 +1,151 @@
+// Every list's rollout, and the list that each branch should have because of them.
+import json { Json }
+import ./plan { Plan }
+import ./rollout { Receipt, Rollout }
+import ./version { Checksum, Version }
+
+// The rollouts are in the order that their lists were saved.
+pub type Ledger { pub readonly rollouts: List<Rollout> }
+  claim every index, each in @rollouts { each.version.number == index + 1 }
+
+pub Ledger is Json { is_saved = true }
+
+// What a branch's folder should point to.
+pub type Due =
+  | list(Version)
+  | no_list   // Its list was taken back, and it never accepted a good one.
+  | as_it_is  // No list has been sent to it.
+
+pub fn Ledger.new() -> Ledger { Ledger { rollouts: [] } }
+
+pub fn Ledger.latest(self) -> Version? { @rollouts.last()?.version }
+
+// Every branch that's in some rollout's plan, with those of the newest first.
+pub fn Ledger.branches(self) -> List<Text> {
+  var names = Set<Text>()
+  for each in reverse @rollouts {
+    for wave in each.waves {
+      for branch in wave.branches { names.add(branch) }
+    }
+  }
+
+  names.keys()
+}
+
+// Starts a list at the first wave. From now on, no earlier list widens.
+pub fn Ledger.add(edit self, checksum: Checksum, plan: Plan) {
+  claim @rollouts.size == (old @rollouts).size + 1
+  claim identical(@rollouts[..@rollouts.size - 1], old @rollouts)
+  claim @rollouts.last() is some(added) and added.open_waves == 1 and added.accepted.is_empty()
+
+  @rollouts.push(Rollout.new(Version { number: @rollouts.size + 1, checksum }, plan))
+}
+
+pub fn Ledger.record(edit self, receipt: Receipt) {
+  // A receipt changes nothing about any other version.
+  claim @rollouts.size == (old @rollouts).size
+  claim every index, before in old @rollouts {
+    if before.version != receipt.version { identical(@rollouts[index], before) }
+  }
+
+  if @index_of(receipt.version.number) is some(index) { @rollouts[index].record(receipt) }
+}
+
+fn Ledger.index_of(self, number: version.Number) -> Int? {
+  if number <= @rollouts.size { number - 1 } else { none }
+}
+
+pub fn Ledger.widen(edit self) {
+  // Only the newest list widens.
+  claim @rollouts.size == (old @rollouts).size
+  claim every index in 0..@rollouts.size - 1 { identical(@rollouts[index], (old @rollouts)[index]) }
+
+  if not @rollouts.is_empty() { @rollouts[@rollouts.size - 1].widen() }
+}
+
+// Returns the newest list that the branch accepted, and that's still good for it.
+pub fn Ledger.last_good(self, branch: Str) -> Version? {
+  claim every index, each in @rollouts {
+    if is_safe(each, branch)
+        and every later in index + 1..@rollouts.size { not is_safe(@rollouts[later], branch) } {
+      result == each.version
+    }
+  }
+
+  claim if result is some(found) {
+    any each in @rollouts { each.version == found and is_safe(each, branch) }
+  }
+
+  claim if result is none {
+    every each in @rollouts { not is_safe(each, branch) }
+  }
+
+  @rollouts.last_where(each => each.accepted.has(branch) and not each.is_bad_for(branch))?.version
+}
+
+// Works out a branch's list afresh from the receipts, so nothing has to be remembered for a branch
+// that's offline. `held` is the version that its folder points to.
+pub fn Ledger.due(self, branch: Str, held: Version?) -> Due {
+  // No branch is sent a list that was rolled back, that it rejected, or that hasn't reached it.
+  claim if result is :list(sent) {
+    every each in @rollouts {
+      if each.version == sent { not is_taken_back(each, branch) and each.reaches(branch) }
+    }
+  }
+
+  // A halted list goes to no new branch.
+  claim if result is :list(sent) {
+    every each in @rollouts {
+      if each.version == sent and each.state is :halted(_) {
+        held == sent or each.accepted.has(branch)
+      }
+    }
+  }
+
+  // If the last list to reach the branch is taken back, it gets its last good one.
+  claim every index, each in @rollouts {
+    if each.reaches(branch) and is_taken_back(each, branch) and @is_last_to_reach(index, branch) {
+      if @last_good(branch) is some(good) { result == :list(good) } else { result == :no_list }
+    }
+  }
+
+  // A branch that accepted a good list is never left without one.
+  claim if result is not :list(_) {
+    every each in @rollouts { not is_safe(each, branch) }
+  }
+
+  // The newest list is due at every branch that it reaches, while nothing is wrong with it.
+  claim if @rollouts.last() is some(newest) and newest.state is :active {
+    if newest.reaches(branch) and not newest.rejected.has(branch) {
+      result == :list(newest.version)
+    }
+  }
+
+  deciding = @rollouts.last_where(each => @decides(each, branch, held)) else return :as_it_is
+  if not deciding.is_bad_for(branch) { return :list(deciding.version) }
+  if @last_good(branch) is some(good) { :list(good) } else { :no_list }
+}
+
+// A list that stopped spreading before it got to the branch is passed over.
+fn Ledger.decides(self, each: Rollout, branch: Str, held: Version?) -> Bool {
+  has_it = held == each.version or each.accepted.has(branch)
+  each.reaches(branch) and (each.is_bad_for(branch) or has_it or @is_spreading(each))
+}
+
+// An older list that passed every wave still goes to branches that were offline for it. One that
+// was overtaken partway may have been replaced for a reason.
+fn Ledger.is_spreading(self, each: Rollout) -> Bool {
+  each.state is :active and (each.version == @latest() or each.is_fully_open())
+}
+
+spec fn is_taken_back(each: Rollout, branch: Str) -> Bool {
+  each.state is :rolled_back(_) or each.rejected.has(branch)
+}
+
+spec fn is_safe(each: Rollout, branch: Str) -> Bool {
+  each.accepted.has(branch) and not is_taken_back(each, branch)
+}
+
+spec fn Ledger.is_last_to_reach(self, index: Int, branch: Str) -> Bool {
+  every later, each in @rollouts { later <= index or not each.reaches(branch) }
+}

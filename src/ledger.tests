@@ -1,0 +1,104 @@
+import ./plan { Wave }
+import ./rollout { Verdict }
+
+fn three_waves() -> Plan {
+  Plan {
+    waves: [
+      Wave { branches: Set.of(["a", "b", "c"]), required: 2 },
+      Wave { branches: Set.of(["d", "e"]), required: 1 },
+      Wave { branches: Set.of(["f"]), required: 1 },
+    ],
+  }
+}
+
+// Every version has the same prices, so only the numbers tell them apart.
+fn numbered(number: version.Number) -> Version { Version { number, checksum: "0123456789abcdef" } }
+
+fn Ledger.save_list(edit self) { @add(numbered(1).checksum, three_waves()) }
+
+fn Ledger.hear(edit self, number: version.Number, verdict: Verdict, branches: Str) {
+  for branch in branches.words() {
+    @record(Receipt { branch, version: numbered(number), verdict })
+    @widen()
+  }
+}
+
+// Lists what's due at the branches a to f, if their folders are empty.
+fn Ledger.picture(self) -> Text {
+  "a b c d e f".words()
+    .map(branch => match @due(branch, none) {
+      :list(due) => "{due.number}"
+      :no_list => "x"
+      :as_it_is => "-"
+    })
+    .join(" ")
+}
+
+fn with_first_list_everywhere() -> Ledger {
+  var ledger = Ledger.new()
+  ledger.save_list()
+  ledger.hear(1, :accepted, "a b c d e f")
+  ledger
+}
+
+test "a list is due at one wave after another" {
+  var ledger = Ledger.new()
+  ledger.save_list()
+  expect ledger.picture() == "1 1 1 - - -"
+  ledger.hear(1, :accepted, "a c")
+  expect ledger.picture() == "1 1 1 1 1 -"
+  ledger.hear(1, :accepted, "e")
+  expect ledger.picture() == "1 1 1 1 1 1"
+}
+
+test "late receipts for an older list widen neither it nor the newer one" {
+  var ledger = with_first_list_everywhere()
+  ledger.save_list()
+  ledger.save_list()
+  ledger.hear(2, :accepted, "a b c")
+  expect ledger.picture() == "3 3 3 1 1 1"
+  ledger.hear(2, :rejected("no"), "a b")
+  expect ledger.picture() == "3 3 3 1 1 1"
+}
+
+test "a rollback gives each branch its own last good list" {
+  var ledger = with_first_list_everywhere()
+  ledger.save_list()
+  ledger.hear(2, :accepted, "a b d")
+  ledger.save_list()
+  ledger.hear(3, :accepted, "a c")
+  ledger.hear(3, :rejected("no"), "d e")
+
+  // c and e never accepted the second list, and the third never reached f.
+  expect ledger.picture() == "2 2 1 2 1 2"
+  ledger.hear(2, :accepted, "c")
+  expect ledger.picture() == "2 2 2 2 1 2"
+  ledger.hear(2, :rejected("no"), "a b")
+  expect ledger.picture() == "1 1 1 1 1 1"
+}
+
+test "a first list that's rolled back leaves nothing to restore" {
+  var ledger = Ledger.new()
+  ledger.save_list()
+  ledger.hear(1, :accepted, "a")
+  ledger.hear(1, :rejected("no"), "b c")
+  expect ledger.picture() == "x x x - - -"
+}
+
+test "a halted list stays where it is, except at the branch that rejected it" {
+  var ledger = with_first_list_everywhere()
+  ledger.save_list()
+  ledger.hear(2, :rejected("no"), "a")
+  expect ledger.due("a", numbered(2)) == :list(numbered(1))
+  expect ledger.due("b", numbered(2)) == :list(numbered(2))
+  expect ledger.due("c", numbered(1)) == :list(numbered(1))
+}
+
+test "a list that was overtaken partway goes to no new branch" {
+  var ledger = with_first_list_everywhere()
+  ledger.save_list()
+  ledger.hear(2, :accepted, "a b")
+  ledger.save_list()
+  expect ledger.due("d", numbered(2)) == :list(numbered(2))
+  expect ledger.due("e", numbered(1)) == :list(numbered(1))
+}
