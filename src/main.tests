@@ -1,19 +1,11 @@
 // These tests run the real main on a simulated machine.
-import server/scenarios { CommandResult, run_command, write_file }
+import server/scenarios { CommandResult, read_file, remove_file, run_command, wait, write_file }
+import ./chain {
+  accept, bring_online, expect_picture, held_label, label, reject, release_everywhere, save_list,
+  start_watcher, with_chain,
+}
 
 with scenarios
-
-const three_waves = `
-  {"waves": [
-    {"branches": ["a", "b", "c"], "required": 2},
-    {"branches": ["d", "e"], "required": 1},
-    {"branches": ["f"], "required": 1}
-  ]}
-  `
-
-fn with_chain(scene: fn()) {
-  scenarios.run(main, autostart: false, files: [("office/waves.json", three_waves)], scene)
-}
 
 test "check describes the plan, or says what's wrong with it" {
   with_chain(() => {
@@ -31,5 +23,112 @@ test "check describes the plan, or says what's wrong with it" {
       exit_code: 1,
       stderr: "price-waves: \"waves.json\": \"waves\": needs at least one wave\n",
     }
+  })
+}
+
+test "a list goes out wave by wave, and a branch that was offline catches up" {
+  with_chain(offline: "b", () => {
+    _ = start_watcher()
+    save_list("A")
+    expect_picture("A - A - - -")
+    accept("a")
+    expect_picture("A - A - - -")
+    accept("c")
+    expect_picture("A - A A A -")
+    accept("d")
+    expect_picture("A - A A A A")
+    bring_online("b")
+    expect_picture("A A A A A A")
+  })
+}
+
+test "late receipts don't count for a newer list, even one with the same prices" {
+  with_chain(() => {
+    _ = start_watcher()
+    for prices in ["A", "B", "A"] {
+      save_list(prices)
+      expect_picture("{prices} {prices} {prices} - - -")
+    }
+
+    for name in ["a", "b", "c"] {
+      write_file("branches/{name}/receipts/{label(1, "A")}.accepted", "")
+      write_file("branches/{name}/receipts/{label(2, "B")}.accepted", "")
+      write_file("branches/{name}/receipts/{label(3, "A")}.accepted.tmp", "")
+    }
+
+    expect_picture("A A A - - -")
+    accept("a b")
+    expect_picture("A A A A A -")
+  })
+}
+
+test "rejections restore each branch's last good list, and a restart changes nothing" {
+  with_chain(() => {
+    first = start_watcher()
+    release_everywhere("A")
+    save_list("B")
+    expect_picture("B B B A A A")
+    accept("a")
+    save_list("C")
+    expect_picture("C C C A A A")
+    reject("b")
+    expect_picture("C A C A A A")
+    reject("c")
+    expect_picture("B A A A A A")
+
+    first.signal(:kill)
+    _ = start_watcher()
+    expect_picture("B A A A A A")
+  })
+}
+
+test "a first list that's rolled back is taken away" {
+  with_chain(() => {
+    _ = start_watcher()
+    save_list("A")
+    expect_picture("A A A - - -")
+    reject("a b", "x".repeat(100_000))
+    expect_picture("- - - - - -")
+  })
+}
+
+test "a branch's pointer or list is put back if it's lost" {
+  with_chain(() => {
+    _ = start_watcher()
+    release_everywhere("A")
+    write_file("branches/a/current", "nonsense")
+    remove_file("branches/b/current")
+    remove_file("branches/c/lists/{label(1, "A")}.csv")
+    expect_picture("A A A A A A")
+  })
+}
+
+test "a list waits for a broken plan to be mended" {
+  with_chain(() => {
+    write_file("office/waves.json", "\{")
+    _ = start_watcher()
+    save_list("A")
+    expect_picture("- - - - - -")
+    write_file("office/waves.json", `{"waves": [{"branches": ["f"], "required": 1}]}`)
+    expect_picture("- - - - - A")
+  })
+}
+
+test "the watcher won't start beside another, in the wrong folder or on a damaged ledger" {
+  with_chain(() => {
+    first = start_watcher()
+    wait(1s)
+    expect run_command("watch office branches") == CommandResult {
+      exit_code: 1,
+      stderr: "price-waves: another watcher is using this office\n",
+    }
+
+    expect run_command("watch branches office").stderr.contains("waves.json")
+
+    first.signal(:kill)
+    write_file("office/state/ledger.json", "\{")
+    refused = run_command("watch office branches")
+    expect refused.exit_code == 1 and refused.stderr.contains("ledger.json")
+    expect read_file("office/state/ledger.json") == "\{"
   })
 }

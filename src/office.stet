@@ -1,16 +1,65 @@
 // The head office's folder.
+//
+//     waves.json             the plan
+//     prices.csv             where the head office saves each list
+//     state/ledger.json      the rollouts
+//     state/lists/CHECKSUM   a copy of each list
 import error
 import io
+import json
 import system
+import ./ledger { Ledger }
 import ./plan { Plan }
+import ./version { Checksum }
 
 pub const plan_name = "waves.json"
+pub const prices_name = "prices.csv"
+pub const ledger_name = "ledger.json"
 
 pub data Office { folder: Path }
 
-pub fn Office.read_plan(self) -> Plan {
-  source = io.read("{@folder}/{plan_name}")
-  plan.parse(source) catch e {
-    fail error.other("{plan_name}: {system.unquoted_line("{e}")}")
+pub fn Office.plan_file(self) -> Path { "{@folder}/{plan_name}" }
+pub fn Office.prices_file(self) -> Path { "{@folder}/{prices_name}" }
+pub fn Office.state_folder(self) -> Path { "{@folder}/state" }
+
+fn Office.ledger_file(self) -> Path { "{@state_folder()}/{ledger_name}" }
+fn Office.archive(self) -> Path { "{@state_folder()}/lists" }
+
+// Makes the watcher's folders, and keeps other watchers out until the result is dropped.
+pub fn Office.open_for_watcher(self) -> io.Lock {
+  if not io.exists(@plan_file()) { fail io.error(@plan_file(), :missing) }
+  io.make_folders(@archive())
+  io.lock("{@state_folder()}/watcher.lock", 0s) catch io.Error { reason: :busy, .. } {
+    fail error.other("another watcher is using this office")
   }
+}
+
+pub fn Office.read_plan(self) -> Plan {
+  source = io.read(@plan_file())
+  plan.parse(source) catch e { fail unreadable(plan_name, e) }
+}
+
+// Only a missing ledger is an empty one. Starting again over a damaged one would forget rollbacks.
+pub fn Office.load_ledger(self) -> Ledger {
+  source = io.read(@ledger_file()) catch io.Error { reason: :missing, .. } { return Ledger.new() }
+  json.decode_saved<Ledger>(source) catch e { fail unreadable(ledger_name, e) }
+}
+
+pub fn Office.save_ledger(self, changed: Ledger) { io.save(@ledger_file(), json.encode(changed)) }
+
+pub fn Office.store_list(self, checksum: Checksum, prices: [u8]) {
+  io.save("{@archive()}/{checksum}", prices)
+}
+
+pub fn Office.stored_list(self, checksum: Checksum) -> List<u8> {
+  prices = io.read("{@archive()}/{checksum}")
+  if version.checksum_of(prices) != checksum {
+    fail error.other("state/lists/{checksum} is damaged")
+  }
+
+  prices
+}
+
+fn unreadable(name: Str, cause: json.Error) -> error.Error {
+  error.other("{name}: {system.unquoted_line("{cause}")}")
 }

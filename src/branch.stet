@@ -1,0 +1,96 @@
+// One branch's folder. The branch's own system writes there too, so no link in it is followed.
+//
+//     current                   the label of the list that the branch should use
+//     lists/LABEL.csv           that list
+//     receipts/LABEL.accepted   written by the branch
+//     receipts/LABEL.rejected   written by the branch, with its reason on the first line
+import io
+import printf
+import ./rollout { Receipt, Verdict }
+import ./version { Version }
+
+const pointer_name = "current"
+
+// This is much longer than any label.
+const max_pointer_bytes = 256
+
+// This much of a reason is kept for the status file.
+const max_reason_bytes = 200
+
+pub data Branch { name: Text, folder: Path }
+
+// What was in a branch's folder.
+pub data Sighting { held: Version?, has_held_list: Bool, receipts: List<Receipt> }
+
+pub fn Branch.new(branches: Path, name: Str) -> Branch {
+  Branch { name, folder: "{branches}/{name}" }
+}
+
+// Fails unless receipts/ is there. The watcher never makes that folder, so the empty mount point of
+// a branch that's offline isn't taken for the branch.
+pub fn Branch.look(self) -> Sighting {
+  folder = io.Folder.open_to_read(@folder)
+  receipts = folder.list_names("receipts").filter_map(name => @read_receipt(folder, name))
+  held = read_pointer(folder)
+  has_held_list = held is some(named) and folder.exists(list_path(named))
+  Sighting { held, has_held_list, receipts }
+}
+
+// The list is on the disk before `current` names it.
+pub fn Branch.deliver(self, due: Version, prices: [u8]) {
+  claim before point_to(_, named) { place_list(due: named) returned _ }
+
+  folder = io.Folder.open_to_edit(@folder)
+
+  // The branch may have gone offline since it was looked at.
+  _ = folder.subfolder("receipts")
+  place_list(folder, due, prices)
+  point_to(folder, due)
+}
+
+pub fn Branch.take_list_away(self) { io.Folder.open_to_edit(@folder).remove(pointer_name) }
+
+fn list_path(list: Version) -> Text { "lists/{list.label()}.csv" }
+
+fn place_list(folder: io.Folder, due: Version, prices: [u8]) {
+  claim if succeeds { io.Folder.save returned _ }
+
+  folder.make_folders("lists")
+  folder.save(list_path(due), prices)
+}
+
+fn point_to(folder: io.Folder, due: Version) { folder.save(pointer_name, "{due.label()}\n") }
+
+// A pointer that's damaged names nothing, so it gets written again.
+fn read_pointer(folder: io.Folder) -> Version? {
+  text = folder.read_text(pointer_name, max_pointer_bytes) catch e {
+    if e.reason is :missing | :too_large | :not_utf8 { return none }
+    fail e
+  }
+
+  Version.from_label(text.trim())
+}
+
+// Returns none for any other file, such as a receipt that still has a temporary name.
+fn Branch.read_receipt(self, folder: io.Folder, file_name: Str) -> Receipt? {
+  (label, some(ending)) = file_name.cut_last('.') else return none
+  named = try Version.from_label(label)
+  verdict: Verdict = match ending {
+    "accepted" => :accepted
+    "rejected" => :rejected(read_reason(folder, "receipts/{file_name}"))
+    else => return none
+  }
+
+  Receipt { branch: @name, version: named, verdict }
+}
+
+// A rejection counts even if its reason can't be read.
+fn read_reason(folder: io.Folder, path: Str) -> Text {
+  var start = List<u8>()
+  folder.open(path).read_with(max_bytes: max_reason_bytes, piece => start.extend(piece)) catch e {
+    return "the reason can't be read: {e.reason}"
+  }
+
+  (first_line, _) = start.trim_partial_char().cut('\n')
+  printf.replace_control_chars(first_line.trim().utf8_lossy())
+}
