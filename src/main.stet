@@ -9,7 +9,8 @@ type Command =
   | check(office: cli.File)  // check the plan in waves.json, and describe it
 
 data Timing {
-  poll: Period = 5s,  // how often to look at every folder
+  poll: Period = 5s,    // how often to look at every folder
+  settle: Period = 2s,  // how long prices.csv has to stay the same to count as saved
 }
 
 type Period = Duration where it > 0s, "has to be longer than 0s"
@@ -23,6 +24,7 @@ fn run(command: Command) {
       office: Office { folder: folder.path() },
       branches: branches.path(),
       poll: timing.poll,
+      settle: timing.settle,
     })
     :check(folder) => io.write_stdout(Office { folder: folder.path() }.read_plan().describe())
   }

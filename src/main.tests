@@ -1,4 +1,5 @@
 // These tests run the real main on a simulated machine.
+import io
 import server/scenarios { CommandResult, read_file, remove_file, run_command, wait, write_file }
 import ./chain {
   accept, bring_online, expect_picture, held_label, label, reject, release_everywhere, save_list,
@@ -130,5 +131,43 @@ test "the watcher won't start beside another, in the wrong folder or on a damage
     refused = run_command("watch office branches")
     expect refused.exit_code == 1 and refused.stderr.contains("ledger.json")
     expect read_file("office/state/ledger.json") == "\{"
+  })
+}
+
+test "a list that keeps growing isn't released until it stops" {
+  with_chain(() => {
+    _ = start_watcher()
+    for size in 1..=6 {
+      save_list("A".repeat(size))
+      wait(1500ms)
+      expect held_label("a") is none
+    }
+
+    expect_picture("AAAAAA AAAAAA AAAAAA - - -")
+    expect held_label("a") == label(1, "AAAAAA")
+  })
+}
+
+test "a list isn't released while its writer has it open, however long that pauses" {
+  with_chain(() => {
+    _ = start_watcher()
+    file = io.open_to_write("office/prices.csv")
+    file.add("A")
+    wait(20s)
+    expect held_label("a") is none
+    file.add("B")
+    _ = take file
+    expect_picture("AB AB AB - - -")
+  })
+}
+
+test "an empty list isn't released, and nor is the same list twice in a row" {
+  with_chain(() => {
+    _ = start_watcher()
+    save_list("A")
+    expect_picture("A A A - - -")
+    save_list(each("", "A"))
+    wait(10s)
+    expect held_label("a") == label(1, "A")
   })
 }

@@ -1,39 +1,60 @@
 // The watcher works in rounds. Each reads the folders as they are, saves what that changes in the
 // ledger, and only then writes to the branches. So a restart is just another round.
-import io
 import tasks
 import ./branch { Branch, Sighting }
+import ./intake { Intake }
 import ./ledger { Ledger }
 import ./office { Office }
-import ./version
+import ./plan { Plan }
+import ./version { Checksum }
 
-pub data Settings { office: Office, branches: Path, poll: Duration }
+pub data Settings { office: Office, branches: Path, poll: Duration, settle: Duration }
 
-type Watcher { settings: Settings, ledger: Ledger }
+type Watcher {
+  settings: Settings,
+  ledger: Ledger,
+  intake: Intake,
+  // The longest that the watcher may wait before its next round.
+  pause: Duration = 0s,
+}
+
+// A list that's been copied to the archive, and the plan that it will follow.
+data NewList { checksum: Checksum, plan: Plan }
 
 pub fn run(settings: Settings) {
   _lock = settings.office.open_for_watcher()
-  var watcher = Watcher { settings, ledger: settings.office.load_ledger() }
+  var watcher = Watcher {
+    settings,
+    ledger: settings.office.load_ledger(),
+    intake: Intake(settings.office.prices_file(), settings.settle),
+  }
+
   loop {
+    watcher.pause = settings.poll
     watcher.round() catch e { Log.line("{e}") }
-    if tasks.sleep(settings.poll) is not :woke { return }
+    if tasks.sleep(watcher.pause) is not :woke { return }
   }
 }
 
 fn Watcher.round(edit self) {
+  // A list that can't be taken in mustn't hold up the rollouts that are under way.
+  new_list = @take_in_list() catch e {
+    Log.line("{e}")
+    none
+  }
+
   var sightings = Map<Text, Sighting>()
   for name in @ledger.branches() {
     sightings[name] = Branch(@settings.branches, name).look() catch _ { continue }
   }
 
-  // Every receipt is in before a wave opens, so a rejection wins over acceptances that came with
-  // it.
+  // Every receipt is in before a wave opens, so a rejection wins over acceptances beside it.
   var changed = copy @ledger
   for _, sighting in sightings {
     for receipt in sighting.receipts { changed.record(receipt) }
   }
 
-  @add_new_list(edit changed) catch e { Log.line("{e}") }
+  if new_list is some(list) { changed.add(list.checksum, list.plan) }
   changed.widen()
   if changed != @ledger {
     @settings.office.save_ledger(changed)
@@ -45,16 +66,27 @@ fn Watcher.round(edit self) {
   }
 }
 
-fn Watcher.add_new_list(self, edit changed: Ledger) {
-  prices = io.read(@settings.office.prices_file()) catch io.Error { reason: :missing, .. } {
-    return
-  }
+fn Watcher.take_in_list(edit self) -> NewList? {
+  match @intake.look() {
+    :nothing => none
+    :unfinished(delay) => {
+      @pause = min(@pause, delay)
+      none
+    }
+    :saved(prices) => {
+      checksum = version.checksum_of(prices)
 
-  checksum = version.checksum_of(prices)
-  if changed.latest()?.checksum == checksum { return }
-  plan = @settings.office.read_plan()
-  @settings.office.store_list(checksum, prices)
-  changed.add(checksum, plan)
+      // A new list is offered in every round until it's seen here, so a failed save can't lose it.
+      if @ledger.latest()?.checksum == checksum {
+        @intake.mark_handled()
+        return none
+      }
+
+      plan = @settings.office.read_plan()
+      @settings.office.store_list(checksum, prices)
+      NewList { checksum, plan }
+    }
+  }
 }
 
 fn Watcher.serve(self, name: Str, sighting: Sighting) {
