@@ -26,6 +26,8 @@ pub fn Branch.new(branches: Path, name: Str) -> Branch {
   Branch { name, folder: "{branches}/{name}" }
 }
 
+pub fn Branch.receipts_folder(self) -> Path { "{@folder}/receipts" }
+
 // Fails unless receipts/ is there. The watcher never makes that folder, so the empty mount point of
 // a branch that's offline isn't taken for the branch.
 pub fn Branch.look(self) -> Sighting {

@@ -1,12 +1,15 @@
 // Decides when the head office has finished saving a list.
 import error
 import io
+import unix { ChangeKind }
 
 pub type Intake {
   file: Path,
   // How long the file has to stay the same before it counts as saved.
   settle: Duration,
   last_seen: Seen? = none,
+  // Whether inotify has reported a write, and no close since.
+  is_mid_write: Bool = false,
 }
 
 data Seen { stat: io.Stat, since: MonotonicTime, is_handled: Bool = false }
@@ -14,6 +17,13 @@ data Seen { stat: io.Stat, since: MonotonicTime, is_handled: Bool = false }
 pub type Arrival = nothing | unfinished(look_again_in: Duration) | saved(prices: List<u8>)
 
 pub fn Intake.new(file: Path, settle: Duration) -> Intake { Intake { file, settle } }
+
+// Takes in what inotify reported about the file.
+pub fn Intake.notice(edit self, change: ChangeKind) {
+  // A copy that keeps the old size and time changes nothing in the file's Stat.
+  @last_seen = none
+  if change is not :metadata_changed { @is_mid_write = change is :written }
+}
 
 // Keeps returning a saved list until `mark_handled` is called.
 pub fn Intake.look(edit self) -> Arrival {
@@ -49,4 +59,5 @@ pub fn Intake.mark_handled(edit self) {
   if edit @last_seen is some(seen) { seen.is_handled = true }
 }
 
-fn Intake.has_writer(self) -> Bool { io.is_open_for_writing(@file) == true }
+// Linux only answers for a file of this user's, and the head office's program may run as another.
+fn Intake.has_writer(self) -> Bool { io.is_open_for_writing(@file) else @is_mid_write }

@@ -1,6 +1,8 @@
 // These tests run the real main on a simulated machine.
 import io
-import server/scenarios { CommandResult, read_file, remove_file, run_command, wait, write_file }
+import server/scenarios {
+  CommandResult, main_host, read_file, remove_file, run_command, wait, write_file,
+}
 import ./chain {
   accept, bring_online, expect_picture, held_label, label, reject, release_everywhere, save_list,
   start_watcher, with_chain,
@@ -169,5 +171,25 @@ test "an empty list isn't released, and nor is the same list twice in a row" {
     save_list(each("", "A"))
     wait(10s)
     expect held_label("a") == label(1, "A")
+  })
+}
+
+test "lists and receipts wake the watcher, so it needn't wait for its next poll" {
+  with_chain(() => {
+    _ = start_watcher("--poll 1h")
+    wait(1s)
+    save_list("A")
+    expect_picture("A A A - - -")
+    accept("a b")
+    expect_picture("A A A A A -")
+  })
+}
+
+test "polling carries on when the system has no watches left" {
+  with_chain(() => {
+    main_host().edit_disk(disk => { disk.max_watches = 0 })
+    process = start_watcher()
+    release_everywhere("A")
+    expect process.stderr().count("only polled") == 7
   })
 }

@@ -7,6 +7,7 @@ import ./ledger { Ledger }
 import ./office { Office }
 import ./plan { Plan }
 import ./version { Checksum }
+import ./wakeups { Wakeups }
 
 pub data Settings { office: Office, branches: Path, poll: Duration, settle: Duration }
 
@@ -14,6 +15,7 @@ type Watcher {
   settings: Settings,
   ledger: Ledger,
   intake: Intake,
+  wakeups: Wakeups,
   // The longest that the watcher may wait before its next round.
   pause: Duration = 0s,
 }
@@ -27,12 +29,14 @@ pub fn run(settings: Settings) {
     settings,
     ledger: settings.office.load_ledger(),
     intake: Intake(settings.office.prices_file(), settings.settle),
+    wakeups: Wakeups.new(),
   }
 
-  loop {
+  while not tasks.is_canceled() {
     watcher.pause = settings.poll
+    _ = watcher.wakeups.watch(:office, settings.office.folder)
     watcher.round() catch e { Log.line("{e}") }
-    if tasks.sleep(watcher.pause) is not :woke { return }
+    for change in watcher.wakeups.wait(watcher.pause) { watcher.intake.notice(change) }
   }
 }
 
@@ -45,7 +49,9 @@ fn Watcher.round(edit self) {
 
   var sightings = Map<Text, Sighting>()
   for name in @ledger.branches() {
-    sightings[name] = Branch(@settings.branches, name).look() catch _ { continue }
+    each = Branch(@settings.branches, name)
+    sightings[name] = each.look() catch _ { continue }
+    if @wakeups.watch(:receipts(name), each.receipts_folder()) { @pause = 0s }
   }
 
   // Every receipt is in before a wave opens, so a rejection wins over acceptances beside it.
@@ -59,6 +65,9 @@ fn Watcher.round(edit self) {
   if changed != @ledger {
     @settings.office.save_ledger(changed)
     @ledger = changed
+
+    // A new list's plan may name branches that this round didn't look at.
+    if new_list is not none { @pause = 0s }
   }
 
   for name, sighting in sightings {

@@ -1,0 +1,33 @@
+import file_details
+import system { FakeDisk }
+import tasks
+
+with Fs, Disk, FileInfo, FileControl = FakeDisk.new()
+
+fn Intake.look_after_settling(edit self) -> Arrival {
+  _ = @look()
+  _ = tasks.sleep(@settle)
+  @look()
+}
+
+test "where Linux can't say who has the file open, a list waits for its close" {
+  // Linux doesn't answer for a link, just as it doesn't for another user's file.
+  io.save("real.csv", "A")
+  file_details.make_symlink("real.csv", "prices.csv")
+  var intake = Intake("prices.csv", 2s)
+  intake.notice(:written)
+  intake.notice(:metadata_changed)
+  expect intake.look_after_settling() is :unfinished(_)
+  intake.notice(:closed_after_write)
+  expect intake.look_after_settling() == :saved(copy "A".bytes)
+}
+
+test "a list is read again after a change that keeps its size and time" {
+  io.save("prices.csv", "A")
+  var intake = Intake("prices.csv", 2s)
+  expect intake.look_after_settling() is :saved(_)
+  intake.mark_handled()
+  expect intake.look_after_settling() is :nothing
+  intake.notice(:closed_after_write)
+  expect intake.look_after_settling() is :saved(_)
+}
