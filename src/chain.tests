@@ -63,6 +63,8 @@ pub fn picture() -> Text {
     .join(" ")
 }
 
+pub fn status() -> Text { read_file("office/status.txt") else "" }
+
 // Waits for the branches to have these prices, and checks that they then keep them.
 pub fn expect_picture(expected: Str) {
   _ = becomes_true(30s, () => picture() == expected)

@@ -33,12 +33,12 @@ pub fn Ledger.branches(self) -> List<Text> {
 }
 
 // Starts a list at the first wave. From now on, no earlier list widens.
-pub fn Ledger.add(edit self, checksum: Checksum, plan: Plan) {
+pub fn Ledger.add(edit self, checksum: Checksum, plan: Plan, now: Moment) {
   claim @rollouts.size == (old @rollouts).size + 1
   claim identical(@rollouts[..@rollouts.size - 1], old @rollouts)
   claim @rollouts.last() is some(added) and added.open_waves == 1 and added.accepted.is_empty()
 
-  @rollouts.push(Rollout.new(Version { number: @rollouts.size + 1, checksum }, plan))
+  @rollouts.push(Rollout.new(Version { number: @rollouts.size + 1, checksum }, plan, now))
 }
 
 pub fn Ledger.record(edit self, receipt: Receipt) {

@@ -14,7 +14,7 @@ fn three_waves() -> Plan {
 // Every version has the same prices, so only the numbers tell them apart.
 fn numbered(number: version.Number) -> Version { Version { number, checksum: "0123456789abcdef" } }
 
-fn Ledger.save_list(edit self) { @add(numbered(1).checksum, three_waves()) }
+fn Ledger.save_list(edit self) { @add(numbered(1).checksum, three_waves(), Moment.epoch()) }
 
 fn Ledger.hear(edit self, number: version.Number, verdict: Verdict, branches: Str) {
   for branch in branches.words() {

@@ -5,7 +5,7 @@ import server/scenarios {
 }
 import ./chain {
   accept, bring_online, expect_picture, held_label, label, reject, release_everywhere, save_list,
-  start_watcher, with_chain,
+  start_watcher, status, with_chain,
 }
 
 with scenarios
@@ -112,6 +112,7 @@ test "a list waits for a broken plan to be mended" {
     _ = start_watcher()
     save_list("A")
     expect_picture("- - - - - -")
+    expect status().contains("PROBLEM: \"waves.json\"")
     write_file("office/waves.json", `{"waves": [{"branches": ["f"], "required": 1}]}`)
     expect_picture("- - - - - A")
   })
@@ -191,5 +192,38 @@ test "polling carries on when the system has no watches left" {
     process = start_watcher()
     release_everywhere("A")
     expect process.stderr().count("only polled") == 7
+  })
+}
+
+test "the status file shows who has which version, and the log says each thing once" {
+  with_chain(offline: "e", () => {
+    process = start_watcher()
+    save_list("A")
+    expect_picture("A A A - - -")
+    accept("a b c")
+    expect_picture("A A A A - -")
+    accept("d")
+    expect_picture("A A A A - A")
+    accept("f")
+    save_list("B")
+    expect_picture("B B B A - A")
+    accept("a")
+    reject("c", "no price for \u{1b}[2Jaspirin\r\nsecond line")
+    expect_picture("B B A A - A")
+    (_, some(branches)) = status().cut_text("\n\nBRANCH") else panic("there's no table of branches")
+    expect status().contains("  1 of 3  1         1         halted by rejections\n1  ")
+    expect status().contains("  3 of 3  5         0         complete\n\n")
+    expect "BRANCH{branches}" == """
+      BRANCH  HAS  ACCEPTED IT  LAST GOOD  NOTES
+      a       2    yes          2
+      b       2    not yet      1
+      c       1    yes          1          rejected 2: no price for \u{fffd}[2Jaspirin
+      d       1    yes          1
+      e       ?    -            -          offline: branches/e/receipts: no such file or folder; due version 1
+      f       1    yes          1
+
+      """
+    expect process.stderr().count("version 2: halted by rejections") == 1
+    expect process.stderr().count("e: offline") == 1
   })
 }

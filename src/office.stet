@@ -2,6 +2,7 @@
 //
 //     waves.json             the plan
 //     prices.csv             where the head office saves each list
+//     status.txt             who has which version
 //     state/ledger.json      the rollouts
 //     state/lists/CHECKSUM   a copy of each list
 import error
@@ -46,6 +47,9 @@ pub fn Office.load_ledger(self) -> Ledger {
 }
 
 pub fn Office.save_ledger(self, changed: Ledger) { io.save(@ledger_file(), json.encode(changed)) }
+
+// The next round writes it again, so it needn't survive a power cut.
+pub fn Office.save_status(self, page: Str) { io.save("{@folder}/status.txt", page, durable: false) }
 
 pub fn Office.store_list(self, checksum: Checksum, prices: [u8]) {
   io.save("{@archive()}/{checksum}", prices)

@@ -13,6 +13,7 @@ pub type State = active | halted(Cause) | rolled_back(Cause)
 
 pub type Rollout {
   pub readonly version: Version,
+  pub readonly saved_at: Moment,
   // This is a copy of the plan, so that editing the plan can't move a wave that has opened.
   pub readonly waves: Waves,
   pub readonly open_waves: Int,
@@ -33,13 +34,14 @@ pub type Rollout {
 
 pub Rollout is Json
 
-pub fn Rollout.new(version: Version, plan: Plan) -> Rollout {
+pub fn Rollout.new(version: Version, plan: Plan, saved_at: Moment) -> Rollout {
   claim result.version == version and identical(result.waves, plan.waves)
   claim result.open_waves == 1 and result.state == :active
   claim result.accepted.is_empty() and result.rejected.is_empty()
 
   Rollout {
     version,
+    saved_at,
     waves: plan.waves,
     open_waves: 1,
     state: :active,

@@ -7,7 +7,7 @@ fn started() -> Rollout {
     Wave { branches: Set.of(["g"]), required: 1 },
   ]
 
-  Rollout.new(first, Plan { waves })
+  Rollout.new(first, Plan { waves }, Moment.epoch())
 }
 
 fn Rollout.hear(edit self, verdict: Verdict, branches: Str, version: Version = first) {

@@ -1,12 +1,15 @@
 // The watcher works in rounds. Each reads the folders as they are, saves what that changes in the
 // ledger, and only then writes to the branches. So a restart is just another round.
+import system
 import tasks
 import ./branch { Branch, Sighting }
+import ./contact { Contact }
 import ./intake { Intake }
 import ./ledger { Ledger }
 import ./office { Office }
 import ./plan { Plan }
-import ./version { Checksum }
+import ./status { Status }
+import ./version { Checksum, Version }
 import ./wakeups { Wakeups }
 
 pub data Settings { office: Office, branches: Path, poll: Duration, settle: Duration }
@@ -16,6 +19,9 @@ type Watcher {
   ledger: Ledger,
   intake: Intake,
   wakeups: Wakeups,
+  contacts: Map<Text, Contact> = Map(),
+  // The last round's headlines.
+  logged: Set<Text> = Set(),
   // The longest that the watcher may wait before its next round.
   pause: Duration = 0s,
 }
@@ -35,44 +41,23 @@ pub fn run(settings: Settings) {
   while not tasks.is_canceled() {
     watcher.pause = settings.poll
     _ = watcher.wakeups.watch(:office, settings.office.folder)
-    watcher.round() catch e { Log.line("{e}") }
+    watcher.round()
     for change in watcher.wakeups.wait(watcher.pause) { watcher.intake.notice(change) }
   }
 }
 
 fn Watcher.round(edit self) {
+  var problems = List<Text>()
+
   // A list that can't be taken in mustn't hold up the rollouts that are under way.
   new_list = @take_in_list() catch e {
-    Log.line("{e}")
+    problems.push("{e}")
     none
   }
 
-  var sightings = Map<Text, Sighting>()
-  for name in @ledger.branches() {
-    each = Branch(@settings.branches, name)
-    sightings[name] = each.look() catch _ { continue }
-    if @wakeups.watch(:receipts(name), each.receipts_folder()) { @pause = 0s }
-  }
-
-  // Every receipt is in before a wave opens, so a rejection wins over acceptances beside it.
-  var changed = copy @ledger
-  for _, sighting in sightings {
-    for receipt in sighting.receipts { changed.record(receipt) }
-  }
-
-  if new_list is some(list) { changed.add(list.checksum, list.plan) }
-  changed.widen()
-  if changed != @ledger {
-    @settings.office.save_ledger(changed)
-    @ledger = changed
-
-    // A new list's plan may name branches that this round didn't look at.
-    if new_list is not none { @pause = 0s }
-  }
-
-  for name, sighting in sightings {
-    @serve(name, sighting) catch e { Log.line("{name}: {e}") }
-  }
+  sightings = @look_at_branches()
+  @decide_and_deliver(new_list, sightings) catch e { problems.push("{e}") }
+  @report(problems)
 }
 
 fn Watcher.take_in_list(edit self) -> NewList? {
@@ -98,13 +83,78 @@ fn Watcher.take_in_list(edit self) -> NewList? {
   }
 }
 
-fn Watcher.serve(self, name: Str, sighting: Sighting) {
+// Returns what's in the folder of each branch that's online.
+fn Watcher.look_at_branches(edit self) -> Map<Text, Sighting> {
+  @contacts = Map.of(@ledger.branches(), name => (name, @contacts.get(name) else Contact.new()))
+  var sightings = Map<Text, Sighting>()
+  for name, edit contact in @contacts {
+    each = Branch(@settings.branches, name)
+    sighting = each.look() catch e {
+      contact.mark_failed(:offline(e.unquoted()))
+      continue
+    }
+
+    contact.mark_seen(sighting.held)
+    sightings[name] = sighting
+    if @wakeups.watch(:receipts(name), each.receipts_folder()) { @pause = 0s }
+  }
+
+  sightings
+}
+
+fn Watcher.decide_and_deliver(edit self, new_list: NewList?, sightings: Map<Text, Sighting>) {
+  // Every receipt is in before a wave opens, so a rejection wins over acceptances beside it.
+  var changed = copy @ledger
+  for _, sighting in sightings {
+    for receipt in sighting.receipts { changed.record(receipt) }
+  }
+
+  if new_list is some(list) { changed.add(list.checksum, list.plan, Clock.now()) }
+  changed.widen()
+  if changed != @ledger {
+    @settings.office.save_ledger(changed)
+    @ledger = changed
+
+    // A new list's plan may name branches that this round didn't look at.
+    if new_list is not none { @pause = 0s }
+  }
+
+  for name, sighting in sightings {
+    held = @serve(name, sighting) catch e {
+      @contacts[name].mark_failed(:not_updated("{e}"))
+      continue
+    }
+
+    @contacts[name].mark_up_to_date(held)
+  }
+}
+
+// Returns the version that the branch then has.
+fn Watcher.serve(self, name: Str, sighting: Sighting) -> Version? {
   target = Branch(@settings.branches, name)
   match @ledger.due(name, sighting.held) {
-    :list(due) => if sighting.held != due or not sighting.has_held_list {
-      target.deliver(due, @settings.office.stored_list(due.checksum))
+    :list(due) => {
+      if sighting.held != due or not sighting.has_held_list {
+        target.deliver(due, @settings.office.stored_list(due.checksum))
+      }
+
+      due
     }
-    :no_list => if sighting.held is not none { target.take_list_away() }
-    :as_it_is => {}
+    :no_list => {
+      if sighting.held is not none { target.take_list_away() }
+      none
+    }
+    :as_it_is => sighting.held
   }
+}
+
+fn Watcher.report(edit self, problems: [Text]) {
+  status = Status { ledger: @ledger, contacts: @contacts, problems }
+  var headlines = status.headlines()
+  @settings.office.save_status(status.page(Clock.now())) catch e { headlines.add("{e}") }
+  for line in headlines {
+    if not @logged.has(line) { Log.line(system.unquoted_line(line)) }
+  }
+
+  @logged = headlines
 }
