@@ -1,7 +1,7 @@
 // Every list's rollout, and the list that each branch should have because of them.
 import json { Json }
 import ./plan { Plan }
-import ./rollout { Receipt, Rollout }
+import ./rollout { Order, Receipt, Rollout }
 import ./version { Checksum, Version }
 
 // The rollouts are in the order that their lists were saved.
@@ -15,6 +15,12 @@ pub type Due =
   | list(Version)
   | no_list   // Its list was taken back, and it never accepted a good one.
   | as_it_is  // No list has been sent to it.
+
+pub table Refusal | message: Str {
+  unknown_version | "isn't in the ledger"
+  rolled_back     | "was rolled back, and that can't be undone"
+  not_latest      | "isn't the newest, so it can't be reissued"
+}
 
 pub fn Ledger.new() -> Ledger { Ledger { rollouts: [] } }
 
@@ -49,6 +55,19 @@ pub fn Ledger.record(edit self, receipt: Receipt) {
   }
 
   if @index_of(receipt.version.number) is some(index) { @rollouts[index].record(receipt) }
+}
+
+pub fn Ledger.obey(edit self, order: Order, number: version.Number) {
+  index = @index_of(number) else fail Refusal.unknown_version
+  if not @rollouts[index].obey(order) { fail Refusal.rolled_back }
+}
+
+// Starts the newest list again as a new version. It takes the number, so that it can't act on a
+// list that was saved after the operator last looked.
+pub fn Ledger.reissue(edit self, number: version.Number, plan: Plan, now: Moment) {
+  index = @index_of(number) else fail Refusal.unknown_version
+  if index != @rollouts.size - 1 { fail Refusal.not_latest }
+  @add(@rollouts[index].version.checksum, plan, now)
 }
 
 fn Ledger.index_of(self, number: version.Number) -> Int? {

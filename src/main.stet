@@ -1,12 +1,20 @@
 import cli
+import error
 import io
+import system
+import ./ledger { Ledger }
 import ./office { Office }
+import ./version { Number }
 import ./watcher
 
 // Releases each saved price list to the branches' folders, in widening waves.
 type Command =
   | watch(office: cli.File, branches: cli.File, Timing)  // release lists until stopped
   | check(office: cli.File)  // check the plan in waves.json, and describe it
+  | halt(office: cli.File, version: Number)  // send a version to no more branches
+  | resume(office: cli.File, version: Number)  // let a halted version go on
+  | rollback(office: cli.File, version: Number)  // give its branches their last good lists
+  | reissue(office: cli.File, version: Number)  // start the newest list again, on today's plan
 
 data Timing {
   poll: Period = 5s,    // how often to look at every folder
@@ -18,15 +26,32 @@ type Period = Duration where it > 0s, "has to be longer than 0s"
 Command is cli.Cli
 Timing is cli.Cli
 
+fn office_at(folder: cli.File) -> Office { Office { folder: folder.path() } }
+
+// These commands only change the ledger. The watcher does the rest, now or when it next runs.
+fn amend(folder: cli.File, number: Number, change: fn(edit Ledger) fails ledger.Refusal) {
+  _ = office_at(folder).change_ledger(change: change) catch ledger.Refusal(refusal) {
+    fail error.other("version {number} {system.unquoted_line(refusal.message)}")
+  }
+}
+
 fn run(command: Command) {
   match command {
     :watch(folder, branches, timing) => watcher.run(watcher.Settings {
-      office: Office { folder: folder.path() },
+      office: office_at(folder),
       branches: branches.path(),
       poll: timing.poll,
       settle: timing.settle,
     })
-    :check(folder) => io.write_stdout(Office { folder: folder.path() }.read_plan().describe())
+    :check(folder) => io.write_stdout(office_at(folder).read_plan().describe())
+    :halt(folder, number) => amend(folder, number, (edit saved) => saved.obey(:halt, number))
+    :resume(folder, number) => amend(folder, number, (edit saved) => saved.obey(:resume, number))
+    :rollback(folder, number) =>
+      amend(folder, number, (edit saved) => saved.obey(:roll_back, number))
+    :reissue(folder, number) => {
+      plan = office_at(folder).read_plan()
+      amend(folder, number, (edit saved) => saved.reissue(number, plan, Clock.now()))
+    }
   }
 }
 

@@ -191,7 +191,7 @@ test "polling carries on when the system has no watches left" {
     main_host().edit_disk(disk => { disk.max_watches = 0 })
     process = start_watcher()
     release_everywhere("A")
-    expect process.stderr().count("only polled") == 7
+    expect process.stderr().count("only polled") == 8
   })
 }
 

@@ -46,7 +46,22 @@ pub fn Office.load_ledger(self) -> Ledger {
   json.decode_saved<Ledger>(source) catch e { fail unreadable(ledger_name, e) }
 }
 
-pub fn Office.save_ledger(self, changed: Ledger) { io.save(@ledger_file(), json.encode(changed)) }
+// The watcher and the operator's commands take turns here. The result is durable when this returns.
+//
+// The save is skipped only if the ledger is still `last_saved`, which the caller itself saved. Any
+// other that was loaded may not be durable, if an earlier save failed or was killed partway.
+pub fn Office.change_ledger<E>(
+  self,
+  last_saved: read Ledger? = none,
+  change: fn(edit Ledger) fails E,
+) -> Ledger {
+  _lock = io.lock("{@state_folder()}/", 30s)
+  var changed = @load_ledger()
+  is_as_saved = last_saved == changed
+  change(edit changed)
+  if not is_as_saved or last_saved != changed { io.save(@ledger_file(), json.encode(changed)) }
+  changed
+}
 
 // The next round writes it again, so it needn't survive a power cut.
 pub fn Office.save_status(self, page: Str) { io.save("{@folder}/status.txt", page, durable: false) }

@@ -11,6 +11,8 @@ pub type Cause = operator | rejections
 
 pub type State = active | halted(Cause) | rolled_back(Cause)
 
+pub type Order = halt | resume | roll_back
+
 pub type Rollout {
   pub readonly version: Version,
   pub readonly saved_at: Moment,
@@ -30,6 +32,11 @@ pub type Rollout {
   // Only a branch that the list has reached can have accepted it.
   claim every branch in @accepted {
     any index in 0..@open_waves { @waves[index].branches.has(branch) }
+  }
+  // Nothing undoes a rollback or a rejection.
+  claim every method {
+    (old @state is not :rolled_back(_) or @state == old @state)
+      and every branch, _ in old @rejected { @rejected.has(branch) }
   }
 
 pub Rollout is Json
@@ -87,7 +94,6 @@ pub fn Rollout.record(edit self, receipt: Receipt) {
   }
 
   claim if receipt.verdict is :rejected(_) { identical(@accepted, old @accepted) }
-  claim if old @state is :rolled_back(_) { @state == old @state }
 
   if receipt.version != @version or not @reaches(receipt.branch) { return }
   match receipt.verdict {
@@ -111,6 +117,22 @@ fn Rollout.state_after_rejection(self, branch: Str) -> State {
     :active if rejections >= wave.halt_at => :halted(:rejections)
     :active | :halted(_) | :rolled_back(_) => @state
   }
+}
+
+// Returns false if it's too late for the order. Repeating one changes nothing.
+pub fn Rollout.obey(edit self, order: Order) -> Bool {
+  claim if order is :roll_back { result and @state is :rolled_back(_) }
+  claim if order is :halt { @state is not :active }
+
+  @state = match (order, @state) {
+    (:halt | :resume, :rolled_back(_)) => return false
+    (:halt, :halted(_)) | (:roll_back, :rolled_back(_)) => @state
+    (:halt, :active) => :halted(:operator)
+    (:resume, :active | :halted(_)) => :active
+    (:roll_back, :active | :halted(_)) => :rolled_back(:operator)
+  }
+
+  true
 }
 
 // Opens the next wave, if the newest one has its acceptances.

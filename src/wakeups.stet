@@ -1,5 +1,5 @@
-// Uses inotify to start a round as soon as a list or a receipt arrives. It doesn't report what
-// other machines write to a network mount, and it can run out of watches, so the watcher also
+// Uses inotify to start a round as soon as a list, a receipt or an order arrives. It doesn't report
+// what other machines write to a network mount, and it can run out of watches, so the watcher also
 // polls.
 import system
 import tasks
@@ -9,7 +9,7 @@ import ./office { Office }
 // Changes that come this close together share a round.
 const gathering_time = 50ms
 
-pub type Source = office | receipts(branch: Text)
+pub type Source = office | state | receipts(branch: Text)
 
 pub type Wakeups {
   inotify: unix.Watcher?,
@@ -74,19 +74,26 @@ fn Wakeups.read(edit self, limit: Duration) -> List<Change> {
   }
 }
 
-fn Wakeups.is_in_office(self, change: Change) -> Bool { @watches.get(:office) == some(change.id) }
-
-fn Wakeups.is_about_list(self, change: Change) -> Bool {
-  change.kind is :events_lost or (@is_in_office(change) and change.name == office.prices_name.bytes)
+fn Wakeups.is_from(self, source: Source, change: Change) -> Bool {
+  @watches.get(source) == some(change.id)
 }
 
-// The watcher's own writes aren't news, or each round would start another.
+fn Wakeups.is_about_list(self, change: Change) -> Bool {
+  change.kind is :events_lost
+    or (@is_from(:office, change) and change.name == office.prices_name.bytes)
+}
+
+// Writing the status file isn't news, or each round would start another.
 fn Wakeups.is_news(self, change: Change) -> Bool {
   match change.kind {
     :events_lost | :watch_ended => true
     :created | :closed_after_write | :moved_here => {
       name = system.decode_file_name(change.name)
-      not @is_in_office(change) or name == office.prices_name or name == office.plan_name
+      if @is_from(:office, change) {
+        return name == office.prices_name or name == office.plan_name
+      }
+
+      not @is_from(:state, change) or name == office.ledger_name
     }
     :written | :metadata_changed | :moved_away | :removed | :unreadable => false
   }

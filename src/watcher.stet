@@ -17,6 +17,7 @@ pub data Settings { office: Office, branches: Path, poll: Duration, settle: Dura
 type Watcher {
   settings: Settings,
   ledger: Ledger,
+  has_saved: Bool = false,
   intake: Intake,
   wakeups: Wakeups,
   contacts: Map<Text, Contact> = Map(),
@@ -41,6 +42,7 @@ pub fn run(settings: Settings) {
   while not tasks.is_canceled() {
     watcher.pause = settings.poll
     _ = watcher.wakeups.watch(:office, settings.office.folder)
+    _ = watcher.wakeups.watch(:state, settings.office.state_folder())
     watcher.round()
     for change in watcher.wakeups.wait(watcher.pause) { watcher.intake.notice(change) }
   }
@@ -71,7 +73,8 @@ fn Watcher.take_in_list(edit self) -> NewList? {
       checksum = version.checksum_of(prices)
 
       // A new list is offered in every round until it's seen here, so a failed save can't lose it.
-      if @ledger.latest()?.checksum == checksum {
+      // This asks the disk, since a save that was reported as failed may have added it anyway.
+      if @settings.office.load_ledger().latest()?.checksum == checksum {
         @intake.mark_handled()
         return none
       }
@@ -103,21 +106,24 @@ fn Watcher.look_at_branches(edit self) -> Map<Text, Sighting> {
 }
 
 fn Watcher.decide_and_deliver(edit self, new_list: NewList?, sightings: Map<Text, Sighting>) {
-  // Every receipt is in before a wave opens, so a rejection wins over acceptances beside it.
-  var changed = copy @ledger
-  for _, sighting in sightings {
-    for receipt in sighting.receipts { changed.record(receipt) }
-  }
+  latest = @ledger.latest()
+  @ledger = @settings.office.change_ledger(
+    if @has_saved { @ledger } else { none },
+    (edit changed) => {
+      // Every receipt is in before a wave opens, so a rejection wins over acceptances beside it.
+      for _, sighting in sightings {
+        for receipt in sighting.receipts { changed.record(receipt) }
+      }
 
-  if new_list is some(list) { changed.add(list.checksum, list.plan, Clock.now()) }
-  changed.widen()
-  if changed != @ledger {
-    @settings.office.save_ledger(changed)
-    @ledger = changed
+      if new_list is some(list) { changed.add(list.checksum, list.plan, Clock.now()) }
 
-    // A new list's plan may name branches that this round didn't look at.
-    if new_list is not none { @pause = 0s }
-  }
+      changed.widen()
+    },
+  )
+  @has_saved = true
+
+  // A new version's plan may name branches that this round didn't look at.
+  if @ledger.latest() != latest { @pause = 0s }
 
   for name, sighting in sightings {
     held = @serve(name, sighting) catch e {
