@@ -2,6 +2,11 @@
 // rollout depends on it.
 import ./version { Version }
 
+// Each visit to a hung mount holds up a round and strands a thread, so the pauses between them
+// grow.
+const first_pause = 30s
+const longest_pause = 5m
+
 pub type Trouble = offline(reason: Text) | not_updated(reason: Text)
 
 pub type Contact {
@@ -9,15 +14,29 @@ pub type Contact {
   // The version that the folder pointed to when it was last seen.
   pub readonly held: Version? = none,
   pub readonly trouble: Trouble? = none,
+  left_alone_until: MonotonicTime? = none,
+  next_pause: Duration = first_pause,
 }
 
 pub fn Contact.new() -> Contact { Contact {} }
+
+pub fn Contact.may_be_visited(self, now: MonotonicTime) -> Bool {
+  now >= (@left_alone_until else now)
+}
 
 pub fn Contact.mark_seen(edit self, held: Version?) {
   (@has_been_seen, @held) = (true, held)
   if @trouble is some(:offline(_)) { @trouble = none }
 }
 
-pub fn Contact.mark_up_to_date(edit self, held: Version?) { (@held, @trouble) = (held, none) }
+pub fn Contact.mark_up_to_date(edit self, held: Version?) {
+  self = Contact { has_been_seen: true, held }
+}
 
 pub fn Contact.mark_failed(edit self, trouble: Trouble) { @trouble = trouble }
+
+pub fn Contact.mark_hung(edit self, now: MonotonicTime) {
+  @trouble = :offline("its folder didn't answer in time")
+  @left_alone_until = now + @next_pause
+  @next_pause = min(@next_pause * 2, longest_pause)
+}

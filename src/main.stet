@@ -2,6 +2,7 @@ import cli
 import error
 import io
 import system
+import ./fleet { Timeouts }
 import ./ledger { Ledger }
 import ./office { Office }
 import ./version { Number }
@@ -17,8 +18,10 @@ type Command =
   | reissue(office: cli.File, version: Number)  // start the newest list again, on today's plan
 
 data Timing {
-  poll: Period = 5s,    // how often to look at every folder
-  settle: Period = 2s,  // how long prices.csv has to stay the same to count as saved
+  poll: Period = 5s,          // how often to look at every folder
+  settle: Period = 2s,        // how long prices.csv has to stay the same to count as saved
+  look_timeout: Period = 5s,  // how long a branch's folder has to answer
+  copy_timeout: Period = 2m,  // how long it may take to copy a list to a branch
 }
 
 type Period = Duration where it > 0s, "has to be longer than 0s"
@@ -42,6 +45,7 @@ fn run(command: Command) {
       branches: branches.path(),
       poll: timing.poll,
       settle: timing.settle,
+      timeouts: Timeouts { look: timing.look_timeout, copy_list: timing.copy_timeout },
     })
     :check(folder) => io.write_stdout(office_at(folder).read_plan().describe())
     :halt(folder, number) => amend(folder, number, (edit saved) => saved.obey(:halt, number))

@@ -2,17 +2,23 @@
 // ledger, and only then writes to the branches. So a restart is just another round.
 import system
 import tasks
-import ./branch { Branch, Sighting }
-import ./contact { Contact }
+import ./branch { Sighting }
+import ./fleet { Fleet, Timeouts }
 import ./intake { Intake }
 import ./ledger { Ledger }
 import ./office { Office }
 import ./plan { Plan }
 import ./status { Status }
-import ./version { Checksum, Version }
+import ./version { Checksum }
 import ./wakeups { Wakeups }
 
-pub data Settings { office: Office, branches: Path, poll: Duration, settle: Duration }
+pub data Settings {
+  office: Office,
+  branches: Path,
+  poll: Duration,
+  settle: Duration,
+  timeouts: Timeouts,
+}
 
 type Watcher {
   settings: Settings,
@@ -20,7 +26,7 @@ type Watcher {
   has_saved: Bool = false,
   intake: Intake,
   wakeups: Wakeups,
-  contacts: Map<Text, Contact> = Map(),
+  fleet: Fleet,
   // The last round's headlines.
   logged: Set<Text> = Set(),
   // The longest that the watcher may wait before its next round.
@@ -37,6 +43,7 @@ pub fn run(settings: Settings) {
     ledger: settings.office.load_ledger(),
     intake: Intake(settings.office.prices_file(), settings.settle),
     wakeups: Wakeups.new(),
+    fleet: Fleet(settings.branches, settings.timeouts),
   }
 
   while not tasks.is_canceled() {
@@ -86,76 +93,41 @@ fn Watcher.take_in_list(edit self) -> NewList? {
   }
 }
 
-// Returns what's in the folder of each branch that's online.
 fn Watcher.look_at_branches(edit self) -> Map<Text, Sighting> {
-  @contacts = Map.of(@ledger.branches(), name => (name, @contacts.get(name) else Contact.new()))
-  var sightings = Map<Text, Sighting>()
-  for name, edit contact in @contacts {
-    each = Branch(@settings.branches, name)
-    sighting = each.look() catch e {
-      contact.mark_failed(:offline(e.unquoted()))
-      continue
-    }
+  sightings = @fleet.look(@ledger.branches())
 
-    contact.mark_seen(sighting.held)
-    sightings[name] = sighting
-    if @wakeups.watch(:receipts(name), each.receipts_folder()) { @pause = 0s }
+  // Adding a watch would block on a hung mount, so it's only done for a branch that just answered.
+  for name, _ in sightings {
+    if @wakeups.watch(:receipts(name), @fleet.branch(name).receipts_folder()) { @pause = 0s }
   }
 
   sightings
 }
 
 fn Watcher.decide_and_deliver(edit self, new_list: NewList?, sightings: Map<Text, Sighting>) {
-  latest = @ledger.latest()
-  @ledger = @settings.office.change_ledger(
+  decided = @settings.office.change_ledger(
     if @has_saved { @ledger } else { none },
-    (edit changed) => {
-      // Every receipt is in before a wave opens, so a rejection wins over acceptances beside it.
-      for _, sighting in sightings {
-        for receipt in sighting.receipts { changed.record(receipt) }
-      }
-
-      if new_list is some(list) { changed.add(list.checksum, list.plan, Clock.now()) }
-
-      changed.widen()
-    },
+    (edit saved) => decide(edit saved, new_list, sightings),
   )
-  @has_saved = true
 
   // A new version's plan may name branches that this round didn't look at.
-  if @ledger.latest() != latest { @pause = 0s }
-
-  for name, sighting in sightings {
-    held = @serve(name, sighting) catch e {
-      @contacts[name].mark_failed(:not_updated("{e}"))
-      continue
-    }
-
-    @contacts[name].mark_up_to_date(held)
-  }
+  if decided.latest() != @ledger.latest() { @pause = 0s }
+  (@ledger, @has_saved) = (decided, true)
+  @fleet.serve(@ledger, sightings, @settings.office)
 }
 
-// Returns the version that the branch then has.
-fn Watcher.serve(self, name: Str, sighting: Sighting) -> Version? {
-  target = Branch(@settings.branches, name)
-  match @ledger.due(name, sighting.held) {
-    :list(due) => {
-      if sighting.held != due or not sighting.has_held_list {
-        target.deliver(due, @settings.office.stored_list(due.checksum))
-      }
-
-      due
-    }
-    :no_list => {
-      if sighting.held is not none { target.take_list_away() }
-      none
-    }
-    :as_it_is => sighting.held
+// Widening comes last, so a rejection or a newer list wins over acceptances in the same round.
+fn decide(edit saved: Ledger, new_list: NewList?, sightings: Map<Text, Sighting>) {
+  for _, sighting in sightings {
+    for receipt in sighting.receipts { saved.record(receipt) }
   }
+
+  if new_list is some(list) { saved.add(list.checksum, list.plan, Clock.now()) }
+  saved.widen()
 }
 
 fn Watcher.report(edit self, problems: [Text]) {
-  status = Status { ledger: @ledger, contacts: @contacts, problems }
+  status = Status { ledger: @ledger, contacts: @fleet.contacts, problems }
   var headlines = status.headlines()
   @settings.office.save_status(status.page(Clock.now())) catch e { headlines.add("{e}") }
   for line in headlines {

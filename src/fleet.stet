@@ -1,0 +1,125 @@
+// Visits all of the branches' folders side by side. Each may be a network mount that has hung, so
+// other threads make the calls, and every visit has a time limit.
+import cores
+import io
+import tasks
+import ./branch { Branch, Sighting }
+import ./contact { Contact }
+import ./ledger { Ledger }
+import ./office { Office }
+import ./version { Checksum, Version }
+
+// A visit has a few files open, and this keeps them all well within the usual limit of 1,024.
+const max_visits = 64
+
+pub data Timeouts { look: Duration, copy_list: Duration }
+
+pub type Fleet {
+  folder: Path,
+  timeouts: Timeouts,
+  pub readonly contacts: Map<Text, Contact> = Map(),
+}
+
+// A change to one branch's folder. Its list is to be taken away if `due` is none.
+data Errand { name: Text, due: Version? }
+
+type Outcome<T> = done(T) | failed(reason: Text) | no_answer
+
+pub fn Fleet.new(folder: Path, timeouts: Timeouts) -> Fleet { Fleet { folder, timeouts } }
+
+pub fn Fleet.branch(self, name: Str) -> Branch { Branch(@folder, name) }
+
+// Returns what's in the folder of each of these branches that's online.
+pub fn Fleet.look(edit self, names: [Text]) -> Map<Text, Sighting> {
+  @contacts = Map.of(names, name => (name, @contacts.get(name) else Contact.new()))
+  asked = names.filter(name => @contacts[name].may_be_visited(Clock.monotonic()))
+  outcomes = tasks.map(asked, max_tasks: max_visits, name => {
+    target = @branch(name)
+    visit(@timeouts.look, () => target.look())
+  })
+
+  var sightings = Map<Text, Sighting>()
+  for index, outcome in take outcomes {
+    edit contact = @contacts[asked[index]]
+    match take outcome {
+      :done(sighting) => {
+        contact.mark_seen(sighting.held)
+        sightings[asked[index]] = sighting
+      }
+      :failed(reason) => contact.mark_failed(:offline(reason))
+      :no_answer => contact.mark_hung(Clock.monotonic())
+    }
+  }
+
+  sightings
+}
+
+// Gives each branch that was seen the list that it's due.
+pub fn Fleet.serve(edit self, saved: Ledger, sightings: Map<Text, Sighting>, source: Office) {
+  var errands = List<Errand>()
+  for name, sighting in sightings {
+    if errand_for(name, sighting, saved) is some(errand) {
+      errands.push(errand)
+    } else {
+      @contacts[name].mark_up_to_date(sighting.held)
+    }
+  }
+
+  @run_errands(errands, source)
+}
+
+fn errand_for(name: Str, sighting: Sighting, saved: Ledger) -> Errand? {
+  match saved.due(name, sighting.held) {
+    :list(due) if sighting.held != due or not sighting.has_held_list => Errand { name, due }
+    :no_list if sighting.held is not none => Errand { name, due: none }
+    :list(_) | :no_list | :as_it_is => none
+  }
+}
+
+// A list from the head office's archive, or why it couldn't be read.
+type Stored = found(prices: List<u8>) | lost(reason: Text)
+
+fn Fleet.run_errands(edit self, errands: [Errand], source: Office) {
+  var lists = Map<Checksum, Stored>()
+  for due in errands.filter_map(errand => errand.due) {
+    if lists.has(due.checksum) { continue }
+    lists[due.checksum] = Stored.found(source.stored_list(due.checksum)) catch e { :lost("{e}") }
+  }
+
+  outcomes = tasks.map(errands, max_tasks: max_visits, errand => @run_errand(errand, lists))
+  for index, errand in errands {
+    edit contact = @contacts[errand.name]
+    match outcomes[index] {
+      :done(held) => contact.mark_up_to_date(held)
+      :failed(reason) => contact.mark_failed(:not_updated(reason))
+      :no_answer => contact.mark_hung(Clock.monotonic())
+    }
+  }
+}
+
+// The outcome has the version that the branch then holds.
+fn Fleet.run_errand(self, errand: Errand, lists: Map<Checksum, Stored>) -> Outcome<Version?> {
+  target = @branch(errand.name)
+  due = errand.due else return visit(@timeouts.look, () => {
+    target.take_list_away()
+    errand.due
+  })
+
+  match lists[due.checksum] {
+    :lost(reason) => :failed(reason)
+    :found(prices) => visit(@timeouts.copy_list, () => {
+      target.deliver(due, prices)
+      errand.due
+    })
+  }
+}
+
+// A call that's given up on may still take effect later. The next look finds that, and mends it.
+fn visit<T: Owned>(limit: Duration, work: concurrent fn() -> T fails io.Error) -> Outcome<T> {
+  Outcome.done(tasks.limit_waits(limit, () => cores.without_blocking(work))) catch e {
+    match e {
+      cores.Interrupted(_) => :no_answer
+      io.Error(cause) => :failed(cause.unquoted())
+    }
+  }
+}
