@@ -54,18 +54,34 @@ pub fn Fleet.look(edit self, names: [Text]) -> Map<Text, Sighting> {
   sightings
 }
 
-// Gives each branch that was seen the list that it's due.
-pub fn Fleet.serve(edit self, saved: Ledger, sightings: Map<Text, Sighting>, source: Office) {
-  var errands = List<Errand>()
+// Gives each branch that was seen the list that it's due. Returns false if some have to wait.
+//
+// A wide wave gets its list one batch in each round, so that an early rejection can stop the rest.
+// Restoring a branch never waits. Nor does a retry, or those that keep failing could fill the
+// batch.
+pub fn Fleet.serve(
+  edit self,
+  saved: Ledger,
+  sightings: Map<Text, Sighting>,
+  source: Office,
+) -> Bool {
+  var urgent = List<Errand>(), routine = List<Errand>()
   for name, sighting in sightings {
-    if errand_for(name, sighting, saved) is some(errand) {
-      errands.push(errand)
-    } else {
+    errand = errand_for(name, sighting, saved) else {
       @contacts[name].mark_up_to_date(sighting.held)
+      continue
+    }
+
+    is_newer = (errand.due?.number else 0) > (sighting.held?.number else 0)
+    if is_newer and @contacts[name].trouble is none {
+      routine.push(errand)
+    } else {
+      urgent.push(errand)
     }
   }
 
-  @run_errands(errands, source)
+  @run_errands(urgent + routine.first_items(max_visits), source)
+  routine.size <= max_visits
 }
 
 fn errand_for(name: Str, sighting: Sighting, saved: Ledger) -> Errand? {

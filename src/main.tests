@@ -1,5 +1,6 @@
 // These tests run the real main on a simulated machine.
 import io
+import json
 import server/scenarios {
   CommandResult, main_host, read_file, remove_file, run_command, wait, write_file,
 }
@@ -225,5 +226,24 @@ test "the status file shows who has which version, and the log says each thing o
       """
     expect process.stderr().count("version 2: halted by rejections") == 1
     expect process.stderr().count("e: offline") == 1
+  })
+}
+
+test "a wide wave goes out in batches, and an early rejection stops the rest" {
+  with_chain(() => {
+    shops = List.filled_by(70, index => "shop{index}")
+    for shop in shops { bring_online(shop) }
+    plan = `{"waves": [{"branches": SHOPS, "required": 70}]}`.replace("SHOPS", json.encode(shops))
+    write_file("office/waves.json", plan)
+    _ = start_watcher("--poll 1h")
+    save_list("A")
+    wait(5s)
+    expect shops.all(shop => held_label(shop) == label(1, "A"))
+
+    save_list("B")
+    while held_label("shop0") != label(2, "B") { wait(20ms) }
+    reject("shop0")
+    wait(5s)
+    expect shops.count(shop => held_label(shop) == label(2, "B")) == 63
   })
 }

@@ -113,7 +113,7 @@ fn Watcher.decide_and_deliver(edit self, new_list: NewList?, sightings: Map<Text
   // A new version's plan may name branches that this round didn't look at.
   if decided.latest() != @ledger.latest() { @pause = 0s }
   (@ledger, @has_saved) = (decided, true)
-  @fleet.serve(@ledger, sightings, @settings.office)
+  if not @fleet.serve(@ledger, sightings, @settings.office) { @pause = 0s }
 }
 
 // Widening comes last, so a rejection or a newer list wins over acceptances in the same round.
