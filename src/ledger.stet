@@ -4,9 +4,16 @@ import ./plan { Plan }
 import ./rollout { Order, Receipt, Rollout }
 import ./version { Checksum, Version }
 
-// The rollouts are in the order that their lists were saved.
-pub type Ledger { pub readonly rollouts: List<Rollout> }
-  claim every index, each in @rollouts { each.version.number == index + 1 }
+pub type Ledger {
+  // These are in the order that their lists were saved.
+  pub readonly rollouts: List<Rollout>,
+  // How many earlier rollouts have been dropped, so that the ledger doesn't grow forever.
+  pub readonly retired: Size,
+  // Each branch's last good list among those.
+  fallbacks: Map<Text, Version>,
+}
+  claim every index, each in @rollouts { each.version.number == @retired + index + 1 }
+  claim every _, fallback in @fallbacks { fallback.number <= @retired }
 
 pub Ledger is Json { is_saved = true }
 
@@ -22,7 +29,7 @@ pub table Refusal | message: Str {
   not_latest      | "isn't the newest, so it can't be reissued"
 }
 
-pub fn Ledger.new() -> Ledger { Ledger { rollouts: [] } }
+pub fn Ledger.new() -> Ledger { Ledger { rollouts: [], retired: 0, fallbacks: Map() } }
 
 pub fn Ledger.latest(self) -> Version? { @rollouts.last()?.version }
 
@@ -44,7 +51,9 @@ pub fn Ledger.add(edit self, checksum: Checksum, plan: Plan, now: Moment) {
   claim identical(@rollouts[..@rollouts.size - 1], old @rollouts)
   claim @rollouts.last() is some(added) and added.open_waves == 1 and added.accepted.is_empty()
 
-  @rollouts.push(Rollout.new(Version { number: @rollouts.size + 1, checksum }, plan, now))
+  @rollouts.push(
+    Rollout.new(Version { number: @retired + @rollouts.size + 1, checksum }, plan, now)
+  )
 }
 
 pub fn Ledger.record(edit self, receipt: Receipt) {
@@ -71,7 +80,7 @@ pub fn Ledger.reissue(edit self, number: version.Number, plan: Plan, now: Moment
 }
 
 fn Ledger.index_of(self, number: version.Number) -> Int? {
-  if number <= @rollouts.size { number - 1 } else { none }
+  if @retired < number <= @retired + @rollouts.size { number - @retired - 1 } else { none }
 }
 
 pub fn Ledger.widen(edit self) {
@@ -80,6 +89,35 @@ pub fn Ledger.widen(edit self) {
   claim every index in 0..@rollouts.size - 1 { identical(@rollouts[index], (old @rollouts)[index]) }
 
   if not @rollouts.is_empty() { @rollouts[@rollouts.size - 1].widen() }
+}
+
+// Drops each rollout that's older than the last `keep` good lists to have reached every wave.
+pub fn Ledger.retire(edit self, keep: plan.Count) {
+  while @rollouts.size > 1 and @rollouts[1..].count(each => each.went_everywhere()) >= keep {
+    @retire_oldest()
+  }
+}
+
+fn Ledger.retire_oldest(edit self) {
+  require not @rollouts.is_empty()
+
+  // No branch's last good list changes.
+  claim every branch: Text { @last_good(branch) == (old self).last_good(branch) }
+  claim identical(@rollouts, (old @rollouts)[1..])
+
+  oldest = @rollouts.remove(0)
+  @retired += 1
+  for branch in oldest.accepted {
+    if not oldest.is_bad_for(branch) { @fallbacks[branch] = oldest.version }
+  }
+}
+
+// The lists that a branch could still be given.
+pub fn Ledger.checksums(self) -> Set<Text> {
+  var needed = Set<Text>()
+  for each in @rollouts { needed.add(each.version.checksum) }
+  for _, fallback in @fallbacks { needed.add(fallback.checksum) }
+  needed
 }
 
 // Returns the newest list that the branch accepted, and that's still good for it.
@@ -91,15 +129,11 @@ pub fn Ledger.last_good(self, branch: Str) -> Version? {
     }
   }
 
-  claim if result is some(found) {
-    any each in @rollouts { each.version == found and is_safe(each, branch) }
-  }
+  claim (any each in @rollouts { each.version == result and is_safe(each, branch) })
+    or (result == @fallbacks.get(branch) and every each in @rollouts { not is_safe(each, branch) })
 
-  claim if result is none {
-    every each in @rollouts { not is_safe(each, branch) }
-  }
-
-  @rollouts.last_where(each => each.accepted.has(branch) and not each.is_bad_for(branch))?.version
+  newest = @rollouts.last_where(each => each.accepted.has(branch) and not each.is_bad_for(branch))
+  newest?.version else @fallbacks.get(branch)
 }
 
 // Works out a branch's list afresh from the receipts, so nothing has to be remembered for a branch
@@ -129,9 +163,7 @@ pub fn Ledger.due(self, branch: Str, held: Version?) -> Due {
   }
 
   // A branch that accepted a good list is never left without one.
-  claim if result is not :list(_) {
-    every each in @rollouts { not is_safe(each, branch) }
-  }
+  claim if @last_good(branch) is not none { result is :list(_) }
 
   // The newest list is due at every branch that it reaches, while nothing is wrong with it.
   claim if @rollouts.last() is some(newest) and newest.state is :active {
@@ -140,9 +172,13 @@ pub fn Ledger.due(self, branch: Str, held: Version?) -> Due {
     }
   }
 
-  deciding = @rollouts.last_where(each => @decides(each, branch, held)) else return :as_it_is
-  if not deciding.is_bad_for(branch) { return :list(deciding.version) }
-  if @last_good(branch) is some(good) { :list(good) } else { :no_list }
+  deciding = @rollouts.last_where(each => @decides(each, branch, held))
+  if deciding is some(each) and not each.is_bad_for(branch) { return :list(each.version) }
+  if @last_good(branch) is some(good) { return :list(good) }
+
+  // A retired list that the branch never accepted may be one that was rolled back.
+  holds_retired_list = held is some(named) and named.number <= @retired
+  if deciding is not none or holds_retired_list { :no_list } else { :as_it_is }
 }
 
 // A list that stopped spreading before it got to the branch is passed over.

@@ -102,3 +102,30 @@ test "a list that was overtaken partway goes to no new branch" {
   expect ledger.due("d", numbered(2)) == :list(numbered(2))
   expect ledger.due("e", numbered(1)) == :list(numbered(1))
 }
+
+test "a branch that's long been away still has its last good list, after that's retired" {
+  var ledger = with_first_list_everywhere()
+  for number in 2..=5 {
+    ledger.save_list()
+    ledger.hear(number, :accepted, "a b d e f")
+    ledger.retire(2)
+  }
+
+  expect ledger.retired == 3 and ledger.picture() == "5 5 5 5 5 5"
+  ledger.obey(:roll_back, 5)
+  expect ledger.picture() == "4 4 1 4 4 4"
+  ledger.obey(:roll_back, 4)
+  expect ledger.picture() == "3 3 1 3 3 3"
+  expect ledger.obey(:roll_back, 3) fails Refusal.unknown_version
+}
+
+test "a branch doesn't keep a list that was rolled back and retired while it was away" {
+  var ledger = Ledger.new()
+  ledger.save_list()
+  ledger.obey(:roll_back, 1)
+  ledger.save_list()
+  ledger.hear(2, :accepted, "a b d")
+  ledger.obey(:halt, 2)
+  ledger.retire(1)
+  expect ledger.retired == 1 and ledger.due("c", numbered(1)) == :no_list
+}

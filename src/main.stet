@@ -5,29 +5,31 @@ import system
 import ./fleet { Timeouts }
 import ./ledger { Ledger }
 import ./office { Office }
+import ./plan
 import ./version { Number }
 import ./watcher
 
 // Releases each saved price list to the branches' folders, in widening waves.
 type Command =
-  | watch(office: cli.File, branches: cli.File, Timing)  // release lists until stopped
+  | watch(office: cli.File, branches: cli.File, WatchOptions)  // release lists until stopped
   | check(office: cli.File)  // check the plan in waves.json, and describe it
   | halt(office: cli.File, version: Number)  // send a version to no more branches
   | resume(office: cli.File, version: Number)  // let a halted version go on
   | rollback(office: cli.File, version: Number)  // give its branches their last good lists
   | reissue(office: cli.File, version: Number)  // start the newest list again, on today's plan
 
-data Timing {
+data WatchOptions {
   poll: Period = 5s,          // how often to look at every folder
   settle: Period = 2s,        // how long prices.csv has to stay the same to count as saved
   look_timeout: Period = 5s,  // how long a branch's folder has to answer
   copy_timeout: Period = 2m,  // how long it may take to copy a list to a branch
+  keep: plan.Count = 20,      // how many fully released lists can still be rolled back
 }
 
 type Period = Duration where it > 0s, "has to be longer than 0s"
 
 Command is cli.Cli
-Timing is cli.Cli
+WatchOptions is cli.Cli
 
 fn office_at(folder: cli.File) -> Office { Office { folder: folder.path() } }
 
@@ -40,12 +42,13 @@ fn amend(folder: cli.File, number: Number, change: fn(edit Ledger) fails ledger.
 
 fn run(command: Command) {
   match command {
-    :watch(folder, branches, timing) => watcher.run(watcher.Settings {
+    :watch(folder, branches, options) => watcher.run(watcher.Settings {
       office: office_at(folder),
       branches: branches.path(),
-      poll: timing.poll,
-      settle: timing.settle,
-      timeouts: Timeouts { look: timing.look_timeout, copy_list: timing.copy_timeout },
+      poll: options.poll,
+      settle: options.settle,
+      timeouts: Timeouts { look: options.look_timeout, copy_list: options.copy_timeout },
+      keep: options.keep,
     })
     :check(folder) => io.write_stdout(office_at(folder).read_plan().describe())
     :halt(folder, number) => amend(folder, number, (edit saved) => saved.obey(:halt, number))
@@ -53,8 +56,8 @@ fn run(command: Command) {
     :rollback(folder, number) =>
       amend(folder, number, (edit saved) => saved.obey(:roll_back, number))
     :reissue(folder, number) => {
-      plan = office_at(folder).read_plan()
-      amend(folder, number, (edit saved) => saved.reissue(number, plan, Clock.now()))
+      current_plan = office_at(folder).read_plan()
+      amend(folder, number, (edit saved) => saved.reissue(number, current_plan, Clock.now()))
     }
   }
 }

@@ -247,3 +247,14 @@ test "a wide wave goes out in batches, and an early rejection stops the rest" {
     expect shops.count(shop => held_label(shop) == label(2, "B")) == 63
   })
 }
+
+test "the archive keeps only the lists that a branch could still be given" {
+  with_chain(() => {
+    _ = start_watcher("--poll 1s --keep 1")
+    for prices in ["A", "B", "C"] { release_everywhere(prices) }
+    wait(3s)
+    expect io.list_names("office/state/lists").size == 2
+    expect run_command("rollback office 3").exit_code == 0
+    expect_picture("B B B B B B")
+  })
+}

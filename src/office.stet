@@ -79,6 +79,13 @@ pub fn Office.stored_list(self, checksum: Checksum) -> List<u8> {
   prices
 }
 
+// This also clears away what a save that was killed left there.
+pub fn Office.remove_lists_except(self, needed: Set<Text>) {
+  for name in io.list_names(@archive()) {
+    if not needed.has(name) { io.remove("{@archive()}/{name}", durable: false) }
+  }
+}
+
 fn unreadable(name: Str, cause: json.Error) -> error.Error {
   error.other("{name}: {system.unquoted_line("{cause}")}")
 }

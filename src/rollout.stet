@@ -70,6 +70,8 @@ pub fn Rollout.is_bad_for(self, branch: Str) -> Bool {
 
 pub fn Rollout.is_fully_open(self) -> Bool { @open_waves == @waves.size }
 
+pub fn Rollout.went_everywhere(self) -> Bool { @is_fully_open() and @state is not :rolled_back(_) }
+
 pub fn Rollout.newest_wave(self) -> read Wave { @waves[@open_waves - 1] }
 
 // Counts the wave's branches that accepted the list, and haven't rejected it since.

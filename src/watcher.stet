@@ -18,6 +18,7 @@ pub data Settings {
   poll: Duration,
   settle: Duration,
   timeouts: Timeouts,
+  keep: plan.Count,
 }
 
 type Watcher {
@@ -107,13 +108,17 @@ fn Watcher.look_at_branches(edit self) -> Map<Text, Sighting> {
 fn Watcher.decide_and_deliver(edit self, new_list: NewList?, sightings: Map<Text, Sighting>) {
   decided = @settings.office.change_ledger(
     if @has_saved { @ledger } else { none },
-    (edit saved) => decide(edit saved, new_list, sightings),
+    (edit saved) => {
+      decide(edit saved, new_list, sightings)
+      saved.retire(@settings.keep)
+    },
   )
 
   // A new version's plan may name branches that this round didn't look at.
   if decided.latest() != @ledger.latest() { @pause = 0s }
   (@ledger, @has_saved) = (decided, true)
   if not @fleet.serve(@ledger, sightings, @settings.office) { @pause = 0s }
+  @settings.office.remove_lists_except(@ledger.checksums())
 }
 
 // Widening comes last, so a rejection or a newer list wins over acceptances in the same round.
