@@ -4,6 +4,7 @@
 //     lists/LABEL.csv           that list
 //     receipts/LABEL.accepted   written by the branch
 //     receipts/LABEL.rejected   written by the branch, with its reason on the first line
+import file_trees
 import io
 import printf
 import ./rollout { Receipt, Verdict }
@@ -52,13 +53,49 @@ pub fn Branch.deliver(self, due: Version, prices: [u8]) {
 
 pub fn Branch.take_list_away(self) { io.Folder.open_to_edit(@folder).remove(pointer_name) }
 
+// Removes the lists that aren't in `keep`, and their receipts once the ledger has retired them.
+// Files with other names are the branch's own.
+pub fn Branch.tidy(self, keep: [Version], retired: Size) {
+  folder = io.Folder.open_to_edit(@folder)
+  for name in folder.list_names("lists") {
+    is_stale = split_name(name) is some((named, "csv")) and not keep.has(named)
+    if is_stale or file_trees.is_unfinished(name) { folder.remove("lists/{name}", durable: false) }
+  }
+
+  for name in folder.list_names("receipts") {
+    (named, "accepted" | "rejected") = (split_name(name) else continue) else continue
+    if named.number <= retired and not keep.has(named) {
+      folder.remove("receipts/{name}", durable: false)
+    }
+  }
+}
+
+// Splits a name such as LABEL.csv.
+fn split_name(file_name: Str) -> (Version, Str)? {
+  (label, ending) = file_name.cut_last('.')
+  (try Version.from_label(label), try ending)
+}
+
 fn list_path(list: Version) -> Text { "lists/{list.label()}.csv" }
 
 fn place_list(folder: io.Folder, due: Version, prices: [u8]) {
-  claim if succeeds { io.Folder.save returned _ }
+  claim if succeeds { io.Folder.save returned _ or holds_exactly returned true }
 
+  // A rollback usually finds its list still there, so it needs no room for another copy.
+  if holds_exactly(folder, list_path(due), prices) { return folder.sync("lists") }
   folder.make_folders("lists")
   folder.save(list_path(due), prices)
+}
+
+fn holds_exactly(folder: io.Folder, path: Str, prices: [u8]) -> Bool {
+  if folder.stat(path)?.size != prices.size { return false }
+  var at = 0, is_same = true
+  folder.open(path).read_with(piece => {
+    is_same = is_same and prices.slice(at, at + piece.size) == piece
+    at += piece.size
+  })
+
+  is_same and at == prices.size
 }
 
 fn point_to(folder: io.Folder, due: Version) { folder.save(pointer_name, "{due.label()}\n") }
@@ -75,8 +112,7 @@ fn read_pointer(folder: io.Folder) -> Version? {
 
 // Returns none for any other file, such as a receipt that still has a temporary name.
 fn Branch.read_receipt(self, folder: io.Folder, file_name: Str) -> Receipt? {
-  (label, some(ending)) = file_name.cut_last('.') else return none
-  named = try Version.from_label(label)
+  (named, ending) = try split_name(file_name)
   verdict: Verdict = match ending {
     "accepted" => :accepted
     "rejected" => :rejected(read_reason(folder, "receipts/{file_name}"))

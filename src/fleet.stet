@@ -21,7 +21,7 @@ pub type Fleet {
 }
 
 // A change to one branch's folder. Its list is to be taken away if `due` is none.
-data Errand { name: Text, due: Version? }
+data Errand { name: Text, held: Version?, due: Version? }
 
 type Outcome<T> = done(T) | failed(reason: Text) | no_answer
 
@@ -72,7 +72,7 @@ pub fn Fleet.serve(
       continue
     }
 
-    is_newer = (errand.due?.number else 0) > (sighting.held?.number else 0)
+    is_newer = (errand.due?.number else 0) > (errand.held?.number else 0)
     if is_newer and @contacts[name].trouble is none {
       routine.push(errand)
     } else {
@@ -80,14 +80,15 @@ pub fn Fleet.serve(
     }
   }
 
-  @run_errands(urgent + routine.first_items(max_visits), source)
+  @run_errands(urgent + routine.first_items(max_visits), saved, source)
   routine.size <= max_visits
 }
 
 fn errand_for(name: Str, sighting: Sighting, saved: Ledger) -> Errand? {
-  match saved.due(name, sighting.held) {
-    :list(due) if sighting.held != due or not sighting.has_held_list => Errand { name, due }
-    :no_list if sighting.held is not none => Errand { name, due: none }
+  held = sighting.held
+  match saved.due(name, held) {
+    :list(due) if held != due or not sighting.has_held_list => Errand { name, held, due }
+    :no_list if held is not none => Errand { name, held, due: none }
     :list(_) | :no_list | :as_it_is => none
   }
 }
@@ -95,14 +96,14 @@ fn errand_for(name: Str, sighting: Sighting, saved: Ledger) -> Errand? {
 // A list from the head office's archive, or why it couldn't be read.
 type Stored = found(prices: List<u8>) | lost(reason: Text)
 
-fn Fleet.run_errands(edit self, errands: [Errand], source: Office) {
+fn Fleet.run_errands(edit self, errands: [Errand], saved: Ledger, source: Office) {
   var lists = Map<Checksum, Stored>()
   for due in errands.filter_map(errand => errand.due) {
     if lists.has(due.checksum) { continue }
     lists[due.checksum] = Stored.found(source.stored_list(due.checksum)) catch e { :lost("{e}") }
   }
 
-  outcomes = tasks.map(errands, max_tasks: max_visits, errand => @run_errand(errand, lists))
+  outcomes = tasks.map(errands, max_tasks: max_visits, errand => @run_errand(errand, saved, lists))
   for index, errand in errands {
     edit contact = @contacts[errand.name]
     match outcomes[index] {
@@ -114,17 +115,26 @@ fn Fleet.run_errands(edit self, errands: [Errand], source: Office) {
 }
 
 // The outcome has the version that the branch then holds.
-fn Fleet.run_errand(self, errand: Errand, lists: Map<Checksum, Stored>) -> Outcome<Version?> {
+fn Fleet.run_errand(
+  self,
+  errand: Errand,
+  saved: Ledger,
+  lists: Map<Checksum, Stored>,
+) -> Outcome<Version?> {
   target = @branch(errand.name)
   due = errand.due else return visit(@timeouts.look, () => {
     target.take_list_away()
     errand.due
   })
 
+  // The branch's system may still be reading the list that it held.
+  keep = [errand.due, errand.held, saved.last_good(errand.name)].filter_map(each => each)
+  retired = saved.retired
   match lists[due.checksum] {
     :lost(reason) => :failed(reason)
     :found(prices) => visit(@timeouts.copy_list, () => {
       target.deliver(due, prices)
+      target.tidy(keep, retired) catch e { Log.line("{errand.name}: can't remove old files: {e}") }
       errand.due
     })
   }

@@ -258,3 +258,29 @@ test "the archive keeps only the lists that a branch could still be given" {
     expect_picture("B B B B B B")
   })
 }
+
+test "a branch's old lists and receipts are removed, and its own files aren't" {
+  with_chain(() => {
+    _ = start_watcher("--poll 1s --keep 1")
+    write_file("branches/a/lists/own.csv", "")
+    for prices in ["A", "B", "C", "D"] { release_everywhere(prices) }
+    expect io.list_names("branches/a/lists")
+      == ["{label(3, "C")}.csv", "{label(4, "D")}.csv", "own.csv"]
+    expect io.list_names("branches/a/receipts")
+      == [".keep", "{label(3, "C")}.accepted", "{label(4, "D")}.accepted"]
+  })
+}
+
+test "a rollback uses the branch's own copy of a list only if that's intact" {
+  with_chain(() => {
+    _ = start_watcher()
+    release_everywhere("AA")
+    save_list("BB")
+    expect_picture("BB BB BB AA AA AA")
+    write_file("branches/a/lists/{label(1, "AA")}.csv", each("AX", "A", "AAA"))
+    intact = io.stat("branches/b/lists/{label(1, "AA")}.csv")
+    reject("a b")
+    expect_picture("AA AA AA AA AA AA")
+    expect io.stat("branches/b/lists/{label(1, "AA")}.csv") == intact
+  })
+}
