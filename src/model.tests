@@ -1,0 +1,159 @@
+// Plays random histories against the ledger, and against a model that keeps every receipt and
+// recounts them whenever it's asked.
+import ./ledger { Ledger }
+import ./plan { Plan, Wave }
+import ./rollout { Order, Receipt, Verdict }
+import ./version { Version }
+
+table Shop | wave: Int {
+  a        | 0
+  b        | 0
+  c        | 0
+  d        | 1
+  e        | 1
+  f        | 2
+}
+
+const required: List<Int> = [2, 1, 1]
+
+// How many versions before the newest one.
+type Age = Int where 0 <= it <= 3
+
+type Step =
+  | save
+  | accept(Shop)
+  | all_accept
+  | reject(Shop)
+  | late_receipt(Shop, Age, is_accepted: Bool)
+  | go_offline_or_return(Shop)
+  | order(Order, Age)
+
+data Model {
+  saves: Int = 0,
+  acceptances: Set<(Shop, Int)> = Set(),
+  rejections: Set<(Shop, Int)> = Set(),
+  ordered_back: Set<Int> = Set(),
+  halted: Set<Int> = Set(),
+  // Each shop with each version that it was ever given.
+  given: Set<(Shop, Int)> = Set(),
+  held: Map<Shop, Int> = Map(),
+  offline: Set<Shop> = Set(),
+}
+
+fn count_in_wave(receipts: Set<(Shop, Int)>, wave: Int, number: Int) -> Int {
+  Shop.all.count(shop => shop.wave == wave and receipts.has((shop, number)))
+}
+
+fn Model.is_rolled_back(self, number: Int) -> Bool {
+  @ordered_back.has(number) or [0, 1, 2].any(wave => count_in_wave(@rejections, wave, number) >= 2)
+}
+
+fn Model.is_good(self, shop: Shop, number: Int) -> Bool {
+  not @is_rolled_back(number) and not @rejections.has((shop, number))
+}
+
+fn Model.last_good(self, shop: Shop) -> Int? {
+  for number in reverse 1..=@saves {
+    if @acceptances.has((shop, number)) and @is_good(shop, number) { return number }
+  }
+
+  none
+}
+
+fn Model.has_passed_waves_before(self, shop: Shop, number: Int) -> Bool {
+  every wave in 0..shop.wave { count_in_wave(@acceptances, wave, number) >= required[wave] }
+}
+
+// Every list has the same prices, so only the numbers tell them apart.
+fn numbered(number: Int) -> Version { Version { number, checksum: "0123456789abcdef" } }
+
+fn Model.answer(edit self, edit real: Ledger, shop: Shop, number: Int, is_accepted: Bool) {
+  if not @given.has((shop, number)) or @offline.has(shop) or number <= real.retired { return }
+  verdict: Verdict = if is_accepted { :accepted } else { :rejected("no") }
+  real.record(Receipt { branch: shop.name, version: numbered(number), verdict })
+  if is_accepted {
+    @acceptances.add((shop, number))
+  } else if @rejections.add((shop, number)) {
+    @halted.add(number)
+  }
+}
+
+fn Model.play(edit self, edit real: Ledger, step: Step) {
+  match step {
+    :save => {
+      @saves += 1
+      waves = List.filled_by(3, wave => Wave {
+        branches: Set.of(Shop.all.filter(shop => shop.wave == wave).map(shop => Text(shop.name))),
+        required: required[wave],
+      })
+
+      real.add(numbered(1).checksum, Plan { waves }, Moment.epoch())
+    }
+    :accept(shop) => @answer(edit real, shop, @held.get(shop) else 0, true)
+    :all_accept => for shop in Shop.all { @answer(edit real, shop, @held.get(shop) else 0, true) }
+    :reject(shop) => @answer(edit real, shop, @held.get(shop) else 0, false)
+    :late_receipt(shop, age, is_accepted) => @answer(edit real, shop, @saves - age, is_accepted)
+    :go_offline_or_return(shop) => if not @offline.add(shop) { @offline.swap_remove(shop) }
+    :order(order, age) => {
+      number = @saves - age
+      if number <= real.retired or @is_rolled_back(number) { return }
+      real.obey(order, number)
+      match order {
+        :halt => @halted.add(number)
+        :resume => @halted.swap_remove(number)
+        :roll_back => @ordered_back.add(number)
+      }
+    }
+  }
+}
+
+// Gives the shop what the ledger says, and checks that against the rules.
+fn Model.serve(edit self, real: Ledger, shop: Shop) {
+  before = @held.get(shop)
+  after: Int? = match real.due(shop.name, before.map(number => numbered(number))) {
+    :list(due) => due.number
+    :no_list => none
+    :as_it_is => before
+  }
+
+  // Either it has its last good list, or one that's newer and has passed the earlier waves.
+  expect real.last_good(shop.name)?.number == @last_good(shop)
+  if after != @last_good(shop) {
+    number = after else panic("a shop that accepted a good list was left with none")
+    expect number > (@last_good(shop) else 0)
+    expect @is_good(shop, number) and @has_passed_waves_before(shop, number)
+    expect after == before or not @halted.has(number)
+
+    // Going back is only ever to the last good list.
+    expect number >= (before else 0)
+  }
+
+  // The newest list isn't held back without a reason.
+  is_healthy = not @halted.has(@saves) and Shop.all.all(each => @is_good(each, @saves))
+  if is_healthy and @has_passed_waves_before(shop, @saves) { expect after == @saves }
+
+  if after is some(number) {
+    @held[shop] = number
+    @given.add((shop, number))
+  } else {
+    @held.swap_remove(shop)
+  }
+}
+
+type Keep = Int where 1 <= it <= 4
+
+test "whatever happens, each branch has a list that the rules allow" (
+  steps: List<Step>,
+  keep: Keep,
+) {
+  var model = Model {}, real = Ledger.new()
+  start: List<Step> = [:save, :all_accept]
+  for step in start + steps {
+    model.play(edit real, step)
+    real.widen()
+    real.retire(keep)
+    for shop in Shop.all {
+      if not model.offline.has(shop) { model.serve(real, shop) }
+    }
+  }
+}
