@@ -1,12 +1,14 @@
 // The real watcher on a simulated machine, with folders and disks that fail.
 import file_details
 import io
+import tasks
 import server/scenarios {
-  becomes_true, main_host, read_file, remove_file, set_disk_fault, wait, write_file,
+  HostProcess, becomes_true, main_host, power_loss, read_file, remove_file, run_command,
+  set_disk_fault, wait, write_file,
 }
 import ./chain {
-  accept, bring_online, expect_picture, picture, reject, release_everywhere, save_list,
-  start_watcher, status, with_chain,
+  held_label, label, accept, bring_online, expect_picture, picture, reject, release_everywhere,
+  save_list, start_watcher, status, with_chain,
 }
 
 import ./version
@@ -65,5 +67,105 @@ test "a list that's damaged in the archive isn't delivered" {
     bring_online("b")
     expect_picture("A - A - - -")
     expect status().contains("is damaged")
+  })
+}
+
+// Whatever state the watcher was left in, this leaves exactly one running.
+fn restart(process: HostProcess) {
+  process.signal(:kill)
+  _ = start_watcher()
+}
+
+fn expect_only(allowed: [Str]) { expect picture().words().all(prices => allowed.has(prices)) }
+
+// A shorter chain has fewer file operations, so that a fault can be tried at more of them.
+const two_waves = `
+  {"waves": [{"branches": ["a", "b"], "required": 2}, {"branches": ["c"], "required": 1}]}
+  `
+
+fn with_list_at_first_wave(scene: fn(HostProcess)) {
+  with_chain(() => {
+    write_file("office/waves.json", two_waves)
+    process = start_watcher()
+    save_list("old")
+    expect becomes_true(10s, () => picture() == "old old - - - -")
+    scene(process)
+  })
+}
+
+test "whatever fails while a list goes out, it's whole, numbered once and kept to its wave" {
+  with_list_at_first_wave(process => {
+    save_list("new")
+    wait(1500ms)
+    simulate(() => wait(1s))
+    expect_only(["old", "new", "-"])
+
+    restart(process)
+    expect_picture("new new - - - -")
+    expect held_label("a") == label(2, "new") and held_label("b") == label(2, "new")
+  })
+}
+
+test "whatever fails while a wave opens, no receipt is lost" {
+  with_list_at_first_wave(process => {
+    accept("a b")
+    simulate(() => wait(500ms))
+    expect_only(["old", "-"])
+
+    restart(process)
+    expect_picture("old old old - - -")
+  })
+}
+
+test "whatever fails during a rollback, it's finished, and never undone once it has begun" {
+  with_list_at_first_wave(process => {
+    accept("a b")
+    save_list("bad")
+    expect becomes_true(10s, () => picture() == "bad bad old - - -")
+    reject("a b")
+    simulate(() => wait(500ms))
+    expect_only(["old", "bad", "-"])
+
+    // If a branch was restored, the ledger knows why, without the receipts.
+    process.signal(:kill)
+    if picture() != "bad bad old - - -" {
+      for name in ["a", "b"] {
+        remove_file("branches/{name}/receipts/{label(2, "bad")}.rejected")
+      }
+    }
+
+    power_loss()
+    _ = start_watcher()
+    expect_picture("old old old - - -")
+  })
+}
+
+test "an order that races with receipts and a delivery isn't lost" {
+  with_list_at_first_wave(_ => {
+    simulate(only: [], () => {
+      _ = tasks.all(
+        () => {
+          accept("a b")
+          wait(200ms)
+        },
+        () => {
+          wait(50ms)
+          expect run_command("rollback office 1").exit_code == 0
+        },
+      )
+    })
+
+    expect_picture("- - - - - -")
+  })
+}
+
+test "a list that's saved while the disk is full goes out once there's room" {
+  with_list_at_first_wave(_ => {
+    save_list("new")
+    set_disk_fault(:full)
+    wait(10s)
+    expect picture() == "old old - - - -"
+    set_disk_fault(:ok)
+    expect_picture("new new - - - -")
   })
 }
