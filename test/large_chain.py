@@ -1,0 +1,68 @@
+#!/usr/bin/env python3
+"""Takes lists through a large chain with the built program, $PROGRAM, and rolls the last one back.
+
+usage: large_chain.py [BRANCHES [LIST_BYTES [LISTS]]], in an empty folder
+"""
+import json
+import os
+import resource
+import subprocess
+import sys
+import time
+from pathlib import Path
+
+given = [int(argument) for argument in sys.argv[1:]]
+branch_count, list_bytes, list_count = given + [1000, 50_000, 2][len(given):]
+program = os.environ["PROGRAM"]
+names = [f"shop{index}" for index in range(branch_count)]
+waves = [names[:5], names[5:50], names[50:]]
+
+
+def held(name):
+    pointer = Path(f"branches/{name}/current")
+    return pointer.read_text().strip() if pointer.exists() else ""
+
+
+def wait_for_version(branches, number):
+    deadline = time.monotonic() + 300
+    for name in branches:
+        while not held(name).startswith(f"{number}-"):
+            assert watcher.poll() is None, "the watcher ended"
+            assert time.monotonic() < deadline, f"{name} never got version {number}"
+            time.sleep(0.02)
+
+
+def prices(number):
+    return (f"item,{number}\n" * list_bytes)[:list_bytes]
+
+
+for name in names:
+    os.makedirs(f"branches/{name}/receipts")
+os.mkdir("office")
+plan = {"waves": [{"branches": wave, "required": len(wave)} for wave in waves]}
+Path("office/waves.json").write_text(json.dumps(plan))
+
+# This is the usual limit on open files.
+resource.setrlimit(resource.RLIMIT_NOFILE, (1024, 1024))
+command = [program, "watch", "office", "branches", "--settle", "100ms"]
+watcher = subprocess.Popen(command, stderr=open("log", "w"))
+try:
+    for number in range(1, list_count + 1):
+        started = time.monotonic()
+        Path("office/prices.csv").write_text(prices(number))
+        for wave in waves:
+            wait_for_version(wave, number)
+            for name in wave:
+                Path(f"branches/{name}/receipts/{held(name)}.accepted").touch()
+        print(f"list {number} took {time.monotonic() - started:.1f} s")
+
+    started = time.monotonic()
+    subprocess.run([program, "rollback", "office", str(list_count)], check=True)
+    wait_for_version(names, list_count - 1)
+    print(f"the rollback took {time.monotonic() - started:.1f} s")
+    restored = prices(list_count - 1)
+    for name in names:
+        assert Path(f"branches/{name}/lists/{held(name)}.csv").read_text() == restored
+finally:
+    watcher.terminate()
+    watcher.wait()

@@ -1,0 +1,99 @@
+#!/bin/sh
+# Runs the built program, $PROGRAM, with real folders, inotify and signals. It starts in an empty folder.
+set -eu
+
+# wait_for TEST...: waits up to twenty seconds for the test to pass.
+wait_for() {
+  for _ in $(seq 200); do
+    if "$@"; then return; fi
+    sleep 0.1
+  done
+  echo "still not true: $*"
+  cat office/status.txt
+  exit 1
+}
+
+# has BRANCH PRICES
+has() {
+  test -e "branches/$1/current" &&
+    test "$(cat "branches/$1/lists/$(cat "branches/$1/current").csv")" = "$2"
+}
+
+# answer BRANCH accepted|rejected
+answer() { echo "by the test" > "branches/$1/receipts/$(cat "branches/$1/current").$2"; }
+
+# The polls are an hour apart, so every step below depends on inotify.
+start() {
+  "$PROGRAM" watch office branches --poll 1h --settle 200ms 2>> log &
+  watcher=$!
+}
+
+mkdir -p office branches/north/receipts branches/south/receipts "branches/old town/receipts"
+cat > office/waves.json <<'END'
+{"waves": [
+  {"branches": ["north", "south"], "required": 2},
+  {"branches": ["old town", "away"], "required": 1, "roll_back_at": 1}
+]}
+END
+
+start
+trap 'kill $watcher 2> /dev/null || true' EXIT
+wait_for test -e office/status.txt
+if "$PROGRAM" watch office branches; then echo "a second watcher started"; exit 1; fi
+
+# A list that's still open isn't released, though its writer pauses for longer than --settle.
+exec 3> office/prices.csv
+printf 'aspirin,' >&3
+sleep 1
+test ! -e branches/north/current
+echo 3.50 >&3
+exec 3>&-
+wait_for has north aspirin,3.50
+wait_for has south aspirin,3.50
+test "$(cat branches/north/current)" = "1-$(sha256sum office/prices.csv | cut -c1-16)"
+
+answer north accepted
+wait_for grep -q 'wave 1 needs 1 more' office/status.txt
+test ! -e "branches/old town/current"
+answer south accepted
+wait_for has "old town" aspirin,3.50
+answer "old town" accepted
+wait_for grep -q complete office/status.txt
+grep -q '^away .*offline' office/status.txt
+
+# This list arrives by a rename, and is rejected while the watcher is dead.
+echo aspirin,350 > office/next
+mv office/next office/prices.csv
+wait_for has north aspirin,350
+wait_for has south aspirin,350
+answer north accepted
+answer south accepted
+wait_for has "old town" aspirin,350
+kill -KILL $watcher
+wait $watcher || true
+answer "old town" rejected
+start
+for branch in north south "old town"; do wait_for has "$branch" aspirin,3.50; done
+wait_for grep -q 'rejected 2: by the test' office/status.txt
+
+# A pipe in place of a receipt or a pointer can't hang the watcher.
+echo aspirin,3.60 > office/prices.csv
+wait_for has north aspirin,3.60
+wait_for has south aspirin,3.60
+rm "branches/old town/current"
+mkfifo "branches/old town/current" "branches/north/receipts/$(cat branches/north/current).rejected"
+wait_for has north aspirin,3.50
+"$PROGRAM" rollback office 3
+wait_for has south aspirin,3.50
+
+# With nothing to do, it starts no rounds.
+sleep 1
+cp office/status.txt quiet
+sleep 1
+cmp office/status.txt quiet
+
+kill -TERM $watcher
+status=0
+wait $watcher || status=$?
+trap - EXIT
+test $status = 143
