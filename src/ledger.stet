@@ -146,6 +146,10 @@ pub fn Ledger.due(self, branch: Str, held: Version?) -> Due {
     }
   }
 
+  claim if result is :list(sent) {
+    sent == @last_good(branch) or any each in @rollouts { each.version == sent }
+  }
+
   // A halted list goes to no new branch.
   claim if result is :list(sent) {
     every each in @rollouts {

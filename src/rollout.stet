@@ -95,6 +95,14 @@ pub fn Rollout.record(edit self, receipt: Receipt) {
     if branch != receipt.branch { @accepted.has(branch) == (old @accepted).has(branch) }
   }
 
+  claim if receipt.version == @version and (old self).reaches(receipt.branch) {
+    if receipt.verdict is :accepted {
+      @accepted.has(receipt.branch)
+    } else {
+      @rejected.has(receipt.branch)
+    }
+  }
+
   claim if receipt.verdict is :rejected(_) { identical(@accepted, old @accepted) }
 
   if receipt.version != @version or not @reaches(receipt.branch) { return }
