@@ -2,8 +2,7 @@
 // rollout depends on it.
 import ./version { Version }
 
-// Each visit to a hung mount holds up a round and strands a thread, so the pauses between them
-// grow.
+// A folder that answers, but too slowly, holds up each round that visits it. So the pauses grow.
 const first_pause = 30s
 const longest_pause = 5m
 

@@ -33,6 +33,26 @@ test "a hung mount doesn't stop a rollout or a rollback, and is restored when it
   })
 }
 
+test "a mount that stays hung holds up no later round, and is served soon after it answers" {
+  with_chain(() => {
+    _ = start_watcher("--poll 20s --look-timeout 1m")
+    save_list("A")
+    expect_picture("A A A - - -")
+    set_disk_fault(:stalled("branches/c"))
+    wait(2m)
+    save_list("B")
+    expect_picture("B B A - - -")
+    for prices in ["C", "D", "E"] {
+      wait(25s)
+      save_list(prices)
+      expect becomes_true(3s, () => picture() == "{prices} {prices} A - - -")
+    }
+
+    set_disk_fault(:ok)
+    expect_picture("E E E - - -")
+  })
+}
+
 test "a branch that can't be written to is reported, and doesn't stop the others" {
   with_chain(() => {
     _ = start_watcher()

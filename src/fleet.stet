@@ -7,6 +7,7 @@ import ./branch { Branch, Sighting }
 import ./contact { Contact }
 import ./ledger { Ledger }
 import ./office { Office }
+import ./probes { Probes }
 import ./version { Checksum, Version }
 
 // A visit has a few files open, and this keeps them all well within the usual limit of 1,024.
@@ -32,7 +33,10 @@ pub fn Fleet.branch(self, name: Str) -> Branch { Branch(@folder, name) }
 // Returns what's in the folder of each of these branches that's online.
 pub fn Fleet.look(edit self, names: [Text]) -> Map<Text, Sighting> {
   @contacts = Map.of(names, name => (name, @contacts.get(name) else Contact.new()))
-  asked = names.filter(name => @contacts[name].may_be_visited(Clock.monotonic()))
+  asked = names.filter(name => {
+    @contacts[name].may_be_visited(Clock.monotonic()) and not Probes.is_waiting_for(name)
+  })
+
   outcomes = tasks.map(asked, max_tasks: max_visits, name => {
     target = @branch(name)
     visit(@timeouts.look, () => target.look())
@@ -47,7 +51,7 @@ pub fn Fleet.look(edit self, names: [Text]) -> Map<Text, Sighting> {
         sightings[asked[index]] = sighting
       }
       :failed(reason) => contact.mark_failed(:offline(reason))
-      :no_answer => contact.mark_hung(Clock.monotonic())
+      :no_answer => give_up_on(edit contact, asked[index])
     }
   }
 
@@ -109,7 +113,7 @@ fn Fleet.run_errands(edit self, errands: [Errand], saved: Ledger, source: Office
     match outcomes[index] {
       :done(held) => contact.mark_up_to_date(held)
       :failed(reason) => contact.mark_failed(:not_updated(reason))
-      :no_answer => contact.mark_hung(Clock.monotonic())
+      :no_answer => give_up_on(edit contact, errand.name)
     }
   }
 }
@@ -138,6 +142,11 @@ fn Fleet.run_errand(
       errand.due
     })
   }
+}
+
+fn give_up_on(edit contact: Contact, name: Str) {
+  contact.mark_hung(Clock.monotonic())
+  Probes.start(name)
 }
 
 // A call that's given up on may still take effect later. The next look finds that, and mends it.

@@ -8,6 +8,7 @@ import ./intake { Intake }
 import ./ledger { Ledger }
 import ./office { Office }
 import ./plan { Plan }
+import ./probes { ProbeList, Probes }
 import ./status { Status }
 import ./version { Checksum }
 import ./wakeups { Wakeups }
@@ -47,12 +48,18 @@ pub fn run(settings: Settings) {
     fleet: Fleet(settings.branches, settings.timeouts),
   }
 
+  with Probes = ProbeList.new() {
+    tasks.cancel_when(() => watcher.run_rounds(), () => probes.run(settings.branches))
+  }
+}
+
+fn Watcher.run_rounds(edit self) {
   while not tasks.is_canceled() {
-    watcher.pause = settings.poll
-    _ = watcher.wakeups.watch(:office, settings.office.folder)
-    _ = watcher.wakeups.watch(:state, settings.office.state_folder())
-    watcher.round()
-    for change in watcher.wakeups.wait(watcher.pause) { watcher.intake.notice(change) }
+    @pause = @settings.poll
+    _ = @wakeups.watch(:office, @settings.office.folder)
+    _ = @wakeups.watch(:state, @settings.office.state_folder())
+    @round()
+    for change in @wakeups.wait(@pause) { @intake.notice(change) }
   }
 }
 
