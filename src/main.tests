@@ -284,3 +284,20 @@ test "a rollback uses the branch's own copy of a list only if that's intact" {
     expect io.stat("branches/b/lists/{label(1, "AA")}.csv") == intact
   })
 }
+
+test "only a list that was stopped before its last wave is shown as overtaken" {
+  with_chain(offline: "f", () => {
+    _ = start_watcher()
+    save_list("A")
+    expect_picture("A A A - - -")
+    accept("a b")
+    expect_picture("A A A A A -")
+    accept("d")
+    save_list("B")
+    expect_picture("B B B A A -")
+    save_list("C")
+    expect_picture("C C C A A -")
+    expect status().contains("overtaken by a newer list\n1  ")
+    expect status().contains("wave 3 needs 1 more to accept\n\n")
+  })
+}

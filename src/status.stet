@@ -57,7 +57,8 @@ fn Status.stage(self, each: Rollout) -> Text {
     :rolled_back(cause) => "rolled back by {who(cause)}"
     :halted(cause) => "halted by {who(cause)}"
     :active if each.is_fully_open() and missing <= 0 => "complete"
-    :active if each.version != @ledger.latest() => "overtaken by a newer list"
+    :active if not each.is_fully_open() and each.version != @ledger.latest() =>
+      "overtaken by a newer list"
     :active => "wave {each.open_waves} needs {missing} more to accept"
   }
 }
