@@ -8,13 +8,29 @@ The brief leaves these open. Each line gives the answer that the program uses.
 - **Is silence a rejection?** No, since an offline branch looks the same. A wave waits for its acceptances for as long as it takes. So a list that stops a branch's system from writing any receipt stays there until someone rolls it back or saves another.
 - **What does a rollback give a branch that never accepted a good list?** Nothing. The bad list is taken away.
 - **Does a rollback give a branch a good list that it missed while offline?** No, only one that it accepted. It catches up with the next list.
+- **Can late rejections roll back a list that's already everywhere?** Yes. With the default limits, two from any one wave do.
 - **What happens to a rollout when a newer list is saved?** It opens no more waves, even if the newer list is later rolled back. If lists are always saved faster than they roll out, the last waves get none of them.
 
 ## Rules that must always hold
 1. A wave opens only after the required number of branches in the wave before it have accepted that exact version, and no branch gets a list before its wave opens.
 2. A late receipt for an older list never counts toward a newer one.
 3. A rollback gives each branch the last good list that it accepted, even if the branch is offline at the time.
-4. A list that was rolled back is never sent again, nor a list to a branch that rejected it. A halted list goes to no new branch.
+4. A version that was rolled back is never sent again, nor a version to a branch that rejected it. A halted version goes to no new branch.
 5. A branch is never pointed at half a list.
 6. An offline branch doesn't stop the others from being served.
 7. A crash or a power cut loses no receipt and undoes no rollback.
+
+## Other rules
+- prices.csv counts as saved once it has stayed the same for `--settle`, and nobody has it open for writing. A list that's replaced before then, or while the watcher is down, is never released.
+- An empty list isn't released, and nor is one with the same bytes as the newest version, even if that was rolled back. Any other save is a new version that needs its own receipts, and rolling it back leaves earlier versions with the same bytes alone.
+- Each version keeps the plan that it started with. While the plan is invalid, a new list waits and earlier rollouts go on. A branch that's dropped from the plan is served until the last version that names it is retired.
+- A branch that both accepts and rejects a version has rejected it, and gets its last good list at once. Removing a receipt doesn't take it back.
+- After `resume`, the earlier rejections still count toward the limits, but only a new one halts again.
+- A branch that returns gets the newest list that has reached its wave. It skips one that's halted, or that was overtaken before its last wave opened.
+- A wave gets its list 64 branches at a time, and receipts and orders are read between batches. A batch that has been decided on is still delivered after a halt or a rollback, and a rollback then restores it.
+- A folder that hangs delays one round by `--look-timeout` or `--copy-timeout`, for every 64 that hang together. It's then left alone until it answers, and for at least 30 seconds, which grows to 5 minutes if it keeps timing out.
+- Nothing is delivered, not even a rollback, while the ledger can't be read or saved. The watcher keeps trying, but won't start on a damaged ledger.
+- A version is retired once `--keep` newer ones have opened their last wave and not been rolled back. It then takes no receipts or orders, but is still restored to a branch whose last good list it is. A branch that holds a retired list which it never accepted goes back to its last good one, or to none.
+- A branch's folder keeps its current, previous and last good lists. Each delivery removes the others, and their receipts if they're retired.
+- If `current` or its list goes missing from a branch's folder, the branch is sent what it's due again.
+- No link inside a branch's folder is followed, and the folder can't be a link that leaves BRANCHES. Use a bind mount.
