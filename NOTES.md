@@ -33,4 +33,5 @@ The brief leaves these open. Each line gives the answer that the program uses.
 - A version is retired once `--keep` newer ones have opened their last wave and not been rolled back. It then takes no receipts or orders, but is still restored to a branch whose last good list it is. A branch that holds a retired list which it never accepted goes back to its last good one, or to none.
 - A branch's folder keeps its current, previous and last good lists. Each delivery removes the others, and their receipts if they're retired.
 - If `current` or its list goes missing from a branch's folder, the branch is sent what it's due again.
+- If `current` can't be read, as when it's a folder or a link, the branch's receipts still count. The status file says that it can't be updated, and it's sent nothing, not even a rollback, until that's mended.
 - No link inside a branch's folder is followed, and the folder can't be a link that leaves BRANCHES. Use a bind mount.

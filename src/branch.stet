@@ -21,7 +21,10 @@ const max_reason_bytes = 200
 pub data Branch { name: Text, folder: Path }
 
 // What was in a branch's folder.
-pub data Sighting { held: Version?, has_held_list: Bool, receipts: List<Receipt> }
+pub data Sighting { pointer: Pointer, receipts: List<Receipt> }
+
+// What `current` said, and whether the list that it names was there.
+pub type Pointer = readable(held: Version?, has_list: Bool) | unreadable(reason: Text)
 
 pub fn Branch.new(branches: Path, name: Str) -> Branch {
   Branch { name, folder: "{branches}/{name}" }
@@ -30,13 +33,12 @@ pub fn Branch.new(branches: Path, name: Str) -> Branch {
 pub fn Branch.receipts_folder(self) -> Path { "{@folder}/receipts" }
 
 // Fails unless receipts/ is there. The watcher never makes that folder, so the empty mount point of
-// a branch that's offline isn't taken for the branch.
+// a branch that's offline isn't taken for the branch. Trouble with any other file mustn't make it
+// fail, or a rejection would go unheard.
 pub fn Branch.look(self) -> Sighting {
   folder = io.Folder.open_to_read(@folder)
   receipts = folder.list_names("receipts").filter_map(name => @read_receipt(folder, name))
-  held = read_pointer(folder)
-  has_held_list = held is some(named) and folder.exists(list_path(named))
-  Sighting { held, has_held_list, receipts }
+  Sighting { pointer: read_pointer(folder), receipts }
 }
 
 // The list is on the disk before `current` names it.
@@ -101,13 +103,16 @@ fn holds_exactly(folder: io.Folder, path: Str, prices: [u8]) -> Bool {
 fn point_to(folder: io.Folder, due: Version) { folder.save(pointer_name, "{due.label()}\n") }
 
 // A pointer that's damaged names nothing, so it gets written again.
-fn read_pointer(folder: io.Folder) -> Version? {
+fn read_pointer(folder: io.Folder) -> Pointer {
   text = folder.read_text(pointer_name, max_pointer_bytes) catch e {
-    if e.reason is :missing | :too_large | :not_utf8 { return none }
-    fail e
+    if e.reason is not :missing | :too_large | :not_utf8 { return :unreadable(e.unquoted()) }
+    ""
   }
 
-  Version.from_label(text.trim())
+  held = Version.from_label(text.trim()) else return :readable(none, false)
+
+  // A list that can't be looked at is sent again, and that delivery reports what's wrong.
+  :readable(held, folder.exists(list_path(held)) catch _ { false })
 }
 
 // Returns none for any other file, such as a receipt that still has a temporary name.

@@ -78,6 +78,46 @@ test "a link that a branch plants isn't followed into another branch's folder" {
   })
 }
 
+test "a branch whose pointer can't be read is still heard, and is served once that's mended" {
+  with_chain(() => {
+    _ = start_watcher()
+    release_everywhere("A")
+    save_list("B")
+    expect_picture("B B B A A A")
+    io.remove("branches/a/current")
+    if each(true, false) {
+      write_file("branches/a/current/own", "")
+    } else {
+      file_details.make_symlink("../b/current", "branches/a/current")
+    }
+
+    write_file("branches/a/receipts/{label(2, "B")}.rejected", "too dear")
+    wait(3s)
+    expect status().contains("halted by rejections")
+    expect status().contains("can't be updated: branches/a/current")
+    expect not status().contains("offline")
+
+    io.remove_tree("branches/a/current")
+    expect_picture("A B B A A A")
+    expect not status().contains("can't be updated")
+  })
+}
+
+test "a branch whose lists can't be looked at is still heard, and loses the list that it rejects" {
+  with_chain(() => {
+    _ = start_watcher()
+    save_list("A")
+    expect_picture("A A A - - -")
+    io.remove_tree("branches/a/lists")
+    file_details.make_symlink("../b/lists", "branches/a/lists")
+    wait(3s)
+    expect status().contains("can't be updated: branches/a/lists")
+    reject("a")
+    expect_picture("- A A - - -")
+    expect status().contains("halted by rejections")
+  })
+}
+
 test "a list that's damaged in the archive isn't delivered" {
   with_chain(offline: "b", () => {
     _ = start_watcher()

@@ -47,7 +47,11 @@ pub fn Fleet.look(edit self, names: [Text]) -> Map<Text, Sighting> {
     edit contact = @contacts[asked[index]]
     match take outcome {
       :done(sighting) => {
-        contact.mark_seen(sighting.held)
+        match sighting.pointer {
+          :readable(held, _) => contact.mark_seen(held)
+          :unreadable(reason) => contact.mark_failed(:not_updated(reason))
+        }
+
         sightings[asked[index]] = sighting
       }
       :failed(reason) => contact.mark_failed(:offline(reason))
@@ -71,8 +75,10 @@ pub fn Fleet.serve(
 ) -> Bool {
   var urgent = List<Errand>(), routine = List<Errand>()
   for name, sighting in sightings {
-    errand = errand_for(name, sighting, saved) else {
-      @contacts[name].mark_up_to_date(sighting.held)
+    // What a branch is due depends on what it holds.
+    :readable(held, has_list) = sighting.pointer else continue
+    errand = errand_for(name, held, has_list, saved) else {
+      @contacts[name].mark_up_to_date(held)
       continue
     }
 
@@ -88,10 +94,9 @@ pub fn Fleet.serve(
   routine.size <= max_visits
 }
 
-fn errand_for(name: Str, sighting: Sighting, saved: Ledger) -> Errand? {
-  held = sighting.held
+fn errand_for(name: Str, held: Version?, has_list: Bool, saved: Ledger) -> Errand? {
   match saved.due(name, held) {
-    :list(due) if held != due or not sighting.has_held_list => Errand { name, held, due }
+    :list(due) if held != due or not has_list => Errand { name, held, due }
     :no_list if held is not none => Errand { name, held, due: none }
     :list(_) | :no_list | :as_it_is => none
   }
