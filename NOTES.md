@@ -10,6 +10,7 @@ The brief leaves these open. Each line gives the answer that the program uses.
 - **Does a rollback give a branch a good list that it missed while offline?** No, only one that it accepted. It catches up with the next list.
 - **Can late rejections roll back a list that's already everywhere?** Yes. With the default limits, two from any one wave do.
 - **What happens to a rollout when a newer list is saved?** It opens no more waves, even if the newer list is later rolled back. If lists are always saved faster than they roll out, the last waves get none of them.
+- **What tells one branch from another?** Its folder. Two names for one folder are noticed, but receipts that are copied or moved to another branch's folder count for that branch too. So do those in a share that's mounted twice, if Linux shows it as two disks.
 
 ## Rules that must always hold
 1. A wave opens only after the required number of branches in the wave before it have accepted that exact version, and no branch gets a list before its wave opens.
@@ -35,3 +36,4 @@ The brief leaves these open. Each line gives the answer that the program uses.
 - If `current` or its list goes missing from a branch's folder, the branch is sent what it's due again.
 - If `current` can't be read, as when it's a folder or a link, the branch's receipts still count. The status file says that it can't be updated, and it's sent nothing, not even a rollback, until that's mended.
 - No link inside a branch's folder is followed, and the folder can't be a link that leaves BRANCHES. Use a bind mount.
+- A branch whose folder is a link to another branch's is left out: it's sent nothing and no receipt counts for it. If two branches have one folder in any other way, as by a bind mount, both are left out. The status file says so.

@@ -4,9 +4,11 @@
 //     lists/LABEL.csv           that list
 //     receipts/LABEL.accepted   written by the branch
 //     receipts/LABEL.rejected   written by the branch, with its reason on the first line
+import file_details
 import file_trees
 import io
 import printf
+import ./place { FolderId, Place }
 import ./rollout { Receipt, Verdict }
 import ./version { Version }
 
@@ -18,16 +20,16 @@ const max_pointer_bytes = 256
 // This much of a reason is kept for the status file.
 const max_reason_bytes = 200
 
-pub data Branch { name: Text, folder: Path }
+pub data Branch { name: Text, branches: Path, folder: Path }
 
 // What was in a branch's folder.
-pub data Sighting { pointer: Pointer, receipts: List<Receipt> }
+pub data Sighting { place: Place, pointer: Pointer, receipts: List<Receipt> }
 
 // What `current` said, and whether the list that it names was there.
 pub type Pointer = readable(held: Version?, has_list: Bool) | unreadable(reason: Text)
 
 pub fn Branch.new(branches: Path, name: Str) -> Branch {
-  Branch { name, folder: "{branches}/{name}" }
+  Branch { name, branches, folder: "{branches}/{name}" }
 }
 
 pub fn Branch.receipts_folder(self) -> Path { "{@folder}/receipts" }
@@ -38,7 +40,15 @@ pub fn Branch.receipts_folder(self) -> Path { "{@folder}/receipts" }
 pub fn Branch.look(self) -> Sighting {
   folder = io.Folder.open_to_read(@folder)
   receipts = folder.list_names("receipts").filter_map(name => @read_receipt(folder, name))
-  Sighting { pointer: read_pointer(folder), receipts }
+  Sighting { place: @locate(folder), pointer: read_pointer(folder), receipts }
+}
+
+fn Branch.locate(self, folder: io.Folder) -> Place {
+  stat = folder.stat("receipts") else fail folder.error("receipts", :missing)
+  Place {
+    real_name: file_details.resolve_inside_text(@branches, @name, :follow),
+    id: FolderId { device: stat.device, inode: stat.inode },
+  }
 }
 
 // The list is on the disk before `current` names it.

@@ -6,7 +6,7 @@ import ./version { Version }
 const first_pause = 30s
 const longest_pause = 5m
 
-pub type Trouble = offline(reason: Text) | not_updated(reason: Text)
+pub type Trouble = offline(reason: Text) | not_updated(reason: Text) | same_folder(other: Text)
 
 pub type Contact {
   pub readonly has_been_seen: Bool = false,
@@ -25,7 +25,7 @@ pub fn Contact.may_be_visited(self, now: MonotonicTime) -> Bool {
 
 pub fn Contact.mark_seen(edit self, held: Version?) {
   (@has_been_seen, @held) = (true, held)
-  if @trouble is some(:offline(_)) { @trouble = none }
+  if @trouble is some(:offline(_) | :same_folder(_)) { @trouble = none }
 }
 
 pub fn Contact.mark_up_to_date(edit self, held: Version?) {

@@ -78,6 +78,63 @@ test "a link that a branch plants isn't followed into another branch's folder" {
   })
 }
 
+const with_z_first = `
+  {"waves": [{"branches": ["z", "a"], "required": 2}, {"branches": ["f"], "required": 1}]}
+  `
+
+fn with_link(target: Path, scene: fn()) {
+  with_chain(() => {
+    write_file("office/waves.json", with_z_first)
+    file_details.make_symlink(target, "branches/z")
+    _ = start_watcher()
+    save_list("A")
+    scene()
+  })
+}
+
+test "a link to another branch's folder doesn't make its acceptance count twice" {
+  with_link("a", () => {
+    expect_picture("A - - - - -")
+    accept("a")
+    expect_picture("A - - - - -")
+    expect status().contains("wave 1 needs 1 more to accept")
+    expect status().contains("left out: it has the same folder as a")
+
+    io.remove("branches/z")
+    bring_online("z")
+    expect becomes_true(5s, () => held_label("z") == label(1, "A"))
+    accept("z")
+    expect_picture("A - - - - A")
+    expect not status().contains("left out")
+  })
+}
+
+test "a link to a later wave's folder doesn't give that branch the list early" {
+  with_link("./f", () => expect_picture("A - - - - -"))
+}
+
+test "a link to a folder that no other branch has is followed" {
+  with_link("b", () => {
+    expect_picture("A A - - - -")
+    accept("a b")
+    expect_picture("A A - - - A")
+  })
+}
+
+// A bind mount looks the same, since neither name says whose folder it is.
+test "two branches that lead to one folder are both left out" {
+  with_link("b", () => {
+    expect_picture("A A - - - -")
+    io.remove_tree("branches/a")
+    file_details.make_symlink("b", "branches/a")
+    accept("b")
+    wait(5s)
+    expect held_label("f") is none
+    expect status().contains("wave 1 needs 2 more to accept")
+    expect status().count("left out: it has the same folder as") == 2
+  })
+}
+
 test "a branch whose pointer can't be read is still heard, and is served once that's mended" {
   with_chain(() => {
     _ = start_watcher()

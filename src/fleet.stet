@@ -7,6 +7,7 @@ import ./branch { Branch, Sighting }
 import ./contact { Contact }
 import ./ledger { Ledger }
 import ./office { Office }
+import ./place { Place }
 import ./probes { Probes }
 import ./version { Checksum, Version }
 
@@ -19,6 +20,9 @@ pub type Fleet {
   folder: Path,
   timeouts: Timeouts,
   pub readonly contacts: Map<Text, Contact> = Map(),
+  // A branch that hangs keeps its place, so that another name can't take over its receipts. One
+  // that fails doesn't, since the numbers of a folder that's been unmounted are used again.
+  places: Map<Text, Place> = Map(),
 }
 
 // A change to one branch's folder. Its list is to be taken away if `due` is none.
@@ -30,9 +34,11 @@ pub fn Fleet.new(folder: Path, timeouts: Timeouts) -> Fleet { Fleet { folder, ti
 
 pub fn Fleet.branch(self, name: Str) -> Branch { Branch(@folder, name) }
 
-// Returns what's in the folder of each of these branches that's online.
+// Returns what's in the folder of each of these branches that's online, and has it to itself.
 pub fn Fleet.look(edit self, names: [Text]) -> Map<Text, Sighting> {
   @contacts = Map.of(names, name => (name, @contacts.get(name) else Contact.new()))
+  planned = Set.of(names)
+  @places.retain((name, _) => planned.has(name))
   asked = names.filter(name => {
     @contacts[name].may_be_visited(Clock.monotonic()) and not Probes.is_waiting_for(name)
   })
@@ -44,21 +50,31 @@ pub fn Fleet.look(edit self, names: [Text]) -> Map<Text, Sighting> {
 
   var sightings = Map<Text, Sighting>()
   for index, outcome in take outcomes {
-    edit contact = @contacts[asked[index]]
+    name = asked[index]
     match take outcome {
       :done(sighting) => {
-        match sighting.pointer {
-          :readable(held, _) => contact.mark_seen(held)
-          :unreadable(reason) => contact.mark_failed(:not_updated(reason))
-        }
-
-        sightings[asked[index]] = sighting
+        @places[name] = sighting.place
+        sightings[name] = sighting
       }
-      :failed(reason) => contact.mark_failed(:offline(reason))
-      :no_answer => give_up_on(edit contact, asked[index])
+      :failed(reason) => {
+        @places.swap_remove(name)
+        @contacts[name].mark_failed(:offline(reason))
+      }
+      :no_answer => give_up_on(edit @contacts[name], name)
     }
   }
 
+  clashes = place.clashes(@places, planned)
+  for name, sighting in sightings {
+    edit contact = @contacts[name]
+    match (clashes.get(name), sighting.pointer) {
+      (some(other), _) => contact.mark_failed(:same_folder(other))
+      (none, :unreadable(reason)) => contact.mark_failed(:not_updated(reason))
+      (none, :readable(held, _)) => contact.mark_seen(held)
+    }
+  }
+
+  sightings.retain((name, _) => not clashes.has(name))
   sightings
 }
 

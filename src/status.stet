@@ -112,6 +112,7 @@ fn trouble_note(contact: Contact) -> Text? {
   match try contact.trouble {
     :offline(reason) => "offline: {reason}"
     :not_updated(reason) => "can't be updated: {reason}"
+    :same_folder(other) => "left out: it has the same folder as {other}"
   }
 }
 
