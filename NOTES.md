@@ -10,6 +10,7 @@ The brief leaves these open. Each line gives the answer that the program uses.
 - **Does a rollback give a branch a good list that it missed while offline?** No, only one that it accepted. It catches up with the next list.
 - **Can late rejections roll back a list that's already everywhere?** Yes. With the default limits, two from any one wave do.
 - **What happens to a rollout when a newer list is saved?** It opens no more waves, even if the newer list is later rolled back. If lists are always saved faster than they roll out, the last waves get none of them.
+- **Should the watcher put back a ledger that's lost?** It doesn't, since the lost one may have had a rollback that it hadn't read yet. It stops delivering until the operator renames its copy.
 - **What tells one branch from another?** Its folder. Two names for one folder are noticed, but receipts that are copied or moved to another branch's folder count for that branch too. So do those in a share that's mounted twice, if Linux shows it as two disks.
 
 ## Rules that must always hold
@@ -30,7 +31,8 @@ The brief leaves these open. Each line gives the answer that the program uses.
 - A branch that returns gets the newest list that has reached its wave. It skips one that's halted, or that was overtaken before its last wave opened.
 - A wave gets its list 64 branches at a time, and receipts and orders are read between batches. A batch that has been decided on is still delivered after a halt or a rollback, and a rollback then restores it.
 - A folder that hangs delays one round by `--look-timeout` or `--copy-timeout`, for every 64 that hang together. It's then left alone until it answers, and for at least 30 seconds, which grows to 5 minutes if it keeps timing out.
-- Nothing is delivered, not even a rollback, while the ledger can't be read or saved. The watcher keeps trying, but won't start on a damaged ledger.
+- Nothing is delivered, not even a rollback, while the ledger can't be read or saved. The watcher keeps trying.
+- The ledger is lost if it's damaged, or if it's missing while state/lists has lists. The watcher then won't start, and orders are refused. One that's running reports it, removes nothing, and writes its own copy to state/ledger.rescued.json. To start afresh, stop the watcher and remove all of state/.
 - A version is retired once `--keep` newer ones have opened their last wave and not been rolled back. It then takes no receipts or orders, but is still restored to a branch whose last good list it is. A branch that holds a retired list which it never accepted goes back to its last good one, or to none.
 - A branch's folder keeps its current, previous and last good lists. Each delivery removes the others, and their receipts if they're retired.
 - If `current` or its list goes missing from a branch's folder, the branch is sent what it's due again.

@@ -1,10 +1,11 @@
 // The head office's folder.
 //
-//     waves.json             the plan
-//     prices.csv             where the head office saves each list
-//     status.txt             who has which version
-//     state/ledger.json      the rollouts
-//     state/lists/CHECKSUM   a copy of each list
+//     waves.json                  the plan
+//     prices.csv                  where the head office saves each list
+//     status.txt                  who has which version
+//     state/ledger.json           the rollouts
+//     state/ledger.rescued.json   the watcher's own copy of them, if that file was lost
+//     state/lists/CHECKSUM        a copy of each list
 import error
 import io
 import json
@@ -16,8 +17,21 @@ import ./version { Checksum }
 pub const plan_name = "waves.json"
 pub const prices_name = "prices.csv"
 pub const ledger_name = "ledger.json"
+pub const rescued_name = "ledger.rescued.json"
 
 pub data Office { folder: Path }
+
+// Going on without the ledger would forget every rollback and every branch's last good list.
+pub type LostLedger = missing | damaged(cause: Text)
+
+pub LostLedger is Shown {
+  fn text(self) -> LogLine {
+    match self {
+      :missing => "state/ledger.json is missing, though state/lists has lists"
+      :damaged(cause) => "state/ledger.json is damaged: {system.unquoted_line(cause)}"
+    }
+  }
+}
 
 pub fn Office.plan_file(self) -> Path { "{@folder}/{plan_name}" }
 pub fn Office.prices_file(self) -> Path { "{@folder}/{prices_name}" }
@@ -37,13 +51,29 @@ pub fn Office.open_for_watcher(self) -> io.Lock {
 
 pub fn Office.read_plan(self) -> Plan {
   source = io.read(@plan_file())
-  plan.parse(source) catch e { fail unreadable(plan_name, e) }
+  plan.parse(source) catch e {
+    fail error.other("{plan_name}: {system.unquoted_line("{e}")}")
+  }
 }
 
-// Only a missing ledger is an empty one. Starting again over a damaged one would forget rollbacks.
+// Only an office that has never archived a list starts with an empty ledger.
 pub fn Office.load_ledger(self) -> Ledger {
-  source = io.read(@ledger_file()) catch io.Error { reason: :missing, .. } { return Ledger.new() }
-  json.decode_saved<Ledger>(source) catch e { fail unreadable(ledger_name, e) }
+  source = io.read(@ledger_file()) catch io.Error { reason: :missing, .. } {
+    if @has_lists() { fail LostLedger.missing }
+    return Ledger.new()
+  }
+
+  json.decode_saved<Ledger>(source) catch e { fail LostLedger.damaged("{e}") }
+}
+
+fn Office.has_lists(self) -> Bool {
+  io.exists(@archive()) and not io.list_names(@archive()).is_empty()
+}
+
+// This doesn't replace the ledger, since the one that was lost may have had an order that the
+// watcher hadn't read yet. That's for the operator to judge.
+pub fn Office.rescue_ledger(self, known: Ledger) {
+  io.save("{@state_folder()}/{rescued_name}", json.encode(known))
 }
 
 // The watcher and the operator's commands take turns here. The result is durable when this returns.
@@ -67,6 +97,11 @@ pub fn Office.change_ledger<E>(
 pub fn Office.save_status(self, page: Str) { io.save("{@folder}/status.txt", page, durable: false) }
 
 pub fn Office.store_list(self, checksum: Checksum, prices: [u8]) {
+  // A list without a ledger means that the ledger was lost, so a crash mustn't leave one.
+  if not @has_lists() {
+    _ = @change_ledger(change: (edit _) => {})
+  }
+
   io.save("{@archive()}/{checksum}", prices)
 }
 
@@ -84,8 +119,4 @@ pub fn Office.remove_lists_except(self, needed: Set<Text>) {
   for name in io.list_names(@archive()) {
     if not needed.has(name) { io.remove("{@archive()}/{name}", durable: false) }
   }
-}
-
-fn unreadable(name: Str, cause: json.Error) -> error.Error {
-  error.other("{name}: {system.unquoted_line("{cause}")}")
 }

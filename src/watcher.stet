@@ -6,7 +6,7 @@ import ./branch { Sighting }
 import ./fleet { Fleet, Timeouts }
 import ./intake { Intake }
 import ./ledger { Ledger }
-import ./office { Office }
+import ./office { LostLedger, Office }
 import ./plan { Plan }
 import ./probes { ProbeList, Probes }
 import ./status { Status }
@@ -73,8 +73,23 @@ fn Watcher.round(edit self) {
   }
 
   sightings = @look_at_branches()
-  @decide_and_deliver(new_list, sightings) catch e { problems.push("{e}") }
+  @decide_and_deliver(new_list, sightings) catch e {
+    problems.push(match e {
+      LostLedger(loss) => "{loss}. {@rescue_ledger()}"
+      else => "{e}"
+    })
+  }
+
   @report(problems)
+}
+
+// Returns what the operator should do.
+fn Watcher.rescue_ledger(self) -> Text {
+  @settings.office.rescue_ledger(@ledger) catch e {
+    return "Leave the watcher running, since it can't save its own copy yet: {e}"
+  }
+
+  "To go on from the watcher's own copy, rename state/{office.rescued_name} to {office.ledger_name}"
 }
 
 fn Watcher.take_in_list(edit self) -> NewList? {

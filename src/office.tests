@@ -1,0 +1,92 @@
+// What the real watcher does when its ledger is lost, on a simulated machine.
+import server/scenarios {
+  CommandResult, becomes_true, power_loss, read_file, remove_file, run_command, wait, write_file,
+  HostProcess,
+}
+import ./chain {
+  expect_picture, held_label, label, picture, reject, release_everywhere, save_list, start_watcher,
+  status, with_chain,
+}
+
+with scenarios
+
+const ledger_path = "office/state/ledger.json"
+
+// Version 1 is everywhere, 2 was rolled back, and 3 is at the first wave.
+fn with_history(scene: fn(HostProcess)) {
+  with_chain(() => {
+    process = start_watcher()
+    release_everywhere("A")
+    release_everywhere("B")
+    expect run_command("rollback office 2").exit_code == 0
+    save_list("C")
+    expect_picture("C C C A A A")
+    scene(process)
+  })
+}
+
+// The watcher has to say what's wrong, change nothing, and go on from its own copy when it's told.
+fn expect_rescue(problem: Str) {
+  reject("a b")
+  wait(5s)
+  expect status().contains("PROBLEM: {problem}")
+  expect status().count("PROBLEM") == 1
+  expect status().contains("rolled back by the operator")
+  expect io.list_names("office/state/lists").size == 3
+  expect picture() == "C C C A A A"
+
+  io.rename("office/state/ledger.rescued.json", ledger_path)
+  expect_picture("A A A A A A")
+  expect not status().contains("PROBLEM")
+}
+
+test "a ledger that's removed under the watcher is reported, and nothing is forgotten" {
+  with_history(_ => {
+    remove_file(ledger_path)
+    expect_rescue("state/ledger.json is missing")
+  })
+}
+
+test "a ledger that's damaged under the watcher is reported, and nothing is forgotten" {
+  with_history(_ => {
+    write_file(ledger_path, each("", "\{", "\{}"))
+    expect_rescue("state/ledger.json is damaged")
+  })
+}
+
+test "without its ledger, an office that has released lists takes no watcher and no order" {
+  with_history(process => {
+    process.signal(:kill)
+    remove_file(ledger_path)
+    command = each("watch office branches", "rollback office 3", "reissue office 3")
+    expect run_command(command) == CommandResult {
+      exit_code: 1,
+      stderr: "price-waves: state/ledger.json is missing, though state/lists has lists\n",
+    }
+
+    expect read_file(ledger_path) is none and io.list_names("office/state/lists").size == 3
+  })
+}
+
+test "whatever fails as the first list is taken in, the ledger isn't thought to be lost" {
+  with_chain(() => {
+    write_file("office/waves.json", `{"waves": [{"branches": ["a"], "required": 1}]}`)
+    save_list("A")
+    process = start_watcher("--poll 1h --settle 1ms")
+    simulate(() => wait(300ms))
+    process.signal(:kill)
+    power_loss()
+    _ = start_watcher()
+    expect becomes_true(10s, () => held_label("a") == label(1, "A"))
+  })
+}
+
+test "the first list isn't archived without a ledger, even if the empty one was removed" {
+  with_chain(() => {
+    _ = start_watcher()
+    wait(3s)
+    remove_file(ledger_path)
+    save_list("A")
+    expect_picture("A A A - - -")
+  })
+}
