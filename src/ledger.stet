@@ -45,6 +45,14 @@ pub fn Ledger.branches(self) -> List<Text> {
   names.keys()
 }
 
+// Returns whether each of the earlier ledger's rollouts is still here, or has been retired.
+pub fn Ledger.remembers(self, earlier: Ledger) -> Bool {
+  @retired >= earlier.retired and earlier.rollouts.all(before => {
+    before.version.number <= @retired
+      or (@index_of(before.version.number) is some(index) and @rollouts[index].remembers(before))
+  })
+}
+
 // Starts a list at the first wave. From now on, no earlier list widens.
 pub fn Ledger.add(edit self, checksum: Checksum, plan: Plan, now: Moment) {
   claim @rollouts.size == (old @rollouts).size + 1

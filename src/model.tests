@@ -149,9 +149,11 @@ test "whatever happens, each branch has a list that the rules allow" (
   var model = Model {}, real = Ledger.new()
   start: List<Step> = [:save, :all_accept]
   for step in start + steps {
+    before = copy real
     model.play(edit real, step)
     real.widen()
     real.retire(keep)
+    expect real.remembers(before)
     for shop in Shop.all {
       if not model.offline.has(shop) { model.serve(real, shop) }
     }

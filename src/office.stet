@@ -22,13 +22,14 @@ pub const rescued_name = "ledger.rescued.json"
 pub data Office { folder: Path }
 
 // Going on without the ledger would forget every rollback and every branch's last good list.
-pub type LostLedger = missing | damaged(cause: Text)
+pub type LostLedger = missing | damaged(cause: Text) | outdated
 
 pub LostLedger is Shown {
   fn text(self) -> LogLine {
     match self {
       :missing => "state/ledger.json is missing, though state/lists has lists"
       :damaged(cause) => "state/ledger.json is damaged: {system.unquoted_line(cause)}"
+      :outdated => "state/ledger.json has lost what the watcher saved there"
     }
   }
 }
@@ -56,8 +57,15 @@ pub fn Office.read_plan(self) -> Plan {
   }
 }
 
+// `known` is a ledger that was there earlier, so that an old backup isn't taken for the latest.
+pub fn Office.load_ledger(self, known: read Ledger? = none) -> Ledger {
+  loaded = @read_ledger()
+  if known is some(earlier) and not loaded.remembers(earlier) { fail LostLedger.outdated }
+  loaded
+}
+
 // Only an office that has never archived a list starts with an empty ledger.
-pub fn Office.load_ledger(self) -> Ledger {
+fn Office.read_ledger(self) -> Ledger {
   source = io.read(@ledger_file()) catch io.Error { reason: :missing, .. } {
     if @has_lists() { fail LostLedger.missing }
     return Ledger.new()
@@ -86,7 +94,7 @@ pub fn Office.change_ledger<E>(
   change: fn(edit Ledger) fails E,
 ) -> Ledger {
   _lock = io.lock("{@state_folder()}/", 30s)
-  var changed = @load_ledger()
+  var changed = @load_ledger(last_saved)
   is_as_saved = last_saved == changed
   change(edit changed)
   if not is_as_saved or last_saved != changed { io.save(@ledger_file(), json.encode(changed)) }

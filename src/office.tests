@@ -4,13 +4,15 @@ import server/scenarios {
   HostProcess,
 }
 import ./chain {
-  expect_picture, held_label, label, picture, reject, release_everywhere, save_list, start_watcher,
-  status, with_chain,
+  accept, expect_picture, held_label, label, picture, reject, release_everywhere, save_list,
+  start_watcher, status, with_chain,
 }
 
 with scenarios
 
 const ledger_path = "office/state/ledger.json"
+
+fn saved_ledger() -> Text { read_file(ledger_path) else panic("there's no ledger") }
 
 // Version 1 is everywhere, 2 was rolled back, and 3 is at the first wave.
 fn with_history(scene: fn(HostProcess)) {
@@ -51,6 +53,40 @@ test "a ledger that's damaged under the watcher is reported, and nothing is forg
   with_history(_ => {
     write_file(ledger_path, each("", "\{", "\{}"))
     expect_rescue("state/ledger.json is damaged")
+  })
+}
+
+test "a ledger from before a rollback, a receipt or a list isn't believed by a running watcher" {
+  with_chain(() => {
+    _ = start_watcher()
+    var backups = List<Text>()
+    release_everywhere("A")
+    backups.push(saved_ledger())
+    release_everywhere("B")
+    wait(3s)
+    backups.push(saved_ledger())
+    expect run_command("rollback office 2").exit_code == 0
+    save_list("C")
+    expect_picture("C C C A A A")
+    backups.push(saved_ledger())
+    accept("c")
+    wait(3s)
+    backups.push(saved_ledger().replace(`{"rolled_back":"operator"}`, `"active"`))
+
+    write_file(ledger_path, backups[each(0..4)])
+    expect_rescue("state/ledger.json has lost what the watcher saved there")
+  })
+}
+
+test "a running watcher doesn't start afresh when all of its state is emptied" {
+  with_history(_ => {
+    io.remove_tree("office/state")
+    io.make_folders("office/state/lists")
+    save_list("D")
+    wait(5s)
+    expect_picture("C C C A A A")
+    expect status().contains("PROBLEM: state/ledger.json has lost")
+    expect read_file(ledger_path) is none
   })
 }
 

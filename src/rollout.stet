@@ -83,6 +83,16 @@ pub fn Rollout.rejections(self, wave: Wave) -> Int {
   wave.branches.count(branch => @rejected.has(branch))
 }
 
+// Returns whether this could be a later state of `earlier`. A halt can end, but nothing else is
+// ever taken back.
+pub fn Rollout.remembers(self, earlier: Rollout) -> Bool {
+  @version == earlier.version
+    and @open_waves >= earlier.open_waves
+    and (@state is :rolled_back(_) or earlier.state is not :rolled_back(_))
+    and @accepted.has_all(earlier.accepted)
+    and every branch, _ in earlier.rejected { @rejected.has(branch) }
+}
+
 // Recording a receipt again changes nothing, so a branch's receipts can be read any number of
 // times.
 pub fn Rollout.record(edit self, receipt: Receipt) {
