@@ -26,7 +26,7 @@ fn is_folder_name(name: Str) -> Bool {
   name is not "" | "." | ".." and name.chars.all(c => c != '/' and not c.is_unsafe_to_print())
 }
 
-fn are_disjoint(waves: [Wave]) -> Bool {
+pub fn are_disjoint(waves: [Wave]) -> Bool {
   every later in 0..waves.size {
     every earlier in 0..later { not waves[earlier].branches.has_any(waves[later].branches) }
   }

@@ -33,6 +33,12 @@ pub type Rollout {
   claim every branch in @accepted {
     any index in 0..@open_waves { @waves[index].branches.has(branch) }
   }
+  // No branch counts in two waves.
+  claim plan.are_disjoint(@waves)
+  // A list is never still in use once a wave's rejections have reached its limit.
+  claim @state is :rolled_back(_) or every wave in @waves {
+    wave.branches.count(branch => @rejected.has(branch)) < wave.roll_back_at
+  }
   // Nothing undoes a rollback or a rejection.
   claim every method {
     (old @state is not :rolled_back(_) or @state == old @state)
@@ -114,24 +120,28 @@ pub fn Rollout.record(edit self, receipt: Receipt) {
   }
 
   claim if receipt.verdict is :rejected(_) { identical(@accepted, old @accepted) }
+  claim @is_judged_since(old self)
 
   if receipt.version != @version or not @reaches(receipt.branch) { return }
   match receipt.verdict {
     :accepted => @accepted.add(receipt.branch)
     :rejected(reason) => {
-      is_new = not @rejected.has(receipt.branch)
-      @rejected[receipt.branch] = reason
-
       // Only a new rejection is judged, or an old one would halt a resumed rollout again.
-      if is_new { @state = @state_after_rejection(receipt.branch) }
+      if not @rejected.has(receipt.branch) { @state = @state_after_rejection(receipt.branch) }
+      @rejected[receipt.branch] = reason
+      prove every wave in @waves {
+        is_new = wave.branches.has(receipt.branch) and not (old @rejected).has(receipt.branch)
+        @against(wave) == (old self).against(wave) + if is_new { 1 } else { 0 }
+      }
     }
   }
 }
 
+// The branch's rejection hasn't been recorded yet.
 fn Rollout.state_after_rejection(self, branch: Str) -> State {
   wave = @waves.first_where(wave => wave.branches.has(branch))
     else panic("a rejection is only recorded for a branch that's in a wave")
-  rejections = @rejections(wave)
+  rejections = @rejections(wave) + 1
   match @state {
     :active | :halted(_) if rejections >= wave.roll_back_at => :rolled_back(:rejections)
     :active if rejections >= wave.halt_at => :halted(:rejections)
@@ -169,4 +179,24 @@ spec fn Rollout.has_earned_next_wave(self) -> Bool {
   wave = @waves[@open_waves - 1]
   in_favor = wave.branches.count(branch => @accepted.has(branch) and not @rejected.has(branch))
   @state == :active and @open_waves < @waves.size and in_favor >= wave.required
+}
+
+// The state is what the plan's limits make of the rejections that have come since `before`.
+pub spec fn Rollout.is_judged_since(self, before: Rollout) -> Bool {
+  must_roll_back = any wave in @waves { @against(wave) >= wave.roll_back_at }
+  must_halt = any wave in @waves {
+    @against(wave) >= wave.halt_at and @against(wave) > before.against(wave)
+  }
+
+  if before.state is not :rolled_back(_) and must_roll_back {
+    @state == :rolled_back(:rejections)
+  } else if before.state is :active and must_halt {
+    @state == :halted(:rejections)
+  } else {
+    @state == before.state
+  }
+}
+
+pub spec fn Rollout.against(self, wave: Wave) -> Int {
+  wave.branches.count(branch => @rejected.has(branch))
 }

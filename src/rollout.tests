@@ -57,3 +57,30 @@ test "each wave has its own limits, and an acceptance that's taken back doesn't 
   rollout.hear(:rejected("no"), "f")
   expect rollout.state == :rolled_back(:rejections)
 }
+
+test "rejections in different waves aren't added up" {
+  var rollout = started()
+  rollout.hear(:accepted, "a b")
+  rollout.hear(:rejected("no"), "c d e")
+  expect rollout.state == :halted(:rejections)
+}
+
+test "a resumed list is halted by a new rejection, and rolled back by the old and new together" {
+  wave = Wave { branches: Set.of(["a", "b", "c"]), required: 1, roll_back_at: 3 }
+  var rollout = Rollout.new(first, Plan { waves: [wave] }, Moment.epoch())
+  rollout.hear(:rejected("no"), "a")
+  expect rollout.obey(:resume)
+  rollout.hear(:rejected("still no"), "a")
+  expect rollout.state == :active
+  rollout.hear(:rejected("no"), "b")
+  expect rollout.state == :halted(:rejections) and rollout.obey(:resume)
+  rollout.hear(:rejected("no"), "c")
+  expect rollout.state == :rolled_back(:rejections)
+}
+
+test "the limit for a rollback applies even if the one for a halt is no lower" {
+  wave = Wave { branches: Set.of(["a", "b"]), required: 1, halt_at: each(1, 9), roll_back_at: 1 }
+  var rollout = Rollout.new(first, Plan { waves: [wave] }, Moment.epoch())
+  rollout.hear(:rejected("no"), "a")
+  expect rollout.state == :rolled_back(:rejections)
+}
