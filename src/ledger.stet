@@ -14,6 +14,8 @@ pub type Ledger {
 }
   claim every index, each in @rollouts { each.version.number == @retired + index + 1 }
   claim every _, fallback in @fallbacks { fallback.number <= @retired }
+  // No change forgets a version, a receipt or a rollback, except by retiring the version.
+  claim every method { @remembers(old self) }
 
 pub Ledger is Json { is_saved = true }
 
@@ -55,9 +57,7 @@ pub fn Ledger.remembers(self, earlier: Ledger) -> Bool {
 
 // Starts a list at the first wave. From now on, no earlier list widens.
 pub fn Ledger.add(edit self, checksum: Checksum, plan: Plan, now: Moment) {
-  claim @rollouts.size == (old @rollouts).size + 1
-  claim identical(@rollouts[..@rollouts.size - 1], old @rollouts)
-  claim @rollouts.last() is some(added) and added.open_waves == 1 and added.accepted.is_empty()
+  claim @has_added(old self, checksum, plan, now)
 
   @rollouts.push(
     Rollout.new(Version { number: @retired + @rollouts.size + 1, checksum }, plan, now)
@@ -75,6 +75,23 @@ pub fn Ledger.record(edit self, receipt: Receipt) {
 }
 
 pub fn Ledger.obey(edit self, order: Order, number: version.Number) {
+  // It's refused only if there's no such version, or to halt or resume one that was rolled back.
+  claim succeeds == any before in old @rollouts {
+    before.version.number == number and (order is :roll_back or before.state is not :rolled_back(_))
+  }
+
+  claim if fails { identical(self, old self) }
+
+  // The version with that number obeys, and nothing else changes.
+  claim @has_same_past(old self) and @rollouts.size == (old @rollouts).size
+  claim every index, before in old @rollouts {
+    if before.version.number == number {
+      @rollouts[index].has_obeyed(before, order)
+    } else {
+      identical(@rollouts[index], before)
+    }
+  }
+
   index = @index_of(number) else fail Refusal.unknown_version
   if not @rollouts[index].obey(order) { fail Refusal.rolled_back }
 }
@@ -82,6 +99,12 @@ pub fn Ledger.obey(edit self, order: Order, number: version.Number) {
 // Starts the newest list again as a new version. It takes the number, so that it can't act on a
 // list that was saved after the operator last looked.
 pub fn Ledger.reissue(edit self, number: version.Number, plan: Plan, now: Moment) {
+  claim if (old @rollouts).last() is some(newest) and newest.version.number == number {
+    succeeds and @has_added(old self, newest.version.checksum, plan, now)
+  } else {
+    fails and identical(self, old self)
+  }
+
   index = @index_of(number) else fail Refusal.unknown_version
   if index != @rollouts.size - 1 { fail Refusal.not_latest }
   @add(@rollouts[index].version.checksum, plan, now)
@@ -95,6 +118,15 @@ pub fn Ledger.widen(edit self) {
   // Only the newest list widens.
   claim @rollouts.size == (old @rollouts).size
   claim every index in 0..@rollouts.size - 1 { identical(@rollouts[index], (old @rollouts)[index]) }
+  claim @has_same_past(old self)
+
+  // It does so whenever it has earned it.
+  claim if (old @rollouts).last() is some(before) {
+    @rollouts.last() is some(newest)
+      and newest.has_widened_if_earned(before.open_waves)
+      and newest.has_same_receipts(before)
+      and newest.state == before.state
+  }
 
   if not @rollouts.is_empty() { @rollouts[@rollouts.size - 1].widen() }
 }
@@ -203,6 +235,26 @@ fn Ledger.decides(self, each: Rollout, branch: Str, held: Version?) -> Bool {
 // was overtaken partway may have been replaced for a reason.
 fn Ledger.is_spreading(self, each: Rollout) -> Bool {
   each.state is :active and (each.version == @latest() or each.is_fully_open())
+}
+
+// Nothing has changed about the versions that were retired.
+pub spec fn Ledger.has_same_past(self, before: Ledger) -> Bool {
+  @retired == before.retired and identical(@fallbacks, before.fallbacks)
+}
+
+// This list has been started on this plan, and nothing else has changed.
+spec fn Ledger.has_added(
+  self,
+  before: Ledger,
+  checksum: Checksum,
+  plan: Plan,
+  now: Moment,
+) -> Bool {
+  added = @rollouts.last() else return false
+  added.version.checksum == checksum
+    and added.is_start_of(plan, now)
+    and identical(@rollouts[..@rollouts.size - 1], before.rollouts)
+    and @has_same_past(before)
 }
 
 spec fn is_taken_back(each: Rollout, branch: Str) -> Bool {

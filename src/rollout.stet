@@ -48,9 +48,7 @@ pub type Rollout {
 pub Rollout is Json
 
 pub fn Rollout.new(version: Version, plan: Plan, saved_at: Moment) -> Rollout {
-  claim result.version == version and identical(result.waves, plan.waves)
-  claim result.open_waves == 1 and result.state == :active
-  claim result.accepted.is_empty() and result.rejected.is_empty()
+  claim result.version == version and result.is_start_of(plan, saved_at)
 
   Rollout {
     version,
@@ -153,6 +151,8 @@ fn Rollout.state_after_rejection(self, branch: Str) -> State {
 pub fn Rollout.obey(edit self, order: Order) -> Bool {
   claim if order is :roll_back { result and @state is :rolled_back(_) }
   claim if order is :halt { @state is not :active }
+  claim result == (order is :roll_back or old @state is not :rolled_back(_))
+  claim @has_obeyed(old self, order)
 
   @state = match (order, @state) {
     (:halt | :resume, :rolled_back(_)) => return false
@@ -167,18 +167,50 @@ pub fn Rollout.obey(edit self, order: Order) -> Bool {
 
 // Opens the next wave, if the newest one has its acceptances.
 pub fn Rollout.widen(edit self) {
-  claim @open_waves == old @open_waves + if (old self).has_earned_next_wave() { 1 } else { 0 }
-  claim @version == old @version and @state == old @state and identical(@waves, old @waves)
-  claim identical(@accepted, old @accepted) and identical(@rejected, old @rejected)
+  claim @has_widened_if_earned(old @open_waves)
+  claim @has_same_receipts(old self) and @state == old @state
 
   if @state is not :active or @is_fully_open() { return }
   if @acceptances(@newest_wave()) >= @newest_wave().required { @open_waves += 1 }
 }
 
-spec fn Rollout.has_earned_next_wave(self) -> Bool {
-  wave = @waves[@open_waves - 1]
+pub spec fn Rollout.is_start_of(self, plan: Plan, saved_at: Moment) -> Bool {
+  identical(@waves, plan.waves)
+    and @saved_at == saved_at
+    and @open_waves == 1
+    and @state == :active
+    and @accepted.is_empty()
+    and @rejected.is_empty()
+}
+
+pub spec fn Rollout.is_same_list(self, before: Rollout) -> Bool {
+  @version == before.version and @saved_at == before.saved_at and identical(@waves, before.waves)
+}
+
+pub spec fn Rollout.has_same_receipts(self, before: Rollout) -> Bool {
+  @is_same_list(before)
+    and identical(@accepted, before.accepted)
+    and identical(@rejected, before.rejected)
+}
+
+// One more wave is open than `were_open` if the last of those has its acceptances, and else none.
+pub spec fn Rollout.has_widened_if_earned(self, were_open: Int) -> Bool {
+  wave = @waves.get(were_open - 1) else return false
   in_favor = wave.branches.count(branch => @accepted.has(branch) and not @rejected.has(branch))
-  @state == :active and @open_waves < @waves.size and in_favor >= wave.required
+  is_earned = @state == :active and were_open < @waves.size and in_favor >= wave.required
+  @open_waves == were_open + if is_earned { 1 } else { 0 }
+}
+
+// An order changes only the state, and not even that after a rollback.
+pub spec fn Rollout.has_obeyed(self, before: Rollout, order: Order) -> Bool {
+  has_ordered_state = match order {
+    _ if before.state is :rolled_back(_) => @state == before.state
+    :halt => @state == if before.state is :active { State.halted(:operator) } else { before.state }
+    :resume => @state == :active
+    :roll_back => @state == :rolled_back(:operator)
+  }
+
+  has_ordered_state and @has_same_receipts(before) and @open_waves == before.open_waves
 }
 
 // The state is what the plan's limits make of the rejections that have come since `before`.
