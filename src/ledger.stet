@@ -37,14 +37,39 @@ pub fn Ledger.latest(self) -> Version? { @rollouts.last()?.version }
 
 // Every branch that's in some rollout's plan, with those of the newest first.
 pub fn Ledger.branches(self) -> List<Text> {
-  var names = Set<Text>()
-  for each in reverse @rollouts {
-    for wave in each.waves {
-      for branch in wave.branches { names.add(branch) }
+  // No branch that a list has reached is overlooked, even if it's been dropped from the plan.
+  claim every each in @rollouts {
+    every wave in each.waves {
+      every branch in wave.branches { result.has(branch) }
     }
   }
 
+  var names = Set<Text>()
+  for at, each in reverse @rollouts {
+    invariant every later in at..@rollouts.size { has_branches(names, @rollouts[later].waves) }
+
+    add_branches(edit names, each.waves)
+  }
+
   names.keys()
+}
+
+fn add_branches(edit names: Set<Text>, waves: [plan.Wave]) {
+  claim has_branches(names, waves)
+  claim every name in old names { names.has(name) }
+
+  for at, wave in waves {
+    invariant has_branches(names, waves[..at])
+    invariant every name in old names { names.has(name) }
+
+    spec before = names
+    for branch in wave.branches {
+      invariant every name in before { names.has(name) }
+      invariant every done in wave.branches { _rest.has(done) or names.has(done) }
+
+      names.add(branch)
+    }
+  }
 }
 
 // Returns whether each of the earlier ledger's rollouts is still here, or has been retired.
@@ -133,7 +158,18 @@ pub fn Ledger.widen(edit self) {
 
 // Drops each rollout that's older than the last `keep` good lists to have reached every wave.
 pub fn Ledger.retire(edit self, keep: plan.Count) {
+  claim @has_only_retired(old self)
+  claim every branch: Text { @last_good(branch) == (old self).last_good(branch) }
+
+  // It drops all that it may, and no more.
+  claim @rollouts.is_empty() or fully_released(@rollouts[1..]) < keep
+  claim @retired == old @retired or fully_released(@rollouts) >= keep
+
   while @rollouts.size > 1 and @rollouts[1..].count(each => each.went_everywhere()) >= keep {
+    invariant @has_only_retired(old self)
+    invariant every branch: Text { @last_good(branch) == (old self).last_good(branch) }
+    invariant @retired == old @retired or fully_released(@rollouts) >= keep
+
     @retire_oldest()
   }
 }
@@ -143,7 +179,14 @@ fn Ledger.retire_oldest(edit self) {
 
   // No branch's last good list changes.
   claim every branch: Text { @last_good(branch) == (old self).last_good(branch) }
-  claim identical(@rollouts, (old @rollouts)[1..])
+  claim identical(@rollouts, (old @rollouts)[1..]) and @retired == old @retired + 1
+
+  // Nor does the one that it would go back to, if every later list were rolled back.
+  claim every branch: Text {
+    first = (old @rollouts)[0]
+    @fallbacks.get(branch)
+      == if is_safe(first, branch) { some(first.version) } else { (old @fallbacks).get(branch) }
+  }
 
   oldest = @rollouts.remove(0)
   @retired += 1
@@ -154,6 +197,13 @@ fn Ledger.retire_oldest(edit self) {
 
 // The lists that a branch could still be given.
 pub fn Ledger.checksums(self) -> Set<Text> {
+  claim every each in @rollouts { result.has(each.version.checksum) }
+  claim every branch: Text {
+    if @last_good(branch) is some(good) { result.has(good.checksum) }
+  }
+
+  claim every _, fallback in @fallbacks { result.has(fallback.checksum) }
+
   var needed = Set<Text>()
   for each in @rollouts { needed.add(each.version.checksum) }
   for _, fallback in @fallbacks { needed.add(fallback.checksum) }
@@ -255,6 +305,32 @@ spec fn Ledger.has_added(
     and added.is_start_of(plan, now)
     and identical(@rollouts[..@rollouts.size - 1], before.rollouts)
     and @has_same_past(before)
+}
+
+// The oldest rollouts have been dropped, and each branch's last good list among them is kept.
+spec fn Ledger.has_only_retired(self, before: Ledger) -> Bool {
+  dropped = @retired - before.retired
+  0 <= dropped <= before.rollouts.size
+    and identical(@rollouts, before.rollouts[dropped..])
+    and every branch: Text {
+      @fallbacks.get(branch) == before.last_good_of_first(dropped, branch)
+    }
+}
+
+spec fn Ledger.last_good_of_first(self, count: Int, branch: Str) -> Version? {
+  if count <= 0 or count > @rollouts.size { return @fallbacks.get(branch) }
+  each = @rollouts[count - 1]
+  if is_safe(each, branch) { each.version } else { @last_good_of_first(count - 1, branch) }
+}
+
+spec fn fully_released(rollouts: [Rollout]) -> Int {
+  rollouts.count(each => each.open_waves == each.waves.size and each.state is not :rolled_back(_))
+}
+
+spec fn has_branches(names: Set<Text>, waves: [plan.Wave]) -> Bool {
+  every wave in waves {
+    every branch in wave.branches { names.has(branch) }
+  }
 }
 
 spec fn is_taken_back(each: Rollout, branch: Str) -> Bool {
