@@ -34,6 +34,7 @@ The brief leaves these open. Each line gives the answer that the program uses.
 - Nothing is delivered, not even a rollback, while the ledger can't be read or saved. The watcher keeps trying.
 - The ledger is lost if it's damaged, or if it's missing while state/lists has lists. The watcher then won't start, and orders are refused. One that's running reports it, removes nothing, and writes its own copy to state/ledger.rescued.json. It does the same if the ledger is replaced by an older one, so restart it to go back to a backup. To start afresh, stop the watcher and remove all of state/.
 - A version is retired once `--keep` newer ones have opened their last wave and not been rolled back. It then takes no receipts or orders, but is still restored to a branch whose last good list it is. A branch that holds a retired list which it never accepted goes back to its last good one, or to none.
+- A list that's rolled back is also taken from a branch that was never sent it, such as one whose folder was copied from another's.
 - A branch's folder keeps its current, previous and last good lists. Each delivery removes the others, and their receipts if they're retired.
 - If `current` or its list goes missing from a branch's folder, the branch is sent what it's due again.
 - If `current` can't be read, as when it's a folder or a link, the branch's receipts still count. The status file says that it can't be updated, and it's sent nothing, not even a rollback, until that's mended.

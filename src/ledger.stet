@@ -249,10 +249,39 @@ pub fn Ledger.due(self, branch: Str, held: Version?) -> Due {
     }
   }
 
-  // If the last list to reach the branch is taken back, it gets its last good one.
+  // No branch is left on a list that was rolled back or that it rejected, whatever has come since.
+  claim every each in @rollouts {
+    if held == each.version and is_taken_back(each, branch) { result is not :as_it_is }
+  }
+
+  // The newest list that the branch doesn't skip decides. If that's been taken back, the branch
+  // gets its last good one.
   claim every index, each in @rollouts {
-    if each.reaches(branch) and is_taken_back(each, branch) and @is_last_to_reach(index, branch) {
-      if @last_good(branch) is some(good) { result == :list(good) } else { result == :no_list }
+    if not @skips(index, branch, held) and @skips_from(index + 1, branch, held) {
+      if not is_taken_back(each, branch) {
+        result == :list(each.version)
+      } else if @last_good(branch) is some(good) {
+        result == :list(good)
+      } else {
+        result == :no_list
+      }
+    }
+  }
+
+  // If it skips them all, it's sent no other list, and only loses one that may have been bad.
+  claim if @skips_from(0, branch, held) {
+    if @last_good(branch) is some(good) {
+      result == :list(good)
+    } else {
+      result == if @may_be_bad(branch, held) { Due.no_list } else { :as_it_is }
+    }
+  }
+
+  // A branch goes back only to its last good list, and never further.
+  claim if result is :list(sent) and @last_good(branch) is some(good) { sent.number >= good.number }
+  claim every each in @rollouts {
+    if held == each.version and each.reaches(branch) and result is :list(sent) {
+      sent.number >= each.version.number or sent == @last_good(branch)
     }
   }
 
@@ -272,7 +301,10 @@ pub fn Ledger.due(self, branch: Str, held: Version?) -> Due {
 
   // A retired list that the branch never accepted may be one that was rolled back.
   holds_retired_list = held is some(named) and named.number <= @retired
-  if deciding is not none or holds_retired_list { :no_list } else { :as_it_is }
+
+  // A folder that was copied from another branch's can hold a list that never reached it.
+  holds_bad_list = @rollouts.any(each => each.version == held and each.is_bad_for(branch))
+  if deciding is not none or holds_retired_list or holds_bad_list { :no_list } else { :as_it_is }
 }
 
 // A list that stopped spreading before it got to the branch is passed over.
@@ -341,6 +373,22 @@ spec fn is_safe(each: Rollout, branch: Str) -> Bool {
   each.accepted.has(branch) and not is_taken_back(each, branch)
 }
 
-spec fn Ledger.is_last_to_reach(self, index: Int, branch: Str) -> Bool {
-  every later, each in @rollouts { later <= index or not each.reaches(branch) }
+// A branch skips a list that hasn't reached its wave. It also skips a good one that it never had,
+// if that's been halted, or was overtaken before its last wave opened.
+spec fn Ledger.skips(self, index: Int, branch: Str, held: Version?) -> Bool {
+  each = @rollouts.get(index) else return true
+  is_overtaken = index < @rollouts.size - 1 and each.open_waves < each.waves.size
+  has_stopped = each.state is :halted(_) or is_overtaken
+  never_had_it = held != each.version and not each.accepted.has(branch)
+  not each.reaches(branch) or (has_stopped and never_had_it and not is_taken_back(each, branch))
+}
+
+spec fn Ledger.skips_from(self, first: Int, branch: Str, held: Version?) -> Bool {
+  every index in first..@rollouts.size { @skips(index, branch, held) }
+}
+
+spec fn Ledger.may_be_bad(self, branch: Str, held: Version?) -> Bool {
+  named = held else return false
+  named.number <= @retired
+    or any each in @rollouts { each.version == named and is_taken_back(each, branch) }
 }

@@ -129,3 +129,23 @@ test "a branch doesn't keep a list that was rolled back and retired while it was
   ledger.retire(1)
   expect ledger.retired == 1 and ledger.due("c", numbered(1)) == :no_list
 }
+
+test "a branch that was away for a rollback doesn't keep that list because a later one is halted" {
+  var ledger = Ledger.new()
+  for _ in 0..2 { ledger.save_list() }
+  ledger.obey(:roll_back, 2)
+  ledger.save_list()
+  ledger.obey(:halt, 3)
+  expect ledger.due("c", numbered(2)) == :no_list
+  ledger.hear(1, :accepted, "c")
+  expect ledger.due("c", numbered(2)) == :list(numbered(1))
+}
+
+// A new branch's folder may begin as a copy of another's.
+test "a rolled-back list is taken from a branch that holds it, though it was never sent there" {
+  var ledger = Ledger.new()
+  ledger.save_list()
+  expect ledger.due("f", numbered(1)) == :as_it_is
+  ledger.obey(:roll_back, 1)
+  expect ledger.due("f", numbered(1)) == :no_list and ledger.due("f", none) == :as_it_is
+}
