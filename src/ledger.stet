@@ -96,7 +96,26 @@ pub fn Ledger.record(edit self, receipt: Receipt) {
     if before.version != receipt.version { identical(@rollouts[index], before) }
   }
 
+  // It's counted by the one that it names.
+  claim @has_counted(old self, [receipt])
+
   if @index_of(receipt.version.number) is some(index) { @rollouts[index].record(receipt) }
+}
+
+pub fn Ledger.record_all(edit self, receipts: [Receipt]) {
+  claim @has_counted(old self, receipts)
+
+  for at, receipt in receipts {
+    invariant @has_counted(old self, receipts[..at])
+
+    spec middle = self
+    @record(receipt)
+    prove every index, before in old @rollouts {
+      @rollouts[index].has_counted(before, receipts[..at + 1])
+    } by {
+      rollout.counts_one_more(before, middle.rollouts[index], @rollouts[index], receipts, at)
+    }
+  }
 }
 
 pub fn Ledger.obey(edit self, order: Order, number: version.Number) {
@@ -322,6 +341,16 @@ fn Ledger.is_spreading(self, each: Rollout) -> Bool {
 // Nothing has changed about the versions that were retired.
 pub spec fn Ledger.has_same_past(self, before: Ledger) -> Bool {
   @retired == before.retired and identical(@fallbacks, before.fallbacks)
+}
+
+// Each rollout has counted its own receipts among these, and nothing else has changed.
+spec fn Ledger.has_counted(self, before: Ledger, receipts: [Receipt]) -> Bool {
+  @has_same_past(before)
+    and @rollouts.size == before.rollouts.size
+    and every index, earlier in before.rollouts {
+      @rollouts[index].has_counted(earlier, receipts)
+        and @rollouts[index].open_waves == earlier.open_waves
+    }
 }
 
 // This list has been started on this plan, and nothing else has changed.

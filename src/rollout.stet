@@ -104,21 +104,7 @@ pub fn Rollout.record(edit self, receipt: Receipt) {
     identical(self, old self)
   }
 
-  claim @version == old @version and @open_waves == old @open_waves
-  claim every branch: Text {
-    if branch != receipt.branch { @accepted.has(branch) == (old @accepted).has(branch) }
-  }
-
-  claim if receipt.version == @version and (old self).reaches(receipt.branch) {
-    if receipt.verdict is :accepted {
-      @accepted.has(receipt.branch)
-    } else {
-      @rejected.has(receipt.branch)
-    }
-  }
-
-  claim if receipt.verdict is :rejected(_) { identical(@accepted, old @accepted) }
-  claim @is_judged_since(old self)
+  claim @has_counted(old self, [receipt]) and @open_waves == old @open_waves
 
   if receipt.version != @version or not @reaches(receipt.branch) { return }
   match receipt.verdict {
@@ -213,8 +199,30 @@ pub spec fn Rollout.has_obeyed(self, before: Rollout, order: Order) -> Bool {
   has_ordered_state and @has_same_receipts(before) and @open_waves == before.open_waves
 }
 
+// Each of these receipts that's for this exact version, from a branch that it had reached, has been
+// added to those that `before` had. No other has.
+pub spec fn Rollout.has_counted(self, before: Rollout, receipts: [Receipt]) -> Bool {
+  has_acceptances = every branch: Text {
+    @accepted.has(branch) == (before.accepted.has(branch) or before.hears(receipts, branch, true))
+  }
+
+  has_rejections = every branch: Text {
+    @rejected.has(branch) == (before.rejected.has(branch) or before.hears(receipts, branch, false))
+  }
+
+  @is_same_list(before) and has_acceptances and has_rejections and @is_judged_since(before)
+}
+
+spec fn Rollout.hears(self, receipts: [Receipt], branch: Str, is_acceptance: Bool) -> Bool {
+  @reaches(branch) and any receipt in receipts {
+    receipt.branch == branch
+      and receipt.version == @version
+      and (receipt.verdict is :accepted) == is_acceptance
+  }
+}
+
 // The state is what the plan's limits make of the rejections that have come since `before`.
-pub spec fn Rollout.is_judged_since(self, before: Rollout) -> Bool {
+spec fn Rollout.is_judged_since(self, before: Rollout) -> Bool {
   must_roll_back = any wave in @waves { @against(wave) >= wave.roll_back_at }
   must_halt = any wave in @waves {
     @against(wave) >= wave.halt_at and @against(wave) > before.against(wave)
@@ -229,6 +237,24 @@ pub spec fn Rollout.is_judged_since(self, before: Rollout) -> Bool {
   }
 }
 
-pub spec fn Rollout.against(self, wave: Wave) -> Int {
+spec fn Rollout.against(self, wave: Wave) -> Int {
   wave.branches.count(branch => @rejected.has(branch))
+}
+
+// Counting receipts one at a time is the same as counting them together.
+pub proof fn counts_one_more(
+  first: Rollout,
+  middle: Rollout,
+  last: Rollout,
+  receipts: [Receipt],
+  at: Int,
+) {
+  require 0 <= at < receipts.size and middle.open_waves == first.open_waves
+  require middle.has_counted(first, receipts[..at]) and last.has_counted(middle, [receipts[at]])
+
+  claim last.has_counted(first, receipts[..at + 1])
+
+  prove every wave in first.waves {
+    first.against(wave) <= middle.against(wave) <= last.against(wave)
+  }
 }

@@ -9,6 +9,7 @@ import ./ledger { Ledger }
 import ./office { LostLedger, Office }
 import ./plan { Plan }
 import ./probes { ProbeList, Probes }
+import ./rollout { Receipt }
 import ./status { Status }
 import ./version { Checksum }
 import ./wakeups { Wakeups }
@@ -128,10 +129,11 @@ fn Watcher.look_at_branches(edit self) -> Map<Text, Sighting> {
 }
 
 fn Watcher.decide_and_deliver(edit self, new_list: NewList?, sightings: Map<Text, Sighting>) {
+  receipts = receipts_in(sightings)
   decided = @settings.office.change_ledger(
     if @has_saved { @ledger } else { none },
     (edit saved) => {
-      decide(edit saved, new_list, sightings)
+      decide(edit saved, new_list, receipts, Clock.now())
       saved.retire(@settings.keep)
     },
   )
@@ -143,13 +145,43 @@ fn Watcher.decide_and_deliver(edit self, new_list: NewList?, sightings: Map<Text
   @settings.office.remove_lists_except(@ledger.checksums())
 }
 
-// Widening comes last, so a rejection or a newer list wins over acceptances in the same round.
-fn decide(edit saved: Ledger, new_list: NewList?, sightings: Map<Text, Sighting>) {
-  for _, sighting in sightings {
-    for receipt in sighting.receipts { saved.record(receipt) }
+fn receipts_in(sightings: Map<Text, Sighting>) -> List<Receipt> {
+  claim every receipt: Receipt {
+    result.has(receipt) == any _, sighting in sightings { sighting.receipts.has(receipt) }
   }
 
-  if new_list is some(list) { saved.add(list.checksum, list.plan, Clock.now()) }
+  var receipts = List<Receipt>()
+  for _, sighting in sightings { receipts.extend(sighting.receipts) }
+  receipts
+}
+
+// Widening comes last, so a rejection or a newer list wins over acceptances in the same round.
+fn decide(edit saved: Ledger, new_list: NewList?, receipts: [Receipt], now: Moment) {
+  // Each version counts its own receipts, and is halted or rolled back at its plan's limits.
+  claim saved.has_same_past(old saved)
+  claim saved.rollouts.size == (old saved).rollouts.size + if new_list is none { 0 } else { 1 }
+  claim every index, before in (old saved).rollouts {
+    saved.rollouts[index].has_counted(before, receipts)
+  }
+
+  // Only the newest widens, and it does if it has earned that once all the receipts are in.
+  claim every index, before in (old saved).rollouts {
+    if index == saved.rollouts.size - 1 {
+      saved.rollouts[index].has_widened_if_earned(before.open_waves)
+    } else {
+      saved.rollouts[index].open_waves == before.open_waves
+    }
+  }
+
+  // A new list starts at its first wave, with no receipts.
+  claim if new_list is some(list) {
+    saved.rollouts.last() is some(added)
+      and added.version.checksum == list.checksum
+      and added.is_start_of(list.plan, now)
+  }
+
+  saved.record_all(receipts)
+  if new_list is some(list) { saved.add(list.checksum, list.plan, now) }
   saved.widen()
 }
 
