@@ -38,6 +38,10 @@ pub fn Branch.receipts_folder(self) -> Path { "{@folder}/receipts" }
 // a branch that's offline isn't taken for the branch. Trouble with any other file mustn't make it
 // fail, or a rejection would go unheard.
 pub fn Branch.look(self) -> Sighting {
+  claim if succeeds {
+    every receipt in result.receipts { receipt.branch == @name }
+  }
+
   folder = io.Folder.open_to_read(@folder)
   receipts = folder.list_names("receipts").filter_map(name => @read_receipt(folder, name))
   Sighting { place: @locate(folder), pointer: read_pointer(folder), receipts }
@@ -53,7 +57,15 @@ fn Branch.locate(self, folder: io.Folder) -> Place {
 
 // The list is on the disk before `current` names it.
 pub fn Branch.deliver(self, due: Version, prices: [u8]) {
-  claim before point_to(_, named) { place_list(due: named) returned _ }
+  claim before point_to(_, named) { named == due and place_list(_, due, prices) returned _ }
+  claim if succeeds { point_to returned _ }
+  claim never uses files except [
+    files.read,
+    io.Folder.open_to_edit,
+    io.Folder.subfolder,
+    place_list,
+    point_to,
+  ]
 
   folder = io.Folder.open_to_edit(@folder)
 
@@ -91,7 +103,11 @@ fn split_name(file_name: Str) -> (Version, Str)? {
 fn list_path(list: Version) -> Text { "lists/{list.label()}.csv" }
 
 fn place_list(folder: io.Folder, due: Version, prices: [u8]) {
-  claim if succeeds { io.Folder.save returned _ or holds_exactly returned true }
+  claim if succeeds {
+    io.Folder.save(_, list_path(due), prices, _, true) returned _
+      or (holds_exactly(_, list_path(due), prices) returned true
+        and io.Folder.sync(_, "lists") returned _)
+  }
 
   // A rollback usually finds its list still there, so it needs no room for another copy.
   if holds_exactly(folder, list_path(due), prices) { return folder.sync("lists") }

@@ -36,6 +36,12 @@ pub fn Fleet.branch(self, name: Str) -> Branch { Branch(@folder, name) }
 
 // Returns what's in the folder of each of these branches that's online, and has it to itself.
 pub fn Fleet.look(edit self, names: [Text]) -> Map<Text, Sighting> {
+  claim every name, sighting in result {
+    every other, its_sighting in result {
+      name == other or sighting.place.id != its_sighting.place.id
+    }
+  }
+
   @contacts = Map.of(names, name => (name, @contacts.get(name) else Contact.new()))
   planned = Set.of(names)
   @places.retain((name, _) => planned.has(name))
@@ -52,10 +58,7 @@ pub fn Fleet.look(edit self, names: [Text]) -> Map<Text, Sighting> {
   for index, outcome in take outcomes {
     name = asked[index]
     match take outcome {
-      :done(sighting) => {
-        @places[name] = sighting.place
-        sightings[name] = sighting
-      }
+      :done(sighting) => sightings[name] = sighting
       :failed(reason) => {
         @places.swap_remove(name)
         @contacts[name].mark_failed(:offline(reason))
@@ -64,7 +67,19 @@ pub fn Fleet.look(edit self, names: [Text]) -> Map<Text, Sighting> {
     }
   }
 
+  for name, sighting in sightings {
+    invariant every done, seen in sightings { _rest.has(done) or @places.get(done) == seen.place }
+
+    @places[name] = sighting.place
+  }
+
   clashes = place.clashes(@places, planned)
+  prove every name, seen in sightings {
+    every other, its in sightings {
+      name == other or seen.place.id != its.place.id or clashes.has(name) or clashes.has(other)
+    }
+  }
+
   for name, sighting in sightings {
     edit contact = @contacts[name]
     match (clashes.get(name), sighting.pointer) {
@@ -89,8 +104,16 @@ pub fn Fleet.serve(
   sightings: Map<Text, Sighting>,
   source: Office,
 ) -> Bool {
+  // A branch is only ever given what it's due.
+  claim before Fleet.run_errands(_, errands, _, _) {
+    every errand in errands { is_due(errand, saved) }
+  }
+
   var urgent = List<Errand>(), routine = List<Errand>()
   for name, sighting in sightings {
+    invariant every errand in urgent { is_due(errand, saved) }
+    invariant every errand in routine { is_due(errand, saved) }
+
     // What a branch is due depends on what it holds.
     :readable(held, has_list) = sighting.pointer else continue
     errand = errand_for(name, held, has_list, saved) else {
@@ -111,6 +134,17 @@ pub fn Fleet.serve(
 }
 
 fn errand_for(name: Str, held: Version?, has_list: Bool, saved: Ledger) -> Errand? {
+  claim if result is some(errand) {
+    errand.name == name and errand.held == held and is_due(errand, saved)
+  }
+
+  // A branch is only left alone if it has what it's due.
+  claim (result is none) == match saved.due(name, held) {
+    :list(due) => held == due and has_list
+    :no_list => held is none
+    :as_it_is => true
+  }
+
   match saved.due(name, held) {
     :list(due) if held != due or not has_list => Errand { name, held, due }
     :no_list if held is not none => Errand { name, held, due: none }
@@ -118,12 +152,31 @@ fn errand_for(name: Str, held: Version?, has_list: Bool, saved: Ledger) -> Erran
   }
 }
 
+spec fn is_due(errand: Errand, saved: Ledger) -> Bool {
+  due = saved.due(errand.name, errand.held)
+  if errand.due is some(list) { due == :list(list) } else { due == :no_list }
+}
+
 // A list from the head office's archive, or why it couldn't be read.
 type Stored = found(prices: List<u8>) | lost(reason: Text)
 
 fn Fleet.run_errands(edit self, errands: [Errand], saved: Ledger, source: Office) {
+  // What's delivered is the errand's version, with the bytes that its checksum names.
+  claim before Branch.deliver(target, due, prices) {
+    version.checksum_of(prices) == due.checksum
+      and any errand in errands { errand.name == target.name and errand.due == due }
+  }
+
+  claim before Branch.take_list_away(target) {
+    any errand in errands { errand.name == target.name and errand.due is none }
+  }
+
   var lists = Map<Checksum, Stored>()
   for due in errands.filter_map(errand => errand.due) {
+    invariant every checksum, stored in lists {
+      if stored is :found(prices) { version.checksum_of(prices) == checksum }
+    }
+
     if lists.has(due.checksum) { continue }
     lists[due.checksum] = Stored.found(source.stored_list(due.checksum)) catch e { :lost("{e}") }
   }

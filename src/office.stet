@@ -93,12 +93,23 @@ pub fn Office.change_ledger<E>(
   last_saved: read Ledger? = none,
   change: fn(edit Ledger) fails E,
 ) -> Ledger {
+  claim if succeeds {
+    last_saved == result
+      or (last Office.save_ledger(_, written) returned _ and identical(written, result))
+  } except [change]
+
   _lock = io.lock("{@state_folder()}/", 30s)
   var changed = @load_ledger(last_saved)
   is_as_saved = last_saved == changed
   change(edit changed)
-  if not is_as_saved or last_saved != changed { io.save(@ledger_file(), json.encode(changed)) }
+  if not is_as_saved or last_saved != changed { @save_ledger(changed) }
   changed
+}
+
+fn Office.save_ledger(self, changed: Ledger) {
+  claim if succeeds { io.save(durable: true) returned _ }
+
+  io.save(@ledger_file(), json.encode(changed))
 }
 
 // The next round writes it again, so it needn't survive a power cut.
@@ -114,6 +125,8 @@ pub fn Office.store_list(self, checksum: Checksum, prices: [u8]) {
 }
 
 pub fn Office.stored_list(self, checksum: Checksum) -> List<u8> {
+  claim if succeeds { version.checksum_of(result) == checksum }
+
   prices = io.read("{@archive()}/{checksum}")
   if version.checksum_of(prices) != checksum {
     fail error.other("state/lists/{checksum} is damaged")

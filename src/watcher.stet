@@ -129,6 +129,15 @@ fn Watcher.look_at_branches(edit self) -> Map<Text, Sighting> {
 }
 
 fn Watcher.decide_and_deliver(edit self, new_list: NewList?, sightings: Map<Text, Sighting>) {
+  // Branches are served, and lists removed, only by a ledger that has been saved.
+  claim before Fleet.serve(_, served, _, _) {
+    last Office.change_ledger returned saved and identical(saved, served)
+  }
+
+  claim before Office.remove_lists_except(_, needed) {
+    last Office.change_ledger returned saved and identical(needed, saved.checksums())
+  }
+
   receipts = receipts_in(sightings)
   decided = @settings.office.change_ledger(
     if @has_saved { @ledger } else { none },
