@@ -53,6 +53,23 @@ test "a mount that stays hung holds up no later round, and is served soon after 
   })
 }
 
+test "a mount that hangs during a delivery is given up on, and the next wave still opens" {
+  with_chain(() => {
+    _ = start_watcher("--poll 1s --copy-timeout 10s")
+    write_file("branches/c/lists/own.csv", "")
+    set_disk_fault(:stalled("branches/c/lists"))
+    save_list("A")
+    expect_picture("A A - - - -")
+    accept("a b")
+    expect becomes_true(10s, () => picture() == "A A - A A -")
+    wait(1s)
+    expect status().contains("offline: its folder didn't answer in time")
+
+    set_disk_fault(:ok)
+    expect becomes_true(1m, () => picture() == "A A A A A -")
+  })
+}
+
 test "a branch that can't be written to is reported, and doesn't stop the others" {
   with_chain(() => {
     _ = start_watcher()
@@ -132,6 +149,9 @@ test "two branches that lead to one folder are both left out" {
     expect held_label("f") is none
     expect status().contains("wave 1 needs 2 more to accept")
     expect status().count("left out: it has the same folder as") == 2
+
+    io.remove("branches/a")
+    expect becomes_true(5s, () => status().contains("wave 1 needs 1 more to accept"))
   })
 }
 

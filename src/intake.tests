@@ -31,3 +31,23 @@ test "a list is read again after a change that keeps its size and time" {
   intake.notice(:closed_after_write)
   expect intake.look_after_settling() is :saved(_)
 }
+
+test "a save that begins just as the last one is being read isn't taken half written" {
+  io.save("prices.csv", "A")
+  var intake = Intake("prices.csv", 2s)
+  _ = intake.look()
+  _ = tasks.sleep(2s)
+  simulate(only: [], () => {
+    (arrival, _) = tasks.all(
+      () => intake.look(),
+      () => {
+        file = io.open_to_write("prices.csv", durable: false)
+        file.write_at(0, "half")
+        _ = tasks.sleep(1s)
+        file.write_at(4, " and half")
+      },
+    )
+
+    expect arrival is :unfinished(_) or arrival == :saved(copy "A".bytes)
+  })
+}

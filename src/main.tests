@@ -271,6 +271,20 @@ test "a branch's old lists and receipts are removed, and its own files aren't" {
   })
 }
 
+test "a branch keeps its current, previous and last good lists" {
+  with_chain(() => {
+    _ = start_watcher()
+    release_everywhere("A")
+    for prices in ["B", "C", "D"] {
+      save_list(prices)
+      expect_picture("{prices} {prices} {prices} A A A")
+    }
+
+    expect io.list_names("branches/a/lists")
+      == ["{label(1, "A")}.csv", "{label(3, "C")}.csv", "{label(4, "D")}.csv"]
+  })
+}
+
 test "a rollback uses the branch's own copy of a list only if that's intact" {
   with_chain(() => {
     _ = start_watcher()

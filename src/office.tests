@@ -117,6 +117,19 @@ test "whatever fails as the first list is taken in, the ledger isn't thought to 
   })
 }
 
+// An order that was killed before its last sync leaves a ledger that a power cut would undo.
+test "a watcher saves the ledger that it finds once more, and then only when it changes" {
+  with_history(first => {
+    first.signal(:kill)
+    found = io.stat(ledger_path)
+    _ = start_watcher()
+    wait(1s)
+    saved = io.stat(ledger_path)
+    wait(5s)
+    expect saved != found and io.stat(ledger_path) == saved
+  })
+}
+
 test "the first list isn't archived without a ledger, even if the empty one was removed" {
   with_chain(() => {
     _ = start_watcher()

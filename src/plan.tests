@@ -20,6 +20,8 @@ test "a branch can't be counted twice" {
   expect refusal(`{"branches": ["a", "a"], "required": 2}`) != "accepted"
   twice = `{"branches": ["a"], "required": 1}, {"branches": ["b", "a"], "required": 1}`
   expect refusal(twice).contains("more than one wave")
+  expect refusal(twice.replace("}, ", `}, {"branches": ["c"], "required": 1}, `))
+    .contains("more than one wave")
 }
 
 test "a branch's name can't lead out of the branches' folder" {

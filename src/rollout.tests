@@ -84,3 +84,19 @@ test "the limit for a rollback applies even if the one for a halt is no lower" {
   rollout.hear(:rejected("no"), "a")
   expect rollout.state == :rolled_back(:rejections)
 }
+
+test "a rollout doesn't remember a wave, a receipt or a list that it never had" {
+  var earlier = started()
+  earlier.record(Receipt { branch: "a", version: first, verdict: :accepted })
+  earlier.record(Receipt { branch: "b", version: first, verdict: :accepted })
+  var later = copy earlier
+  match each(0..3) {
+    0 => later.widen()
+    1 => later.record(Receipt { branch: "c", version: first, verdict: :accepted })
+    else => later.record(Receipt { branch: "c", version: first, verdict: :rejected("no") })
+  }
+
+  expect later.remembers(earlier) and not earlier.remembers(later)
+  other = Version { ..first, checksum: "2222222222222222" }
+  expect not Rollout.new(other, Plan { waves: later.waves }, Moment.epoch()).remembers(started())
+}
