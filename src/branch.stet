@@ -49,10 +49,13 @@ pub fn Branch.look(self) -> Sighting {
 
 fn Branch.locate(self, folder: io.Folder) -> Place {
   stat = folder.stat("receipts") else fail folder.error("receipts", :missing)
-  Place {
-    real_name: file_details.resolve_inside_text(@branches, @name, :follow),
-    id: FolderId { device: stat.device, inode: stat.inode },
-  }
+  Place { real_name: @real_name(), id: FolderId { device: stat.device, inode: stat.inode } }
+}
+
+// Resolving a name takes many system calls, so that's only done for a link.
+fn Branch.real_name(self) -> Text {
+  if file_details.metadata(@folder, follow: false)?.kind != :link { return @name }
+  file_details.resolve_inside_text(@branches, @name, :follow)
 }
 
 // The list is on the disk before `current` names it.
