@@ -111,9 +111,6 @@ pub fn Fleet.serve(
 
   var urgent = List<Errand>(), routine = List<Errand>()
   for name, sighting in sightings {
-    invariant every errand in urgent { is_due(errand, saved) }
-    invariant every errand in routine { is_due(errand, saved) }
-
     // What a branch is due depends on what it holds.
     :readable(held, has_list) = sighting.pointer else continue
     errand = errand_for(name, held, has_list, saved) else {

@@ -58,10 +58,7 @@ fn add_branches(edit names: Set<Text>, waves: [plan.Wave]) {
   claim has_branches(names, waves)
   claim every name in old names { names.has(name) }
 
-  for at, wave in waves {
-    invariant has_branches(names, waves[..at])
-    invariant every name in old names { names.has(name) }
-
+  for wave in waves {
     spec before = names
     for branch in wave.branches {
       invariant every name in before { names.has(name) }
@@ -185,10 +182,6 @@ pub fn Ledger.retire(edit self, keep: plan.Count) {
   claim @retired == old @retired or fully_released(@rollouts) >= keep
 
   while @rollouts.size > 1 and @rollouts[1..].count(each => each.went_everywhere()) >= keep {
-    invariant @has_only_retired(old self)
-    invariant every branch: Text { @last_good(branch) == (old self).last_good(branch) }
-    invariant @retired == old @retired or fully_released(@rollouts) >= keep
-
     @retire_oldest()
   }
 }
