@@ -104,9 +104,14 @@ pub fn Fleet.serve(
   sightings: Map<Text, Sighting>,
   source: Office,
 ) -> Bool {
-  // A branch is only ever given what it's due.
+  // Only a branch that was seen is given anything, and that's what it's due for what it held.
   claim before Fleet.run_errands(_, errands, _, _) {
-    every errand in errands { is_due(errand, saved) }
+    every errand in errands {
+      sightings.get(errand.name) is some(sighting)
+        and sighting.pointer is :readable(held, _)
+        and errand.held == held
+        and is_due(errand, saved)
+    }
   }
 
   var urgent = List<Errand>(), routine = List<Errand>()
