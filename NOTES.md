@@ -21,6 +21,9 @@ The brief leaves these open. Each line gives the answer that the program uses.
 5. A branch is never pointed at half a list.
 6. An offline branch doesn't stop the others from being served.
 7. A crash or a power cut loses no receipt and undoes no rollback.
+8. A version is halted, and rolled back, as soon as a wave's rejections reach the plan's limits.
+9. A folder counts for only one branch at a time.
+10. A ledger that's lost is never taken for an empty one, unless state/lists is empty too and the watcher has been restarted.
 
 ## Other rules
 - prices.csv counts as saved once it has stayed the same for `--settle`, and nobody has it open for writing. A list that's replaced before then, or while the watcher is down, is never released.
