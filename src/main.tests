@@ -196,6 +196,20 @@ test "polling carries on when the system has no watches left" {
   })
 }
 
+// Adding a watch has no time limit, so a mount that hung just then would stop the watcher.
+test "a branch that's a mount of its own is polled, and no watch is tried on it" {
+  with_chain(() => {
+    main_host().edit_disk(disk => {
+      disk.mount(each("branches/a", "branches/a/receipts"))
+      disk.max_watches = 0
+    })
+
+    process = start_watcher()
+    release_everywhere("A")
+    expect process.stderr().contains("branches/b") and not process.stderr().contains("branches/a")
+  })
+}
+
 test "the status file shows who has which version, and the log says each thing once" {
   with_chain(offline: "e", () => {
     process = start_watcher()

@@ -78,3 +78,22 @@ with traced_watcher("rename", hang, ["--copy-timeout", "1s"]):
     roll_back(1)
     wait_for("b has no list", lambda: held("b") == "")
     assert held("a") == "", "a's rename didn't hang"
+
+# Any call on a branch's folder can hang, so the thread that runs the rounds makes none. It only
+# adds the watch, which is safe for these folders since they aren't mounts.
+with traced_watcher("threads", [], []) as watcher:
+    release(1, ["a", "b"])
+    Path(f"branches/a/receipts/{held('a')}.accepted").touch()
+    for number in [2, 3, 4]:
+        release(number, ["a", "b"])
+    Path(f"branches/a/receipts/{held('a')}.rejected").write_text("too dear")
+    roll_back(4)
+    wait_for("the rollback", lambda: held("a").startswith("1-") and held("b") == "")
+
+calls = [line for line in Path("trace").open() if re.search(r"branches/(\./)?[ab]\b", line)]
+assert any("rename" in line for line in calls), "the trace has no delivery"
+blocking = [
+    line for line in calls
+    if line.split()[0] == str(watcher.pid) and not re.search(r'/receipts[">]', line)
+]
+assert not blocking, f"{len(blocking)} calls could stop the watcher, such as {blocking[-1]}"
