@@ -54,3 +54,26 @@ kill -CONT $watcher
 touch "branches/a/receipts/$label.rejected"
 shows 'halted by rejections'
 shows "^a .*can't be updated: branches/a/current"
+kill $watcher
+
+# No link leads a read or a write out of OFFICE or BRANCHES.
+top=$PWD
+for name in office/status.txt office/prices.csv office/waves.json office/state office/state/lists \
+  office/state/ledger.json office/state/watcher.lock branches/a; do
+  cd "$(mktemp -d -p "$top")"
+  mkdir -p office/state/lists branches/a/receipts outside
+  echo '{"waves": [{"branches": ["a"], "required": 1}]}' > office/waves.json
+  echo '{"rollouts": [], "retired": 0, "fallbacks": {}}' > office/state/ledger.json
+  echo aspirin,3.50 > office/prices.csv
+  touch office/status.txt
+  if [ -e "$name" ]; then mv "$name" outside/target; fi
+  ln -s "$PWD/outside/target" "$name"
+  cp -a outside before
+
+  "$PROGRAM" watch office branches --poll 200ms --settle 100ms 2> log &
+  watcher=$!
+  wait_for grep -q 'access is denied' log
+  kill $watcher 2> /dev/null || true
+  diff -r before outside
+  if [ "$name" != office/status.txt ]; then test ! -e branches/a/current; fi
+done
