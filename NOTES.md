@@ -41,5 +41,6 @@ The brief leaves these open. Each line gives the answer that the program uses.
 - A branch's folder keeps its current, previous and last good lists. Each delivery removes the others, and their receipts if they're retired.
 - If `current` or its list goes missing from a branch's folder, the branch is sent what it's due again.
 - If `current` can't be read, as when it's a folder or a link, the branch's receipts still count. The status file says that it can't be updated, and it's sent nothing, not even a rollback, until that's mended.
+- No link can lead out of OFFICE, and status.txt can't be a link at all.
 - No link inside a branch's folder is followed, and the folder can't be a link that leaves BRANCHES. Use a bind mount.
 - A branch whose folder is a link to another branch's is left out: it's sent nothing and no receipt counts for it. If two branches have one folder in any other way, as by a bind mount, both are left out. The status file says so.

@@ -65,7 +65,7 @@ Each branch has a folder in BRANCHES, which may be a mount or a folder that's sy
 2. If the label has changed, even to an earlier one, load `lists/LABEL.csv`. If `current` is gone, stop using the last list.
 3. Create `receipts/LABEL.accepted`, or `receipts/LABEL.rejected` with a reason on its first line. It may reject a list that it accepted earlier.
 
-inotify reports local changes at once. What another machine writes to a mount is found by polling, every 5 seconds.
+inotify reports local changes at once. A branch that's a mount of its own is only polled, every 5 seconds, which also finds what another machine writes.
 
 ## What's proved
 

@@ -22,8 +22,8 @@ const max_reason_bytes = 200
 
 pub data Branch { name: Text, branches: Path, folder: Path }
 
-// What was in a branch's folder.
-pub data Sighting { place: Place, pointer: Pointer, receipts: List<Receipt> }
+// What was in a branch's folder. It's a mount if its receipts aren't on the same disk as BRANCHES.
+pub data Sighting { place: Place, is_mount: Bool, pointer: Pointer, receipts: List<Receipt> }
 
 // What `current` said, and whether the list that it names was there.
 pub type Pointer = readable(held: Version?, has_list: Bool) | unreadable(reason: Text)
@@ -44,7 +44,9 @@ pub fn Branch.look(self) -> Sighting {
 
   folder = io.Folder.open_to_read(@folder)
   receipts = folder.list_names("receipts").filter_map(name => @read_receipt(folder, name))
-  Sighting { place: @locate(folder), pointer: read_pointer(folder), receipts }
+  found = @locate(folder)
+  is_mount = io.stat(@branches)?.device != found.id.device
+  Sighting { place: found, is_mount, pointer: read_pointer(folder), receipts }
 }
 
 fn Branch.locate(self, folder: io.Folder) -> Place {

@@ -34,9 +34,12 @@ pub LostLedger is Shown {
   }
 }
 
-pub fn Office.plan_file(self) -> Path { "{@folder}/{plan_name}" }
-pub fn Office.prices_file(self) -> Path { "{@folder}/{prices_name}" }
-pub fn Office.state_folder(self) -> Path { "{@folder}/state" }
+// Every path in the office starts here. The name goes in as data, so no link can lead out.
+fn Office.path(self, name: Str) -> Path { "{@folder}/{name}" }
+
+pub fn Office.plan_file(self) -> Path { @path(plan_name) }
+pub fn Office.prices_file(self) -> Path { @path(prices_name) }
+pub fn Office.state_folder(self) -> Path { @path("state") }
 
 fn Office.ledger_file(self) -> Path { "{@state_folder()}/{ledger_name}" }
 fn Office.archive(self) -> Path { "{@state_folder()}/lists" }
@@ -113,7 +116,7 @@ fn Office.save_ledger(self, changed: Ledger) {
 }
 
 // The next round writes it again, so it needn't survive a power cut.
-pub fn Office.save_status(self, page: Str) { io.save("{@folder}/status.txt", page, durable: false) }
+pub fn Office.save_status(self, page: Str) { io.save(@path("status.txt"), page, durable: false) }
 
 pub fn Office.store_list(self, checksum: Checksum, prices: [u8]) {
   // A list without a ledger means that the ledger was lost, so a crash mustn't leave one.

@@ -120,8 +120,9 @@ fn Watcher.take_in_list(edit self) -> NewList? {
 fn Watcher.look_at_branches(edit self) -> Map<Text, Sighting> {
   sightings = @fleet.look(@ledger.branches())
 
-  // Adding a watch would block on a hung mount, so it's only done for a branch that just answered.
-  for name, _ in sightings {
+  // Adding a watch has no time limit, so a mount that hung just then would stop every round.
+  for name, sighting in sightings {
+    if sighting.is_mount { continue }
     if @wakeups.watch(:receipts(name), @fleet.branch(name).receipts_folder()) { @pause = 0s }
   }
 
