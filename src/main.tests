@@ -1,4 +1,5 @@
 // These tests run the real main on a simulated machine.
+import file_details
 import io
 import json
 import server/scenarios {
@@ -156,6 +157,20 @@ test "a list isn't released while its writer has it open, however long that paus
   with_chain(() => {
     _ = start_watcher()
     file = io.open_to_write("office/prices.csv")
+    file.add("A")
+    wait(20s)
+    expect held_label("a") is none
+    file.add("B")
+    _ = take file
+    expect_picture("AB AB AB - - -")
+  })
+}
+
+test "a list that prices.csv links to isn't released while its writer has it open" {
+  with_chain(() => {
+    _ = start_watcher()
+    file = io.open_to_write("office/today.csv")
+    file_details.make_symlink("today.csv", "office/prices.csv")
     file.add("A")
     wait(20s)
     expect held_label("a") is none
