@@ -2,9 +2,10 @@
 import error
 import io
 import unix { ChangeKind }
+import ./office { Office }
 
 pub type Intake {
-  file: Path,
+  source: Office,
   // How long the file has to stay the same before it counts as saved.
   settle: Duration,
   last_seen: Seen? = none,
@@ -16,7 +17,7 @@ data Seen { stat: io.Stat, since: MonotonicTime, is_handled: Bool = false }
 
 pub type Arrival = nothing | unfinished(look_again_in: Duration) | saved(prices: List<u8>)
 
-pub fn Intake.new(file: Path, settle: Duration) -> Intake { Intake { file, settle } }
+pub fn Intake.new(source: Office, settle: Duration) -> Intake { Intake { source, settle } }
 
 // Takes in what inotify reported about the file.
 pub fn Intake.notice(edit self, change: ChangeKind) {
@@ -27,7 +28,8 @@ pub fn Intake.notice(edit self, change: ChangeKind) {
 
 // Keeps returning a saved list until `mark_handled` is called.
 pub fn Intake.look(edit self) -> Arrival {
-  stat = io.stat(@file) else {
+  file = @source.prices_file()
+  stat = io.stat(file) else {
     @last_seen = none
     return :nothing
   }
@@ -41,12 +43,12 @@ pub fn Intake.look(edit self) -> Arrival {
 
   @last_seen = seen
   if seen.is_handled { return :nothing }
-  if stat.kind is not :file { fail io.error(@file, :not_file) }
+  if stat.kind is not :file { fail io.error(file, :not_file) }
   if now < seen.since + @settle { return :unfinished(seen.since + @settle - now) }
   if @has_writer() { return :unfinished(@settle) }
 
-  prices = io.read(@file)
-  if @has_writer() or io.stat(@file) != stat { return :unfinished(@settle) }
+  prices = io.read(file)
+  if @has_writer() or io.stat(file) != stat { return :unfinished(@settle) }
   if prices.is_empty() {
     fail error.other("the saved list is empty, so it won't be released")
   }
@@ -60,4 +62,6 @@ pub fn Intake.mark_handled(edit self) {
 }
 
 // Linux only answers for a file of this user's, and the head office's program may run as another.
-fn Intake.has_writer(self) -> Bool { io.is_open_for_writing(@file) else @is_mid_write }
+fn Intake.has_writer(self) -> Bool {
+  io.is_open_for_writing(@source.real_prices_file()) else @is_mid_write
+}

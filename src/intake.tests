@@ -1,4 +1,3 @@
-import file_details
 import system { FakeDisk }
 import tasks
 
@@ -11,10 +10,10 @@ fn Intake.look_after_settling(edit self) -> Arrival {
 }
 
 test "where Linux can't say who has the file open, a list waits for its close" {
-  // Linux doesn't answer for a link, just as it doesn't for another user's file.
-  io.save("real.csv", "A")
-  file_details.make_symlink("real.csv", "prices.csv")
-  var intake = Intake("prices.csv", 2s)
+  // Linux doesn't answer for another user's file.
+  io.save("prices.csv", "A")
+  Fs.user = 1000
+  var intake = Intake(Office { folder: "." }, 2s)
   intake.notice(:written)
   intake.notice(:metadata_changed)
   expect intake.look_after_settling() is :unfinished(_)
@@ -24,7 +23,7 @@ test "where Linux can't say who has the file open, a list waits for its close" {
 
 test "a list is read again after a change that keeps its size and time" {
   io.save("prices.csv", "A")
-  var intake = Intake("prices.csv", 2s)
+  var intake = Intake(Office { folder: "." }, 2s)
   expect intake.look_after_settling() is :saved(_)
   intake.mark_handled()
   expect intake.look_after_settling() is :nothing
@@ -34,7 +33,7 @@ test "a list is read again after a change that keeps its size and time" {
 
 test "a save that begins just as the last one is being read isn't taken half written" {
   io.save("prices.csv", "A")
-  var intake = Intake("prices.csv", 2s)
+  var intake = Intake(Office { folder: "." }, 2s)
   _ = intake.look()
   _ = tasks.sleep(2s)
   simulate(only: [], () => {

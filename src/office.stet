@@ -7,6 +7,7 @@
 //     state/ledger.rescued.json   the watcher's own copy of them, if that file was lost
 //     state/lists/CHECKSUM        a copy of each list
 import error
+import file_details
 import io
 import json
 import system
@@ -40,6 +41,11 @@ fn Office.path(self, name: Str) -> Path { "{@folder}/{name}" }
 pub fn Office.plan_file(self) -> Path { @path(plan_name) }
 pub fn Office.prices_file(self) -> Path { @path(prices_name) }
 pub fn Office.state_folder(self) -> Path { @path("state") }
+
+// The same file as `prices_file`, by a name that isn't a link.
+pub fn Office.real_prices_file(self) -> Path {
+  file_details.resolve_inside(@folder, prices_name, :follow)
+}
 
 fn Office.ledger_file(self) -> Path { "{@state_folder()}/{ledger_name}" }
 fn Office.archive(self) -> Path { "{@state_folder()}/lists" }

@@ -44,7 +44,7 @@ pub fn run(settings: Settings) {
   var watcher = Watcher {
     settings,
     ledger: settings.office.load_ledger(),
-    intake: Intake(settings.office.prices_file(), settings.settle),
+    intake: Intake(settings.office, settings.settle),
     wakeups: Wakeups.new(),
     fleet: Fleet(settings.branches, settings.timeouts),
   }
