@@ -180,6 +180,21 @@ test "a list that prices.csv links to isn't released while its writer has it ope
   })
 }
 
+test "a list that's held back for its writer is reported until it's released" {
+  with_chain(() => {
+    _ = start_watcher()
+    file = io.open_to_write("office/prices.csv")
+    file.add("A")
+    wait(1s)
+    expect not status().contains("PROBLEM")
+    wait(5s)
+    expect status().contains("PROBLEM: prices.csv seems to be open for writing")
+    _ = take file
+    expect_picture("A A A - - -")
+    expect not status().contains("PROBLEM")
+  })
+}
+
 test "an empty list isn't released, and nor is the same list twice in a row" {
   with_chain(() => {
     _ = start_watcher()
