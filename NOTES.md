@@ -26,7 +26,7 @@ The brief leaves these open. Each line gives the answer that the program uses.
 10. A ledger that's lost is never taken for an empty one, unless state/lists is empty too and the watcher has been restarted.
 
 ## Other rules
-- prices.csv counts as saved once it has stayed the same for `--settle`, and nobody has it open for writing. A list that's replaced before then, or while the watcher is down, is never released.
+- prices.csv counts as saved once it has stayed the same for `--settle`, and nobody has it open for writing. If it stays open, the status file says so. A list that's replaced before then, or while the watcher is down, is never released.
 - An empty list isn't released, and nor is one with the same bytes as the newest version, even if that was rolled back. Any other save is a new version that needs its own receipts, and rolling it back leaves earlier versions with the same bytes alone.
 - Each version keeps the plan that it started with. While the plan is invalid, a new list waits and earlier rollouts go on. A branch that's dropped from the plan is served until the last version that names it is retired.
 - A branch that both accepts and rejects a version has rejected it, and gets its last good list at once. Removing a receipt doesn't take it back.

@@ -15,7 +15,11 @@ pub type Intake {
 
 data Seen { stat: io.Stat, since: MonotonicTime, is_handled: Bool = false }
 
-pub type Arrival = nothing | unfinished(look_again_in: Duration) | saved(prices: List<u8>)
+pub type Arrival =
+  | nothing
+  | unfinished(look_again_in: Duration)
+  | left_open  // It has stopped changing, but its writer hasn't closed it.
+  | saved(prices: List<u8>)
 
 pub fn Intake.new(source: Office, settle: Duration) -> Intake { Intake { source, settle } }
 
@@ -45,7 +49,7 @@ pub fn Intake.look(edit self) -> Arrival {
   if seen.is_handled { return :nothing }
   if stat.kind is not :file { fail io.error(file, :not_file) }
   if now < seen.since + @settle { return :unfinished(seen.since + @settle - now) }
-  if @has_writer() { return :unfinished(@settle) }
+  if @has_writer() { return :left_open }
 
   prices = io.read(file)
   if @has_writer() or io.stat(file) != stat { return :unfinished(@settle) }

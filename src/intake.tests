@@ -16,7 +16,7 @@ test "where Linux can't say who has the file open, a list waits for its close" {
   var intake = Intake(Office { folder: "." }, 2s)
   intake.notice(:written)
   intake.notice(:metadata_changed)
-  expect intake.look_after_settling() is :unfinished(_)
+  expect intake.look_after_settling() is :left_open
   intake.notice(:closed_after_write)
   expect intake.look_after_settling() == :saved(copy "A".bytes)
 }

@@ -1,5 +1,6 @@
 // The watcher works in rounds. Each reads the folders as they are, saves what that changes in the
 // ledger, and only then writes to the branches. So a restart is just another round.
+import error
 import system
 import tasks
 import ./branch { Sighting }
@@ -99,6 +100,10 @@ fn Watcher.take_in_list(edit self) -> NewList? {
     :unfinished(delay) => {
       @pause = min(@pause, delay)
       none
+    }
+    :left_open => {
+      @pause = min(@pause, @settings.settle)
+      fail error.other("prices.csv seems to be open for writing, so it hasn't been released")
     }
     :saved(prices) => {
       checksum = version.checksum_of(prices)
