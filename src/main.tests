@@ -303,6 +303,17 @@ test "the archive keeps only the lists that a branch could still be given" {
   })
 }
 
+test "a branch isn't left on a list that it rejects after that's been retired" {
+  with_chain(() => {
+    _ = start_watcher("--poll 1s --keep 1")
+    for prices in ["A", "B"] { release_everywhere(prices) }
+    expect run_command("rollback office 2").exit_code == 0
+    expect_picture("A A A A A A")
+    reject("c")
+    expect_picture("A A - A A A")
+  })
+}
+
 test "a branch's old lists and receipts are removed, and its own files aren't" {
   with_chain(() => {
     _ = start_watcher("--poll 1s --keep 1")
