@@ -96,6 +96,9 @@ pub fn Ledger.record(edit self, receipt: Receipt) {
   // It's counted by the one that it names.
   claim @has_counted(old self, [receipt])
 
+  // No branch would go back to a list that it has rejected, however old that is.
+  claim if receipt.verdict is :rejected(_) { @last_good(receipt.branch) != receipt.version }
+
   if @index_of(receipt.version.number) is some(index) { @rollouts[index].record(receipt) }
 }
 

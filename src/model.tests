@@ -32,6 +32,8 @@ data Model {
   saves: Int = 0,
   acceptances: Set<(Shop, Int)> = Set(),
   rejections: Set<(Shop, Int)> = Set(),
+  // These came after their versions were retired, so they only concern their own shops.
+  late_rejections: Set<(Shop, Int)> = Set(),
   ordered_back: Set<Int> = Set(),
   halted: Set<Int> = Set(),
   // Each shop with each version that it was ever given.
@@ -54,7 +56,10 @@ fn Model.is_good(self, shop: Shop, number: Int) -> Bool {
 
 fn Model.last_good(self, shop: Shop) -> Int? {
   for number in reverse 1..=@saves {
-    if @acceptances.has((shop, number)) and @is_good(shop, number) { return number }
+    if @acceptances.has((shop, number)) and @is_good(shop, number) {
+      // Only one retired list is kept for each shop.
+      return if @late_rejections.has((shop, number)) { none } else { number }
+    }
   }
 
   none
@@ -68,10 +73,12 @@ fn Model.has_passed_waves_before(self, shop: Shop, number: Int) -> Bool {
 fn numbered(number: Int) -> Version { Version { number, checksum: "0123456789abcdef" } }
 
 fn Model.answer(edit self, edit real: Ledger, shop: Shop, number: Int, is_accepted: Bool) {
-  if not @given.has((shop, number)) or @offline.has(shop) or number <= real.retired { return }
+  if not @given.has((shop, number)) or @offline.has(shop) { return }
   verdict: Verdict = if is_accepted { :accepted } else { :rejected("no") }
   real.record(Receipt { branch: shop.name, version: numbered(number), verdict })
-  if is_accepted {
+  if number <= real.retired {
+    if not is_accepted { @late_rejections.add((shop, number)) }
+  } else if is_accepted {
     @acceptances.add((shop, number))
   } else if @rejections.add((shop, number)) {
     @halted.add(number)
@@ -133,6 +140,7 @@ fn Model.serve(edit self, real: Ledger, shop: Shop) {
   if is_healthy and @has_passed_waves_before(shop, @saves) { expect after == @saves }
 
   if after is some(number) {
+    expect not @late_rejections.has((shop, number))
     @held[shop] = number
     @given.add((shop, number))
   } else {
