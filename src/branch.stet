@@ -83,8 +83,9 @@ pub fn Branch.deliver(self, due: Version, prices: [u8]) {
 pub fn Branch.take_list_away(self) { io.Folder.open_to_edit(@folder).remove(pointer_name) }
 
 // Removes the lists that aren't in `keep`, and their receipts once the ledger has retired them.
-// Files with other names are the branch's own.
-pub fn Branch.tidy(self, keep: [Version], retired: Size) {
+// Files with other names are the branch's own. A rejection of `fallback` stays, since it still
+// counts, and may have come since the branch was looked at.
+pub fn Branch.tidy(self, keep: [Version], retired: Size, fallback: Version?) {
   folder = io.Folder.open_to_edit(@folder)
   for name in folder.list_names("lists") {
     is_stale = split_name(name) is some((named, "csv")) and not keep.has(named)
@@ -92,8 +93,9 @@ pub fn Branch.tidy(self, keep: [Version], retired: Size) {
   }
 
   for name in folder.list_names("receipts") {
-    (named, "accepted" | "rejected") = (split_name(name) else continue) else continue
-    if named.number <= retired and not keep.has(named) {
+    (named, ending) = split_name(name) else continue
+    is_spent = ending == "accepted" or (ending == "rejected" and fallback != named)
+    if is_spent and named.number <= retired and not keep.has(named) {
       folder.remove("receipts/{name}", durable: false)
     }
   }

@@ -65,7 +65,9 @@ test "tidying leaves every receipt that could still count" {
     write_receipt(number, ".rejected")
   }
 
-  branch.tidy([numbered(1), numbered(4)], retired: 2)
+  branch.tidy([numbered(1), numbered(4)], retired: 2, fallback: numbered(2))
+  expect branch.look().receipts.size == 4
+  branch.tidy([numbered(1), numbered(4)], retired: 2, fallback: none)
   expect branch.look().receipts.map(receipt => Int(receipt.version.number)) == [1, 3, 4]
   expect io.list_names("branches/a/lists").size == 2
 }

@@ -209,12 +209,15 @@ fn Fleet.run_errand(
 
   // The branch's system may still be reading the list that it held.
   keep = [errand.due, errand.held, saved.last_good(errand.name)].filter_map(each => each)
-  retired = saved.retired
+  (retired, fallback) = (saved.retired, saved.fallbacks.get(errand.name))
   match lists[due.checksum] {
     :lost(reason) => :failed(reason)
     :found(prices) => visit(@timeouts.copy_list, () => {
       target.deliver(due, prices)
-      target.tidy(keep, retired) catch e { Log.line("{errand.name}: can't remove old files: {e}") }
+      target.tidy(keep, retired, fallback) catch e {
+        Log.line("{errand.name}: can't remove old files: {e}")
+      }
+
       errand.due
     })
   }

@@ -9,8 +9,8 @@ pub type Ledger {
   pub readonly rollouts: List<Rollout>,
   // How many earlier rollouts have been dropped, so that the ledger doesn't grow forever.
   pub readonly retired: Size,
-  // Each branch's last good list among those.
-  fallbacks: Map<Text, Version>,
+  // Each branch's last good list among those, unless it has rejected that since.
+  pub readonly fallbacks: Map<Text, Version>,
 }
   claim every index, each in @rollouts { each.version.number == @retired + index + 1 }
   claim every _, fallback in @fallbacks { fallback.number <= @retired }
@@ -99,7 +99,11 @@ pub fn Ledger.record(edit self, receipt: Receipt) {
   // No branch would go back to a list that it has rejected, however old that is.
   claim if receipt.verdict is :rejected(_) { @last_good(receipt.branch) != receipt.version }
 
-  if @index_of(receipt.version.number) is some(index) { @rollouts[index].record(receipt) }
+  if @index_of(receipt.version.number) is some(index) {
+    @rollouts[index].record(receipt)
+  } else if receipt.verdict is :rejected(_) and @fallbacks.get(receipt.branch) == receipt.version {
+    @fallbacks.swap_remove(receipt.branch)
+  }
 }
 
 pub fn Ledger.record_all(edit self, receipts: [Receipt]) {
@@ -335,13 +339,25 @@ fn Ledger.is_spreading(self, each: Rollout) -> Bool {
 }
 
 // Nothing has changed about the versions that were retired.
-pub spec fn Ledger.has_same_past(self, before: Ledger) -> Bool {
+spec fn Ledger.has_same_past(self, before: Ledger) -> Bool {
   @retired == before.retired and identical(@fallbacks, before.fallbacks)
+}
+
+// Each branch has the retired list that it had to go back to, unless it rejects that here.
+pub spec fn Ledger.has_heard_about_past(self, before: Ledger, receipts: [Receipt]) -> Bool {
+  @retired == before.retired and every branch: Text {
+    had = before.fallbacks.get(branch)
+    is_rejected = any receipt in receipts {
+      receipt.branch == branch and had == receipt.version and receipt.verdict is :rejected(_)
+    }
+
+    @fallbacks.get(branch) == if is_rejected { none } else { had }
+  }
 }
 
 // Each rollout has counted its own receipts among these, and nothing else has changed.
 spec fn Ledger.has_counted(self, before: Ledger, receipts: [Receipt]) -> Bool {
-  @has_same_past(before)
+  @has_heard_about_past(before, receipts)
     and @rollouts.size == before.rollouts.size
     and every index, earlier in before.rollouts {
       @rollouts[index].has_counted(earlier, receipts)

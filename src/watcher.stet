@@ -173,7 +173,7 @@ fn receipts_in(sightings: Map<Text, Sighting>) -> List<Receipt> {
 // Widening comes last, so a rejection or a newer list wins over acceptances in the same round.
 fn decide(edit saved: Ledger, new_list: NewList?, receipts: [Receipt], now: Moment) {
   // Each version counts its own receipts, and is halted or rolled back at its plan's limits.
-  claim saved.has_same_past(old saved)
+  claim saved.has_heard_about_past(old saved, receipts)
   claim saved.rollouts.size == (old saved).rollouts.size + if new_list is none { 0 } else { 1 }
   claim every index, before in (old saved).rollouts {
     saved.rollouts[index].has_counted(before, receipts)
