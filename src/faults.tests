@@ -207,6 +207,18 @@ test "a list that's damaged in the archive isn't delivered" {
   })
 }
 
+test "a rollback uses the branch's own copy of a list that's gone from the archive" {
+  with_chain(() => {
+    _ = start_watcher()
+    release_everywhere("A")
+    save_list("B")
+    expect_picture("B B B A A A")
+    remove_file("office/state/lists/{version.checksum_of("A")}")
+    reject("a b")
+    expect_picture("A A A A A A")
+  })
+}
+
 // Whatever state the watcher was left in, this leaves exactly one running.
 fn restart(process: HostProcess) {
   process.signal(:kill)
