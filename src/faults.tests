@@ -219,6 +219,36 @@ test "a rollback uses the branch's own copy of a list that's gone from the archi
   })
 }
 
+type Condition = intact | damaged | missing
+
+fn leave(path: Str, condition: Condition) {
+  match condition {
+    :intact => {}
+    :damaged => write_file(path, "X")
+    :missing => remove_file(path)
+  }
+}
+
+test "a branch gets its list if the archive, its own folder or a new save has a whole copy" {
+  with_chain(() => {
+    _ = start_watcher()
+    save_list("A")
+    expect_picture("A A A - - -")
+    archived = each(Condition.all)
+    own = each(Condition.all)
+    is_saved_again = each(false, true)
+    leave("office/state/lists/{version.checksum_of("A")}", archived)
+    leave("branches/a/lists/{label(1, "A")}.csv", own)
+    remove_file("branches/a/current")
+    if is_saved_again { save_list("A") }
+    wait(5s)
+
+    has_copy = archived is :intact or own is :intact or is_saved_again
+    expect_picture(if has_copy { "A A A - - -" } else { "- A A - - -" })
+    expect status().contains("can't be updated") == not has_copy
+  })
+}
+
 // Whatever state the watcher was left in, this leaves exactly one running.
 fn restart(process: HostProcess) {
   process.signal(:kill)
