@@ -40,6 +40,7 @@ The brief leaves these open. Each line gives the answer that the program uses.
 - A list that's rolled back is also taken from a branch that was never sent it, such as one whose folder was copied from another's.
 - A branch's folder keeps its current, previous and last good lists. Each delivery removes the others, and their receipts if they're retired.
 - If `current` or its list goes missing from a branch's folder, the branch is sent what it's due again.
+- If a list is lost or damaged in state/lists, a branch that has a whole copy is still pointed at that. For any other, the status file says that it can't be updated, and it keeps what it has, even after a rollback. Saving the newest list again mends its copy.
 - If `current` can't be read, as when it's a folder or a link, the branch's receipts still count. The status file says that it can't be updated, and it's sent nothing, not even a rollback, until that's mended.
 - No link can lead out of OFFICE, and status.txt can't be a link at all.
 - No link inside a branch's folder is followed, and the folder can't be a link that leaves BRANCHES. Use a bind mount.

@@ -8,6 +8,7 @@ import file_details
 import file_trees
 import io
 import printf
+import sha256 { Sha256 }
 import ./place { FolderId, Place }
 import ./rollout { Receipt, Verdict }
 import ./version { Version }
@@ -80,6 +81,21 @@ pub fn Branch.deliver(self, due: Version, prices: [u8]) {
   point_to(folder, due)
 }
 
+// This is for a list that the head office has lost. Returns false if the branch has no whole copy.
+pub fn Branch.point_to_own_copy(self, due: Version) -> Bool {
+  claim before point_to(_, named) {
+    named == due and has_whole_copy(_, due) returned true and io.Folder.sync(_, "lists") returned _
+  }
+
+  claim if succeeds and result { point_to returned _ }
+
+  folder = io.Folder.open_to_edit(@folder)
+  if not has_whole_copy(folder, due) { return false }
+  folder.sync("lists")
+  point_to(folder, due)
+  true
+}
+
 pub fn Branch.take_list_away(self) { io.Folder.open_to_edit(@folder).remove(pointer_name) }
 
 // Removes the lists that aren't in `keep`, and their receipts once the ledger has retired them.
@@ -131,6 +147,13 @@ fn holds_exactly(folder: io.Folder, path: Str, prices: [u8]) -> Bool {
   })
 
   is_same and at == prices.size
+}
+
+fn has_whole_copy(folder: io.Folder, list: Version) -> Bool {
+  if not folder.exists(list_path(list)) { return false }
+  var hash = Sha256.new()
+  folder.open(list_path(list)).read_with(piece => hash.add(piece))
+  version.checksum_from(hash.digest()) == list.checksum
 }
 
 fn point_to(folder: io.Folder, due: Version) { folder.save(pointer_name, "{due.label()}\n") }

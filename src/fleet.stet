@@ -169,6 +169,10 @@ fn Fleet.run_errands(edit self, errands: [Errand], saved: Ledger, source: Office
       and any errand in errands { errand.name == target.name and errand.due == due }
   }
 
+  claim before Branch.point_to_own_copy(target, due) {
+    any errand in errands { errand.name == target.name and errand.due == due }
+  }
+
   claim before Branch.take_list_away(target) {
     any errand in errands { errand.name == target.name and errand.due is none }
   }
@@ -211,7 +215,12 @@ fn Fleet.run_errand(
   keep = [errand.due, errand.held, saved.last_good(errand.name)].filter_map(each => each)
   (retired, fallback) = (saved.retired, saved.fallbacks.get(errand.name))
   match lists[due.checksum] {
-    :lost(reason) => :failed(reason)
+    :lost(reason) => match visit(@timeouts.copy_list, () => target.point_to_own_copy(due)) {
+      :done(true) => :done(errand.due)
+      :done(false) => :failed(reason)
+      :failed(cause) => :failed(cause)
+      :no_answer => :no_answer
+    }
     :found(prices) => visit(@timeouts.copy_list, () => {
       target.deliver(due, prices)
       target.tidy(keep, retired, fallback) catch e {

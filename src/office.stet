@@ -133,6 +133,11 @@ pub fn Office.store_list(self, checksum: Checksum, prices: [u8]) {
   io.save("{@archive()}/{checksum}", prices)
 }
 
+// Stores the list again if the archive's copy has been lost or damaged.
+pub fn Office.mend_list(self, checksum: Checksum, prices: [u8]) {
+  _ = @stored_list(checksum) catch _ { return @store_list(checksum, prices) }
+}
+
 pub fn Office.stored_list(self, checksum: Checksum) -> List<u8> {
   claim if succeeds { version.checksum_of(result) == checksum }
 

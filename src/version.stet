@@ -17,8 +17,10 @@ pub data Version { number: Number, checksum: Checksum }
 
 pub Version is Json
 
-pub fn checksum_of(prices: [u8]) -> Checksum {
-  codec.hex(sha256.sha256(prices)).first_bytes(checksum_digits)
+pub fn checksum_of(prices: [u8]) -> Checksum { checksum_from(sha256.sha256(prices)) }
+
+pub fn checksum_from(digest: [u8; 32]) -> Checksum {
+  codec.hex(digest).first_bytes(checksum_digits)
 }
 
 // This is how files in a branch's folder name a version, as in 17-9f86d081884c7d65.
