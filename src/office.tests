@@ -11,6 +11,7 @@ import ./chain {
 with scenarios
 
 const ledger_path = "office/state/ledger.json"
+const rescued_path = "office/state/ledger.rescued.json"
 
 fn saved_ledger() -> Text { read_file(ledger_path) else panic("there's no ledger") }
 
@@ -37,7 +38,7 @@ fn expect_rescue(problem: Str) {
   expect io.list_names("office/state/lists").size == 3
   expect picture() == "C C C A A A"
 
-  io.rename("office/state/ledger.rescued.json", ledger_path)
+  io.rename(rescued_path, ledger_path)
   expect_picture("A A A A A A")
   expect not status().contains("PROBLEM")
 }
@@ -75,6 +76,17 @@ test "a ledger from before a rollback, a receipt or a list isn't believed by a r
 
     write_file(ledger_path, backups[each(0..4)])
     expect_rescue("state/ledger.json has lost what the watcher saved there")
+  })
+}
+
+test "a rescued copy that wasn't needed isn't left to undo a later rollback" {
+  with_history(_ => {
+    io.rename(ledger_path, "aside")
+    expect becomes_true(5s, () => read_file(rescued_path) is not none)
+    io.rename("aside", ledger_path)
+    expect run_command("rollback office 3").exit_code == 0
+    expect_picture("A A A A A A")
+    expect read_file(rescued_path) is none
   })
 }
 
