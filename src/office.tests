@@ -90,6 +90,30 @@ test "a rescued copy that wasn't needed isn't left to undo a later rollback" {
   })
 }
 
+test "a rescued copy stays only while it has something that the ledger lacks" {
+  with_history(process => {
+    older = saved_ledger()
+    accept("a")
+    wait(3s)
+    newest = saved_ledger()
+    remove_file(ledger_path)
+    expect becomes_true(5s, () => read_file(rescued_path) is not none)
+    process.signal(:kill)
+
+    is_behind = each(true, false)
+    write_file(ledger_path, if is_behind { older } else { newest })
+    remove_file("branches/a/receipts/{label(3, "C")}.accepted")
+    if each(true, false) {
+      expect run_command("halt office 3").exit_code == 0
+    } else {
+      _ = start_watcher()
+      wait(3s)
+    }
+
+    expect read_file(rescued_path) == if is_behind { some(newest) } else { none }
+  })
+}
+
 test "a running watcher doesn't start afresh when all of its state is emptied" {
   with_history(_ => {
     io.remove_tree("office/state")
