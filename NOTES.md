@@ -35,7 +35,7 @@ The brief leaves these open. Each line gives the answer that the program uses.
 - A wave gets its list 64 branches at a time, and receipts and orders are read between batches. A batch that has been decided on is still delivered after a halt or a rollback, and a rollback then restores it.
 - A folder that hangs delays one round by `--look-timeout` or `--copy-timeout`, for every 64 that hang together. It's then left alone until it answers, and for at least 30 seconds, which grows to 5 minutes if it keeps timing out.
 - Nothing is delivered, not even a rollback, while the ledger can't be read or saved. The watcher keeps trying.
-- The ledger is lost if it's damaged, or if it's missing while state/lists has lists. The watcher then won't start, and orders are refused. One that's running reports it, removes nothing, and writes its own copy to state/ledger.rescued.json. It does the same if the ledger is replaced by an older one, so restart it to go back to a backup. To start afresh, stop the watcher and remove all of state/.
+- The ledger is lost if it's damaged, or if it's missing while state/lists has lists. The watcher then won't start, and orders are refused. One that's running reports it, removes nothing, and writes its own copy to state/ledger.rescued.json, which is removed once a saved ledger has all that's in it. It does the same if the ledger is replaced by an older one, so restart it to go back to a backup. To start afresh, stop the watcher and remove all of state/.
 - A version is retired once `--keep` newer ones have opened their last wave and not been rolled back. It then takes no acceptances or orders, but is still restored to a branch whose last good list it is. If that branch rejects it, it has no older one to go back to, and no other branch is affected. A branch that holds a retired list which it never accepted goes back to its last good one, or to none.
 - A list that's rolled back is also taken from a branch that was never sent it, such as one whose folder was copied from another's.
 - A branch's folder keeps its current, previous and last good lists. Each delivery removes the others, and their receipts if they're retired.

@@ -48,6 +48,7 @@ pub fn Office.real_prices_file(self) -> Path {
 }
 
 fn Office.ledger_file(self) -> Path { "{@state_folder()}/{ledger_name}" }
+fn Office.rescued_file(self) -> Path { "{@state_folder()}/{rescued_name}" }
 fn Office.archive(self) -> Path { "{@state_folder()}/lists" }
 
 // Makes the watcher's folders, and keeps other watchers out until the result is dropped.
@@ -89,8 +90,12 @@ fn Office.has_lists(self) -> Bool {
 
 // This doesn't replace the ledger, since the one that was lost may have had an order that the
 // watcher hadn't read yet. That's for the operator to judge.
-pub fn Office.rescue_ledger(self, known: Ledger) {
-  io.save("{@state_folder()}/{rescued_name}", json.encode(known))
+pub fn Office.rescue_ledger(self, known: Ledger) { io.save(@rescued_file(), json.encode(known)) }
+
+// A copy that the ledger has caught up with would only go stale, and might later undo a rollback.
+fn Office.remove_rescued_if_in(self, saved: Ledger) {
+  source = io.read(@rescued_file()) catch io.Error { reason: :missing, .. } { return }
+  if saved.remembers(json.decode_saved<Ledger>(source)) { io.remove(@rescued_file()) }
 }
 
 // The watcher and the operator's commands take turns here. The result is durable when this returns.
@@ -119,6 +124,7 @@ fn Office.save_ledger(self, changed: Ledger) {
   claim if succeeds { io.save(durable: true) returned _ }
 
   io.save(@ledger_file(), json.encode(changed))
+  @remove_rescued_if_in(changed) catch e { Log.line("{rescued_name} can't be cleared away: {e}") }
 }
 
 // The next round writes it again, so it needn't survive a power cut.
