@@ -314,6 +314,16 @@ test "a branch isn't left on a list that it rejects after that's been retired" {
   })
 }
 
+test "the status file still shows a retired list as accepted" {
+  with_chain(() => {
+    _ = start_watcher("--poll 1s --keep 1")
+    for prices in ["A", "B"] { release_everywhere(prices) }
+    expect run_command("rollback office 2").exit_code == 0
+    expect_picture("A A A A A A")
+    expect status().contains("\na       1    yes          1\n")
+  })
+}
+
 test "a branch's old lists and receipts are removed, and its own files aren't" {
   with_chain(() => {
     _ = start_watcher("--poll 1s --keep 1")
