@@ -1,8 +1,10 @@
 // Plays random histories against the ledger, and against a model that keeps every receipt and
 // recounts them whenever it's asked.
+import ./contact { Contact }
 import ./ledger { Ledger }
 import ./plan { Plan, Wave }
 import ./rollout { Order, Receipt, Verdict }
+import ./status { Status }
 import ./version { Version }
 
 table Shop | wave: Int {
@@ -148,6 +150,28 @@ fn Model.serve(edit self, real: Ledger, shop: Shop) {
   }
 }
 
+// The status file may say that it doesn't know about a retired list, but nothing that's false.
+fn Model.check_status(self, real: Ledger, shop: Shop) {
+  number = @held.get(shop) else return
+  var contact = Contact.new()
+  contact.mark_seen(numbered(number))
+  contacts = Map.of_pairs([(Text(shop.name), contact)])
+  page = Status { ledger: real, contacts, problems: [] }.page(Moment.epoch())
+
+  is_known = number > real.retired or @last_good(shop) == number
+  answer = if not is_known {
+    "?"
+  } else if @acceptances.has((shop, number)) {
+    "yes"
+  } else {
+    "not yet"
+  }
+
+  last_good = if @last_good(shop) is some(good) { "{good}" } else { "-" }
+  words = page.words().list().join(" ") + " "
+  expect words.contains("NOTES {shop.name} {number} {answer} {last_good} ")
+}
+
 type Keep = Int where 1 <= it <= 4
 
 test "whatever happens, each branch has a list that the rules allow" (
@@ -163,6 +187,7 @@ test "whatever happens, each branch has a list that the rules allow" (
     real.retire(keep)
     expect real.remembers(before)
     for shop in Shop.all {
+      model.check_status(real, shop)
       if not model.offline.has(shop) { model.serve(real, shop) }
     }
   }
