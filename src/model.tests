@@ -56,8 +56,10 @@ fn Model.is_good(self, shop: Shop, number: Int) -> Bool {
   not @is_rolled_back(number) and not @rejections.has((shop, number))
 }
 
-fn Model.last_good(self, shop: Shop) -> Int? {
-  for number in reverse 1..=@saves {
+fn Model.last_good(self, shop: Shop) -> Int? { @last_good_up_to(shop, @saves) }
+
+fn Model.last_good_up_to(self, shop: Shop, newest: Int) -> Int? {
+  for number in reverse 1..=newest {
     if @acceptances.has((shop, number)) and @is_good(shop, number) {
       // Only one retired list is kept for each shop.
       return if @late_rejections.has((shop, number)) { none } else { number }
@@ -158,7 +160,7 @@ fn Model.check_status(self, real: Ledger, shop: Shop) {
   contacts = Map.of_pairs([(Text(shop.name), contact)])
   page = Status { ledger: real, contacts, problems: [] }.page(Moment.epoch())
 
-  is_known = number > real.retired or @last_good(shop) == number
+  is_known = number > real.retired or @last_good_up_to(shop, real.retired) == number
   answer = if not is_known {
     "?"
   } else if @acceptances.has((shop, number)) {

@@ -3,6 +3,7 @@ import unicode
 import ./contact { Contact }
 import ./ledger { Ledger }
 import ./rollout { Cause, Rollout }
+import ./version { Version }
 
 pub data Status {
   ledger: read Ledger,
@@ -72,17 +73,26 @@ fn Status.branch_table(self) -> Text {
   var rows: List<List<Text>> = [["BRANCH", "HAS", "ACCEPTED IT", "LAST GOOD", "NOTES"]]
   for name, contact in @contacts {
     held = contact.held
-    is_accepted = @ledger.rollouts.any(each => each.version == held and each.accepted.has(name))
     rows.push([
       name,
       if contact.has_been_seen { number_or_dash(held?.number) } else { "?" },
-      if held is none { "-" } else if is_accepted { "yes" } else { "not yet" },
+      if held is some(list) { @has_accepted(name, list) } else { "-" },
       number_or_dash(@ledger.last_good(name)?.number),
       @notes(name, contact).join("; "),
     ])
   }
 
   unicode.format_table(rows, [])
+}
+
+// Of the retired lists, the ledger only remembers the one that the branch would go back to.
+fn Status.has_accepted(self, name: Str, held: Version) -> Text {
+  if held.number <= @ledger.retired {
+    return if @ledger.fallbacks.get(name) == held { "yes" } else { "?" }
+  }
+
+  is_accepted = @ledger.rollouts.any(each => each.version == held and each.accepted.has(name))
+  if is_accepted { "yes" } else { "not yet" }
 }
 
 fn Status.notes(self, name: Str, contact: Contact) -> List<Text> {
