@@ -71,3 +71,11 @@ test "tidying leaves every receipt that could still count" {
   expect branch.look().receipts.map(receipt => Int(receipt.version.number)) == [1, 3, 4]
   expect io.list_names("branches/a/lists").size == 2
 }
+
+test "tidying clears away what a save that was killed left behind" {
+  branch = online_branch()
+  branch.deliver(numbered(1), "A")
+  io.save("branches/a/lists/.{numbered(2).label()}.csv.3facefcdb439d668.saving~", "half")
+  branch.tidy([numbered(1)], retired: 0, fallback: none)
+  expect io.list_names("branches/a/lists") == ["{numbered(1).label()}.csv"]
+}

@@ -217,6 +217,17 @@ test "lists and receipts wake the watcher, so it needn't wait for its next poll"
   })
 }
 
+test "a branch that a new plan adds is served at once, and not at the next poll" {
+  with_chain(() => {
+    // Otherwise the watcher's own save of the ledger would wake it.
+    main_host().edit_disk(disk => { disk.max_watches = 1 })
+    _ = start_watcher("--poll 1h")
+    wait(1s)
+    save_list("A")
+    expect_picture("A A A - - -")
+  })
+}
+
 test "polling carries on when the system has no watches left" {
   with_chain(() => {
     main_host().edit_disk(disk => { disk.max_watches = 0 })
