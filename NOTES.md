@@ -12,6 +12,10 @@ The brief leaves these open. Each line gives the answer that the program uses.
 - **What happens to a rollout when a newer list is saved?** It opens no more waves, even if the newer list is later rolled back. If lists are always saved faster than they roll out, the last waves get none of them.
 - **Should the watcher put back a ledger that's lost?** It doesn't, since the lost one may have had a rollback that it hadn't read yet. It stops delivering until the operator renames its copy.
 - **What tells one branch from another?** Its folder. Two names for one folder are noticed, but receipts that are copied or moved to another branch's folder count for that branch too. So do those in a share that's mounted twice, if Linux shows it as two disks.
+- **Should a retired version take acceptances?** It doesn't. So if a branch accepts a list just as it goes offline, and stays away until that's retired, a rollback gives it the good list before that one, or none. Raising `--keep` makes that rarer. The alternative is to keep each version until every branch has been heard from, which one closed branch would make forever.
+- **What if Linux can't say whether prices.csv is open?** That's so when it's another user's, unless the watcher is root, or on a network share. The watcher then goes by inotify and `--settle`. So half a list can be released if its writer pauses for longer, and is on another machine, writes through a link, or began before the watcher did. And a list is held back, and reported, if only its modification time is set after it's closed. The alternative is to take only lists that are renamed into place.
+- **Should a `current` that can't be read be replaced?** It isn't, so that branch stays on a list that's been rolled back until someone acts on the status file. Replacing it would mean guessing what the branch holds.
+- **Should a running watcher notice a backup that only lacks a halt?** It can't tell that from `resume`, so the rollout goes on. The ledger would have to count its orders.
 
 ## Rules that must always hold
 1. A wave opens only after the required number of branches in the wave before it have accepted that exact version, and no branch gets a list before its wave opens.
@@ -35,9 +39,10 @@ The brief leaves these open. Each line gives the answer that the program uses.
 - A wave gets its list 64 branches at a time, and receipts and orders are read between batches. A batch that has been decided on is still delivered after a halt or a rollback, and a rollback then restores it.
 - A folder that hangs delays one round by `--look-timeout` or `--copy-timeout`, for every 64 that hang together. It's then left alone until it answers, and for at least 30 seconds, which grows to 5 minutes if it keeps timing out.
 - Nothing is delivered, not even a rollback, while the ledger can't be read or saved. The watcher keeps trying.
-- The ledger is lost if it's damaged, or if it's missing while state/lists has lists. The watcher then won't start, and orders are refused. One that's running reports it, removes nothing, and writes its own copy to state/ledger.rescued.json, which is removed once a saved ledger has all that's in it. It does the same if the ledger is replaced by an older one, so restart it to go back to a backup. To start afresh, stop the watcher and remove all of state/.
+- The ledger is lost if it's damaged, or if it's missing while state/lists has lists. The watcher then won't start, and orders are refused. One that's running reports it, removes nothing, and writes its own copy to state/ledger.rescued.json, which is removed once a saved ledger has all that's in it. It does the same if the ledger is replaced by one that lacks a version, a receipt or a rollback, so restart it to go back to a backup. To start afresh, stop the watcher and remove all of state/. Either way, prices.csv is then released unless it's that ledger's newest version, even if it had been rolled back.
 - A version is retired once `--keep` newer ones have opened their last wave and not been rolled back. It then takes no acceptances or orders, but is still restored to a branch whose last good list it is. If that branch rejects it, it has no older one to go back to, and no other branch is affected. A branch that holds a retired list which it never accepted goes back to its last good one, or to none.
 - A list that's rolled back is also taken from a branch that was never sent it, such as one whose folder was copied from another's.
+- For a branch that holds a retired list, the status file may not know whether it accepted it, and shows `?`.
 - A branch's folder keeps its current, previous and last good lists. Each delivery removes the others, and their receipts if they're retired.
 - If `current` or its list goes missing from a branch's folder, the branch is sent what it's due again.
 - If a list is lost or damaged in state/lists, a branch that has a whole copy is still pointed at that. For any other, the status file says that it can't be updated, and it keeps what it has, even after a rollback. Saving the newest list again mends its copy.

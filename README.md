@@ -41,14 +41,14 @@ island  ?    -            -          offline: branches/island: no such file or f
 
 | In OFFICE | |
 |-|-|
-| prices.csv | Save each list here. Its contents aren't interpreted. It's safest to write it under another name and rename it, since a writer that dies partway looks like one that finished. |
+| prices.csv | Save each list here. Its contents aren't interpreted. It's safest to write it under another name and rename it. A writer that dies partway looks like one that finished, and so can one that pauses, if it's another user's or on another machine. |
 | waves.json | The plan. Each wave has its `branches`, the number `required` to accept, and the numbers of its rejections that halt a rollout (`halt_at`, 1 by default) and roll it back (`roll_back_at`, 2). Raise those two for a large wave. |
 | status.txt | Each version's progress, each branch's version, and any problem. If its first line's time stops moving, the watcher isn't running. |
 | state/ | The watcher's ledger, and its copies of the lists. If ledger.json is lost, nothing is delivered until it's back. A running watcher then writes its own copy to ledger.rescued.json. Rename that to ledger.json, and repeat any order that status.txt doesn't show. |
 
 | Command | |
 |-|-|
-| `watch OFFICE BRANCHES` | Runs until a signal ends it, which is safe at any moment. It logs to standard error. `watch --help` lists its timings. |
+| `watch OFFICE BRANCHES` | Runs until a signal ends it, which is safe at any moment. It logs to standard error. Its hard limit on open files should allow four for each branch, in case many mounts hang at once. `watch --help` lists its timings. |
 | `check OFFICE` | Checks the plan. |
 | `halt OFFICE VERSION` | Sends that version to no more branches. Those that have it keep it. |
 | `resume OFFICE VERSION` | Lets a halted version go on. |
@@ -72,19 +72,19 @@ inotify reports local changes at once. A branch that's a mount of its own is onl
 Of the ledger, which makes every decision:
 
 - **Waves.** A round opens a wave exactly when the required number of branches in the wave before it have accepted that version and not rejected it, and the version is the newest and isn't halted or rolled back. No branch is in two of a version's waves.
-- **Receipts.** Each one that a round sees counts for the exact version that it names, if that's in the ledger and has reached the branch's wave. It changes nothing about any other version, and nothing counts without a receipt.
+- **Receipts.** Each one that a round sees counts for the exact version that it names, if that's in the ledger and has reached the branch's wave. It changes nothing about any other version, and nothing counts without a receipt. For a retired version only a rejection counts: that list is then no longer the branch's last good one.
 - **Rejections.** A version is rolled back as soon as one wave's rejections reach its `roll_back_at`. Short of that, it's halted when a new one brings them to `halt_at` or beyond. Receipts don't halt, resume or roll it back in any other case.
 - **Orders.** Halting, resuming or rolling back a version changes its state and nothing else. That's refused only if the version isn't in the ledger, or to halt or resume one that was rolled back. No receipt or order undoes a rollback.
 - **New lists.** A saved or reissued list becomes the next version, on the plan that it was given, at its first wave and with no receipts. Only the newest can be reissued.
 - **What a branch is due.** It's the newest version that has reached its wave, apart from a halted or overtaken one that it neither holds nor accepted. If that version was rolled back, or the branch rejected it, it's the newest list that the branch accepted and that's still good, or none.
-- **What it's never due.** That's a version that was rolled back, that it rejected, or whose waves haven't reached it, or one that's older than its last good list. It's never left on a version that was rolled back or that it rejected, whatever has come since, and never left without a list if it accepted a good one.
-- **Retiring.** A version is retired exactly when `--keep` newer ones have opened their last wave and not been rolled back. That changes no branch's last good list, nor the one that it would go back to after more rollbacks.
+- **What it's never due.** That's a version that was rolled back, that it rejected, or whose waves haven't reached it, or one that's older than its last good list. It's never left on a version that was rolled back or that it rejected, whatever has come since, and never left without a list while the ledger has a last good one for it.
+- **Retiring.** A version is retired exactly when `--keep` newer ones have opened their last wave and not been rolled back. That changes no branch's last good list, nor the one that it would go back to after more rollbacks. Older ones are forgotten.
 
 Of the work around it:
 
 - Branches are served, and archived lists removed, only by a ledger that has been saved. The lists that it names to keep include every one that could be due.
 - In serving, a branch is sent a list, or has one taken away, only if that ledger says so. The bytes are checked against the version's checksum each time that they're read from the archive.
-- A delivery writes `current` only after it has saved those bytes under that version's name, or the comparison with the copy that's there has passed.
+- A delivery writes `current` only after it has saved those bytes under that version's name, or the comparison with the copy that's there has passed. If the archive has lost the list, that copy is compared with the checksum.
 - No two branches that are heard in a round were seen with the same receipts folder, as told by its device and inode.
 
 ## What's only tested
@@ -95,11 +95,12 @@ The proofs start from what a round saw in the folders, and end at the calls that
 - That each round passes all of this to the ledger, and each command gives the order that it's named for.
 - That every branch does get what it's due, in batches and in spite of hung mounts.
 - Writing the ledger and reading it back, and noticing that it's been lost. Each time that it's read, it's checked against the rules on waves and on `roll_back_at`.
+- That it reads and writes nothing outside OFFICE and BRANCHES. The limits in package.stet don't enforce that, for a reason that's given there.
 - Removing old files, the status file, and surviving crashes, power cuts and full disks.
 
 Those faults are simulated. No real network mount has been tried, and two names for one folder have been tried only with links, not bind mounts. The ledger is also compared with a model on random histories.
 
-The scripts in test/ run the built program with real folders, links and signals, and on 1,000 branches. With every receipt arriving at once, a list reaches that many in about 6 seconds, and a rollback in under 2. Polling them takes about a tenth of a core.
+The scripts in test/ run the built program with real folders, links and signals, with a system call that hangs (which needs strace), and on 1,000 branches. With every receipt arriving at once, a list reaches that many in about 6 seconds, and a rollback in under 2. Polling them takes about a tenth of a core.
 
 ## The code
 
