@@ -1,0 +1,136 @@
+// Which list a rollback leaves at each branch, with the real watcher on a simulated machine.
+import server/scenarios { CommandResult, HostProcess, becomes_true, run_command, wait, write_file }
+import ./chain {
+  accept, bring_online, held_label, label, reject, save_list, start_watcher, status, with_chain,
+}
+
+with scenarios
+
+const seven_branches = `
+  {"waves": [
+    {"branches": ["a", "b"], "required": 2},
+    {"branches": ["c", "d", "e"], "required": 2},
+    {"branches": ["f", "g"], "required": 1}
+  ]}
+  `
+
+const everyone = "a b c d e f g"
+
+// All seven have accepted version 1, whose prices are "list 1".
+fn with_seven(options: Str = "", scene: fn(HostProcess)) {
+  with_chain(() => {
+    write_file("office/waves.json", seven_branches)
+    bring_online("g")
+    process = start_watcher("--poll 1s --settle 100ms {options}")
+    release(1, everyone)
+    scene(process)
+  })
+}
+
+fn held_number(name: Str) -> Text { copy (held_label(name) else "none").cut('-').0 }
+
+// Each of the branches in turn waits for the version, and accepts it.
+fn accept_when_held(number: Int, branches: Str) {
+  for name in branches.words() {
+    expect becomes_true(30s, () => held_number(name) == "{number}")
+    accept(name)
+  }
+}
+
+fn release(number: Int, accepting: Str) {
+  save_list("list {number}")
+  accept_when_held(number, accepting)
+}
+
+fn order(command: Str, number: Int) {
+  expect run_command("{command} office {number}") == CommandResult {}
+}
+
+// Checks the versions that the branches a to g settle on.
+fn expect_held(expected: Str) {
+  wait(3s)
+  expect everyone.words().map(name => held_number(name)).join(" ") == expected
+}
+
+// Returns the words of the status file's row for a version or a branch, from this column on.
+fn row(name: Str, from: Int) -> Text {
+  line = status().lines().first_where(line => line.words().first() == name) else return ""
+  line.words().list()[from..].join(" ")
+}
+
+fn rejections_and_state(number: Int) -> Text { row("{number}", 6) }
+
+// Version 2 has reached the second wave, and its reissue, 3, the first.
+fn reissue_partway() {
+  release(2, "a b")
+  expect_held("2 2 2 2 2 1 1")
+  order("reissue", 2)
+  expect_held("3 3 2 2 2 1 1")
+}
+
+test "rejections that roll back a reissue take the version that it copied with it" {
+  with_seven(_ => {
+    reissue_partway()
+    reject("a b")
+    expect_held("1 1 1 1 1 1 1")
+    expect rejections_and_state(3) == "2 rolled back by rejections"
+    expect rejections_and_state(2) == "0 rolled back with version 3"
+  })
+}
+
+test "a branch that rejects a reissue doesn't go back to the version that it copied" {
+  with_seven(_ => {
+    reissue_partway()
+    reject("a")
+    expect_held("1 3 2 2 2 1 1")
+    expect rejections_and_state(3) == "1 halted by rejections"
+    expect rejections_and_state(2) == "0 overtaken by a newer list"
+    expect row("a", 1) == "1 yes 1 rejected 3: no" and row("b", 1) == "3 not yet 2"
+  })
+}
+
+test "a rollback and rejections don't pass forward to a reissue" {
+  with_seven(_ => {
+    release(2, "")
+    expect_held("2 2 1 1 1 1 1")
+    order("rollback", 2)
+    order("reissue", 2)
+    accept_when_held(3, "a b")
+    for name in ["a", "b"] {
+      write_file("branches/{name}/receipts/{label(2, "list 2")}.rejected", "")
+    }
+
+    expect_held("3 3 3 3 3 1 1")
+    expect rejections_and_state(3) == "0 wave 2 needs 2 more to accept"
+
+    order("rollback", 3)
+    expect_held("1 1 1 1 1 1 1")
+    expect rejections_and_state(2) == "2 rolled back by the operator"
+  })
+}
+
+test "a version isn't retired before its last reissue, so it's rolled back with that" {
+  with_seven("--keep 1", _ => {
+    release(2, everyone)
+    for number in 2..=3 {
+      order("reissue", number)
+      accept_when_held(number + 1, everyone)
+    }
+
+    order("rollback", 4)
+    expect_held("1 1 1 1 1 1 1")
+    expect rejections_and_state(each(2, 3)) == "0 rolled back with version 4"
+  })
+}
+
+test "a list that's saved again after a different one is tied to no other" {
+  with_seven(_ => {
+    release(2, everyone)
+    save_list("list 1")
+    accept_when_held(3, everyone)
+    order("rollback", 3)
+    expect_held("2 2 2 2 2 2 2")
+    order("rollback", 2)
+    expect_held("1 1 1 1 1 1 1")
+  })
+}
