@@ -23,6 +23,7 @@ type Age = Int where 0 <= it <= 3
 
 type Step =
   | save
+  | reissue
   | accept(Shop)
   | all_accept
   | reject(Shop)
@@ -32,6 +33,7 @@ type Step =
 
 data Model {
   saves: Int = 0,
+  reissues: Set<Int> = Set(),
   acceptances: Set<(Shop, Int)> = Set(),
   rejections: Set<(Shop, Int)> = Set(),
   // These came after their versions were retired, so they only concern their own shops.
@@ -49,11 +51,19 @@ fn count_in_wave(receipts: Set<(Shop, Int)>, wave: Int, number: Int) -> Int {
 }
 
 fn Model.is_rolled_back(self, number: Int) -> Bool {
-  @ordered_back.has(number) or [0, 1, 2].any(wave => count_in_wave(@rejections, wave, number) >= 2)
+  @ordered_back.has(number)
+    or [0, 1, 2].any(wave => count_in_wave(@rejections, wave, number) >= 2)
+    or (@reissues.has(number + 1) and @is_rolled_back(number + 1))
+}
+
+// Returns whether the shop rejected this version, or a reissue of it.
+fn Model.is_rejected_in(self, receipts: Set<(Shop, Int)>, shop: Shop, number: Int) -> Bool {
+  receipts.has((shop, number))
+    or (@reissues.has(number + 1) and @is_rejected_in(receipts, shop, number + 1))
 }
 
 fn Model.is_good(self, shop: Shop, number: Int) -> Bool {
-  not @is_rolled_back(number) and not @rejections.has((shop, number))
+  not @is_rolled_back(number) and not @is_rejected_in(@rejections, shop, number)
 }
 
 fn Model.last_good(self, shop: Shop) -> Int? { @last_good_up_to(shop, @saves) }
@@ -89,16 +99,25 @@ fn Model.answer(edit self, edit real: Ledger, shop: Shop, number: Int, is_accept
   }
 }
 
+fn three_waves() -> Plan {
+  waves = List.filled_by(3, wave => Wave {
+    branches: Set.of(Shop.all.filter(shop => shop.wave == wave).map(shop => Text(shop.name))),
+    required: required[wave],
+  })
+
+  Plan { waves }
+}
+
 fn Model.play(edit self, edit real: Ledger, step: Step) {
   match step {
     :save => {
+      real.add(numbered(1).checksum, three_waves(), Moment.epoch())
       @saves += 1
-      waves = List.filled_by(3, wave => Wave {
-        branches: Set.of(Shop.all.filter(shop => shop.wave == wave).map(shop => Text(shop.name))),
-        required: required[wave],
-      })
-
-      real.add(numbered(1).checksum, Plan { waves }, Moment.epoch())
+    }
+    :reissue => {
+      real.reissue(@saves, three_waves(), Moment.epoch())
+      @saves += 1
+      @reissues.add(@saves)
     }
     :accept(shop) => @answer(edit real, shop, @held.get(shop) else 0, true)
     :all_accept => for shop in Shop.all { @answer(edit real, shop, @held.get(shop) else 0, true) }
@@ -174,6 +193,23 @@ fn Model.check_status(self, real: Ledger, shop: Shop) {
   expect words.contains("NOTES {shop.name} {number} {answer} {last_good} ")
 }
 
+// Only a rollback passes from a reissue to what it copied, and the two are retired together.
+fn Model.check_versions(self, real: Ledger, keep: Int) {
+  for each in real.rollouts {
+    number = each.version.number
+    expect (each.state is :rolled_back(_)) == @is_rolled_back(number)
+    expect (each.state is :halted(_)) == (@halted.has(number) and not @is_rolled_back(number))
+    expect each.accepted.size == Shop.all.count(shop => @acceptances.has((shop, number)))
+    expect each.rejected.size == Shop.all.count(shop => @rejections.has((shop, number)))
+  }
+
+  expect not @reissues.has(real.retired + 1)
+  for index, each in real.rollouts {
+    if index == 0 or @reissues.has(each.version.number) { continue }
+    expect real.rollouts[index..].count(newer => newer.went_everywhere()) < keep
+  }
+}
+
 type Keep = Int where 1 <= it <= 4
 
 test "whatever happens, each branch has a list that the rules allow" (
@@ -188,6 +224,7 @@ test "whatever happens, each branch has a list that the rules allow" (
     real.widen()
     real.retire(keep)
     expect real.remembers(before)
+    model.check_versions(real, keep)
     for shop in Shop.all {
       model.check_status(real, shop)
       if not model.offline.has(shop) { model.serve(real, shop) }
