@@ -14,6 +14,22 @@ pub type Ledger {
 }
   claim every index, each in @rollouts { each.version.number == @retired + index + 1 }
   claim every _, fallback in @fallbacks { fallback.number <= @retired }
+  // The versions that a reissue copied stay for as long as it does, and are rolled back if it is.
+  // allow(slow-guard): the inner loop is only over one list's reissues.
+  claim every index, each in @rollouts {
+    each.copied <= index and every at in index - each.copied..index {
+      @rollouts[at].copied == each.copied - (index - at)
+        and (@rollouts[at].state is :rolled_back(_) or each.state is not :rolled_back(_))
+    }
+  }
+  // No other version takes them with it.
+  claim every each in @rollouts {
+    if each.state is :rolled_back(:reissue(number)) {
+      @rollouts.get(number - @retired - 1) is some(reissue)
+        and reissue.is_or_copies(each.version)
+        and reissue.state is :rolled_back(:operator | :rejections)
+    }
+  }
   // No change forgets a version, a receipt or a rollback, except by retiring the version.
   claim every method { @remembers(old self) }
 
@@ -79,18 +95,23 @@ pub fn Ledger.remembers(self, earlier: Ledger) -> Bool {
 
 // Starts a list at the first wave. From now on, no earlier list widens.
 pub fn Ledger.add(edit self, checksum: Checksum, plan: Plan, now: Moment) {
-  claim @has_added(old self, checksum, plan, now)
+  claim @has_added(old self, checksum, 0, plan, now)
 
-  @rollouts.push(
-    Rollout.new(Version { number: @retired + @rollouts.size + 1, checksum }, plan, now)
-  )
+  @rollouts.push(Rollout.new(@next_version(checksum), plan, now))
+}
+
+fn Ledger.next_version(self, checksum: Checksum) -> Version {
+  Version { number: @retired + @rollouts.size + 1, checksum }
 }
 
 pub fn Ledger.record(edit self, receipt: Receipt) {
-  // A receipt changes nothing about any other version.
+  // A receipt changes nothing about any other version, unless it rolls back a reissue of that.
   claim @rollouts.size == (old @rollouts).size
   claim every index, before in old @rollouts {
-    if before.version != receipt.version { identical(@rollouts[index], before) }
+    if before.version != receipt.version {
+      identical(@rollouts[index], before)
+        or @rollouts[index].has_gone_back_with(before, receipt.version.number)
+    }
   }
 
   // It's counted by the one that it names.
@@ -101,9 +122,28 @@ pub fn Ledger.record(edit self, receipt: Receipt) {
 
   if @index_of(receipt.version.number) is some(index) {
     @rollouts[index].record(receipt)
+    pass_rollback_on(edit @rollouts, index)
   } else if receipt.verdict is :rejected(_) and @fallbacks.get(receipt.branch) == receipt.version {
     @fallbacks.swap_remove(receipt.branch)
   }
+}
+
+// If this rollout has been rolled back, so are the versions that it copied.
+fn pass_rollback_on(edit rollouts: [Rollout], index: Size) {
+  require index < rollouts.size and rollouts[index].copied <= index
+
+  claim every at, before in old rollouts {
+    reissue = (old rollouts)[index]
+    if reissue.state is :rolled_back(_) and index - reissue.copied <= at < index {
+      rollouts[at].has_gone_back_with(before, reissue.version.number)
+    } else {
+      identical(rollouts[at], before)
+    }
+  }
+
+  if rollouts[index].state is not :rolled_back(_) { return }
+  (number, copied) = (rollouts[index].version.number, rollouts[index].copied)
+  for at in index - copied..index { rollouts[at].roll_back_with(number) }
 }
 
 pub fn Ledger.record_all(edit self, receipts: [Receipt]) {
@@ -130,11 +170,14 @@ pub fn Ledger.obey(edit self, order: Order, number: version.Number) {
 
   claim if fails { identical(self, old self) }
 
-  // The version with that number obeys, and nothing else changes.
+  // The version with that number obeys, and a rollback takes those that it copied with it. Nothing
+  // else changes.
   claim @has_same_past(old self) and @rollouts.size == (old @rollouts).size
   claim every index, before in old @rollouts {
     if before.version.number == number {
       @rollouts[index].has_obeyed(before, order)
+    } else if order is :roll_back and (old self).is_copied_by(before, number) {
+      @rollouts[index].has_gone_back_with(before, number)
     } else {
       identical(@rollouts[index], before)
     }
@@ -142,20 +185,22 @@ pub fn Ledger.obey(edit self, order: Order, number: version.Number) {
 
   index = @index_of(number) else fail Refusal.unknown_version
   if not @rollouts[index].obey(order) { fail Refusal.rolled_back }
+  pass_rollback_on(edit @rollouts, index)
 }
 
 // Starts the newest list again as a new version. It takes the number, so that it can't act on a
 // list that was saved after the operator last looked.
 pub fn Ledger.reissue(edit self, number: version.Number, plan: Plan, now: Moment) {
   claim if (old @rollouts).last() is some(newest) and newest.version.number == number {
-    succeeds and @has_added(old self, newest.version.checksum, plan, now)
+    succeeds and @has_added(old self, newest.version.checksum, newest.copied + 1, plan, now)
   } else {
     fails and identical(self, old self)
   }
 
   index = @index_of(number) else fail Refusal.unknown_version
   if index != @rollouts.size - 1 { fail Refusal.not_latest }
-  @add(@rollouts[index].version.checksum, plan, now)
+  newest = @rollouts[index]
+  @rollouts.push(Rollout.new(@next_version(newest.version.checksum), plan, now, newest.copied + 1))
 }
 
 fn Ledger.index_of(self, number: version.Number) -> Int? {
@@ -179,39 +224,56 @@ pub fn Ledger.widen(edit self) {
   if not @rollouts.is_empty() { @rollouts[@rollouts.size - 1].widen() }
 }
 
-// Drops each rollout that's older than the last `keep` good lists to have reached every wave.
+// Drops each rollout that's older than the last `keep` good lists to have reached every wave,
+// unless it has a reissue that isn't.
 pub fn Ledger.retire(edit self, keep: plan.Count) {
   claim @has_only_retired(old self)
   claim every branch: Text { @last_good(branch) == (old self).last_good(branch) }
 
   // It drops all that it may, and no more.
-  claim @rollouts.is_empty() or fully_released(@rollouts[1..]) < keep
+  claim every index in 1..@rollouts.size {
+    @rollouts[index].copied > 0 or fully_released(@rollouts[index..]) < keep
+  }
+
   claim @retired == old @retired or fully_released(@rollouts) >= keep
 
-  while @rollouts.size > 1 and @rollouts[1..].count(each => each.went_everywhere()) >= keep {
-    @retire_oldest()
+  count = @count_to_retire(keep)
+  var fallbacks = copy @fallbacks
+  for at, each in @rollouts[..count] {
+    invariant every branch: Text { fallbacks.get(branch) == @last_good_of_first(at, branch) }
+
+    for branch in each.accepted {
+      if not @is_bad_for(each, branch) { fallbacks[branch] = each.version }
+    }
+  }
+
+  @rollouts.remove_range(0, count)
+  (@retired, @fallbacks) = (@retired + count, fallbacks)
+  prove every branch: Text { @last_good(branch) == (old self).last_good(branch) } by {
+    retiring_keeps_last_good(old self, self, branch, @rollouts.size)
+    last_good_is_of_all(old self, branch, (old @rollouts).size)
+    last_good_is_of_all(self, branch, @rollouts.size)
   }
 }
 
-fn Ledger.retire_oldest(edit self) {
-  require not @rollouts.is_empty()
-
-  // No branch's last good list changes.
-  claim every branch: Text { @last_good(branch) == (old self).last_good(branch) }
-  claim identical(@rollouts, (old @rollouts)[1..]) and @retired == old @retired + 1
-
-  // Nor does the one that it would go back to, if every later list were rolled back.
-  claim every branch: Text {
-    first = (old @rollouts)[0]
-    @fallbacks.get(branch)
-      == if is_safe(first, branch) { some(first.version) } else { (old @fallbacks).get(branch) }
+fn Ledger.count_to_retire(self, keep: plan.Count) -> Size {
+  claim result == 0
+    or (result < @rollouts.size
+      and @rollouts[result].copied == 0
+      and fully_released(@rollouts[result..]) >= keep)
+  claim every index in result + 1..@rollouts.size {
+    @rollouts[index].copied > 0 or fully_released(@rollouts[index..]) < keep
   }
 
-  oldest = @rollouts.remove(0)
-  @retired += 1
-  for branch in oldest.accepted {
-    if not oldest.is_bad_for(branch) { @fallbacks[branch] = oldest.version }
+  var released = 0
+  for index, each in reverse @rollouts {
+    invariant released == fully_released(@rollouts[index..])
+
+    if each.went_everywhere() { released += 1 }
+    if released >= keep and each.copied == 0 { return index }
   }
+
+  0
 }
 
 // The lists that a branch could still be given.
@@ -232,16 +294,16 @@ pub fn Ledger.checksums(self) -> Set<Text> {
 // Returns the newest list that the branch accepted, and that's still good for it.
 pub fn Ledger.last_good(self, branch: Str) -> Version? {
   claim every index, each in @rollouts {
-    if is_safe(each, branch)
-        and every later in index + 1..@rollouts.size { not is_safe(@rollouts[later], branch) } {
+    if @is_safe(each, branch)
+        and every later in index + 1..@rollouts.size { not @is_safe(@rollouts[later], branch) } {
       result == each.version
     }
   }
 
-  claim (any each in @rollouts { each.version == result and is_safe(each, branch) })
-    or (result == @fallbacks.get(branch) and every each in @rollouts { not is_safe(each, branch) })
+  claim (any each in @rollouts { each.version == result and @is_safe(each, branch) })
+    or (result == @fallbacks.get(branch) and every each in @rollouts { not @is_safe(each, branch) })
 
-  newest = @rollouts.last_where(each => each.accepted.has(branch) and not each.is_bad_for(branch))
+  newest = @rollouts.last_where(each => each.accepted.has(branch) and not @is_bad_for(each, branch))
   newest?.version else @fallbacks.get(branch)
 }
 
@@ -251,7 +313,7 @@ pub fn Ledger.due(self, branch: Str, held: Version?) -> Due {
   // No branch is sent a list that was rolled back, that it rejected, or that hasn't reached it.
   claim if result is :list(sent) {
     every each in @rollouts {
-      if each.version == sent { not is_taken_back(each, branch) and each.reaches(branch) }
+      if each.version == sent { not @is_taken_back(each, branch) and each.reaches(branch) }
     }
   }
 
@@ -270,14 +332,25 @@ pub fn Ledger.due(self, branch: Str, held: Version?) -> Due {
 
   // No branch is left on a list that was rolled back or that it rejected, whatever has come since.
   claim every each in @rollouts {
-    if held == each.version and is_taken_back(each, branch) { result is not :as_it_is }
+    if held == each.version and @is_taken_back(each, branch) { result is not :as_it_is }
+  }
+
+  // Once a reissue is rolled back or rejected, the branch neither gets nor keeps what that copied.
+  claim every reissue in @rollouts {
+    if reissue.state is :rolled_back(_) or reissue.rejected.has(branch) {
+      every each in @rollouts {
+        if reissue.version.number - reissue.copied <= each.version.number < reissue.version.number {
+          result != :list(each.version) and (held != each.version or result is not :as_it_is)
+        }
+      }
+    }
   }
 
   // The newest list that the branch doesn't skip decides. If that's been taken back, the branch
   // gets its last good one.
   claim every index, each in @rollouts {
     if not @skips(index, branch, held) and @skips_from(index + 1, branch, held) {
-      if not is_taken_back(each, branch) {
+      if not @is_taken_back(each, branch) {
         result == :list(each.version)
       } else if @last_good(branch) is some(good) {
         result == :list(good)
@@ -315,21 +388,36 @@ pub fn Ledger.due(self, branch: Str, held: Version?) -> Due {
   }
 
   deciding = @rollouts.last_where(each => @decides(each, branch, held))
-  if deciding is some(each) and not each.is_bad_for(branch) { return :list(each.version) }
+  if deciding is some(each) and not @is_bad_for(each, branch) { return :list(each.version) }
   if @last_good(branch) is some(good) { return :list(good) }
 
   // A retired list that the branch never accepted may be one that was rolled back.
   holds_retired_list = held is some(named) and named.number <= @retired
 
   // A folder that was copied from another branch's can hold a list that never reached it.
-  holds_bad_list = @rollouts.any(each => each.version == held and each.is_bad_for(branch))
+  holds_bad_list = @rollouts.any(each => each.version == held and @is_bad_for(each, branch))
   if deciding is not none or holds_retired_list or holds_bad_list { :no_list } else { :as_it_is }
+}
+
+// A branch's rejection of a reissue also stands against the versions that it copied.
+fn Ledger.is_bad_for(self, each: Rollout, branch: Str) -> Bool {
+  require @index_of(each.version.number) is not none
+
+  claim result == @is_taken_back(each, branch)
+
+  if each.state is :rolled_back(_) { return true }
+  for later in @rollouts[each.version.number - @retired - 1..] {
+    if not later.is_or_copies(each.version) { break }
+    if later.rejected.has(branch) { return true }
+  }
+
+  false
 }
 
 // A list that stopped spreading before it got to the branch is passed over.
 fn Ledger.decides(self, each: Rollout, branch: Str, held: Version?) -> Bool {
   has_it = held == each.version or each.accepted.has(branch)
-  each.reaches(branch) and (each.is_bad_for(branch) or has_it or @is_spreading(each))
+  each.reaches(branch) and (@is_bad_for(each, branch) or has_it or @is_spreading(each))
 }
 
 // An older list that passed every wave still goes to branches that were offline for it. One that
@@ -370,11 +458,13 @@ spec fn Ledger.has_added(
   self,
   before: Ledger,
   checksum: Checksum,
+  copied: Int,
   plan: Plan,
   now: Moment,
 ) -> Bool {
   added = @rollouts.last() else return false
   added.version.checksum == checksum
+    and added.copied == copied
     and added.is_start_of(plan, now)
     and identical(@rollouts[..@rollouts.size - 1], before.rollouts)
     and @has_same_past(before)
@@ -393,7 +483,33 @@ spec fn Ledger.has_only_retired(self, before: Ledger) -> Bool {
 spec fn Ledger.last_good_of_first(self, count: Int, branch: Str) -> Version? {
   if count <= 0 or count > @rollouts.size { return @fallbacks.get(branch) }
   each = @rollouts[count - 1]
-  if is_safe(each, branch) { each.version } else { @last_good_of_first(count - 1, branch) }
+  if @is_safe(each, branch) { each.version } else { @last_good_of_first(count - 1, branch) }
+}
+
+proof fn retiring_keeps_last_good(before: Ledger, after: Ledger, branch: Text, count: Int) {
+  require after.has_only_retired(before) and 0 <= count <= after.rollouts.size
+
+  claim after.last_good_of_first(count, branch)
+    == before.last_good_of_first(count + after.retired - before.retired, branch)
+
+  if count > 0 {
+    retiring_keeps_last_good(before, after, branch, count - 1)
+    each = after.rollouts[count - 1]
+    prove after.is_taken_back(each, branch) == before.is_taken_back(each, branch)
+  }
+}
+
+proof fn last_good_is_of_all(ledger: Ledger, branch: Text, count: Int) {
+  require 0 <= count <= ledger.rollouts.size
+  require every at in count..ledger.rollouts.size {
+    not ledger.is_safe(ledger.rollouts[at], branch)
+  }
+
+  claim ledger.last_good(branch) == ledger.last_good_of_first(count, branch)
+
+  if count > 0 and not ledger.is_safe(ledger.rollouts[count - 1], branch) {
+    last_good_is_of_all(ledger, branch, count - 1)
+  }
 }
 
 spec fn fully_released(rollouts: [Rollout]) -> Int {
@@ -406,12 +522,22 @@ spec fn has_branches(names: Set<Text>, waves: [plan.Wave]) -> Bool {
   }
 }
 
-spec fn is_taken_back(each: Rollout, branch: Str) -> Bool {
-  each.state is :rolled_back(_) or each.rejected.has(branch)
+spec fn Ledger.is_copied_by(self, each: Rollout, number: Int) -> Bool {
+  any later in @rollouts {
+    later.version.number == number and number - later.copied <= each.version.number < number
+  }
 }
 
-spec fn is_safe(each: Rollout, branch: Str) -> Bool {
-  each.accepted.has(branch) and not is_taken_back(each, branch)
+// It's been rolled back, or the branch has rejected it or a reissue of it.
+spec fn Ledger.is_taken_back(self, each: Rollout, branch: Str) -> Bool {
+  each.state is :rolled_back(_) or any later in @rollouts {
+    later.version.number - later.copied <= each.version.number <= later.version.number
+      and later.rejected.has(branch)
+  }
+}
+
+spec fn Ledger.is_safe(self, each: Rollout, branch: Str) -> Bool {
+  each.accepted.has(branch) and not @is_taken_back(each, branch)
 }
 
 // A branch skips a list that hasn't reached its wave. It also skips a good one that it never had,
@@ -421,7 +547,7 @@ spec fn Ledger.skips(self, index: Int, branch: Str, held: Version?) -> Bool {
   is_overtaken = index < @rollouts.size - 1 and each.open_waves < each.waves.size
   has_stopped = each.state is :halted(_) or is_overtaken
   never_had_it = held != each.version and not each.accepted.has(branch)
-  not each.reaches(branch) or (has_stopped and never_had_it and not is_taken_back(each, branch))
+  not each.reaches(branch) or (has_stopped and never_had_it and not @is_taken_back(each, branch))
 }
 
 spec fn Ledger.skips_from(self, first: Int, branch: Str, held: Version?) -> Bool {
@@ -431,5 +557,5 @@ spec fn Ledger.skips_from(self, first: Int, branch: Str, held: Version?) -> Bool
 spec fn Ledger.may_be_bad(self, branch: Str, held: Version?) -> Bool {
   named = held else return false
   named.number <= @retired
-    or any each in @rollouts { each.version == named and is_taken_back(each, branch) }
+    or any each in @rollouts { each.version == named and @is_taken_back(each, branch) }
 }

@@ -1,13 +1,14 @@
 // One list's progress through the waves, and the receipts that it has had.
 import json { Json }
 import ./plan { Plan, Wave, Waves }
-import ./version { Version }
+import ./version { Number, Version }
 
 pub type Verdict = accepted | rejected(reason: Text)
 
 pub data Receipt { branch: Text, version: Version, verdict: Verdict }
 
-pub type Cause = operator | rejections
+// A version is rolled back along with its reissue, and the cause then has that one's number.
+pub type Cause = operator | rejections | reissue(Number)
 
 pub type State = active | halted(Cause) | rolled_back(Cause)
 
@@ -15,6 +16,8 @@ pub type Order = halt | resume | roll_back
 
 pub type Rollout {
   pub readonly version: Version,
+  // A reissue is the same list as this many of the versions just before it.
+  pub readonly copied: Size = 0,
   pub readonly saved_at: Moment,
   // This is a copy of the plan, so that editing the plan can't move a wave that has opened.
   pub readonly waves: Waves,
@@ -47,11 +50,12 @@ pub type Rollout {
 
 pub Rollout is Json
 
-pub fn Rollout.new(version: Version, plan: Plan, saved_at: Moment) -> Rollout {
-  claim result.version == version and result.is_start_of(plan, saved_at)
+pub fn Rollout.new(version: Version, plan: Plan, saved_at: Moment, copied: Size = 0) -> Rollout {
+  claim result.version == version and result.copied == copied and result.is_start_of(plan, saved_at)
 
   Rollout {
     version,
+    copied,
     saved_at,
     waves: plan.waves,
     open_waves: 1,
@@ -68,8 +72,9 @@ pub fn Rollout.reaches(self, branch: Str) -> Bool {
   @waves[..@open_waves].any(wave => wave.branches.has(branch))
 }
 
-pub fn Rollout.is_bad_for(self, branch: Str) -> Bool {
-  @state is :rolled_back(_) or @rejected.has(branch)
+// Returns whether this is that version, or a reissue of it.
+pub fn Rollout.is_or_copies(self, other: Version) -> Bool {
+  @version.number - @copied <= other.number <= @version.number
 }
 
 pub fn Rollout.is_fully_open(self) -> Bool { @open_waves == @waves.size }
@@ -105,6 +110,7 @@ pub fn Rollout.record(edit self, receipt: Receipt) {
   }
 
   claim @has_counted(old self, [receipt]) and @open_waves == old @open_waves
+  claim if @state is :rolled_back(:reissue(_)) { @state == old @state }
 
   if receipt.version != @version or not @reaches(receipt.branch) { return }
   match receipt.verdict {
@@ -151,6 +157,12 @@ pub fn Rollout.obey(edit self, order: Order) -> Bool {
   true
 }
 
+pub fn Rollout.roll_back_with(edit self, reissue: Number) {
+  claim @has_gone_back_with(old self, reissue)
+
+  if @state is not :rolled_back(_) { @state = :rolled_back(:reissue(reissue)) }
+}
+
 // Opens the next wave, if the newest one has its acceptances.
 pub fn Rollout.widen(edit self) {
   claim @has_widened_if_earned(old @open_waves)
@@ -170,7 +182,10 @@ pub spec fn Rollout.is_start_of(self, plan: Plan, saved_at: Moment) -> Bool {
 }
 
 pub spec fn Rollout.is_same_list(self, before: Rollout) -> Bool {
-  @version == before.version and @saved_at == before.saved_at and identical(@waves, before.waves)
+  @version == before.version
+    and @copied == before.copied
+    and @saved_at == before.saved_at
+    and identical(@waves, before.waves)
 }
 
 pub spec fn Rollout.has_same_receipts(self, before: Rollout) -> Bool {
@@ -199,6 +214,14 @@ pub spec fn Rollout.has_obeyed(self, before: Rollout, order: Order) -> Bool {
   has_ordered_state and @has_same_receipts(before) and @open_waves == before.open_waves
 }
 
+// It's rolled back with this reissue, unless it already was, and nothing else has changed.
+pub spec fn Rollout.has_gone_back_with(self, before: Rollout, reissue: Number) -> Bool {
+  was_rolled_back = before.state is :rolled_back(_)
+  @state == if was_rolled_back { before.state } else { State.rolled_back(:reissue(reissue)) }
+    and @has_same_receipts(before)
+    and @open_waves == before.open_waves
+}
+
 // Each of these receipts that's for this exact version, from a branch that it had reached, has been
 // added to those that `before` had. No other has.
 pub spec fn Rollout.has_counted(self, before: Rollout, receipts: [Receipt]) -> Bool {
@@ -221,13 +244,15 @@ spec fn Rollout.hears(self, receipts: [Receipt], branch: Str, is_acceptance: Boo
   }
 }
 
-// The state is what the plan's limits make of the rejections that have come since `before`.
+// The state is what the plan's limits make of the rejections that have come since `before`, unless
+// a reissue has taken it back first. The ledger's claims say when one does.
 spec fn Rollout.is_judged_since(self, before: Rollout) -> Bool {
   must_roll_back = any wave in @waves { @against(wave) >= wave.roll_back_at }
   must_halt = any wave in @waves {
     @against(wave) >= wave.halt_at and @against(wave) > before.against(wave)
   }
 
+  if before.state is not :rolled_back(_) and @state is :rolled_back(:reissue(_)) { return true }
   if before.state is not :rolled_back(_) and must_roll_back {
     @state == :rolled_back(:rejections)
   } else if before.state is :active and must_halt {

@@ -55,8 +55,8 @@ fn Status.version_table(self) -> Text {
 fn Status.stage(self, each: Rollout) -> Text {
   missing = each.newest_wave().required - each.acceptances(each.newest_wave())
   match each.state {
-    :rolled_back(cause) => "rolled back by {who(cause)}"
-    :halted(cause) => "halted by {who(cause)}"
+    :rolled_back(cause) => "rolled back {why(cause)}"
+    :halted(cause) => "halted {why(cause)}"
     :active if each.is_fully_open() and missing <= 0 => "complete"
     :active if not each.is_fully_open() and each.version != @ledger.latest() =>
       "overtaken by a newer list"
@@ -64,9 +64,12 @@ fn Status.stage(self, each: Rollout) -> Text {
   }
 }
 
-table who(cause: Cause) -> Str {
-  :operator   => "the operator"
-  :rejections => "rejections"
+fn why(cause: Cause) -> Text {
+  match cause {
+    :operator => "by the operator"
+    :rejections => "by rejections"
+    :reissue(number) => "with version {number}"
+  }
 }
 
 fn Status.branch_table(self) -> Text {

@@ -189,10 +189,11 @@ fn decide(edit saved: Ledger, new_list: NewList?, receipts: [Receipt], now: Mome
     }
   }
 
-  // A new list starts at its first wave, with no receipts.
+  // A new list starts at its first wave, with no receipts, and is tied to no other.
   claim if new_list is some(list) {
     saved.rollouts.last() is some(added)
       and added.version.checksum == list.checksum
+      and added.copied == 0
       and added.is_start_of(list.plan, now)
   }
 
