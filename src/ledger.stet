@@ -1,4 +1,6 @@
 // Every list's rollout, and the list that each branch should have because of them.
+part ledger_v1
+
 import json { Json }
 import ./plan { Plan }
 import ./rollout { Order, Receipt, Rollout }
@@ -33,7 +35,11 @@ pub type Ledger {
   // No change forgets a version, a receipt or a rollback, except by retiring the version.
   claim every method { @remembers(old self) }
 
-pub Ledger is Json { is_saved = true }
+pub Ledger is Json {
+  is_saved = true
+  version = 2
+  fn upgrade(take old: LedgerV1) -> Ledger { Ledger.from_v1(old) }
+}
 
 // What a branch's folder should point to.
 pub type Due =

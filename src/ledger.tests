@@ -1,5 +1,5 @@
 import ./plan { Wave }
-import ./rollout { Verdict }
+import ./rollout { State, Verdict }
 
 fn three_waves() -> Plan {
   Plan {
@@ -148,4 +148,26 @@ test "a rolled-back list is taken from a branch that holds it, though it was nev
   expect ledger.due("f", numbered(1)) == :as_it_is
   ledger.obey(:roll_back, 1)
   expect ledger.due("f", numbered(1)) == :no_list and ledger.due("f", none) == :as_it_is
+}
+
+// The first release wrote this. Version 3 was reissued as 4, which was rolled back, and again as 5,
+// which b rejected. Before those, a had accepted 2, and b only 1.
+const first_format: [u8] = embed "../test/ledger_v1.json"
+
+test "a ledger in the first format loses nothing, and its reissues are known for what they are" {
+  var ledger = json.decode_saved<Ledger>(first_format)
+  expect ledger.rollouts.map(each => each.state)
+    == [State.rolled_back(:reissue(4)), :rolled_back(:operator), :halted(:rejections)]
+  expect ledger.rollouts.map(each => each.accepted.keys().join(" ")) == ["a b", "a", "a"]
+  expect ledger.rollouts[2].rejected["b"] == "dear"
+  expect ledger.last_good("a")?.number == 5 and ledger.last_good("b")?.number == 1
+  expect json.decode_saved<Ledger>(json.encode(ledger)) == ledger
+
+  ledger.obey(:roll_back, 5)
+  expect ledger.last_good("a") == Version { number: 2, checksum: version.checksum_of("B") }
+}
+
+test "in the first format, only a version with the bytes of the one before it is a reissue" {
+  source = first_format.replace(`4,"checksum":"6b`, `4,"checksum":"00`)
+  expect json.decode_saved<Ledger>(source).rollouts.all(each => each.copied == 0)
 }

@@ -72,6 +72,8 @@ pub fn Rollout.reaches(self, branch: Str) -> Bool {
   @waves[..@open_waves].any(wave => wave.branches.has(branch))
 }
 
+pub fn Rollout.mark_as_reissue_of(edit self, previous: Rollout) { @copied = previous.copied + 1 }
+
 // Returns whether this is that version, or a reissue of it.
 pub fn Rollout.is_or_copies(self, other: Version) -> Bool {
   @version.number - @copied <= other.number <= @version.number
