@@ -1,4 +1,5 @@
 // Which list a rollback leaves at each branch, with the real watcher on a simulated machine.
+import io
 import server/scenarios { CommandResult, HostProcess, becomes_true, run_command, wait, write_file }
 import ./chain {
   accept, bring_online, held_label, label, reject, save_list, start_watcher, status, with_chain,
@@ -132,5 +133,69 @@ test "a list that's saved again after a different one is tied to no other" {
     expect_held("2 2 2 2 2 2 2")
     order("rollback", 2)
     expect_held("1 1 1 1 1 1 1")
+  })
+}
+
+const all_but_g = "a b c d e f"
+
+// Once it's offline, g's system goes on working in a folder that the watcher can't see.
+const g_offline = "g.offline"
+
+fn take_g_offline() { io.rename("branches/g", "branches/{g_offline}") }
+
+fn bring_g_back() { io.rename("branches/{g_offline}", "branches/g") }
+
+// g goes offline with version 2, which only the others have accepted.
+fn leave_g_with_version_2() {
+  release(2, all_but_g)
+  expect_held("2 2 2 2 2 2 2")
+  take_g_offline()
+}
+
+// g misses these versions, and then returns and gets the last of them.
+fn keep_g_away(first: Int, last: Int) {
+  for number in first..=last { release(number, all_but_g) }
+  wait(2s)
+  bring_g_back()
+  expect becomes_true(30s, () => held_number("g") == "{last}")
+}
+
+type WhileAway = accepts | accepts_what_is_rolled_back | accepts_and_rejects
+
+test "a list that a branch accepted offline is its last good one, though it's been retired" {
+  with_seven(process => {
+    story = each(WhileAway.all)
+    leave_g_with_version_2()
+    accept(g_offline)
+    match story {
+      :accepts => {}
+      :accepts_what_is_rolled_back => order("rollback", 2)
+      :accepts_and_rejects => reject(g_offline)
+    }
+
+    keep_g_away(3, 22)
+    process.signal(:kill)
+    _ = start_watcher()
+    expect run_command("halt office 2").stderr.contains("isn't in the ledger")
+    order("rollback", 22)
+    expect_held("21 21 21 21 21 21 {if story is :accepts { 2 } else { 1 }}")
+  })
+}
+
+test "a branch that took back its acceptance offline goes back to the list before that" {
+  with_seven("--keep 1", _ => {
+    release(2, everyone)
+    is_reissued = each(false, true)
+    if is_reissued {
+      order("reissue", 2)
+      accept_when_held(3, all_but_g)
+    }
+
+    wait(2s)
+    take_g_offline()
+    reject(g_offline)
+    keep_g_away(if is_reissued { 4 } else { 3 }, 6)
+    order("rollback", 6)
+    expect_held("5 5 5 5 5 5 1")
   })
 }
