@@ -19,7 +19,9 @@ table Shop | wave: Int {
 const required: List<Int> = [2, 1, 1]
 
 // How many versions before the newest one.
-type Age = Int where 0 <= it <= 3
+type Age = Int where 0 <= it <= 6
+
+type Few = Int where 0 <= it <= 3
 
 type Step =
   | save
@@ -37,7 +39,10 @@ data Model {
   acceptances: Set<(Shop, Int)> = Set(),
   rejections: Set<(Shop, Int)> = Set(),
   // These came after their versions were retired, so they only concern their own shops.
+  late_acceptances: Set<(Shop, Int)> = Set(),
   late_rejections: Set<(Shop, Int)> = Set(),
+  // The oldest version that each shop could still go back to.
+  oldest_kept: Map<Shop, Int> = Map(),
   ordered_back: Set<Int> = Set(),
   halted: Set<Int> = Set(),
   // Each shop with each version that it was ever given.
@@ -63,20 +68,27 @@ fn Model.is_rejected_in(self, receipts: Set<(Shop, Int)>, shop: Shop, number: In
 }
 
 fn Model.is_good(self, shop: Shop, number: Int) -> Bool {
-  not @is_rolled_back(number) and not @is_rejected_in(@rejections, shop, number)
+  not @is_rolled_back(number)
+    and not @is_rejected_in(@rejections, shop, number)
+    and not @is_rejected_in(@late_rejections, shop, number)
 }
 
-fn Model.last_good(self, shop: Shop) -> Int? { @last_good_up_to(shop, @saves) }
+// The good versions that the shop has accepted, however late, from the oldest that's kept.
+fn Model.good_versions(self, shop: Shop) -> List<Int> {
+  List.filled_by(@saves, index => index + 1).filter(number => {
+    is_accepted = @acceptances.has((shop, number)) or @late_acceptances.has((shop, number))
+    is_accepted and @is_good(shop, number) and number >= (@oldest_kept.get(shop) else 1)
+  })
+}
 
-fn Model.last_good_up_to(self, shop: Shop, newest: Int) -> Int? {
-  for number in reverse 1..=newest {
-    if @acceptances.has((shop, number)) and @is_good(shop, number) {
-      // Only one retired list is kept for each shop.
-      return if @late_rejections.has((shop, number)) { none } else { number }
-    }
-  }
+fn Model.last_good(self, shop: Shop) -> Int? { @good_versions(shop).last() }
 
-  none
+// Behind a shop's last good list, only one more that's retired is kept.
+fn Model.forget(edit self, shop: Shop, retired: Int) {
+  var original = @last_good(shop) else return
+  while @reissues.has(original) { original -= 1 }
+  spare = @good_versions(shop).last_where(number => number < original and number <= retired)
+  if spare is some(number) { @oldest_kept[shop] = number }
 }
 
 fn Model.has_passed_waves_before(self, shop: Shop, number: Int) -> Bool {
@@ -91,7 +103,8 @@ fn Model.answer(edit self, edit real: Ledger, shop: Shop, number: Int, is_accept
   verdict: Verdict = if is_accepted { :accepted } else { :rejected("no") }
   real.record(Receipt { branch: shop.name, version: numbered(number), verdict })
   if number <= real.retired {
-    if not is_accepted { @late_rejections.add((shop, number)) }
+    edit late = if is_accepted { @late_acceptances } else { @late_rejections }
+    late.add((shop, number))
   } else if is_accepted {
     @acceptances.add((shop, number))
   } else if @rejections.add((shop, number)) {
@@ -179,10 +192,10 @@ fn Model.check_status(self, real: Ledger, shop: Shop) {
   contacts = Map.of_pairs([(Text(shop.name), contact)])
   page = Status { ledger: real, contacts, problems: [] }.page(Moment.epoch())
 
-  is_known = number > real.retired or @last_good_up_to(shop, real.retired) == number
+  is_known = number > real.retired or @good_versions(shop).has(number)
   answer = if not is_known {
     "?"
-  } else if @acceptances.has((shop, number)) {
+  } else if number <= real.retired or @acceptances.has((shop, number)) {
     "yes"
   } else {
     "not yet"
@@ -212,10 +225,7 @@ fn Model.check_versions(self, real: Ledger, keep: Int) {
 
 type Keep = Int where 1 <= it <= 4
 
-test "whatever happens, each branch has a list that the rules allow" (
-  steps: List<Step>,
-  keep: Keep,
-) {
+fn check_history(steps: [Step], keep: Keep) {
   var model = Model {}, real = Ledger.new()
   start: List<Step> = [:save, :all_accept]
   for step in start + steps {
@@ -226,8 +236,54 @@ test "whatever happens, each branch has a list that the rules allow" (
     expect real.remembers(before)
     model.check_versions(real, keep)
     for shop in Shop.all {
+      model.forget(shop, real.retired)
       model.check_status(real, shop)
       if not model.offline.has(shop) { model.serve(real, shop) }
     }
   }
+}
+
+test "whatever happens, each branch has a list that the rules allow" (
+  steps: List<Step>,
+  keep: Keep,
+) {
+  check_history(steps, keep)
+}
+
+// Random steps seldom retire a version, so these histories are made of whole releases.
+type Absence {
+  // Each list that the shop got before it left.
+  before: List<Release>,
+  lists_missed: Few,
+  // What it turns out to have written, to the versions that it had, counting back from the last.
+  receipts: List<(Few, Bool)>,
+  rollbacks: Few,
+} where before.size <= 4 and receipts.size <= 4
+
+data Release { is_reissue: Bool, is_answered: Bool, is_rolled_back: Bool }
+
+fn accepted_by_others() -> List<Step> { [:accept(:a), :accept(:b), :accept(:d)] }
+
+test "however long a branch is away, what it wrote there decides what it goes back to" (
+  absence: Absence,
+  keep: Keep,
+) {
+  shop = each(Shop.c, Shop.f)
+  var steps: List<Step> = [:all_accept, :all_accept]
+  for release in absence.before {
+    steps.push(if release.is_reissue { :reissue } else { :save })
+    steps.append(accepted_by_others())
+    if release.is_answered { steps.push(:accept(shop)) }
+    if release.is_rolled_back { steps.push(:order(:roll_back, 0)) }
+  }
+
+  steps.push(:go_offline_or_return(shop))
+  for _ in 0..absence.lists_missed { steps += [Step.save] + accepted_by_others() }
+  steps.push(:go_offline_or_return(shop))
+  for (age, is_accepted) in absence.receipts {
+    steps.push(:late_receipt(shop, age + absence.lists_missed, is_accepted))
+  }
+
+  for age in 0..absence.rollbacks { steps.push(:order(:roll_back, age)) }
+  check_history(steps, keep)
 }
