@@ -99,9 +99,9 @@ pub fn Branch.point_to_own_copy(self, due: Version) -> Bool {
 pub fn Branch.take_list_away(self) { io.Folder.open_to_edit(@folder).remove(pointer_name) }
 
 // Removes the lists that aren't in `keep`, and their receipts once the ledger has retired them.
-// Files with other names are the branch's own. A rejection of `fallback` stays, since it still
-// counts, and may have come since the branch was looked at.
-pub fn Branch.tidy(self, keep: [Version], retired: Size, fallback: Version?) {
+// Files with other names are the branch's own. A rejection of one of `fallbacks` stays, since it
+// still counts, and may have come since the branch was looked at.
+pub fn Branch.tidy(self, keep: [Version], retired: Size, fallbacks: [Version]) {
   folder = io.Folder.open_to_edit(@folder)
   for name in folder.list_names("lists") {
     is_stale = split_name(name) is some((named, "csv")) and not keep.has(named)
@@ -110,7 +110,7 @@ pub fn Branch.tidy(self, keep: [Version], retired: Size, fallback: Version?) {
 
   for name in folder.list_names("receipts") {
     (named, ending) = split_name(name) else continue
-    is_spent = ending == "accepted" or (ending == "rejected" and fallback != named)
+    is_spent = ending == "accepted" or (ending == "rejected" and not fallbacks.has(named))
     if is_spent and named.number <= retired and not keep.has(named) {
       folder.remove("receipts/{name}", durable: false)
     }

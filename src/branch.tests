@@ -65,9 +65,9 @@ test "tidying leaves every receipt that could still count" {
     write_receipt(number, ".rejected")
   }
 
-  branch.tidy([numbered(1), numbered(4)], retired: 2, fallback: numbered(2))
+  branch.tidy([numbered(1), numbered(4)], retired: 2, fallbacks: [numbered(2)])
   expect branch.look().receipts.size == 4
-  branch.tidy([numbered(1), numbered(4)], retired: 2, fallback: none)
+  branch.tidy([numbered(1), numbered(4)], retired: 2, fallbacks: [])
   expect branch.look().receipts.map(receipt => Int(receipt.version.number)) == [1, 3, 4]
   expect io.list_names("branches/a/lists").size == 2
 }
@@ -76,6 +76,6 @@ test "tidying clears away what a save that was killed left behind" {
   branch = online_branch()
   branch.deliver(numbered(1), "A")
   io.save("branches/a/lists/.{numbered(2).label()}.csv.3facefcdb439d668.saving~", "half")
-  branch.tidy([numbered(1)], retired: 0, fallback: none)
+  branch.tidy([numbered(1)], retired: 0, fallbacks: [])
   expect io.list_names("branches/a/lists") == ["{numbered(1).label()}.csv"]
 }

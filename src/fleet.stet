@@ -213,7 +213,7 @@ fn Fleet.run_errand(
 
   // The branch's system may still be reading the list that it held.
   keep = [errand.due, errand.held, saved.last_good(errand.name)].filter_map(each => each)
-  (retired, fallback) = (saved.retired, saved.fallbacks.get(errand.name))
+  (retired, fallbacks) = (saved.retired, saved.past.good_for(errand.name))
   match lists[due.checksum] {
     :lost(reason) => match visit(@timeouts.copy_list, () => target.point_to_own_copy(due)) {
       :done(true) => :done(errand.due)
@@ -223,7 +223,7 @@ fn Fleet.run_errand(
     }
     :found(prices) => visit(@timeouts.copy_list, () => {
       target.deliver(due, prices)
-      target.tidy(keep, retired, fallback) catch e {
+      target.tidy(keep, retired, fallbacks) catch e {
         Log.line("{errand.name}: can't remove old files: {e}")
       }
 

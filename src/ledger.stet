@@ -2,6 +2,7 @@
 part ledger_v1
 
 import json { Json }
+import ./past { Past, Retired }
 import ./plan { Plan }
 import ./rollout { Order, Receipt, Rollout }
 import ./version { Checksum, Version }
@@ -11,11 +12,10 @@ pub type Ledger {
   pub readonly rollouts: List<Rollout>,
   // How many earlier rollouts have been dropped, so that the ledger doesn't grow forever.
   pub readonly retired: Size,
-  // Each branch's last good list among those, unless it has rejected that since.
-  pub readonly fallbacks: Map<Text, Version>,
+  pub readonly past: Past,
 }
   claim every index, each in @rollouts { each.version.number == @retired + index + 1 }
-  claim every _, fallback in @fallbacks { fallback.number <= @retired }
+  claim every number, _ in @past.records { number <= @retired }
   // The versions that a reissue copied stay for as long as it does, and are rolled back if it is.
   // allow(slow-guard): the inner loop is only over one list's reissues.
   claim every index, each in @rollouts {
@@ -53,7 +53,7 @@ pub table Refusal | message: Str {
   not_latest      | "isn't the newest, so it can't be reissued"
 }
 
-pub fn Ledger.new() -> Ledger { Ledger { rollouts: [], retired: 0, fallbacks: Map() } }
+pub fn Ledger.new() -> Ledger { Ledger { rollouts: [], retired: 0, past: Past.new() } }
 
 pub fn Ledger.latest(self) -> Version? { @rollouts.last()?.version }
 
@@ -79,6 +79,9 @@ pub fn Ledger.branches(self) -> List<Text> {
 fn add_branches(edit names: Set<Text>, waves: [plan.Wave]) {
   claim has_branches(names, waves)
   claim every name in old names { names.has(name) }
+  claim every name in names {
+    (old names).has(name) or any wave in waves { wave.branches.has(name) }
+  }
 
   for wave in waves {
     spec before = names
@@ -91,12 +94,15 @@ fn add_branches(edit names: Set<Text>, waves: [plan.Wave]) {
   }
 }
 
-// Returns whether each of the earlier ledger's rollouts is still here, or has been retired.
+// Returns whether each of the earlier ledger's rollouts is still here, or has been retired, and
+// whether the receipts for those that it had retired have been heard.
 pub fn Ledger.remembers(self, earlier: Ledger) -> Bool {
-  @retired >= earlier.retired and earlier.rollouts.all(before => {
+  has_rollouts = earlier.rollouts.all(before => {
     before.version.number <= @retired
       or (@index_of(before.version.number) is some(index) and @rollouts[index].remembers(before))
   })
+
+  @retired >= earlier.retired and has_rollouts and @past.remembers(earlier.past, earlier.retired)
 }
 
 // Starts a list at the first wave. From now on, no earlier list widens.
@@ -126,11 +132,17 @@ pub fn Ledger.record(edit self, receipt: Receipt) {
   // No branch would go back to a list that it has rejected, however old that is.
   claim if receipt.verdict is :rejected(_) { @last_good(receipt.branch) != receipt.version }
 
+  // Nor would it go back past one that it has accepted, however late that's heard.
+  claim if receipt.verdict is :accepted
+      and (old @past).is_good_for(receipt.branch, receipt.version) {
+    @last_good(receipt.branch) is some(good) and good.number >= receipt.version.number
+  }
+
   if @index_of(receipt.version.number) is some(index) {
     @rollouts[index].record(receipt)
     pass_rollback_on(edit @rollouts, index)
-  } else if receipt.verdict is :rejected(_) and @fallbacks.get(receipt.branch) == receipt.version {
-    @fallbacks.swap_remove(receipt.branch)
+  } else {
+    @past.record(receipt)
   }
 }
 
@@ -160,6 +172,7 @@ pub fn Ledger.record_all(edit self, receipts: [Receipt]) {
 
     spec middle = self
     @record(receipt)
+    proof past.hears_one_more(old @past, middle.past, @past, receipts, at)
     prove every index, before in old @rollouts {
       @rollouts[index].has_counted(before, receipts[..at + 1])
     } by {
@@ -236,6 +249,14 @@ pub fn Ledger.retire(edit self, keep: plan.Count) {
   claim @has_only_retired(old self)
   claim every branch: Text { @last_good(branch) == (old self).last_good(branch) }
 
+  // A retired version stays open to the receipts of each branch that it had reached and was good
+  // for, at least until the branch has accepted a later one. It's open to no other.
+  claim every branch: Text, version: Version {
+    was_good = version.number <= @retired and (old self).is_good_for(branch, version)
+    is_passed = @past.last_good(branch) is some(good) and good.number > version.number
+    if @past.is_good_for(branch, version) { was_good } else { is_passed or not was_good }
+  }
+
   // It drops all that it may, and no more.
   claim every index in 1..@rollouts.size {
     @rollouts[index].copied > 0 or fully_released(@rollouts[index..]) < keep
@@ -243,22 +264,65 @@ pub fn Ledger.retire(edit self, keep: plan.Count) {
 
   claim @retired == old @retired or fully_released(@rollouts) >= keep
 
-  count = @count_to_retire(keep)
-  var fallbacks = copy @fallbacks
-  for at, each in @rollouts[..count] {
-    invariant every branch: Text { fallbacks.get(branch) == @last_good_of_first(at, branch) }
-
-    for branch in each.accepted {
-      if not @is_bad_for(each, branch) { fallbacks[branch] = each.version }
-    }
-  }
-
-  @rollouts.remove_range(0, count)
-  (@retired, @fallbacks) = (@retired + count, fallbacks)
+  @retire_oldest(@count_to_retire(keep))
+  up_to_date = Set.of(@branches().filter(branch => @last_good_rollout(branch) is not none))
+  @past.forget_spare(up_to_date)
   prove every branch: Text { @last_good(branch) == (old self).last_good(branch) } by {
     retiring_keeps_last_good(old self, self, branch, @rollouts.size)
     last_good_is_of_all(old self, branch, (old @rollouts).size)
     last_good_is_of_all(self, branch, @rollouts.size)
+  }
+}
+
+fn Ledger.retire_oldest(edit self, count: Size) {
+  require count == 0 or (count < @rollouts.size and @rollouts[count].copied == 0)
+
+  claim @has_only_retired(old self) and @retired == old @retired + count
+  claim every branch: Text, version: Version {
+    @past.is_good_for(branch, version)
+      == (version.number <= @retired and (old self).is_good_for(branch, version))
+  }
+
+  var longer = copy @past
+  for at, each in @rollouts[..count] {
+    invariant every number, _ in longer.records { number <= @retired + at }
+    invariant longer.remembers(@past, @retired)
+    invariant every branch: Text { longer.last_good(branch) == @last_good_of_first(at, branch) }
+    invariant every branch: Text, version: Version {
+      longer.is_good_for(branch, version)
+        == (version.number <= @retired + at and @is_good_for(branch, version))
+    }
+
+    longer.add(@record_of(each))
+  }
+
+  @rollouts.remove_range(0, count)
+  (@retired, @past) = (@retired + count, longer)
+}
+
+fn Ledger.record_of(self, each: Rollout) -> Retired {
+  require @index_of(each.version.number) is not none
+
+  claim result.version == each.version and result.original == each.version.number - each.copied
+  claim every branch: Text {
+    is_good = each.reaches(branch) and not @is_taken_back(each, branch)
+    result.accepted.has(branch) == (is_good and each.accepted.has(branch))
+      and result.unanswered.has(branch) == (is_good and not each.accepted.has(branch))
+  }
+
+  var reached = Set<Text>()
+  add_branches(edit reached, each.waves[..each.open_waves])
+  prove every branch: Text { reached.has(branch) == each.reaches(branch) }
+  good_for = reached.filter(branch => not @is_bad_for(each, branch))
+  prove every branch: Text {
+    good_for.has(branch) == (reached.has(branch) and not @is_taken_back(each, branch))
+  }
+
+  Retired {
+    version: each.version,
+    original: each.version.number - each.copied,
+    accepted: good_for.intersection(each.accepted),
+    unanswered: good_for.difference(each.accepted),
   }
 }
 
@@ -289,11 +353,16 @@ pub fn Ledger.checksums(self) -> Set<Text> {
     if @last_good(branch) is some(good) { result.has(good.checksum) }
   }
 
-  claim every _, fallback in @fallbacks { result.has(fallback.checksum) }
+  claim every _, each in @past.records {
+    each.accepted.is_empty() or result.has(each.version.checksum)
+  }
 
   var needed = Set<Text>()
   for each in @rollouts { needed.add(each.version.checksum) }
-  for _, fallback in @fallbacks { needed.add(fallback.checksum) }
+  for _, each in @past.records {
+    if not each.accepted.is_empty() { needed.add(each.version.checksum) }
+  }
+
   needed
 }
 
@@ -307,10 +376,14 @@ pub fn Ledger.last_good(self, branch: Str) -> Version? {
   }
 
   claim (any each in @rollouts { each.version == result and @is_safe(each, branch) })
-    or (result == @fallbacks.get(branch) and every each in @rollouts { not @is_safe(each, branch) })
+    or (result == @past.last_good(branch)
+      and every each in @rollouts { not @is_safe(each, branch) })
 
-  newest = @rollouts.last_where(each => each.accepted.has(branch) and not @is_bad_for(each, branch))
-  newest?.version else @fallbacks.get(branch)
+  @last_good_rollout(branch)?.version else @past.last_good(branch)
+}
+
+fn Ledger.last_good_rollout(self, branch: Str) -> read Rollout? {
+  @rollouts.last_where(each => each.accepted.has(branch) and not @is_bad_for(each, branch))
 }
 
 // Works out a branch's list afresh from the receipts, so nothing has to be remembered for a branch
@@ -434,19 +507,11 @@ fn Ledger.is_spreading(self, each: Rollout) -> Bool {
 
 // Nothing has changed about the versions that were retired.
 spec fn Ledger.has_same_past(self, before: Ledger) -> Bool {
-  @retired == before.retired and identical(@fallbacks, before.fallbacks)
+  @retired == before.retired and identical(@past, before.past)
 }
 
-// Each branch has the retired list that it had to go back to, unless it rejects that here.
 pub spec fn Ledger.has_heard_about_past(self, before: Ledger, receipts: [Receipt]) -> Bool {
-  @retired == before.retired and every branch: Text {
-    had = before.fallbacks.get(branch)
-    is_rejected = any receipt in receipts {
-      receipt.branch == branch and had == receipt.version and receipt.verdict is :rejected(_)
-    }
-
-    @fallbacks.get(branch) == if is_rejected { none } else { had }
-  }
+  @retired == before.retired and @past.has_heard(before.past, receipts)
 }
 
 // Each rollout has counted its own receipts among these, and nothing else has changed.
@@ -482,12 +547,12 @@ spec fn Ledger.has_only_retired(self, before: Ledger) -> Bool {
   0 <= dropped <= before.rollouts.size
     and identical(@rollouts, before.rollouts[dropped..])
     and every branch: Text {
-      @fallbacks.get(branch) == before.last_good_of_first(dropped, branch)
+      @past.last_good(branch) == before.last_good_of_first(dropped, branch)
     }
 }
 
 spec fn Ledger.last_good_of_first(self, count: Int, branch: Str) -> Version? {
-  if count <= 0 or count > @rollouts.size { return @fallbacks.get(branch) }
+  if count <= 0 or count > @rollouts.size { return @past.last_good(branch) }
   each = @rollouts[count - 1]
   if @is_safe(each, branch) { each.version } else { @last_good_of_first(count - 1, branch) }
 }
@@ -540,6 +605,13 @@ spec fn Ledger.is_taken_back(self, each: Rollout, branch: Str) -> Bool {
     later.version.number - later.copied <= each.version.number <= later.version.number
       and later.rejected.has(branch)
   }
+}
+
+// The version has reached the branch's wave and hasn't been taken back, whether or not it's
+// retired.
+spec fn Ledger.is_good_for(self, branch: Str, version: Version) -> Bool {
+  each = @rollouts.get(version.number - @retired - 1) else return @past.is_good_for(branch, version)
+  each.version == version and each.reaches(branch) and not @is_taken_back(each, branch)
 }
 
 spec fn Ledger.is_safe(self, each: Rollout, branch: Str) -> Bool {

@@ -150,6 +150,58 @@ test "a rolled-back list is taken from a branch that holds it, though it was nev
   expect ledger.due("f", numbered(1)) == :no_list and ledger.due("f", none) == :as_it_is
 }
 
+// Version 2 was overtaken before it reached f, and it's been retired.
+fn with_second_list_retired() -> Ledger {
+  var ledger = with_first_list_everywhere()
+  ledger.save_list()
+  ledger.hear(2, :accepted, "a b")
+  ledger.save_list()
+  ledger.hear(3, :accepted, "a b d")
+  ledger.retire(1)
+  ledger
+}
+
+test "a retired version's acceptance counts only for a branch that it reached, and only there" {
+  earlier = with_second_list_retired()
+  var ledger = copy earlier
+  ledger.hear(2, :accepted, "f stranger")
+  other = Version { number: 2, checksum: "fedcba9876543210" }
+  ledger.record(Receipt { branch: "c", version: other, verdict: :accepted })
+  expect ledger == earlier
+
+  ledger.hear(2, :accepted, "e")
+  expect ledger.rollouts == earlier.rollouts
+  ledger.obey(:roll_back, 3)
+  expect ledger.picture() == "2 2 1 1 2 1"
+}
+
+test "a ledger that lacks a receipt for a retired version is seen to be out of date" {
+  earlier = with_second_list_retired()
+  var later = copy earlier
+  later.hear(2, each(Verdict.accepted, Verdict.rejected("no")), "e")
+  expect later.remembers(earlier) and not earlier.remembers(later)
+}
+
+test "only a branch that has gone silent makes the ledger grow, and it keeps no later list" {
+  var ledger = Ledger.new()
+  is_closed = each(false, true)
+  for number in 1..=50 {
+    checksum = version.checksum_of("{number}")
+    ledger.add(checksum, three_waves(), Moment.epoch())
+    for branch in "a b c d e f".words() {
+      if is_closed and branch == "c" and number > 1 { continue }
+      ledger.record(Receipt { branch, version: Version { number, checksum }, verdict: :accepted })
+      ledger.widen()
+    }
+
+    ledger.retire(2)
+  }
+
+  names = ledger.past.records.values().sum(record => record.accepted.size + record.unanswered.size)
+  expect names == if is_closed { 5 + 48 } else { 6 }
+  expect ledger.checksums().size == if is_closed { 4 } else { 3 }
+}
+
 // The first release wrote this. Version 3 was reissued as 4, which was rolled back, and again as 5,
 // which b rejected. Before those, a had accepted 2, and b only 1.
 const first_format: [u8] = embed "../test/ledger_v1.json"

@@ -14,13 +14,18 @@ pub LedgerV1 is Json
 // The newest list's bytes are never released again by saving them, so only a reissue can have the
 // same checksum as the version before it.
 fn Ledger.from_v1(saved: LedgerV1) -> Ledger {
-  claim result.retired == saved.retired and identical(result.fallbacks, saved.fallbacks)
+  claim result.retired == saved.retired
+  claim every branch: Text {
+    result.past.last_good(branch)?.number == saved.fallbacks.get(branch)?.number
+  }
+
   claim result.rollouts.size == saved.rollouts.size
   claim every index, before in saved.rollouts { result.rollouts[index].remembers(before) }
 
-  var ledger = Ledger { rollouts: [], retired: saved.retired, fallbacks: saved.fallbacks }
+  var ledger = Ledger { rollouts: [], retired: saved.retired, past: Past.of(saved.fallbacks) }
+  spec past = ledger.past
   for index, each in saved.rollouts {
-    invariant ledger.retired == saved.retired and identical(ledger.fallbacks, saved.fallbacks)
+    invariant ledger.retired == saved.retired and identical(ledger.past, past)
     invariant ledger.rollouts.size == index
     invariant every at in 0..index { ledger.rollouts[at].remembers(saved.rollouts[at]) }
 

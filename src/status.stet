@@ -88,10 +88,10 @@ fn Status.branch_table(self) -> Text {
   unicode.format_table(rows, [])
 }
 
-// Of the retired lists, the ledger only remembers the one that the branch would go back to.
+// Of the retired lists, the ledger only remembers those that the branch could go back to.
 fn Status.has_accepted(self, name: Str, held: Version) -> Text {
   if held.number <= @ledger.retired {
-    return if @ledger.fallbacks.get(name) == held { "yes" } else { "?" }
+    return if @ledger.past.has_accepted(name, held) { "yes" } else { "?" }
   }
 
   is_accepted = @ledger.rollouts.any(each => each.version == held and each.accepted.has(name))
