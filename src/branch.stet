@@ -96,6 +96,17 @@ pub fn Branch.point_to_own_copy(self, due: Version) -> Bool {
   true
 }
 
+// Returns none if the branch has no whole copy.
+pub fn Branch.read_own_copy(self, list: Version) -> List<u8>? {
+  claim if succeeds and result is some(prices) { version.checksum_of(prices) == list.checksum }
+
+  // It's checked before it's read too, since a file that isn't the list could be of any size.
+  folder = io.Folder.open_to_read(@folder)
+  if not has_whole_copy(folder, list) { return none }
+  prices = folder.read(list_path(list))
+  if version.checksum_of(prices) == list.checksum { prices } else { none }
+}
+
 pub fn Branch.take_list_away(self) { io.Folder.open_to_edit(@folder).remove(pointer_name) }
 
 // Removes the lists that aren't in `keep`, and their receipts once the ledger has retired them.

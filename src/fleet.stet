@@ -7,8 +7,10 @@ import ./branch { Branch, Sighting }
 import ./contact { Contact }
 import ./ledger { Ledger }
 import ./office { Office }
+import ./past { Past }
 import ./place { Place }
 import ./probes { Probes }
+import ./rollout { Receipt }
 import ./version { Checksum, Version }
 
 // A visit has a few files open, and this keeps them all well within the usual limit of 1,024.
@@ -91,6 +93,62 @@ pub fn Fleet.look(edit self, names: [Text]) -> Map<Text, Sighting> {
 
   sightings.retain((name, _) => not clashes.has(name))
   sightings
+}
+
+// Takes each retired list that a branch turns out to have accepted back into the archive. Where
+// that can't be done, the acceptance is left out of the sighting, or a rollback would wait forever
+// for a list that nobody has. Returns a line for each of those.
+pub fn Fleet.recover_lists(
+  edit self,
+  edit sightings: Map<Text, Sighting>,
+  past: Past,
+  source: Office,
+) -> List<Text> {
+  var late = List<Receipt>()
+  for name, sighting in sightings {
+    late += sighting.receipts.filter(
+      each => each.verdict is :accepted and past.awaits(name, each.version)
+    )
+  }
+
+  outcomes = tasks.map(late, max_tasks: max_visits, receipt => @recover_list(receipt, source))
+  var problems = List<Text>()
+  for index, receipt in late {
+    edit sighting = sightings[receipt.branch]
+    reason = match outcomes[index] {
+      :done(true) => continue
+      :done(false) => "there's no whole copy of that list"
+      :failed(cause) => cause
+      :no_answer => {
+        // Its other receipts still count, but it isn't served.
+        give_up_on(edit @contacts[receipt.branch], receipt.branch)
+        sighting.pointer = :unreadable("its folder has hung")
+        "its copy of that list took too long to read"
+      }
+    }
+
+    sighting.receipts.retain(each => each != receipt)
+    problems.push(
+      "{receipt.branch}'s acceptance of {receipt.version.number} doesn't count: {reason}"
+    )
+  }
+
+  problems
+}
+
+// The outcome is whether the archive then has the list.
+fn Fleet.recover_list(self, receipt: Receipt, source: Office) -> Outcome<Bool> {
+  (target, list) = (@branch(receipt.branch), receipt.version)
+  if source.has_whole_list(list.checksum) { return :done(true) }
+  match visit(@timeouts.copy_list, () => target.read_own_copy(list)) {
+    :done(some(prices)) => {
+      source.take_list_back(list.checksum, prices) catch e { return :failed(e.unquoted()) }
+      :done(true)
+    }
+    :done(none) => :done(false)
+    :failed(cause) => :failed(cause)
+    :no_answer => :no_answer
+  }
 }
 
 // Gives each branch that was seen the list that it's due. Returns false if some have to wait.

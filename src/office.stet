@@ -139,9 +139,19 @@ pub fn Office.store_list(self, checksum: Checksum, prices: [u8]) {
   io.save("{@archive()}/{checksum}", prices)
 }
 
+// Stores a list that was retired. Unlike a new list, it must never start a ledger.
+pub fn Office.take_list_back(self, checksum: Checksum, prices: [u8]) {
+  io.save("{@archive()}/{checksum}", prices)
+}
+
 // Stores the list again if the archive's copy has been lost or damaged.
 pub fn Office.mend_list(self, checksum: Checksum, prices: [u8]) {
-  _ = @stored_list(checksum) catch _ { return @store_list(checksum, prices) }
+  if not @has_whole_list(checksum) { @store_list(checksum, prices) }
+}
+
+pub fn Office.has_whole_list(self, checksum: Checksum) -> Bool {
+  _ = @stored_list(checksum) catch _ { return false }
+  true
 }
 
 pub fn Office.stored_list(self, checksum: Checksum) -> List<u8> {

@@ -67,6 +67,10 @@ pub fn Past.has_accepted(self, branch: Str, version: Version) -> Bool {
     and each.accepted.has(branch)
 }
 
+pub fn Past.awaits(self, branch: Str, version: Version) -> Bool {
+  @is_good_for(branch, version) and not @has_accepted(branch, version)
+}
+
 pub fn Past.last_good(self, branch: Str) -> Version? {
   claim if result is some(good) { @has_accepted(branch, good) }
   claim every number, each in @records {

@@ -1,6 +1,9 @@
 // Which list a rollback leaves at each branch, with the real watcher on a simulated machine.
 import io
-import server/scenarios { CommandResult, HostProcess, becomes_true, run_command, wait, write_file }
+import server/scenarios {
+  CommandResult, HostProcess, becomes_true, power_loss, read_file, remove_file, run_command,
+  set_disk_fault, wait, write_file,
+}
 import ./chain {
   accept, bring_online, held_label, label, reject, save_list, start_watcher, status, with_chain,
 }
@@ -197,5 +200,94 @@ test "a branch that took back its acceptance offline goes back to the list befor
     keep_g_away(if is_reissued { 4 } else { 3 }, 6)
     order("rollback", 6)
     expect_held("5 5 5 5 5 5 1")
+  })
+}
+
+// g has accepted version 2 offline, and that list has left the archive. The others are on 5.
+fn with_version_2_only_at_g(scene: fn(HostProcess)) {
+  with_seven("--keep 1 --copy-timeout 10s", process => {
+    leave_g_with_version_2()
+    accept(g_offline)
+    for number in 3..=5 { release(number, all_but_g) }
+    wait(2s)
+
+    // Those are 4 and 5, and the one that g is known to have accepted.
+    expect io.list_names("office/state/lists").size == 3
+    scene(process)
+  })
+}
+
+fn path_of_list_2(folder: Str) -> Text { "branches/{folder}/lists/{label(2, "list 2")}.csv" }
+
+test "a branch's own copy of a retired list will do, even after it has moved on from that" {
+  with_version_2_only_at_g(_ => {
+    bring_g_back()
+    accept_when_held(5, "g")
+    release(6, "a b c d e f")
+    expect_held("6 6 6 6 6 6 6")
+    release(7, "a b")
+    wait(2s)
+    remove_file(path_of_list_2("g"))
+    write_file("branches/g/receipts/{label(5, "list 5")}.rejected", "")
+    order("rollback", 6)
+    expect_held("7 7 7 7 7 5 2")
+    expect read_file(path_of_list_2("g")) == "list 2"
+  })
+}
+
+test "a branch isn't left on a bad list for want of a retired one that nobody has" {
+  with_version_2_only_at_g(_ => {
+    if each(true, false) {
+      write_file(path_of_list_2(g_offline), "list X")
+    } else {
+      remove_file(path_of_list_2(g_offline))
+    }
+
+    bring_g_back()
+    expect_held("5 5 5 5 5 5 5")
+    expect status().contains("PROBLEM: g's acceptance of 2 doesn't count: there's no whole copy")
+    order("rollback", 5)
+    expect_held("4 4 4 4 4 4 1")
+    expect not status().contains("PROBLEM")
+  })
+}
+
+test "a retired list that's still in the archive needs no copy at the branch" {
+  with_seven("--keep 1", _ => {
+    leave_g_with_version_2()
+    accept(g_offline)
+    write_file(path_of_list_2(g_offline), "list X")
+    keep_g_away(3, 3)
+    order("rollback", 3)
+    expect_held("2 2 2 2 2 2 2")
+    expect read_file(path_of_list_2("g")) == "list 2"
+  })
+}
+
+test "a branch that hangs as its retired list is read is still heard, and delays only one round" {
+  with_version_2_only_at_g(_ => {
+    write_file("branches/{g_offline}/receipts/{label(5, "list 5")}.rejected", "")
+    bring_g_back()
+    set_disk_fault(:stalled(path_of_list_2("g")))
+    wait(12s)
+    expect rejections_and_state(5) == "1 halted by rejections"
+    order("rollback", 5)
+    expect_held("4 4 4 4 4 4 2")
+
+    set_disk_fault(:ok)
+    expect becomes_true(1m, () => row("g", 1) == "2 yes 2 rejected 5")
+  })
+}
+
+test "whatever fails as a branch returns, it still goes back to the list that it accepted" {
+  with_version_2_only_at_g(process => {
+    bring_g_back()
+    simulate(() => wait(1s))
+    process.signal(:kill)
+    power_loss()
+    _ = start_watcher()
+    expect_held("5 5 5 5 5 5 5")
+    order("rollback", 5)
+    expect_held("4 4 4 4 4 4 2")
   })
 }

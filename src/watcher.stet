@@ -74,7 +74,8 @@ fn Watcher.round(edit self) {
     none
   }
 
-  sightings = @look_at_branches()
+  var sightings = @look_at_branches()
+  problems += @fleet.recover_lists(edit sightings, @ledger.past, @settings.office)
   @decide_and_deliver(new_list, sightings) catch e {
     problems.push(match e {
       LostLedger(loss) => "{loss}. {@rescue_ledger()}"
