@@ -110,19 +110,27 @@ pub fn Branch.read_own_copy(self, list: Version) -> List<u8>? {
 pub fn Branch.take_list_away(self) { io.Folder.open_to_edit(@folder).remove(pointer_name) }
 
 // Removes the lists that aren't in `keep`, and their receipts once the ledger has retired them.
-// Files with other names are the branch's own. A rejection of one of `fallbacks` stays, since it
-// still counts, and may have come since the branch was looked at.
-pub fn Branch.tidy(self, keep: [Version], retired: Size, fallbacks: [Version]) {
+// Files with other names are the branch's own.
+//
+// A receipt that could still count stays, since it may not have been heard yet. That's a rejection
+// of one of `fallbacks`, or an acceptance that's `awaited`, along with the list that it needs.
+pub fn Branch.tidy(self, keep: [Version], retired: Size, fallbacks: [Version], awaited: [Version]) {
   folder = io.Folder.open_to_edit(@folder)
+  receipts = folder.list_names("receipts")
+  kept = keep + receipts.filter_map(name => {
+    (named, "accepted") = split_name(name) else return none
+    if awaited.has(named) and has_whole_copy(folder, named) { named } else { none }
+  })
+
   for name in folder.list_names("lists") {
-    is_stale = split_name(name) is some((named, "csv")) and not keep.has(named)
+    is_stale = split_name(name) is some((named, "csv")) and not kept.has(named)
     if is_stale or file_trees.is_unfinished(name) { folder.remove("lists/{name}", durable: false) }
   }
 
-  for name in folder.list_names("receipts") {
+  for name in receipts {
     (named, ending) = split_name(name) else continue
     is_spent = ending == "accepted" or (ending == "rejected" and not fallbacks.has(named))
-    if is_spent and named.number <= retired and not keep.has(named) {
+    if is_spent and named.number <= retired and not kept.has(named) {
       folder.remove("receipts/{name}", durable: false)
     }
   }

@@ -272,6 +272,7 @@ fn Fleet.run_errand(
   // The branch's system may still be reading the list that it held.
   keep = [errand.due, errand.held, saved.last_good(errand.name)].filter_map(each => each)
   (retired, fallbacks) = (saved.retired, saved.past.good_for(errand.name))
+  awaited = fallbacks.filter(list => saved.past.awaits(errand.name, list))
   match lists[due.checksum] {
     :lost(reason) => match visit(@timeouts.copy_list, () => target.point_to_own_copy(due)) {
       :done(true) => :done(errand.due)
@@ -281,7 +282,7 @@ fn Fleet.run_errand(
     }
     :found(prices) => visit(@timeouts.copy_list, () => {
       target.deliver(due, prices)
-      target.tidy(keep, retired, fallbacks) catch e {
+      target.tidy(keep, retired, fallbacks, awaited) catch e {
         Log.line("{errand.name}: can't remove old files: {e}")
       }
 

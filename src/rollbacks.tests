@@ -7,6 +7,7 @@ import server/scenarios {
 import ./chain {
   accept, bring_online, held_label, label, reject, save_list, start_watcher, status, with_chain,
 }
+import ./version
 
 with scenarios
 
@@ -261,6 +262,21 @@ test "a retired list that's still in the archive needs no copy at the branch" {
     order("rollback", 3)
     expect_held("2 2 2 2 2 2 2")
     expect read_file(path_of_list_2("g")) == "list 2"
+  })
+}
+
+test "an acceptance outlasts the deliveries that are made while the archive can't take its list" {
+  with_version_2_only_at_g(_ => {
+    in_the_way = "office/state/lists/{version.checksum_of("list 2")}"
+    write_file("{in_the_way}/file", "")
+    bring_g_back()
+    expect_held("5 5 5 5 5 5 5")
+    expect status().contains("PROBLEM: g's acceptance of 2 doesn't count: ")
+    order("rollback", 5)
+    expect_held("4 4 4 4 4 4 1")
+
+    remove_file("{in_the_way}/file")
+    expect_held("4 4 4 4 4 4 2")
   })
 }
 
