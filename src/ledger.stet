@@ -87,7 +87,6 @@ fn add_branches(edit names: Set<Text>, waves: [plan.Wave]) {
     spec before = names
     for branch in wave.branches {
       invariant every name in before { names.has(name) }
-      invariant every done in wave.branches { _rest.has(done) or names.has(done) }
 
       names.add(branch)
     }
@@ -312,7 +311,6 @@ fn Ledger.record_of(self, each: Rollout) -> Retired {
 
   var reached = Set<Text>()
   add_branches(edit reached, each.waves[..each.open_waves])
-  prove every branch: Text { reached.has(branch) == each.reaches(branch) }
   good_for = reached.filter(branch => not @is_bad_for(each, branch))
   prove every branch: Text {
     good_for.has(branch) == (reached.has(branch) and not @is_taken_back(each, branch))
@@ -563,11 +561,7 @@ proof fn retiring_keeps_last_good(before: Ledger, after: Ledger, branch: Text, c
   claim after.last_good_of_first(count, branch)
     == before.last_good_of_first(count + after.retired - before.retired, branch)
 
-  if count > 0 {
-    retiring_keeps_last_good(before, after, branch, count - 1)
-    each = after.rollouts[count - 1]
-    prove after.is_taken_back(each, branch) == before.is_taken_back(each, branch)
-  }
+  if count > 0 { retiring_keeps_last_good(before, after, branch, count - 1) }
 }
 
 proof fn last_good_is_of_all(ledger: Ledger, branch: Text, count: Int) {

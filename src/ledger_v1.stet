@@ -23,9 +23,7 @@ fn Ledger.from_v1(saved: LedgerV1) -> Ledger {
   claim every index, before in saved.rollouts { result.rollouts[index].remembers(before) }
 
   var ledger = Ledger { rollouts: [], retired: saved.retired, past: Past.of(saved.fallbacks) }
-  spec past = ledger.past
   for index, each in saved.rollouts {
-    invariant ledger.retired == saved.retired and identical(ledger.past, past)
     invariant ledger.rollouts.size == index
     invariant every at in 0..index { ledger.rollouts[at].remembers(saved.rollouts[at]) }
 
