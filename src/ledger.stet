@@ -256,6 +256,9 @@ pub fn Ledger.retire(edit self, keep: plan.Count) {
     if @past.is_good_for(branch, version) { was_good } else { is_passed or not was_good }
   }
 
+  // A reissue stays tied to the versions that it copied.
+  claim every number, each in @past.records { each.original == (old self).original_of(number) }
+
   // It drops all that it may, and no more.
   claim every index in 1..@rollouts.size {
     @rollouts[index].copied > 0 or fully_released(@rollouts[index..]) < keep
@@ -265,7 +268,9 @@ pub fn Ledger.retire(edit self, keep: plan.Count) {
 
   @retire_oldest(@count_to_retire(keep))
   up_to_date = Set.of(@branches().filter(branch => @last_good_rollout(branch) is not none))
-  @past.forget_spare(up_to_date)
+  spec whole = @past
+  @past.forget_surplus(up_to_date)
+  proof past.part_remembers(old @past, whole, @past, old @retired)
   prove every branch: Text { @last_good(branch) == (old self).last_good(branch) } by {
     retiring_keeps_last_good(old self, self, branch, @rollouts.size)
     last_good_is_of_all(old self, branch, (old @rollouts).size)
@@ -277,6 +282,7 @@ fn Ledger.retire_oldest(edit self, count: Size) {
   require count == 0 or (count < @rollouts.size and @rollouts[count].copied == 0)
 
   claim @has_only_retired(old self) and @retired == old @retired + count
+  claim every number, each in @past.records { each.original == (old self).original_of(number) }
   claim every branch: Text, version: Version {
     @past.is_good_for(branch, version)
       == (version.number <= @retired and (old self).is_good_for(branch, version))
@@ -285,6 +291,7 @@ fn Ledger.retire_oldest(edit self, count: Size) {
   var longer = copy @past
   for at, each in @rollouts[..count] {
     invariant every number, _ in longer.records { number <= @retired + at }
+    invariant every number, record in longer.records { record.original == @original_of(number) }
     invariant longer.remembers(@past, @retired)
     invariant every branch: Text { longer.last_good(branch) == @last_good_of_first(at, branch) }
     invariant every branch: Text, version: Version {
@@ -606,6 +613,11 @@ spec fn Ledger.is_taken_back(self, each: Rollout, branch: Str) -> Bool {
 spec fn Ledger.is_good_for(self, branch: Str, version: Version) -> Bool {
   each = @rollouts.get(version.number - @retired - 1) else return @past.is_good_for(branch, version)
   each.version == version and each.reaches(branch) and not @is_taken_back(each, branch)
+}
+
+spec fn Ledger.original_of(self, number: version.Number) -> Int? {
+  each = @rollouts.get(number - @retired - 1) else return @past.records.get(number)?.original
+  number - each.copied
 }
 
 spec fn Ledger.is_safe(self, each: Rollout, branch: Str) -> Bool {

@@ -123,10 +123,10 @@ pub fn Past.record(edit self, receipt: Receipt) {
   }
 }
 
-// Each branch keeps one retired list behind its last good one, in case that's rolled back or it
+// Each branch keeps one retired list as a spare, in case its last good one is rolled back or it
 // rejects that, and forgets any that are older. Those that are `up_to_date` have a last good list
 // that isn't retired.
-pub fn Past.forget_spare(edit self, up_to_date: Set<Text>) {
+pub fn Past.forget_surplus(edit self, up_to_date: Set<Text>) {
   claim every branch: Text, version: Version {
     is_kept = not any later: Number {
       later > version.number and (old self).is_behind(later, branch, up_to_date)
@@ -137,23 +137,50 @@ pub fn Past.forget_spare(edit self, up_to_date: Set<Text>) {
   }
 
   claim every branch: Text { @last_good(branch) == (old self).last_good(branch) }
+  claim @is_part_of(old self)
 
-  spares = @spares(up_to_date)
+  @forget_before(@spares(up_to_date))
+
+  // Nothing that a branch has accepted comes after its last good list, so no spare does.
+  prove every branch: Text { @last_good(branch) == (old self).last_good(branch) } by {
+    prove if (old self).last_good(branch) is some(good) { @has_accepted(branch, good) }
+    prove if @last_good(branch) is some(good) { (old self).has_accepted(branch, good) }
+  }
+}
+
+fn Past.forget_before(edit self, spares: Map<Text, Number>) {
+  claim @is_part_of(old self)
+  claim every branch: Text, version: Version {
+    is_kept = version.number >= (spares.get(branch) else 0)
+    @is_good_for(branch, version) == (is_kept and (old self).is_good_for(branch, version))
+      and @has_accepted(branch, version) == (is_kept and (old self).has_accepted(branch, version))
+  }
+
   for number, edit each in @records {
     invariant every key, _ in @records { (old @records).has(key) }
     invariant every key, was in old @records {
-      @records.get(key) is some(now) and now.version == was.version and every name: Text {
-        stays = _rest.has(key) or key >= (spares.get(name) else 0)
-        now.accepted.has(name) == (stays and was.accepted.has(name))
-          and now.unanswered.has(name) == (stays and was.unanswered.has(name))
-      }
+      @records.get(key) is some(now)
+        and now.version == was.version
+        and now.original == was.original
+        and every name: Text {
+          stays = _rest.has(key) or key >= (spares.get(name) else 0)
+          now.accepted.has(name) == (stays and was.accepted.has(name))
+            and now.unanswered.has(name) == (stays and was.unanswered.has(name))
+        }
     }
 
     each.accepted.retain(branch => number >= (spares.get(branch) else 0))
     each.unanswered.retain(branch => number >= (spares.get(branch) else 0))
   }
 
+  spec emptied = self
   @records.retain((_, each) => not each.accepted.is_empty() or not each.unanswered.is_empty())
+
+  // Dropping the empty records changes nothing for any branch.
+  prove every branch: Text, version: Version {
+    @is_good_for(branch, version) == emptied.is_good_for(branch, version)
+      and @has_accepted(branch, version) == emptied.has_accepted(branch, version)
+  }
 }
 
 // Finds each branch's newest retired version that's behind its last good list.
@@ -195,6 +222,7 @@ fn Past.has_accepted_later_list(self, branch: Str, earlier: Retired) -> Bool {
 }
 
 // Returns whether this has had every receipt that `earlier` had, for the versions up to `retired`.
+// A receipt only ever takes a branch out of `unanswered`, or out of the record.
 pub fn Past.remembers(self, earlier: Past, retired: Size) -> Bool {
   @records.all((number, each) => {
     number > retired
@@ -243,6 +271,22 @@ pub proof fn hears_one_more(first: Past, middle: Past, last: Past, receipts: [Re
   require middle.has_heard(first, receipts[..at]) and last.has_heard(middle, [receipts[at]])
 
   claim last.has_heard(first, receipts[..at + 1])
+}
+
+// Records have been dropped, and branches from records, but nothing else has changed.
+pub spec fn Past.is_part_of(self, before: Past) -> Bool {
+  every number, each in @records {
+    before.records.get(number) is some(was)
+      and was.original == each.original
+      and was.accepted.has_all(each.accepted)
+      and was.unanswered.has_all(each.unanswered)
+  }
+}
+
+pub proof fn part_remembers(first: Past, whole: Past, rest: Past, retired: Size) {
+  require whole.remembers(first, retired) and rest.is_part_of(whole)
+
+  claim rest.remembers(first, retired)
 }
 
 // The branch has accepted this version, and a newer list as well.
