@@ -1,9 +1,16 @@
 # Notes
 
 ## Open questions
-The brief leaves these open. Each line gives the answer that the program uses.
+The brief and the tickets leave these open. Each line gives the answer that the program uses.
 
-- **What makes a list "good"?** It hasn't been rolled back, and the branch in question hasn't rejected it. So a list that was halted, or overtaken by a newer one, is still good for a branch that accepted it.
+- **What if a branch accepted a retired list, and there's no whole copy of it left?** The acceptance doesn't count, and the status file says so. A rollback gives the branch the good list before that one. The alternative is to leave it on the bad list until someone finds a copy.
+- **How far back can a branch go by rejecting retired lists?** One list further than its last good one. Older ones are forgotten, so a branch that loses both has no list. Going further would keep more lists in the archive.
+- **Do the rules on reissues apply to a ledger that an earlier release wrote?** Yes, as soon as it's read. So a version whose reissue had been rolled back is rolled back then, and its branches are restored. But a version that had already been retired is tied to no reissue, and is still restored after that's rolled back, since the ledger has nothing older to give. It takes no acceptances either.
+
+## Settled questions
+The owner has confirmed these answers.
+
+- **What makes a list "good"?** It hasn't been rolled back, and the branch in question hasn't rejected it or a reissue of it. So a list that was halted, or overtaken by a newer one, is still good for a branch that accepted it.
 - **When does the watcher halt, and when does it roll back?** Each wave has a number of rejections for each. Unless the plan says otherwise, one halts the rollout and two roll it back.
 - **Is silence a rejection?** No, since an offline branch looks the same. A wave waits for its acceptances for as long as it takes. So a list that stops a branch's system from writing any receipt stays there until someone rolls it back or saves another.
 - **What does a rollback give a branch that never accepted a good list?** Nothing. The bad list is taken away.
@@ -12,15 +19,16 @@ The brief leaves these open. Each line gives the answer that the program uses.
 - **What happens to a rollout when a newer list is saved?** It opens no more waves, even if the newer list is later rolled back. If lists are always saved faster than they roll out, the last waves get none of them.
 - **Should the watcher put back a ledger that's lost?** It doesn't, since the lost one may have had a rollback that it hadn't read yet. It stops delivering until the operator renames its copy.
 - **What tells one branch from another?** Its folder. Two names for one folder are noticed, but receipts that are copied or moved to another branch's folder count for that branch too. So do those in a share that's mounted twice, if Linux shows it as two disks.
-- **Should a retired version take acceptances?** It doesn't. So if a branch accepts a list just as it goes offline, and stays away until that's retired, a rollback gives it the good list before that one, or none. Raising `--keep` makes that rarer. The alternative is to keep each version until every branch has been heard from, which one closed branch would make forever.
+- **Should a retired version take acceptances?** Yes, if it had reached the branch's wave and is still good for it. They count toward that branch's last good list, and nothing else. Versions are still retired on time, and the archive keeps no list for a branch that hasn't answered.
 - **What if Linux can't say whether prices.csv is open?** That's so when it's another user's, unless the watcher is root, or on a network share. The watcher then goes by inotify and `--settle`. So half a list can be released if its writer pauses for longer, and is on another machine, writes through a link, or began before the watcher did. And a list is held back, and reported, if only its modification time is set after it's closed. The alternative is to take only lists that are renamed into place.
 - **Should a `current` that can't be read be replaced?** It isn't, so that branch stays on a list that's been rolled back until someone acts on the status file. Replacing it would mean guessing what the branch holds.
 - **Should a running watcher notice a backup that only lacks a halt?** It can't tell that from `resume`, so the rollout goes on. The ledger would have to count its orders.
+- **May package.stet say `may edit anything`?** Yes, since a hung mount mustn't stop a rollback. The tests that no link leads out of OFFICE or BRANCHES have to stay.
 
 ## Rules that must always hold
 1. A wave opens only after the required number of branches in the wave before it have accepted that exact version, and no branch gets a list before its wave opens.
-2. A late receipt for an older list never counts toward a newer one.
-3. A rollback gives each branch the last good list that it accepted, even if the branch is offline at the time.
+2. A late receipt for an older list never counts toward a newer one, even its reissue.
+3. A rollback gives each branch the last good list that it accepted, even if the branch is offline at the time, and however long it was away.
 4. A version that was rolled back is never sent again, nor a version to a branch that rejected it. A halted version goes to no new branch.
 5. A branch is never pointed at half a list.
 6. An offline branch doesn't stop the others from being served.
@@ -28,10 +36,12 @@ The brief leaves these open. Each line gives the answer that the program uses.
 8. A version is halted, and rolled back, as soon as a wave's rejections reach the plan's limits.
 9. A folder counts for only one branch at a time.
 10. A ledger that's lost is never taken for an empty one, unless state/lists is empty too and the watcher has been restarted.
+11. Rolling back or rejecting a reissued list never leaves that branch on a version that it copied.
 
 ## Other rules
 - prices.csv counts as saved once it has stayed the same for `--settle`, and nobody has it open for writing. If it stays open, the status file says so. A list that's replaced before then, or while the watcher is down, is never released.
 - An empty list isn't released, and nor is one with the same bytes as the newest version, even if that was rolled back. Any other save is a new version that needs its own receipts, and rolling it back leaves earlier versions with the same bytes alone.
+- A reissue is the same list as the version that it copied, and so on back. When it's rolled back, the status file shows those as "rolled back with version N", unless they already had a reason. A branch's rejection of it counts only toward its own limits. Nothing passes forward, and acceptances and halts pass in neither direction.
 - Each version keeps the plan that it started with. While the plan is invalid, a new list waits and earlier rollouts go on. A branch that's dropped from the plan is served until the last version that names it is retired.
 - A branch that both accepts and rejects a version has rejected it, and gets its last good list at once. Removing a receipt doesn't take it back.
 - After `resume`, the earlier rejections still count toward the limits, but only a new one halts again.
@@ -40,10 +50,11 @@ The brief leaves these open. Each line gives the answer that the program uses.
 - A folder that hangs delays one round by `--look-timeout` or `--copy-timeout`, for every 64 that hang together. It's then left alone until it answers, and for at least 30 seconds, which grows to 5 minutes if it keeps timing out.
 - Nothing is delivered, not even a rollback, while the ledger can't be read or saved. The watcher keeps trying.
 - The ledger is lost if it's damaged, or if it's missing while state/lists has lists. The watcher then won't start, and orders are refused. One that's running reports it, removes nothing, and writes its own copy to state/ledger.rescued.json, which is removed once a saved ledger has all that's in it. It does the same if the ledger is replaced by one that lacks a version, a receipt or a rollback, so restart it to go back to a backup. To start afresh, stop the watcher and remove all of state/. Either way, prices.csv is then released unless it's that ledger's newest version, even if it had been rolled back.
-- A version is retired once `--keep` newer ones have opened their last wave and not been rolled back. It then takes no acceptances or orders, but is still restored to a branch whose last good list it is. If that branch rejects it, it has no older one to go back to, and no other branch is affected. A branch that holds a retired list which it never accepted goes back to its last good one, or to none.
+- A version is retired once `--keep` newer ones have opened their last wave and not been rolled back, but only along with its last reissue. Each reissue counts as one of the newer ones. A retired version takes no orders, but is still restored to a branch whose last good list it is. If that branch rejects it, no other branch is affected. A branch that holds a retired list which it never accepted goes back to its last good one, or to none.
+- When a branch turns out to have accepted a retired list, its own copy is taken back into state/lists, if that's needed and its checksum matches. The branch needn't still be pointed at it. Reading it may take up to `--copy-timeout`, after which the branch is treated as hung, though its other receipts count.
 - A list that's rolled back is also taken from a branch that was never sent it, such as one whose folder was copied from another's.
 - For a branch that holds a retired list, the status file may not know whether it accepted it, and shows `?`.
-- A branch's folder keeps its current, previous and last good lists. Each delivery removes the others, and their receipts if they're retired.
+- A branch's folder keeps its current, previous and last good lists, and a retired one whose acceptance is yet to be heard. Each delivery removes the others, and their receipts if they're retired.
 - If `current` or its list goes missing from a branch's folder, the branch is sent what it's due again.
 - If a list is lost or damaged in state/lists, a branch that has a whole copy is still pointed at that. For any other, the status file says that it can't be updated, and it keeps what it has, even after a rollback. Saving the newest list again mends its copy.
 - If `current` can't be read, as when it's a folder or a link, the branch's receipts still count. The status file says that it can't be updated, and it's sent nothing, not even a rollback, until that's mended.

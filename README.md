@@ -44,7 +44,7 @@ island  ?    -            -          offline: branches/island: no such file or f
 | prices.csv | Save each list here. Its contents aren't interpreted. It's safest to write it under another name and rename it. A writer that dies partway looks like one that finished, and so can one that pauses, if it's another user's or on another machine. |
 | waves.json | The plan. Each wave has its `branches`, the number `required` to accept, and the numbers of its rejections that halt a rollout (`halt_at`, 1 by default) and roll it back (`roll_back_at`, 2). Raise those two for a large wave. |
 | status.txt | Each version's progress, each branch's version, and any problem. If its first line's time stops moving, the watcher isn't running. |
-| state/ | The watcher's ledger, and its copies of the lists. If ledger.json is lost, nothing is delivered until it's back. A running watcher then writes its own copy to ledger.rescued.json. Rename that to ledger.json, and repeat any order that status.txt doesn't show. |
+| state/ | The watcher's ledger, and its copies of the lists. If ledger.json is lost, nothing is delivered until it's back. A running watcher then writes its own copy to ledger.rescued.json. Rename that to ledger.json, and repeat any order that status.txt doesn't show. A running watcher also notices a backup that lacks a version, a receipt or a rollback, but not one that lacks only a halt. That looks like `resume`, and the rollout goes on, so stop the watcher before you restore a backup, and halt again before you start it. |
 
 | Command | |
 |-|-|
@@ -52,10 +52,12 @@ island  ?    -            -          offline: branches/island: no such file or f
 | `check OFFICE` | Checks the plan. |
 | `halt OFFICE VERSION` | Sends that version to no more branches. Those that have it keep it. |
 | `resume OFFICE VERSION` | Lets a halted version go on. |
-| `rollback OFFICE VERSION` | Gives its branches the last good lists that they accepted. It can't be undone. |
-| `reissue OFFICE VERSION` | Starts the newest list again as a new version, on the plan as it is now. |
+| `rollback OFFICE VERSION` | Gives its branches the last good lists that they accepted. If it's a reissue, the versions that it copied are rolled back with it. It can't be undone. |
+| `reissue OFFICE VERSION` | Starts the newest list again as a new version, on the plan as it is now. That's also the way to retry a list that was rolled back by mistake. |
 
 The last four work whether or not the watcher is running, and it's the watcher that carries them out. A command exits with 1 if it fails or is refused, and with 2 for a wrong command line.
+
+A ledger from an earlier release is converted as it's read, and that release can't read it afterwards. So stop the old watcher before you run any command of this one.
 
 ## At a branch
 
@@ -63,7 +65,7 @@ Each branch has a folder in BRANCHES, which may be a mount or a folder that's sy
 
 1. Read `current`, which has a label such as `17-9f86d081884c7d65`. That's the version, and the start of the list's SHA-256.
 2. If the label has changed, even to an earlier one, load `lists/LABEL.csv`. If `current` is gone, stop using the last list.
-3. Create `receipts/LABEL.accepted`, or `receipts/LABEL.rejected` with a reason on its first line. It may reject a list that it accepted earlier.
+3. Create `receipts/LABEL.accepted`, or `receipts/LABEL.rejected` with a reason on its first line. It may reject a list that it accepted earlier. Rejecting a reissue also rules out the versions that it copied, for that branch.
 
 inotify reports local changes at once. A branch that's a mount of its own is only polled, every 5 seconds, which also finds what another machine writes.
 
@@ -72,19 +74,22 @@ inotify reports local changes at once. A branch that's a mount of its own is onl
 Of the ledger, which makes every decision:
 
 - **Waves.** A round opens a wave exactly when the required number of branches in the wave before it have accepted that version and not rejected it, and the version is the newest and isn't halted or rolled back. No branch is in two of a version's waves.
-- **Receipts.** Each one that a round sees counts for the exact version that it names, if that's in the ledger and has reached the branch's wave. It changes nothing about any other version, and nothing counts without a receipt. For a retired version only a rejection counts: that list is then no longer the branch's last good one.
-- **Rejections.** A version is rolled back as soon as one wave's rejections reach its `roll_back_at`. Short of that, it's halted when a new one brings them to `halt_at` or beyond. Receipts don't halt, resume or roll it back in any other case.
-- **Orders.** Halting, resuming or rolling back a version changes its state and nothing else. That's refused only if the version isn't in the ledger, or to halt or resume one that was rolled back. No receipt or order undoes a rollback.
-- **New lists.** A saved or reissued list becomes the next version, on the plan that it was given, at its first wave and with no receipts. Only the newest can be reissued.
+- **Receipts.** Each one that the ledger is given counts for the exact version that it names, if that has reached the branch's wave. It adds to no other version's acceptances or rejections, not even a reissue's, and nothing counts without a receipt.
+- **Rejections.** A version is rolled back as soon as one wave's rejections reach its `roll_back_at`. Short of that, it's halted when a new one brings them to `halt_at` or beyond. Receipts don't halt, resume or roll it back in any other case, except with a reissue.
+- **Orders.** Halting, resuming or rolling back a version changes its state and nothing else, apart from a rollback of what it copied. That's refused only if the version isn't in the ledger, or to halt or resume one that was rolled back. No receipt or order undoes a rollback, or changes its reason.
+- **New lists.** A saved or reissued list becomes the next version, on the plan that it was given, at its first wave and with no receipts. Only the newest can be reissued, and a saved list is tied to no other.
+- **Reissues.** Whenever one is rolled back, so are the versions that it copied, and so on back. No other version is ever given as the reason. A branch neither gets nor keeps a version once a reissue of it has been rolled back, or the branch has rejected that.
 - **What a branch is due.** It's the newest version that has reached its wave, apart from a halted or overtaken one that it neither holds nor accepted. If that version was rolled back, or the branch rejected it, it's the newest list that the branch accepted and that's still good, or none.
 - **What it's never due.** That's a version that was rolled back, that it rejected, or whose waves haven't reached it, or one that's older than its last good list. It's never left on a version that was rolled back or that it rejected, whatever has come since, and never left without a list while the ledger has a last good one for it.
-- **Retiring.** A version is retired exactly when `--keep` newer ones have opened their last wave and not been rolled back. That changes no branch's last good list, nor the one that it would go back to after more rollbacks. Older ones are forgotten.
+- **Retiring.** A version is retired exactly when `--keep` versions that are newer than its last reissue, or than itself if it has none, have opened their last wave and not been rolled back. That changes no branch's last good list, nor the one that it would go back to after more rollbacks.
+- **Retired versions.** One stays open to a branch's receipts if it had reached that branch and was still good for it, at least until the branch has accepted a later one that's retired too. An acceptance then counts toward that branch's last good list, and a rejection rules out that version and those that it copied. Neither changes anything else.
 
 Of the work around it:
 
 - Branches are served, and archived lists removed, only by a ledger that has been saved. The lists that it names to keep include every one that could be due.
 - In serving, a branch is sent a list, or has one taken away, only if that ledger says so. The bytes are checked against the version's checksum each time that they're read from the archive.
 - A delivery writes `current` only after it has saved those bytes under that version's name, or the comparison with the copy that's there has passed. If the archive has lost the list, that copy is compared with the checksum.
+- A list that's read back from a branch's folder has its version's checksum.
 - No two branches that are heard in a round were seen with the same receipts folder, as told by its device and inode.
 
 ## What's only tested
@@ -93,20 +98,22 @@ The proofs start from what a round saw in the folders, and end at the calls that
 
 - Telling when a list is saved, reading receipts and `current`, finding where a link leads, and comparing a branch's copy of a list.
 - That each round passes all of this to the ledger, and each command gives the order that it's named for.
+- That a retired list is back in the archive before its acceptance is heard, and that a branch keeps a spare list behind its last good one.
 - That every branch does get what it's due, in batches and in spite of hung mounts.
-- Writing the ledger and reading it back, and noticing that it's been lost. Each time that it's read, it's checked against the rules on waves and on `roll_back_at`.
+- Writing the ledger and reading it back, and noticing that it's been lost. Each time that it's read, it's checked against the rules on waves, on `roll_back_at` and on reissues. Finding the reissues in an earlier release's ledger is only tested too.
 - That it reads and writes nothing outside OFFICE and BRANCHES. The limits in package.stet don't enforce that, for a reason that's given there.
 - Removing old files, the status file, and surviving crashes, power cuts and full disks.
 
 Those faults are simulated. No real network mount has been tried, and two names for one folder have been tried only with links, not bind mounts. The ledger is also compared with a model on random histories.
 
-The scripts in test/ run the built program with real folders, links and signals, with a system call that hangs (which needs strace), and on 1,000 branches. With every receipt arriving at once, a list reaches that many in about 6 seconds, and a rollback in under 2. Polling them takes about a tenth of a core.
+The scripts in test/ run the built program with real folders, links and signals, with a system call that hangs (which needs strace), and on 1,000 branches. With every receipt arriving at once, a list reaches that many in about 6 seconds, and a rollback in under 2. Polling them takes about a tenth of a core. The ledger grows only while a branch that's in the plan stays silent, by about 120 bytes for each version, and its name.
 
 ## The code
 
 | In src/ | |
 |-|-|
-| plan, version, rollout, ledger | The rules, which touch nothing outside |
+| plan, version, rollout, ledger, past | The rules, which touch nothing outside |
+| ledger_v1 | Reading an earlier release's ledger |
 | watcher | The rounds: look, decide, save, deliver, report |
 | office, intake | The head office's folder, and when a list has been saved there |
 | branch, place, fleet, contact, probes | One branch's folder, and visiting them all when some are offline |
