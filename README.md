@@ -78,7 +78,7 @@ Of the ledger, which makes every decision:
 - **Rejections.** A version is rolled back as soon as one wave's rejections reach its `roll_back_at`. Short of that, it's halted when a new one brings them to `halt_at` or beyond. Receipts don't halt, resume or roll it back in any other case, except with a reissue.
 - **Orders.** Halting, resuming or rolling back a version changes its state and nothing else, apart from a rollback of what it copied. That's refused only if the version isn't in the ledger, or to halt or resume one that was rolled back. No receipt or order undoes a rollback, or changes its reason.
 - **New lists.** A saved or reissued list becomes the next version, on the plan that it was given, at its first wave and with no receipts. Only the newest can be reissued, and a saved list is tied to no other.
-- **Reissues.** Whenever one is rolled back, so are the versions that it copied, and so on back. No other version is ever given as the reason. A branch neither gets nor keeps a version once a reissue of it has been rolled back, or the branch has rejected that.
+- **Reissues.** Whenever one is rolled back, so are the versions that it copied, and so on back. No other version is ever given as the reason. A branch neither gets nor keeps a version once a reissue of it has been rolled back, or the branch has rejected that. This leaves out versions that an earlier release had already retired.
 - **What a branch is due.** It's the newest version that has reached its wave, apart from a halted or overtaken one that it neither holds nor accepted. If that version was rolled back, or the branch rejected it, it's the newest list that the branch accepted and that's still good, or none.
 - **What it's never due.** That's a version that was rolled back, that it rejected, or whose waves haven't reached it, or one that's older than its last good list. It's never left on a version that was rolled back or that it rejected, whatever has come since, and never left without a list while the ledger has a last good one for it.
 - **Retiring.** A version is retired exactly when `--keep` versions that are newer than its last reissue, or than itself if it has none, have opened their last wave and not been rolled back. That changes no branch's last good list, nor the one that it would go back to after more rollbacks.
@@ -106,7 +106,7 @@ The proofs start from what a round saw in the folders, and end at the calls that
 
 Those faults are simulated. No real network mount has been tried, and two names for one folder have been tried only with links, not bind mounts. The ledger is also compared with a model on random histories.
 
-The scripts in test/ run the built program with real folders, links and signals, with a system call that hangs (which needs strace), and on 1,000 branches. With every receipt arriving at once, a list reaches that many in about 6 seconds, and a rollback in under 2. Polling them takes about a tenth of a core. The ledger grows only while a branch that's in the plan stays silent, by about 120 bytes for each version, and its name.
+The scripts in test/ run the built program with real folders, links and signals, with a system call that hangs (which needs strace), and on 1,000 branches. With every receipt arriving at once, a list reaches that many in about 6 seconds, and a rollback in under 2. Polling them takes about a tenth of a core. While any branch in the plan stays silent, the ledger keeps about 120 bytes for each retired version, and those branches' names. With 50 of them and 5,000 versions, that's 3.4 MB, and the times are much the same.
 
 ## The code
 
