@@ -223,3 +223,13 @@ test "in the first format, only a version with the bytes of the one before it is
   source = first_format.replace(`4,"checksum":"6b`, `4,"checksum":"00`)
   expect json.decode_saved<Ledger>(source).rollouts.all(each => each.copied == 0)
 }
+
+// The last release before trials wrote this. It has retired, reissued and halted versions.
+const before_trials: [u8] = embed "../test/ledger_v2.json"
+
+test "a ledger from before there were trials loses nothing, and gains only defaults" {
+  ledger = json.decode_saved<Ledger>(before_trials)
+  var written = json.encode(ledger)
+  for default in [`,"trial_seconds":0`] { written = written.replace(default, "") }
+  expect written.bytes == before_trials
+}

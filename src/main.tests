@@ -31,6 +31,39 @@ test "check describes the plan, or says what's wrong with it" {
   })
 }
 
+fn check_wave_with(fields: Str) -> CommandResult {
+  plan = `{"waves": [{"branches": ["a"], "required": 1, FIELDS}]}`
+  write_file("office/waves.json", plan.replace("FIELDS", fields))
+  run_command("check office")
+}
+
+test "check prints a wave's times, if they're set" {
+  with_chain(() => {
+    limits = "wave 1: needs 1 of 1 to accept, halts at 1 rejection, rolls back at 2"
+    for (fields, times) in [
+      (`"trial_seconds": 0`, ""),
+      (`"trial_seconds": 604800`, ", has a trial of 604800 s"),
+      (`"answer_seconds": 604800`, ", needs an answer in 604800 s"),
+      (`"trial_seconds": 1, "answer_seconds": 1`, ", has a trial of 1 s, needs an answer in 1 s"),
+    ] {
+      expect check_wave_with(fields) == CommandResult { stdout: "{limits}{times}\n" }
+    }
+  })
+}
+
+test "check refuses a time that isn't a whole number of seconds, up to a week" {
+  with_chain(() => {
+    for field in ["trial_seconds", "answer_seconds"] {
+      for value in ["-1", "1.5", `"60"`, "604801", "null", "true"] {
+        refused = check_wave_with("\"{field}\": {value}")
+        expect refused.exit_code == 1 and refused.stderr.contains(field)
+      }
+    }
+
+    expect check_wave_with(`"answer_seconds": 0`).exit_code == 1
+  })
+}
+
 test "a list goes out wave by wave, and a branch that was offline catches up" {
   with_chain(offline: "b", () => {
     _ = start_watcher()

@@ -6,6 +6,11 @@ pub type BranchName = Text where is_folder_name(it), "has to be the name of one 
 
 pub type Count = Int where it >= 1
 
+const week_in_seconds = 604_800
+
+pub type TrialSeconds = Int where 0 <= it <= week_in_seconds
+pub type AnswerSeconds = Int where 1 <= it <= week_in_seconds
+
 pub data Wave {
   branches: Set<BranchName>,
   // How many of these branches have to accept a list before the next wave opens.
@@ -13,13 +18,17 @@ pub data Wave {
   // How many of them have to reject a list to halt its rollout, and to roll it back.
   halt_at: Count = 1,
   roll_back_at: Count = 2,
+  // How long a branch has to keep a list that it accepted, before it counts toward the next wave.
+  trial_seconds: TrialSeconds = 0,
+  // How long a branch may hold a list without a receipt, before that counts as a rejection.
+  answer_seconds: AnswerSeconds? = none,
 } where required <= branches.size, "requires more acceptances than it has branches"
 
 pub type Waves = List<Wave> where it.size >= 1, "needs at least one wave"
 
 pub data Plan { waves: Waves } where are_disjoint(waves), "a branch is in more than one wave"
 
-pub Wave is Json
+pub Wave is Json { null_is_none = false }
 pub Plan is Json
 
 fn is_folder_name(name: Str) -> Bool {
@@ -40,7 +49,10 @@ pub fn Plan.describe(self) -> Text {
   for index, wave in @waves {
     text.add("wave {index + 1}: needs {wave.required} of {wave.branches.size} to accept, ")
     text.add("halts at {wave.halt_at.with_noun("rejection", "rejections")}, ")
-    text.add("rolls back at {wave.roll_back_at}\n")
+    text.add("rolls back at {wave.roll_back_at}")
+    if wave.trial_seconds > 0 { text.add(", has a trial of {wave.trial_seconds} s") }
+    if wave.answer_seconds is some(seconds) { text.add(", needs an answer in {seconds} s") }
+    text.add("\n")
   }
 
   text
