@@ -4,7 +4,7 @@ part ledger_v1
 import json { Json }
 import ./past { Past, Retired }
 import ./plan { Plan }
-import ./rollout { Order, Receipt, Rollout }
+import ./rollout { Order, Receipt, Rollout, Survey }
 import ./version { Checksum, Version }
 
 pub type Ledger {
@@ -225,6 +225,17 @@ fn Ledger.index_of(self, number: version.Number) -> Int? {
   if @retired < number <= @retired + @rollouts.size { number - @retired - 1 } else { none }
 }
 
+// An older version's trials go on too, since its last wave may not have had a newer list yet.
+pub fn Ledger.run_trials(edit self, survey: Survey, now: Moment) {
+  claim @has_same_past(old self) and @rollouts.size == (old @rollouts).size
+  claim every index, before in old @rollouts {
+    @rollouts[index].has_run_trials(before, survey, now)
+      and @rollouts[index].differs_only_in_trials(before)
+  }
+
+  for edit each in @rollouts { each.run_trials(survey, now) }
+}
+
 pub fn Ledger.widen(edit self) {
   // Only the newest list widens.
   claim @rollouts.size == (old @rollouts).size
@@ -237,6 +248,7 @@ pub fn Ledger.widen(edit self) {
       and newest.has_widened_if_earned(before.open_waves)
       and newest.has_same_receipts(before)
       and newest.state == before.state
+      and identical(newest.trials, before.trials)
   }
 
   if not @rollouts.is_empty() { @rollouts[@rollouts.size - 1].widen() }
@@ -525,7 +537,7 @@ spec fn Ledger.has_counted(self, before: Ledger, receipts: [Receipt]) -> Bool {
     and @rollouts.size == before.rollouts.size
     and every index, earlier in before.rollouts {
       @rollouts[index].has_counted(earlier, receipts)
-        and @rollouts[index].open_waves == earlier.open_waves
+        and @rollouts[index].has_same_progress(earlier)
     }
 }
 

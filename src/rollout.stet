@@ -14,6 +14,13 @@ pub type State = active | halted(Cause) | rolled_back(Cause)
 
 pub type Order = halt | resume | roll_back
 
+// A branch's trial runs from when its acceptance was first recorded.
+pub type Trial = running(since: Moment) | passed
+
+// The branches that a round found online with a list, and the version that each was on. Looking can
+// take a while, so what it found is only known to have been true at some time after `began_at`.
+pub data Survey { began_at: Moment, holdings: Map<Text, Version> }
+
 pub type Rollout {
   pub readonly version: Version,
   // A reissue is the same list as this many of the versions just before it.
@@ -26,11 +33,18 @@ pub type Rollout {
   // A branch that accepts the list and later rejects it is in both of these.
   pub readonly accepted: Set<Text>,
   pub readonly rejected: Map<Text, Text>,
+  // This has no branch of a wave that has no trial.
+  pub readonly trials: Map<Text, Trial> = Map(),
 }
   claim 1 <= @open_waves <= @waves.size
   // Each wave that has been passed had its required acceptances.
   claim every index in 0..@open_waves - 1 {
     @waves[index].branches.count(branch => @accepted.has(branch)) >= @waves[index].required
+  }
+  // If it has a trial, that many have also passed it.
+  claim every wave in @waves[..@open_waves - 1] {
+    wave.trial_seconds == 0
+      or wave.branches.count(branch => @trials.get(branch) == :passed) >= wave.required
   }
   // Only a branch that the list has reached can have accepted it.
   claim every branch in @accepted {
@@ -46,6 +60,12 @@ pub type Rollout {
   claim every method {
     (old @state is not :rolled_back(_) or @state == old @state)
       and every branch, _ in old @rejected { @rejected.has(branch) }
+  }
+  // Nothing moves the start of a trial, or takes back a pass.
+  claim every method {
+    every branch, trial in old @trials {
+      @trials.get(branch) == trial or @trials.get(branch) == :passed
+    }
   }
 
 pub Rollout is Json
@@ -87,7 +107,17 @@ pub fn Rollout.newest_wave(self) -> read Wave { @waves[@open_waves - 1] }
 
 // Counts the wave's branches that accepted the list, and haven't rejected it since.
 pub fn Rollout.acceptances(self, wave: Wave) -> Int {
-  wave.branches.count(branch => @accepted.has(branch) and not @rejected.has(branch))
+  wave.branches.count(branch => @stands_by(branch))
+}
+
+// Counts those of them that have passed its trial. With no trial, accepting is passing.
+pub fn Rollout.passes(self, wave: Wave) -> Int {
+  if wave.trial_seconds == 0 { return @acceptances(wave) }
+  wave.branches.count(branch => @stands_by(branch) and @trials.get(branch) == :passed)
+}
+
+fn Rollout.stands_by(self, branch: Str) -> Bool {
+  @accepted.has(branch) and not @rejected.has(branch)
 }
 
 pub fn Rollout.rejections(self, wave: Wave) -> Int {
@@ -97,10 +127,15 @@ pub fn Rollout.rejections(self, wave: Wave) -> Int {
 // Returns whether this could be a later state of `earlier`. A halt can end, but nothing else is
 // ever taken back.
 pub fn Rollout.remembers(self, earlier: Rollout) -> Bool {
+  has_trials = earlier.trials.all((branch, trial) => {
+    if trial is :passed { @trials.get(branch) == :passed } else { @trials.has(branch) }
+  })
+
   @version == earlier.version
     and @open_waves >= earlier.open_waves
     and (@state is :rolled_back(_) or earlier.state is not :rolled_back(_))
     and @accepted.has_all(earlier.accepted)
+    and has_trials
     and every branch, _ in earlier.rejected { @rejected.has(branch) }
 }
 
@@ -111,7 +146,7 @@ pub fn Rollout.record(edit self, receipt: Receipt) {
     identical(self, old self)
   }
 
-  claim @has_counted(old self, [receipt]) and @open_waves == old @open_waves
+  claim @has_counted(old self, [receipt]) and @has_same_progress(old self)
   claim if @state is :rolled_back(:reissue(_)) { @state == old @state }
 
   if receipt.version != @version or not @reaches(receipt.branch) { return }
@@ -165,13 +200,34 @@ pub fn Rollout.roll_back_with(edit self, reissue: Number) {
   if @state is not :rolled_back(_) { @state = :rolled_back(:reissue(reissue)) }
 }
 
-// Opens the next wave, if the newest one has its acceptances.
+// Starts the trial of each branch that has newly accepted, and passes those that have lasted. They
+// run on in any state, since only `widen` acts on them.
+pub fn Rollout.run_trials(edit self, survey: Survey, now: Moment) {
+  claim @has_run_trials(old self, survey, now) and @differs_only_in_trials(old self)
+
+  for wave in @waves {
+    if wave.trial_seconds == 0 { continue }
+    for branch in wave.branches {
+      if not @stands_by(branch) { continue }
+      match @trials.get(branch) {
+        none => @trials[branch] = :running(now)
+        some(:running(since)) => {
+          has_lasted = survey.began_at - since >= wave.trial_seconds * 1s
+          if has_lasted and survey.holdings.get(branch) == @version { @trials[branch] = :passed }
+        }
+        some(:passed) => {}
+      }
+    }
+  }
+}
+
+// Opens the next wave, if enough branches in the newest one have passed.
 pub fn Rollout.widen(edit self) {
   claim @has_widened_if_earned(old @open_waves)
-  claim @has_same_receipts(old self) and @state == old @state
+  claim @has_same_receipts(old self) and @state == old @state and identical(@trials, old @trials)
 
   if @state is not :active or @is_fully_open() { return }
-  if @acceptances(@newest_wave()) >= @newest_wave().required { @open_waves += 1 }
+  if @passes(@newest_wave()) >= @newest_wave().required { @open_waves += 1 }
 }
 
 pub spec fn Rollout.is_start_of(self, plan: Plan, saved_at: Moment) -> Bool {
@@ -181,6 +237,7 @@ pub spec fn Rollout.is_start_of(self, plan: Plan, saved_at: Moment) -> Bool {
     and @state == :active
     and @accepted.is_empty()
     and @rejected.is_empty()
+    and @trials.is_empty()
 }
 
 pub spec fn Rollout.is_same_list(self, before: Rollout) -> Bool {
@@ -196,10 +253,45 @@ pub spec fn Rollout.has_same_receipts(self, before: Rollout) -> Bool {
     and identical(@rejected, before.rejected)
 }
 
-// One more wave is open than `were_open` if the last of those has its acceptances, and else none.
+pub spec fn Rollout.has_same_progress(self, before: Rollout) -> Bool {
+  @open_waves == before.open_waves and identical(@trials, before.trials)
+}
+
+pub spec fn Rollout.differs_only_in_trials(self, before: Rollout) -> Bool {
+  @has_same_receipts(before) and @state == before.state and @open_waves == before.open_waves
+}
+
+// A branch that has accepted and not rejected starts its trial now, if it hadn't. It passes if this
+// survey began a whole trial after that, and found it on this exact version. No other trial
+// changes.
+pub spec fn Rollout.has_run_trials(self, before: Rollout, survey: Survey, now: Moment) -> Bool {
+  every wave in @waves {
+    every branch in wave.branches {
+      is_on_trial = wave.trial_seconds > 0 and @accepted.has(branch) and not @rejected.has(branch)
+      was = before.trials.get(branch)
+      if is_on_trial and was is none {
+        @trials.get(branch) == :running(now)
+      } else if is_on_trial
+          and was is some(:running(since))
+          and survey.began_at.micros() >= since.micros() + wave.trial_seconds * 1_000_000
+          and survey.holdings.get(branch) == @version {
+        @trials.get(branch) == :passed
+      } else {
+        @trials.get(branch) == was
+      }
+    }
+  }
+}
+
+// One more wave is open than `were_open` if enough of the last of those have accepted, not rejected
+// and passed any trial, and else none.
 pub spec fn Rollout.has_widened_if_earned(self, were_open: Int) -> Bool {
   wave = @waves.get(were_open - 1) else return false
-  in_favor = wave.branches.count(branch => @accepted.has(branch) and not @rejected.has(branch))
+  in_favor = wave.branches.count(branch => {
+    has_passed = wave.trial_seconds == 0 or @trials.get(branch) == :passed
+    @accepted.has(branch) and not @rejected.has(branch) and has_passed
+  })
+
   is_earned = @state == :active and were_open < @waves.size and in_favor >= wave.required
   @open_waves == were_open + if is_earned { 1 } else { 0 }
 }
@@ -213,7 +305,7 @@ pub spec fn Rollout.has_obeyed(self, before: Rollout, order: Order) -> Bool {
     :roll_back => @state == :rolled_back(:operator)
   }
 
-  has_ordered_state and @has_same_receipts(before) and @open_waves == before.open_waves
+  has_ordered_state and @has_same_receipts(before) and @has_same_progress(before)
 }
 
 // It's rolled back with this reissue, unless it already was, and nothing else has changed.
@@ -221,7 +313,7 @@ pub spec fn Rollout.has_gone_back_with(self, before: Rollout, reissue: Number) -
   was_rolled_back = before.state is :rolled_back(_)
   @state == if was_rolled_back { before.state } else { State.rolled_back(:reissue(reissue)) }
     and @has_same_receipts(before)
-    and @open_waves == before.open_waves
+    and @has_same_progress(before)
 }
 
 // Each of these receipts that's for this exact version, from a branch that it had reached, has been

@@ -100,3 +100,65 @@ test "a rollout doesn't remember a wave, a receipt or a list that it never had" 
   other = Version { ..first, checksum: "2222222222222222" }
   expect not Rollout.new(other, Plan { waves: later.waves }, Moment.epoch()).remembers(started())
 }
+
+// Branch a accepted at 0 s, and has to last 4 s for the second wave to open.
+fn on_trial() -> Rollout {
+  waves: List<Wave> = [
+    Wave { branches: Set.of(["a", "b"]), required: 1, halt_at: 2, trial_seconds: 4 },
+    Wave { branches: Set.of(["c"]), required: 1 },
+  ]
+
+  var rollout = Rollout.new(first, Plan { waves }, Moment.epoch())
+  rollout.hear(:accepted, "a")
+  rollout.find_a(0s)
+  rollout
+}
+
+fn Rollout.find_a(edit self, after: Duration, held: Version? = first) {
+  var survey = Survey { began_at: Moment.epoch() + after, holdings: Map() }
+  if held is some(list) { survey.holdings["a"] = list }
+  @run_trials(survey, survey.began_at)
+  @widen()
+}
+
+test "a trial passes at its full length, and no sooner, even if the clock goes back" {
+  var rollout = on_trial()
+  for after in [1s, -24h, 0s, 4s - 1us] {
+    rollout.hear(:accepted, "a")
+    rollout.find_a(after)
+    expect rollout.open_waves == 1
+  }
+
+  rollout.find_a(4s)
+  expect rollout.open_waves == 2
+}
+
+test "a trial passes only at a branch that's found on that exact version, with no rejection" {
+  var rollout = on_trial()
+  rollout.find_a(5s, none)
+  rollout.find_a(5s, Version { ..first, number: 2 })
+  rollout.find_a(5s, Version { ..first, checksum: "2222222222222222" })
+  rollout.hear(:rejected("no"), "a")
+  rollout.find_a(5s)
+  expect rollout.state == :active and rollout.open_waves == 1
+}
+
+test "a branch that has passed stays passed while it's offline, unless it rejects the version" {
+  var rollout = on_trial()
+  expect rollout.obey(:halt)
+  rollout.find_a(4s)
+  rollout.find_a(5s, none)
+  is_rejected = each(false, true)
+  if is_rejected { rollout.hear(:rejected("no"), "a") }
+  expect rollout.open_waves == 1 and rollout.obey(:resume)
+  rollout.find_a(6s, none)
+  expect rollout.open_waves == if is_rejected { 1 } else { 2 }
+}
+
+test "a rollout doesn't remember a pass that it never had" {
+  var earlier = on_trial()
+  expect earlier.obey(:halt)
+  var later = copy earlier
+  later.find_a(4s)
+  expect later.remembers(earlier) and not earlier.remembers(later)
+}

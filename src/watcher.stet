@@ -10,9 +10,9 @@ import ./ledger { Ledger }
 import ./office { LostLedger, Office }
 import ./plan { Plan }
 import ./probes { ProbeList, Probes }
-import ./rollout { Receipt }
+import ./rollout { Receipt, Survey }
 import ./status { Status }
-import ./version { Checksum }
+import ./version { Checksum, Version }
 import ./wakeups { Wakeups }
 
 pub data Settings {
@@ -74,9 +74,13 @@ fn Watcher.round(edit self) {
     none
   }
 
+  // Trials are judged by the time before the receipts are read, or a round that a hung mount held
+  // up could pass a branch that had rejected the list in time.
+  began_at = Clock.now()
   var sightings = @look_at_branches()
   problems += @fleet.recover_lists(edit sightings, @ledger.past, @settings.office)
-  @decide_and_deliver(new_list, sightings) catch e {
+  survey = Survey { began_at, holdings: holdings_in(sightings) }
+  @decide_and_deliver(new_list, sightings, survey) catch e {
     problems.push(match e {
       LostLedger(loss) => "{loss}. {@rescue_ledger()}"
       else => "{e}"
@@ -136,7 +140,12 @@ fn Watcher.look_at_branches(edit self) -> Map<Text, Sighting> {
   sightings
 }
 
-fn Watcher.decide_and_deliver(edit self, new_list: NewList?, sightings: Map<Text, Sighting>) {
+fn Watcher.decide_and_deliver(
+  edit self,
+  new_list: NewList?,
+  sightings: Map<Text, Sighting>,
+  survey: Survey,
+) {
   // Branches are served, and lists removed, only by a ledger that has been saved.
   claim before Fleet.serve(_, served, _, _) {
     last Office.change_ledger returned saved and identical(saved, served)
@@ -150,7 +159,7 @@ fn Watcher.decide_and_deliver(edit self, new_list: NewList?, sightings: Map<Text
   decided = @settings.office.change_ledger(
     if @has_saved { @ledger } else { none },
     (edit saved) => {
-      decide(edit saved, new_list, receipts, Clock.now())
+      decide(edit saved, new_list, receipts, survey, Clock.now())
       saved.retire(@settings.keep)
     },
   )
@@ -172,13 +181,37 @@ fn receipts_in(sightings: Map<Text, Sighting>) -> List<Receipt> {
   receipts
 }
 
+fn holdings_in(sightings: Map<Text, Sighting>) -> Map<Text, Version> {
+  claim every name: Text, held: Version {
+    (result.get(name) == held) == (sightings.get(name)?.pointer == :readable(held, true))
+  }
+
+  var holdings = Map<Text, Version>()
+  for name, sighting in sightings {
+    if sighting.pointer is :readable(some(held), true) { holdings[name] = held }
+  }
+
+  holdings
+}
+
 // Widening comes last, so a rejection or a newer list wins over acceptances in the same round.
-fn decide(edit saved: Ledger, new_list: NewList?, receipts: [Receipt], now: Moment) {
+fn decide(
+  edit saved: Ledger,
+  new_list: NewList?,
+  receipts: [Receipt],
+  survey: Survey,
+  now: Moment,
+) {
   // Each version counts its own receipts, and is halted or rolled back at its plan's limits.
   claim saved.has_heard_about_past(old saved, receipts)
   claim saved.rollouts.size == (old saved).rollouts.size + if new_list is none { 0 } else { 1 }
   claim every index, before in (old saved).rollouts {
     saved.rollouts[index].has_counted(before, receipts)
+  }
+
+  // Its trials are judged once those receipts are in.
+  claim every index, before in (old saved).rollouts {
+    saved.rollouts[index].has_run_trials(before, survey, now)
   }
 
   // Only the newest widens, and it does if it has earned that once all the receipts are in.
@@ -199,6 +232,7 @@ fn decide(edit saved: Ledger, new_list: NewList?, receipts: [Receipt], now: Mome
   }
 
   saved.record_all(receipts)
+  saved.run_trials(survey, now)
   if new_list is some(list) { saved.add(list.checksum, list.plan, now) }
   saved.widen()
 }

@@ -1,0 +1,146 @@
+// Trial periods, with the real watcher on a simulated machine.
+import file_details
+import system
+import server/scenarios { becomes_true, move_clock, power_loss, set_disk_fault, wait }
+import ./chain { accept, label, reject, save_list, start_watcher }
+import ./timed {
+  bring_back, expect_at_once, held, order, save_plan, state, take_offline, with_version_2,
+}
+
+with scenarios
+
+test "a wave opens when enough branches have each lasted a whole trial" {
+  with_version_2(time => {
+    accept("a")
+    time.wait_until(2s)
+    accept("b")
+    time.expect_held(5s, "2 2 2 1 1 1")
+    time.expect_held(5900ms, "2 2 2 1 1 1")
+    time.expect_held(6400ms, "2 2 2 2 2 1")
+    time.expect_held(7s, "2 2 2 2 2 1")
+  })
+}
+
+test "a branch that rejects the list on trial doesn't pass, and trials run on during a halt" {
+  with_version_2(time => {
+    accept("a b")
+    time.wait_until(2s)
+    reject("a")
+    time.expect_held(3s, "1 2 2 1 1 1")
+    expect state(2) == "halted by rejections"
+    accept("c")
+    order("resume", 2)
+    time.expect_held(6s, "1 2 2 1 1 1")
+    time.expect_held(8s, "1 2 2 2 2 1")
+  })
+}
+
+test "a branch that's offline when its trial ends passes on its return, if it hasn't rejected" {
+  with_version_2(time => {
+    accept("a b")
+    time.wait_until(2s)
+    take_offline("b")
+    time.expect_held(6s, "2 none 2 1 1 1")
+    if each(true, false) {
+      bring_back("b")
+      expect_at_once("2 2 2 2 2 1")
+    } else {
+      reject("b.away")
+      bring_back("b")
+      time.expect_held(8s, "2 1 2 1 1 1")
+      expect state(2) == "halted by rejections"
+    }
+  })
+}
+
+test "neither a receipt's file time nor a restart changes the length of a trial" {
+  with_version_2(time => {
+    accept("a b")
+    yesterday = system.FileTime.of(Clock.now() - 24h)
+    for name in ["a", "b"] {
+      receipt: Path = "branches/{name}/receipts/{label(2, "B")}.accepted"
+      file_details.set_times(receipt, yesterday, yesterday)
+    }
+
+    time.restart_watcher(1s, 2s)
+    time.expect_held(3s, "2 2 2 1 1 1")
+    time.expect_held(3900ms, "2 2 2 1 1 1")
+    time.expect_held(5s, "2 2 2 2 2 1")
+  })
+}
+
+test "a trial starts when the acceptance is recorded, and not while the watcher is down" {
+  with_version_2(time => {
+    time.watcher.signal(:kill)
+    accept("a b")
+    time.restart_watcher(1s, 10s)
+    time.expect_held(13900ms, "2 2 2 1 1 1")
+    time.expect_held(15s, "2 2 2 2 2 1")
+  })
+}
+
+test "a version keeps its times, and a reissue starts afresh with the plan's new ones" {
+  with_version_2(time => {
+    save_plan(`, "trial_seconds": 2`)
+    accept("a b")
+    time.expect_held(3s, "2 2 2 1 1 1")
+    order("reissue", 2)
+    time.expect_held(6s, "3 3 3 1 1 1")
+    accept("a b")
+    time.expect_held(7900ms, "3 3 3 1 1 1")
+    time.expect_held(9s, "3 3 3 3 3 1")
+  })
+}
+
+test "a newer list overtakes one that's on trial, which is still a last good list" {
+  with_version_2(time => {
+    accept("a b")
+    time.wait_until(1s)
+    save_list("C")
+    time.expect_held(2s, "3 3 3 1 1 1")
+    order("rollback", 3)
+    time.expect_held(3s, "2 2 1 1 1 1")
+    time.expect_held(6s, "2 2 1 1 1 1")
+    expect state(2) == "overtaken by a newer list"
+  })
+}
+
+test "a round that a hung mount holds past a trial's end doesn't miss a rejection before it" {
+  with_version_2(time => {
+    accept("a b")
+    time.wait_until(1s)
+    set_disk_fault(:stalled("branches/f"))
+    time.wait_until(3s)
+    reject("a")
+    time.expect_held(8s, "1 2 2 1 1 1")
+    expect state(2) == "halted by rejections"
+  })
+}
+
+test "setting the clock back lengthens a trial, and setting it forward shortens it" {
+  with_version_2(`, "trial_seconds": 3600`, time => {
+    accept("a b")
+    time.wait_until(1s)
+    move_clock(-1h)
+    expect_at_once("2 2 2 1 1 1")
+    move_clock(119m)
+    expect_at_once("2 2 2 1 1 1")
+    move_clock(1m)
+    expect_at_once("2 2 2 2 2 1")
+  })
+}
+
+test "whatever fails as trials start, none is cut short, and the wave still opens" {
+  with_version_2(options: "--poll 1s", time => {
+    accept("a b")
+
+    // After a restart, a clock that jumped can't be told from time that passed.
+    simulate(except: [:clock_jump], () => wait(100ms))
+    time.watcher.signal(:kill)
+    power_loss()
+    _ = start_watcher()
+    expect becomes_true(10s, () => held() != "2 2 2 1 1 1")
+    expect Clock.monotonic() >= time.began + 4s
+    expect_at_once("2 2 2 2 2 1")
+  })
+}
