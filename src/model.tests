@@ -190,7 +190,9 @@ fn Model.check_status(self, real: Ledger, shop: Shop) {
   var contact = Contact.new()
   contact.mark_seen(numbered(number))
   contacts = Map.of_pairs([(Text(shop.name), contact)])
-  page = Status { ledger: real, contacts, problems: [] }.page(Moment.epoch())
+  page = Status { ledger: real, contacts, problems: [], surveyed_at: Moment.epoch() }.page(
+    Moment.epoch()
+  )
 
   is_known = number > real.retired or @good_versions(shop).has(number)
   answer = if not is_known {

@@ -116,6 +116,17 @@ pub fn Rollout.passes(self, wave: Wave) -> Int {
   wave.branches.count(branch => @stands_by(branch) and @trials.get(branch) == :passed)
 }
 
+// Returns the earliest that enough of the wave's branches could have passed. That's none if they
+// already have, or if too few are on trial.
+pub fn Rollout.trial_ends_at(self, wave: Wave) -> Moment? {
+  starts = wave.branches.filter_map(branch => {
+    if @stands_by(branch) and @trials.get(branch) is some(:running(since)) { since } else { none }
+  })
+
+  missing = wave.required - @passes(wave)
+  (try starts.sorted().get(missing - 1)) + wave.trial_seconds * 1s
+}
+
 fn Rollout.stands_by(self, branch: Str) -> Bool {
   @accepted.has(branch) and not @rejected.has(branch)
 }

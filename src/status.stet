@@ -2,6 +2,7 @@
 import unicode
 import ./contact { Contact }
 import ./ledger { Ledger }
+import ./plan { Wave }
 import ./rollout { Cause, Rollout }
 import ./version { Version }
 
@@ -10,6 +11,8 @@ pub data Status {
   contacts: read Map<Text, Contact>,
   // What went wrong at the head office in this round.
   problems: [Text],
+  // The time by which this round judged the trials.
+  surveyed_at: Moment,
 }
 
 pub fn Status.page(self, now: Moment) -> Text {
@@ -53,14 +56,22 @@ fn Status.version_table(self) -> Text {
 }
 
 fn Status.stage(self, each: Rollout) -> Text {
-  missing = each.newest_wave().required - each.acceptances(each.newest_wave())
+  wave = each.newest_wave()
   match each.state {
     :rolled_back(cause) => "rolled back {why(cause)}"
     :halted(cause) => "halted {why(cause)}"
-    :active if each.is_fully_open() and missing <= 0 => "complete"
+    :active if each.is_fully_open() and each.passes(wave) >= wave.required => "complete"
     :active if not each.is_fully_open() and each.version != @ledger.latest() =>
       "overtaken by a newer list"
-    :active => "wave {each.open_waves} needs {missing} more to accept"
+    :active => "wave {each.open_waves} {@what_it_waits_for(each, wave)}"
+  }
+}
+
+fn Status.what_it_waits_for(self, each: Rollout, wave: Wave) -> Text {
+  match each.trial_ends_at(wave) {
+    none => "needs {wave.required - each.acceptances(wave)} more to accept"
+    some(end) if @surveyed_at < end => "on trial until {end}"
+    some(_) => "needs {wave.required - each.passes(wave)} more to pass the trial"
   }
 }
 

@@ -1,23 +1,34 @@
 // Trial periods, with the real watcher on a simulated machine.
 import file_details
 import system
+import time as times
 import server/scenarios { becomes_true, move_clock, power_loss, set_disk_fault, wait }
 import ./chain { accept, label, reject, save_list, start_watcher }
 import ./timed {
-  bring_back, expect_at_once, held, order, save_plan, state, take_offline, with_version_2,
+  bring_back, expect_at_once, held, order, save_plan, state, take_offline, with_version_2, Timeline,
 }
 
 with scenarios
+
+// An acceptance is recorded a moment after it's written.
+fn expect_trial(time: Timeline, wave: Int, until: Duration) {
+  expect state(2).strip_prefix("wave {wave} on trial until ") is some(shown)
+    and times.parse(shown) is some(end)
+    and until <= end - time.began_at <= until + 200ms
+}
 
 test "a wave opens when enough branches have each lasted a whole trial" {
   with_version_2(time => {
     accept("a")
     time.wait_until(2s)
+    expect state(2) == "wave 1 needs 1 more to accept"
     accept("b")
     time.expect_held(5s, "2 2 2 1 1 1")
+    expect_trial(time, 1, until: 6s)
     time.expect_held(5900ms, "2 2 2 1 1 1")
     time.expect_held(6400ms, "2 2 2 2 2 1")
     time.expect_held(7s, "2 2 2 2 2 1")
+    expect time.watcher.stderr().count("trial") == 1
   })
 }
 
@@ -31,6 +42,7 @@ test "a branch that rejects the list on trial doesn't pass, and trials run on du
     accept("c")
     order("resume", 2)
     time.expect_held(6s, "1 2 2 1 1 1")
+    expect_trial(time, 1, until: 7s)
     time.expect_held(8s, "1 2 2 2 2 1")
   })
 }
@@ -41,6 +53,7 @@ test "a branch that's offline when its trial ends passes on its return, if it ha
     time.wait_until(2s)
     take_offline("b")
     time.expect_held(6s, "2 none 2 1 1 1")
+    expect state(2) == "wave 1 needs 1 more to pass the trial"
     if each(true, false) {
       bring_back("b")
       expect_at_once("2 2 2 2 2 1")
@@ -102,6 +115,40 @@ test "a newer list overtakes one that's on trial, which is still a last good lis
     time.expect_held(3s, "2 2 1 1 1 1")
     time.expect_held(6s, "2 2 1 1 1 1")
     expect state(2) == "overtaken by a newer list"
+  })
+}
+
+test "the time that's shown is the earliest that enough could pass, whoever is offline" {
+  with_version_2(time => {
+    for (name, at) in [("c", 1s), ("b", 2s), ("a", 3s)] {
+      time.wait_until(at)
+      accept(name)
+    }
+
+    take_offline("b")
+    take_offline("c")
+    time.wait_until(5500ms)
+    expect_trial(time, 1, until: 6s)
+    time.wait_until(6500ms)
+    expect state(2) == "wave 1 needs 2 more to pass the trial"
+    time.wait_until(7500ms)
+    expect state(2) == "wave 1 needs 1 more to pass the trial"
+  })
+}
+
+test "the last wave's trial only delays the word complete, even once there's a newer list" {
+  with_version_2("", last: timed.trial, options: "--poll 100ms --keep 1", time => {
+    accept("a b")
+    time.expect_held(1s, "2 2 2 2 2 1")
+    accept("d")
+    time.expect_held(6s, "2 2 2 2 2 2")
+    accept("f")
+    save_list("C")
+    time.expect_held(9s, "3 3 3 2 2 2")
+    expect_trial(time, 3, until: 10s)
+    expect state(1) == ""
+    time.wait_until(11s)
+    expect state(2) == "complete"
   })
 }
 

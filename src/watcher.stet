@@ -87,7 +87,7 @@ fn Watcher.round(edit self) {
     })
   }
 
-  @report(problems)
+  @report(problems, began_at)
 }
 
 // Returns what the operator should do.
@@ -237,8 +237,8 @@ fn decide(
   saved.widen()
 }
 
-fn Watcher.report(edit self, problems: [Text]) {
-  status = Status { ledger: @ledger, contacts: @fleet.contacts, problems }
+fn Watcher.report(edit self, problems: [Text], surveyed_at: Moment) {
+  status = Status { ledger: @ledger, contacts: @fleet.contacts, problems, surveyed_at }
   var headlines = status.headlines()
   @settings.office.save_status(status.page(Clock.now())) catch e { headlines.add("{e}") }
   for line in headlines {
