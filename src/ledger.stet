@@ -47,10 +47,11 @@ pub type Due =
   | no_list   // Its list was taken back, and it never accepted a good one.
   | as_it_is  // No list has been sent to it.
 
-pub table Refusal | message: Str {
-  unknown_version | "isn't in the ledger"
-  rolled_back     | "was rolled back, and that can't be undone"
-  not_latest      | "isn't the newest, so it can't be reissued"
+pub table Refusal  | message: Str {
+  unknown_version  | "isn't in the ledger"
+  rolled_back      | "was rolled back, and that can't be undone"
+  not_latest       | "isn't the newest, so it can't be reissued"
+  too_old_to_hurry | "isn't the newest, so it can't be hurried"
 }
 
 pub fn Ledger.new() -> Ledger { Ledger { rollouts: [], retired: 0, past: Past.new() } }
@@ -219,6 +220,25 @@ pub fn Ledger.reissue(edit self, number: version.Number, plan: Plan, now: Moment
   if index != @rollouts.size - 1 { fail Refusal.not_latest }
   newest = @rollouts[index]
   @rollouts.push(Rollout.new(@next_version(newest.version.checksum), plan, now, newest.copied + 1))
+}
+
+// Waives the newest version's trials.
+pub fn Ledger.hurry(edit self, number: version.Number) {
+  claim if (old @rollouts).last() is some(before)
+      and before.version.number == number
+      and before.state is not :rolled_back(_) {
+    succeeds and @rollouts.last() is some(newest) and newest.is_hurried_from(before)
+  } else {
+    fails and identical(self, old self)
+  }
+
+  claim @has_same_past(old self) and @rollouts.size == (old @rollouts).size
+  claim every index in 0..@rollouts.size - 1 { identical(@rollouts[index], (old @rollouts)[index]) }
+
+  index = @index_of(number) else fail Refusal.unknown_version
+  if @rollouts[index].state is :rolled_back(_) { fail Refusal.rolled_back }
+  if index != @rollouts.size - 1 { fail Refusal.too_old_to_hurry }
+  @rollouts[index].hurry()
 }
 
 fn Ledger.index_of(self, number: version.Number) -> Int? {

@@ -230,6 +230,9 @@ const before_trials: [u8] = embed "../test/ledger_v2.json"
 test "a ledger from before there were trials loses nothing, and gains only defaults" {
   ledger = json.decode_saved<Ledger>(before_trials)
   var written = json.encode(ledger)
-  for default in [`,"trial_seconds":0`, `,"trials":{}`] { written = written.replace(default, "") }
+  for default in [`,"trial_seconds":0`, `,"trials":{}`, `,"is_hurried":false`] {
+    written = written.replace(default, "")
+  }
+
   expect written.bytes == before_trials
 }

@@ -17,6 +17,7 @@ type Command =
   | resume(office: cli.File, version: Number)  // let a halted version go on
   | rollback(office: cli.File, version: Number)  // give its branches their last good lists
   | reissue(office: cli.File, version: Number)  // start the newest list again, on today's plan
+  | hurry(office: cli.File, version: Number)  // waive the newest version's trials
 
 data WatchOptions {
   poll: Period = 5s,          // how often to look at every folder
@@ -59,6 +60,7 @@ fn run(command: Command) {
       current_plan = office_at(folder).read_plan()
       amend(folder, number, (edit saved) => saved.reissue(number, current_plan, Clock.now()))
     }
+    :hurry(folder, number) => amend(folder, number, (edit saved) => saved.hurry(number))
   }
 }
 

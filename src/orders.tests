@@ -94,10 +94,13 @@ fn with_two_versions(scene: fn()) {
 
 test "two orders at once act as if one came after the other" {
   with_two_versions(
-    () => check_concurrent("rollback office 2", each("resume office 2", "halt office 1"))
+    () => check_concurrent(
+      "rollback office 2",
+      each("resume office 2", "halt office 1", "hurry office 2"),
+    )
   )
 }
 
 test "whatever fails, an order is saved whole or not at all" {
-  with_two_versions(() => check_all_or_nothing("rollback office 2"))
+  with_two_versions(() => check_all_or_nothing(each("rollback office 2", "hurry office 2")))
 }

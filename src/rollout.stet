@@ -35,14 +35,16 @@ pub type Rollout {
   pub readonly rejected: Map<Text, Text>,
   // This has no branch of a wave that has no trial.
   pub readonly trials: Map<Text, Trial> = Map(),
+  // The operator has waived the trials.
+  pub readonly is_hurried: Bool = false,
 }
   claim 1 <= @open_waves <= @waves.size
   // Each wave that has been passed had its required acceptances.
   claim every index in 0..@open_waves - 1 {
     @waves[index].branches.count(branch => @accepted.has(branch)) >= @waves[index].required
   }
-  // If it has a trial, that many have also passed it.
-  claim every wave in @waves[..@open_waves - 1] {
+  // If it has a trial that wasn't waived, that many have also passed it.
+  claim @is_hurried or every wave in @waves[..@open_waves - 1] {
     wave.trial_seconds == 0
       or wave.branches.count(branch => @trials.get(branch) == :passed) >= wave.required
   }
@@ -110,15 +112,17 @@ pub fn Rollout.acceptances(self, wave: Wave) -> Int {
   wave.branches.count(branch => @stands_by(branch))
 }
 
-// Counts those of them that have passed its trial. With no trial, accepting is passing.
+// Counts those of them that have passed its trial. With no trial, or one that's been waived,
+// accepting is passing.
 pub fn Rollout.passes(self, wave: Wave) -> Int {
-  if wave.trial_seconds == 0 { return @acceptances(wave) }
+  if wave.trial_seconds == 0 or @is_hurried { return @acceptances(wave) }
   wave.branches.count(branch => @stands_by(branch) and @trials.get(branch) == :passed)
 }
 
 // Returns the earliest that enough of the wave's branches could have passed. That's none if they
 // already have, or if too few are on trial.
 pub fn Rollout.trial_ends_at(self, wave: Wave) -> Moment? {
+  if @is_hurried { return none }
   starts = wave.branches.filter_map(branch => {
     if @stands_by(branch) and @trials.get(branch) is some(:running(since)) { since } else { none }
   })
@@ -147,6 +151,7 @@ pub fn Rollout.remembers(self, earlier: Rollout) -> Bool {
     and (@state is :rolled_back(_) or earlier.state is not :rolled_back(_))
     and @accepted.has_all(earlier.accepted)
     and has_trials
+    and (@is_hurried or not earlier.is_hurried)
     and every branch, _ in earlier.rejected { @rejected.has(branch) }
 }
 
@@ -205,6 +210,12 @@ pub fn Rollout.obey(edit self, order: Order) -> Bool {
   true
 }
 
+pub fn Rollout.hurry(edit self) {
+  claim @is_hurried_from(old self)
+
+  @is_hurried = true
+}
+
 pub fn Rollout.roll_back_with(edit self, reissue: Number) {
   claim @has_gone_back_with(old self, reissue)
 
@@ -249,6 +260,7 @@ pub spec fn Rollout.is_start_of(self, plan: Plan, saved_at: Moment) -> Bool {
     and @accepted.is_empty()
     and @rejected.is_empty()
     and @trials.is_empty()
+    and not @is_hurried
 }
 
 pub spec fn Rollout.is_same_list(self, before: Rollout) -> Bool {
@@ -256,6 +268,7 @@ pub spec fn Rollout.is_same_list(self, before: Rollout) -> Bool {
     and @copied == before.copied
     and @saved_at == before.saved_at
     and identical(@waves, before.waves)
+    and @is_hurried == before.is_hurried
 }
 
 pub spec fn Rollout.has_same_receipts(self, before: Rollout) -> Bool {
@@ -295,11 +308,11 @@ pub spec fn Rollout.has_run_trials(self, before: Rollout, survey: Survey, now: M
 }
 
 // One more wave is open than `were_open` if enough of the last of those have accepted, not rejected
-// and passed any trial, and else none.
+// and passed any trial that wasn't waived, and else none.
 pub spec fn Rollout.has_widened_if_earned(self, were_open: Int) -> Bool {
   wave = @waves.get(were_open - 1) else return false
   in_favor = wave.branches.count(branch => {
-    has_passed = wave.trial_seconds == 0 or @trials.get(branch) == :passed
+    has_passed = wave.trial_seconds == 0 or @is_hurried or @trials.get(branch) == :passed
     @accepted.has(branch) and not @rejected.has(branch) and has_passed
   })
 
@@ -317,6 +330,11 @@ pub spec fn Rollout.has_obeyed(self, before: Rollout, order: Order) -> Bool {
   }
 
   has_ordered_state and @has_same_receipts(before) and @has_same_progress(before)
+}
+
+// It's been hurried, and nothing else has changed.
+pub spec fn Rollout.is_hurried_from(self, before: Rollout) -> Bool {
+  identical(self, Rollout { ..before, is_hurried: true })
 }
 
 // It's rolled back with this reissue, unless it already was, and nothing else has changed.

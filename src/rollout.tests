@@ -155,10 +155,10 @@ test "a branch that has passed stays passed while it's offline, unless it reject
   expect rollout.open_waves == if is_rejected { 1 } else { 2 }
 }
 
-test "a rollout doesn't remember a pass that it never had" {
+test "a rollout doesn't remember a pass or a hurry that it never had" {
   var earlier = on_trial()
   expect earlier.obey(:halt)
   var later = copy earlier
-  later.find_a(4s)
+  if each(true, false) { later.find_a(4s) } else { later.hurry() }
   expect later.remembers(earlier) and not earlier.remembers(later)
 }

@@ -57,7 +57,7 @@ fn Status.version_table(self) -> Text {
 
 fn Status.stage(self, each: Rollout) -> Text {
   wave = each.newest_wave()
-  match each.state {
+  stage: Text = match each.state {
     :rolled_back(cause) => "rolled back {why(cause)}"
     :halted(cause) => "halted {why(cause)}"
     :active if each.is_fully_open() and each.passes(wave) >= wave.required => "complete"
@@ -65,6 +65,8 @@ fn Status.stage(self, each: Rollout) -> Text {
       "overtaken by a newer list"
     :active => "wave {each.open_waves} {@what_it_waits_for(each, wave)}"
   }
+
+  if each.is_hurried { "{stage} (hurried)" } else { stage }
 }
 
 fn Status.what_it_waits_for(self, each: Rollout, wave: Wave) -> Text {

@@ -1,8 +1,10 @@
-// Trial periods, with the real watcher on a simulated machine.
+// Trial periods and `hurry`, with the real watcher on a simulated machine.
 import file_details
 import system
 import time as times
-import server/scenarios { becomes_true, move_clock, power_loss, set_disk_fault, wait }
+import server/scenarios {
+  CommandResult, becomes_true, move_clock, power_loss, run_command, set_disk_fault, wait,
+}
 import ./chain { accept, label, reject, save_list, start_watcher }
 import ./timed {
   bring_back, expect_at_once, held, order, save_plan, state, take_offline, with_version_2, Timeline,
@@ -189,5 +191,68 @@ test "whatever fails as trials start, none is cut short, and the wave still open
     expect becomes_true(10s, () => held() != "2 2 2 1 1 1")
     expect Clock.monotonic() >= time.began + 4s
     expect_at_once("2 2 2 2 2 1")
+  })
+}
+
+fn expect_no_hurry(number: Int, reason: Str) {
+  expect run_command("hurry office {number}")
+    == CommandResult { exit_code: 1, stderr: "price-waves: version {number} {reason}\n" }
+}
+
+test "hurrying waives every wave's trial, but no acceptance, and doesn't pass to a reissue" {
+  with_version_2(_ => {
+    accept("a")
+    order("hurry", 2)
+    expect_at_once("2 2 2 1 1 1")
+    expect state(2) == "wave 1 needs 1 more to accept (hurried)"
+    accept("b")
+    expect_at_once("2 2 2 2 2 1")
+    accept("d")
+    expect_at_once("2 2 2 2 2 2")
+
+    order("reissue", 2)
+    expect_at_once("3 3 3 2 2 2")
+    accept("a b")
+    wait(2s)
+    expect held() == "3 3 3 2 2 2"
+    expect_no_hurry(2, "isn't the newest, so it can't be hurried")
+  })
+}
+
+test "a version can be hurried while the watcher is down, and twice, but a newer list isn't" {
+  with_version_2(last: timed.trial, time => {
+    accept("a b")
+    time.wait_until(1s)
+    time.watcher.signal(:kill)
+    for _ in 0..2 { order("hurry", 2) }
+    time.restart_watcher(2s, 2s)
+    expect_at_once("2 2 2 2 2 1")
+    accept("d")
+    expect_at_once("2 2 2 2 2 2")
+    accept("f")
+    save_list("C")
+    time.expect_held(6s, "3 3 3 2 2 2")
+    accept("a b")
+    time.expect_held(9s, "3 3 3 2 2 2")
+    expect state(3).starts_with("wave 1 on trial") and not state(3).contains("hurried")
+    expect state(2) == "complete (hurried)"
+  })
+}
+
+test "hurrying doesn't resume a halted version, and is refused after a rollback" {
+  with_version_2(_ => {
+    accept("a b")
+    order("halt", 2)
+    order("hurry", 2)
+    expect_at_once("2 2 2 1 1 1")
+    expect state(2) == "halted by the operator (hurried)"
+    order("resume", 2)
+    expect_at_once("2 2 2 2 2 1")
+
+    reject("d e")
+    expect_at_once("1 1 1 1 1 1")
+    expect state(2) == "rolled back by rejections (hurried)"
+    expect_no_hurry(2, "was rolled back, and that can't be undone")
+    expect_no_hurry(3, "isn't in the ledger")
   })
 }
