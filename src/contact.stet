@@ -1,5 +1,5 @@
-// What this run of the watcher has learned from a branch's folder. None of it is saved, and no
-// rollout depends on it.
+// What this run of the watcher has learned from a branch's folder. None of it is saved, so a
+// restart begins each wait for an answer again.
 import ./version { Version }
 
 // A folder that answers, but too slowly, holds up each round that visits it. So the pauses grow.
@@ -12,10 +12,14 @@ pub type Contact {
   pub readonly has_been_seen: Bool = false,
   // The version that the folder pointed to when it was last seen.
   pub readonly held: Version? = none,
+  // Since when it's been online with that list, as far as the watcher knows, without a break.
+  pub readonly held_since: MonotonicTime? = none,
   pub readonly trouble: Trouble? = none,
   left_alone_until: MonotonicTime? = none,
   next_pause: Duration = first_pause,
 }
+  // No time is counted for a branch that's offline, is left out or has no list.
+  claim @held_since is none or (@held is not none and @trouble is none | some(:not_updated(_)))
 
 pub fn Contact.new() -> Contact { Contact {} }
 
@@ -23,19 +27,39 @@ pub fn Contact.may_be_visited(self, now: MonotonicTime) -> Bool {
   now >= (@left_alone_until else now)
 }
 
-pub fn Contact.mark_seen(edit self, held: Version?) {
+// `now` mustn't be earlier than when the folder was seen like this.
+pub fn Contact.mark_seen(edit self, held: Version?, has_list: Bool, now: MonotonicTime) {
+  claim @held == held and (@held_since is not none) == (held is not none and has_list)
+  claim if @held_since is some(since) {
+    if old @held == held and old @held_since is some(before) {
+      since == before
+    } else {
+      since == now
+    }
+  }
+
+  if held != @held { @held_since = none }
+  @held_since = if held is not none and has_list { @held_since else now } else { none }
   (@has_been_seen, @held) = (true, held)
   if @trouble is some(:offline(_) | :same_folder(_)) { @trouble = none }
 }
 
-pub fn Contact.mark_up_to_date(edit self, held: Version?) {
-  self = Contact { has_been_seen: true, held }
+pub fn Contact.mark_up_to_date(edit self) {
+  (@trouble, @left_alone_until, @next_pause) = (none, none, first_pause)
 }
 
-pub fn Contact.mark_failed(edit self, trouble: Trouble) { @trouble = trouble }
+// A look didn't find out what the branch holds.
+pub fn Contact.mark_failed(edit self, trouble: Trouble) {
+  claim @held_since is none
+
+  (@trouble, @held_since) = (trouble, none)
+}
+
+// The branch is still online with the list that it had, so its wait goes on.
+pub fn Contact.mark_undelivered(edit self, reason: Str) { @trouble = :not_updated(reason) }
 
 pub fn Contact.mark_hung(edit self, now: MonotonicTime) {
-  @trouble = :offline("its folder didn't answer in time")
+  @mark_failed(:offline("its folder didn't answer in time"))
   @left_alone_until = now + @next_pause
   @next_pause = min(@next_pause * 2, longest_pause)
 }

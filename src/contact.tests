@@ -6,7 +6,7 @@ test "a folder that keeps timing out is left alone for longer each time, up to f
     expect not contact.may_be_visited(now + pause - 1ms) and contact.may_be_visited(now + pause)
   }
 
-  contact.mark_up_to_date(none)
+  contact.mark_up_to_date()
   contact.mark_hung(now)
   expect contact.may_be_visited(now + 30s)
 }

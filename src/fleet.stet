@@ -53,12 +53,13 @@ pub fn Fleet.look(edit self, names: [Text]) -> Map<Text, Sighting> {
 
   outcomes = tasks.map(asked, max_tasks: max_visits, name => {
     target = @branch(name)
-    visit(@timeouts.look, () => target.look())
+    (visit(@timeouts.look, () => target.look()), Clock.monotonic())
   })
 
-  var sightings = Map<Text, Sighting>()
-  for index, outcome in take outcomes {
+  var sightings = Map<Text, Sighting>(), seen_at = Map<Text, MonotonicTime>()
+  for index, (outcome, ended) in take outcomes {
     name = asked[index]
+    seen_at[name] = ended
     match take outcome {
       :done(sighting) => sightings[name] = sighting
       :failed(reason) => {
@@ -87,7 +88,7 @@ pub fn Fleet.look(edit self, names: [Text]) -> Map<Text, Sighting> {
     match (clashes.get(name), sighting.pointer) {
       (some(other), _) => contact.mark_failed(:same_folder(other))
       (none, :unreadable(reason)) => contact.mark_failed(:not_updated(reason))
-      (none, :readable(held, _)) => contact.mark_seen(held)
+      (none, :readable(held, has_list)) => contact.mark_seen(held, has_list, seen_at[name])
     }
   }
 
@@ -177,7 +178,7 @@ pub fn Fleet.serve(
     // What a branch is due depends on what it holds.
     :readable(held, has_list) = sighting.pointer else continue
     errand = errand_for(name, held, has_list, saved) else {
-      @contacts[name].mark_up_to_date(held)
+      @contacts[name].mark_up_to_date()
       continue
     }
 
@@ -245,12 +246,19 @@ fn Fleet.run_errands(edit self, errands: [Errand], saved: Ledger, source: Office
     lists[due.checksum] = Stored.found(source.stored_list(due.checksum)) catch e { :lost("{e}") }
   }
 
-  outcomes = tasks.map(errands, max_tasks: max_visits, errand => @run_errand(errand, saved, lists))
+  outcomes = tasks.map(errands, max_tasks: max_visits, errand => {
+    (@run_errand(errand, saved, lists), Clock.monotonic())
+  })
+
   for index, errand in errands {
     edit contact = @contacts[errand.name]
-    match outcomes[index] {
-      :done(held) => contact.mark_up_to_date(held)
-      :failed(reason) => contact.mark_failed(:not_updated(reason))
+    (outcome, ended) = outcomes[index]
+    match outcome {
+      :done(held) => {
+        contact.mark_seen(held, has_list: true, ended)
+        contact.mark_up_to_date()
+      }
+      :failed(reason) => contact.mark_undelivered(reason)
       :no_answer => give_up_on(edit contact, errand.name)
     }
   }

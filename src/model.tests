@@ -188,7 +188,7 @@ fn Model.serve(edit self, real: Ledger, shop: Shop) {
 fn Model.check_status(self, real: Ledger, shop: Shop) {
   number = @held.get(shop) else return
   var contact = Contact.new()
-  contact.mark_seen(numbered(number))
+  contact.mark_seen(numbered(number), true, Clock.monotonic())
   contacts = Map.of_pairs([(Text(shop.name), contact)])
   page = Status { ledger: real, contacts, problems: [], surveyed_at: Moment.epoch() }.page(
     Moment.epoch()

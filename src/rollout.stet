@@ -17,9 +17,13 @@ pub type Order = halt | resume | roll_back
 // A branch's trial runs from when its acceptance was first recorded.
 pub type Trial = running(since: Moment) | passed
 
-// The branches that a round found online with a list, and the version that each was on. Looking can
-// take a while, so what it found is only known to have been true at some time after `began_at`.
-pub data Survey { began_at: Moment, holdings: Map<Text, Version> }
+// The branches that a round found online with a list. Looking can take a while, so what it found is
+// only known to have been true at some time after `began_at`.
+pub data Survey { began_at: Moment, holdings: Map<Text, Holding> }
+
+// The version that a branch was on, and for how long without a break when the survey began. That's
+// negative if the survey was the first to find it there.
+pub data Holding { version: Version, held_for: Duration }
 
 pub type Rollout {
   pub readonly version: Version,
@@ -235,7 +239,9 @@ pub fn Rollout.run_trials(edit self, survey: Survey, now: Moment) {
         none => @trials[branch] = :running(now)
         some(:running(since)) => {
           has_lasted = survey.began_at - since >= wave.trial_seconds * 1s
-          if has_lasted and survey.holdings.get(branch) == @version { @trials[branch] = :passed }
+          if has_lasted and survey.holdings.get(branch)?.version == @version {
+            @trials[branch] = :passed
+          }
         }
         some(:passed) => {}
       }
@@ -298,7 +304,7 @@ pub spec fn Rollout.has_run_trials(self, before: Rollout, survey: Survey, now: M
       } else if is_on_trial
           and was is some(:running(since))
           and survey.began_at.micros() >= since.micros() + wave.trial_seconds * 1_000_000
-          and survey.holdings.get(branch) == @version {
+          and survey.holdings.get(branch)?.version == @version {
         @trials.get(branch) == :passed
       } else {
         @trials.get(branch) == was

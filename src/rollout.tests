@@ -116,7 +116,10 @@ fn on_trial() -> Rollout {
 
 fn Rollout.find_a(edit self, after: Duration, held: Version? = first) {
   var survey = Survey { began_at: Moment.epoch() + after, holdings: Map() }
-  if held is some(list) { survey.holdings["a"] = list }
+  if held is some(list) {
+    survey.holdings["a"] = Holding { version: list, held_for: after }
+  }
+
   @run_trials(survey, survey.began_at)
   @widen()
 }

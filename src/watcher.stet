@@ -4,15 +4,17 @@ import error
 import system
 import tasks
 import ./branch { Sighting }
+import ./contact { Contact }
 import ./fleet { Fleet, Timeouts }
 import ./intake { Intake }
 import ./ledger { Ledger }
 import ./office { LostLedger, Office }
 import ./plan { Plan }
 import ./probes { ProbeList, Probes }
-import ./rollout { Receipt, Survey }
+import ./rollout { Holding, Receipt, Survey }
+import ./silence
 import ./status { Status }
-import ./version { Checksum, Version }
+import ./version { Checksum }
 import ./wakeups { Wakeups }
 
 pub data Settings {
@@ -74,12 +76,12 @@ fn Watcher.round(edit self) {
     none
   }
 
-  // Trials are judged by the time before the receipts are read, or a round that a hung mount held
-  // up could pass a branch that had rejected the list in time.
-  began_at = Clock.now()
+  // Trials and deadlines are judged by the time before the receipts are read. Otherwise a round
+  // that a hung mount held up would overlook a receipt that was written in time.
+  (began_at, began) = (Clock.now(), Clock.monotonic())
   var sightings = @look_at_branches()
   problems += @fleet.recover_lists(edit sightings, @ledger.past, @settings.office)
-  survey = Survey { began_at, holdings: holdings_in(sightings) }
+  survey = Survey { began_at, holdings: holdings_in(sightings, @fleet.contacts, began) }
   @decide_and_deliver(new_list, sightings, survey) catch e {
     problems.push(match e {
       LostLedger(loss) => "{loss}. {@rescue_ledger()}"
@@ -181,14 +183,26 @@ fn receipts_in(sightings: Map<Text, Sighting>) -> List<Receipt> {
   receipts
 }
 
-fn holdings_in(sightings: Map<Text, Sighting>) -> Map<Text, Version> {
-  claim every name: Text, held: Version {
-    (result.get(name) == held) == (sightings.get(name)?.pointer == :readable(held, true))
+fn holdings_in(
+  sightings: Map<Text, Sighting>,
+  contacts: Map<Text, Contact>,
+  began: MonotonicTime,
+) -> Map<Text, Holding> {
+  // These are just the branches that were seen with the list that `current` names.
+  claim every name: Text {
+    if sightings.get(name)?.pointer is some(:readable(some(held), true))
+        and contacts.get(name)?.held_since is some(since) {
+      result.get(name) == Holding { version: held, held_for: began - since }
+    } else {
+      not result.has(name)
+    }
   }
 
-  var holdings = Map<Text, Version>()
+  var holdings = Map<Text, Holding>()
   for name, sighting in sightings {
-    if sighting.pointer is :readable(some(held), true) { holdings[name] = held }
+    :readable(some(held), true) = sighting.pointer else continue
+    since = contacts[name].held_since else panic("a look times each branch that has its list")
+    holdings[name] = Holding { version: held, held_for: began - since }
   }
 
   holdings
@@ -202,11 +216,13 @@ fn decide(
   survey: Survey,
   now: Moment,
 ) {
-  // Each version counts its own receipts, and is halted or rolled back at its plan's limits.
-  claim saved.has_heard_about_past(old saved, receipts)
+  // Each version counts its own receipts and its silent branches, and is halted or rolled back at
+  // its plan's limits.
+  spec heard = receipts + silence.rejections((old saved).rollouts, survey, receipts)
+  claim saved.has_heard_about_past(old saved, heard)
   claim saved.rollouts.size == (old saved).rollouts.size + if new_list is none { 0 } else { 1 }
   claim every index, before in (old saved).rollouts {
-    saved.rollouts[index].has_counted(before, receipts)
+    saved.rollouts[index].has_counted(before, heard)
   }
 
   // Its trials are judged once those receipts are in.
@@ -231,7 +247,7 @@ fn decide(
       and added.is_start_of(list.plan, now)
   }
 
-  saved.record_all(receipts)
+  saved.record_all(receipts + silence.rejections(saved.rollouts, survey, receipts))
   saved.run_trials(survey, now)
   if new_list is some(list) { saved.add(list.checksum, list.plan, now) }
   saved.widen()
