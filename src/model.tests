@@ -3,7 +3,8 @@
 import ./contact { Contact }
 import ./ledger { Ledger }
 import ./plan { Plan, Wave }
-import ./rollout { Order, Receipt, Verdict }
+import ./rollout { Holding, Order, Receipt, Survey, Verdict }
+import ./silence
 import ./status { Status }
 import ./version { Version }
 
@@ -32,8 +33,15 @@ type Step =
   | late_receipt(Shop, Age, is_accepted: Bool)
   | go_offline_or_return(Shop)
   | order(Order, Age)
+  | hurry(Age)
+  | wait(seconds: Few)
+
+// These are each wave's, in seconds. A deadline of 0 is none.
+data Times { trials: [Few; 3] = [0; 3], deadlines: [Few; 3] = [0; 3] }
 
 data Model {
+  times: Times,
+  seconds: Int = 0,
   saves: Int = 0,
   reissues: Set<Int> = Set(),
   acceptances: Set<(Shop, Int)> = Set(),
@@ -49,6 +57,12 @@ data Model {
   given: Set<(Shop, Int)> = Set(),
   held: Map<Shop, Int> = Map(),
   offline: Set<Shop> = Set(),
+  // When each acceptance was first heard, and those that have passed their trials.
+  accepted_at: Map<(Shop, Int), Int> = Map(),
+  passes: Set<(Shop, Int)> = Set(),
+  hurried: Set<Int> = Set(),
+  // When each shop last got a different version, or came back online.
+  waiting_since: Map<Shop, Int> = Map(),
 }
 
 fn count_in_wave(receipts: Set<(Shop, Int)>, wave: Int, number: Int) -> Int {
@@ -92,7 +106,11 @@ fn Model.forget(edit self, shop: Shop, retired: Int) {
 }
 
 fn Model.has_passed_waves_before(self, shop: Shop, number: Int) -> Bool {
-  every wave in 0..shop.wave { count_in_wave(@acceptances, wave, number) >= required[wave] }
+  every wave in 0..shop.wave {
+    has_trial = @times.trials[wave] > 0 and not @hurried.has(number)
+    count_in_wave(@acceptances, wave, number) >= required[wave]
+      and (not has_trial or count_in_wave(@passes, wave, number) >= required[wave])
+  }
 }
 
 // Every list has the same prices, so only the numbers tell them apart.
@@ -106,16 +124,18 @@ fn Model.answer(edit self, edit real: Ledger, shop: Shop, number: Int, is_accept
     edit late = if is_accepted { @late_acceptances } else { @late_rejections }
     late.add((shop, number))
   } else if is_accepted {
-    @acceptances.add((shop, number))
+    if @acceptances.add((shop, number)) { @accepted_at[(shop, number)] = @seconds }
   } else if @rejections.add((shop, number)) {
     @halted.add(number)
   }
 }
 
-fn three_waves() -> Plan {
+fn three_waves(times: Times) -> Plan {
   waves = List.filled_by(3, wave => Wave {
     branches: Set.of(Shop.all.filter(shop => shop.wave == wave).map(shop => Text(shop.name))),
     required: required[wave],
+    trial_seconds: times.trials[wave],
+    answer_seconds: plan.AnswerSeconds.of(times.deadlines[wave]),
   })
 
   Plan { waves }
@@ -124,11 +144,11 @@ fn three_waves() -> Plan {
 fn Model.play(edit self, edit real: Ledger, step: Step) {
   match step {
     :save => {
-      real.add(numbered(1).checksum, three_waves(), Moment.epoch())
+      real.add(numbered(1).checksum, three_waves(@times), Moment.epoch())
       @saves += 1
     }
     :reissue => {
-      real.reissue(@saves, three_waves(), Moment.epoch())
+      real.reissue(@saves, three_waves(@times), Moment.epoch())
       @saves += 1
       @reissues.add(@saves)
     }
@@ -136,7 +156,20 @@ fn Model.play(edit self, edit real: Ledger, step: Step) {
     :all_accept => for shop in Shop.all { @answer(edit real, shop, @held.get(shop) else 0, true) }
     :reject(shop) => @answer(edit real, shop, @held.get(shop) else 0, false)
     :late_receipt(shop, age, is_accepted) => @answer(edit real, shop, @saves - age, is_accepted)
-    :go_offline_or_return(shop) => if not @offline.add(shop) { @offline.swap_remove(shop) }
+    :go_offline_or_return(shop) => if not @offline.add(shop) {
+      @offline.swap_remove(shop)
+      @waiting_since[shop] = @seconds
+    }
+    :wait(seconds) => @seconds += seconds
+    :hurry(age) => {
+      number = version.Number.of(@saves - age) else return
+      if age > 0 or @is_rolled_back(number) {
+        expect real.hurry(number) fails _
+      } else {
+        real.hurry(number)
+        @hurried.add(number)
+      }
+    }
     :order(order, age) => {
       number = @saves - age
       if number <= real.retired or @is_rolled_back(number) { return }
@@ -148,6 +181,28 @@ fn Model.play(edit self, edit real: Ledger, step: Step) {
       }
     }
   }
+}
+
+// Judges the deadlines and the trials of the shops that are online, as a round does.
+fn Model.survey(edit self, edit real: Ledger) {
+  var survey = Survey { began_at: Moment.from_seconds(@seconds), holdings: Map() }
+  for shop in Shop.all {
+    number = @held.get(shop) else continue
+    if @offline.has(shop) { continue }
+    waited = @seconds - @waiting_since[shop]
+    survey.holdings[shop.name] = Holding { version: numbered(number), held_for: waited * 1s }
+    if number <= real.retired or @rejections.has((shop, number)) { continue }
+
+    if @accepted_at.get((shop, number)) is some(start) {
+      if @seconds - start >= @times.trials[shop.wave] { @passes.add((shop, number)) }
+    } else if 0 < @times.deadlines[shop.wave] <= waited {
+      @rejections.add((shop, number))
+      @halted.add(number)
+    }
+  }
+
+  real.record_all(silence.rejections(real.rollouts, survey, []))
+  real.run_trials(survey, survey.began_at)
 }
 
 // Gives the shop what the ledger says, and checks that against the rules.
@@ -175,6 +230,7 @@ fn Model.serve(edit self, real: Ledger, shop: Shop) {
   is_healthy = not @halted.has(@saves) and Shop.all.all(each => @is_good(each, @saves))
   if is_healthy and @has_passed_waves_before(shop, @saves) { expect after == @saves }
 
+  if after != before { @waiting_since[shop] = @seconds }
   if after is some(number) {
     expect not @late_rejections.has((shop, number))
     @held[shop] = number
@@ -227,12 +283,13 @@ fn Model.check_versions(self, real: Ledger, keep: Int) {
 
 type Keep = Int where 1 <= it <= 4
 
-fn check_history(steps: [Step], keep: Keep) {
-  var model = Model {}, real = Ledger.new()
+fn check_history(steps: [Step], keep: Keep, times: Times = Times {}) {
+  var model = Model { times }, real = Ledger.new()
   start: List<Step> = [:save, :all_accept]
   for step in start + steps {
     before = copy real
     model.play(edit real, step)
+    model.survey(edit real)
     real.widen()
     real.retire(keep)
     expect real.remembers(before)
@@ -250,6 +307,20 @@ test "whatever happens, each branch has a list that the rules allow" (
   keep: Keep,
 ) {
   check_history(steps, keep)
+}
+
+// Random steps seldom outlast a trial, so these come among steps that take a list to every wave.
+test "with trials and deadlines too, each branch has a list that the rules allow" (
+  interruptions: List<Step>,
+  times: Times,
+  keep: Keep,
+) {
+  var steps = List<Step>()
+  for step in interruptions {
+    steps += [step, :accept(:a), :accept(:b), :wait(1), :accept(:d)]
+  }
+
+  check_history(if each(true, false) { steps } else { interruptions }, keep, times)
 }
 
 // Random steps seldom retire a version, so these histories are made of whole releases.
