@@ -272,6 +272,11 @@ fn Model.check_versions(self, real: Ledger, keep: Int) {
     expect (each.state is :halted(_)) == (@halted.has(number) and not @is_rolled_back(number))
     expect each.accepted.size == Shop.all.count(shop => @acceptances.has((shop, number)))
     expect each.rejected.size == Shop.all.count(shop => @rejections.has((shop, number)))
+    for index, wave in each.waves {
+      is_waived = @times.trials[index] == 0 or @hurried.has(number)
+      passes = (if is_waived { @acceptances } else { @passes }).difference(@rejections)
+      expect each.passes(wave) == count_in_wave(passes, index, number)
+    }
   }
 
   expect not @reissues.has(real.retired + 1)
