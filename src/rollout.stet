@@ -231,20 +231,58 @@ pub fn Rollout.roll_back_with(edit self, reissue: Number) {
 pub fn Rollout.run_trials(edit self, survey: Survey, now: Moment) {
   claim @has_run_trials(old self, survey, now) and @differs_only_in_trials(old self)
 
-  for wave in @waves {
-    if wave.trial_seconds == 0 { continue }
-    for branch in wave.branches {
-      if not @stands_by(branch) { continue }
-      match @trials.get(branch) {
-        none => @trials[branch] = :running(now)
-        some(:running(since)) => {
-          has_lasted = survey.began_at - since >= wave.trial_seconds * 1s
-          if has_lasted and survey.holdings.get(branch)?.version == @version {
-            @trials[branch] = :passed
-          }
-        }
-        some(:passed) => {}
+  for at in 0..@waves.size {
+    invariant @differs_only_in_trials(old self)
+    invariant every index in 0..at {
+      every branch in @waves[index].branches {
+        @trials.get(branch)
+          == @next_trial((old @trials).get(branch), @waves[index], branch, survey, now)
       }
+    }
+
+    invariant every branch: Text {
+      (any index in 0..at { @waves[index].branches.has(branch) })
+        or @trials.get(branch) == (old @trials).get(branch)
+    }
+
+    if @waves[at].trial_seconds > 0 { @run_trials_of(at, survey, now) }
+  }
+}
+
+fn Rollout.run_trials_of(edit self, index: Size, survey: Survey, now: Moment) {
+  require index < @waves.size and @waves[index].trial_seconds > 0
+
+  claim @differs_only_in_trials(old self)
+  claim every branch: Text {
+    @trials.get(branch)
+      == if @waves[index].branches.has(branch) {
+        @next_trial((old @trials).get(branch), @waves[index], branch, survey, now)
+      } else {
+        (old @trials).get(branch)
+      }
+  }
+
+  wave = @waves[index]
+  for branch in wave.branches {
+    invariant every name: Text {
+      @trials.get(name)
+        == if wave.branches.has(name) and not _rest.has(name) {
+          @next_trial((old @trials).get(name), wave, name, survey, now)
+        } else {
+          (old @trials).get(name)
+        }
+    }
+
+    if not @stands_by(branch) { continue }
+    match @trials.get(branch) {
+      none => @trials[branch] = :running(now)
+      some(:running(since)) => {
+        has_lasted = survey.began_at - since >= wave.trial_seconds * 1s
+        if has_lasted and survey.holdings.get(branch)?.version == @version {
+          @trials[branch] = :passed
+        }
+      }
+      some(:passed) => {}
     }
   }
 }
@@ -291,26 +329,31 @@ pub spec fn Rollout.differs_only_in_trials(self, before: Rollout) -> Bool {
   @has_same_receipts(before) and @state == before.state and @open_waves == before.open_waves
 }
 
-// A branch that has accepted and not rejected starts its trial now, if it hadn't. It passes if this
-// survey began a whole trial after that, and found it on this exact version. No other trial
-// changes.
 pub spec fn Rollout.has_run_trials(self, before: Rollout, survey: Survey, now: Moment) -> Bool {
   every wave in @waves {
     every branch in wave.branches {
-      is_on_trial = wave.trial_seconds > 0 and @accepted.has(branch) and not @rejected.has(branch)
-      was = before.trials.get(branch)
-      if is_on_trial and was is none {
-        @trials.get(branch) == :running(now)
-      } else if is_on_trial
-          and was is some(:running(since))
-          and survey.began_at.micros() >= since.micros() + wave.trial_seconds * 1_000_000
-          and survey.holdings.get(branch)?.version == @version {
-        @trials.get(branch) == :passed
-      } else {
-        @trials.get(branch) == was
-      }
+      @trials.get(branch) == @next_trial(before.trials.get(branch), wave, branch, survey, now)
     }
   }
+}
+
+// A branch that has accepted and not rejected starts its trial now, if it hadn't. It passes if this
+// survey began a whole trial after that, and found it on this exact version. Nothing else changes a
+// trial.
+spec fn Rollout.next_trial(
+  self,
+  was: Trial?,
+  wave: Wave,
+  branch: Str,
+  survey: Survey,
+  now: Moment,
+) -> Trial? {
+  if wave.trial_seconds == 0 or not @accepted.has(branch) or @rejected.has(branch) { return was }
+  if was is none { return :running(now) }
+  has_passed = was is some(:running(since))
+    and survey.began_at.micros() >= since.micros() + wave.trial_seconds * 1_000_000
+    and survey.holdings.get(branch)?.version == @version
+  if has_passed { :passed } else { was }
 }
 
 // One more wave is open than `were_open` if enough of the last of those have accepted, not rejected

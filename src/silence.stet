@@ -21,21 +21,37 @@ pub fn rejections(rollouts: [Rollout], survey: Survey, receipts: [Receipt]) -> L
   }
 
   var found = List<Receipt>()
-  for each in rollouts {
-    for wave in each.waves[..each.open_waves] {
-      seconds = wave.answer_seconds else continue
-      for branch in wave.branches {
-        holding = survey.holdings.get(branch) else continue
-        is_due = holding.version == each.version and holding.held_for >= seconds * 1s
-        if is_due and not has_answered(each, branch, receipts) {
-          reason = "no answer in {seconds} s"
-          found.push(Receipt { branch, version: each.version, verdict: :rejected(reason) })
+  for at, each in rollouts {
+    invariant every earlier in rollouts[..at] {
+      every branch, _ in survey.holdings {
+        if is_silent(earlier, branch, survey, receipts) {
+          any receipt in found {
+            receipt.branch == branch and receipt.version == earlier.version
+          }
         }
       }
+    }
+
+    if each.waves.any(wave => wave.answer_seconds is not none) {
+      found += survey.holdings.filter_map((branch, _) => rejection(each, branch, survey, receipts))
     }
   }
 
   found
+}
+
+fn rejection(each: Rollout, branch: Str, survey: Survey, receipts: [Receipt]) -> Receipt? {
+  claim (result is not none) == is_silent(each, branch, survey, receipts)
+  claim if result is some(receipt) {
+    receipt.branch == branch and receipt.version == each.version and receipt.verdict is :rejected(_)
+  }
+
+  holding = try survey.holdings.get(branch)
+  if holding.version != each.version { return none }
+  wave = try each.waves[..each.open_waves].first_where(wave => wave.branches.has(branch))
+  seconds = try wave.answer_seconds
+  if holding.held_for < seconds * 1s or has_answered(each, branch, receipts) { return none }
+  Receipt { branch, version: each.version, verdict: :rejected("no answer in {seconds} s") }
 }
 
 fn has_answered(each: Rollout, branch: Str, receipts: [Receipt]) -> Bool {

@@ -239,6 +239,26 @@ fn decide(
     }
   }
 
+  // Hurried or not, no wave opens without its acceptances. Unless it's hurried, that many branches
+  // had passed already, or have now been found on the version a whole trial after they accepted it.
+  claim every index, before in (old saved).rollouts {
+    after = saved.rollouts[index]
+    wave = before.waves[before.open_waves - 1]
+    after.open_waves == before.open_waves
+      or wave.required <= wave.branches.count(branch => {
+        has_lasted = match before.trials.get(branch) {
+          some(:passed) => true
+          some(:running(since)) => survey.holdings.get(branch)?.version == before.version
+            and survey.began_at - since >= wave.trial_seconds * 1s
+          none => false
+        }
+
+        after.accepted.has(branch)
+          and not after.rejected.has(branch)
+          and (has_lasted or before.is_hurried or wave.trial_seconds == 0)
+      })
+  }
+
   // A new list starts at its first wave, with no receipts, and is tied to no other.
   claim if new_list is some(list) {
     saved.rollouts.last() is some(added)
