@@ -1,5 +1,6 @@
 #!/usr/bin/env python3
 """Takes lists through a large chain with the built program, $PROGRAM, and rolls the last one back.
+One more list then has trials and a deadline, which the last wave misses.
 
 usage: large_chain.py [BRANCHES [LIST_BYTES [LISTS]]], in an empty folder
 """
@@ -63,6 +64,25 @@ try:
     restored = prices(list_count - 1)
     for name in names:
         assert Path(f"branches/{name}/lists/{held(name)}.csv").read_text() == restored
+
+    trial, deadline = 1, 5
+    for wave in plan["waves"]:
+        wave["trial_seconds"] = trial
+    plan["waves"][-1]["answer_seconds"] = deadline
+    Path("office/waves.json").write_text(json.dumps(plan))
+    number = list_count + 1
+    Path("office/prices.csv").write_text(prices(number))
+    for wave, next_wave in zip(waves, waves[1:]):
+        wait_for_version(wave, number)
+        for name in wave:
+            accepted = time.monotonic()
+            Path(f"branches/{name}/receipts/{held(name)}.accepted").touch()
+        wait_for_version(next_wave[:1], number)
+        assert time.monotonic() - accepted >= trial, "a wave opened during its trial"
+    due = time.monotonic() + deadline
+    wait_for_version(names, list_count - 1)
+    assert time.monotonic() - accepted >= trial + deadline, "a branch was silent too soon"
+    print(f"silence was rolled back {time.monotonic() - due:.1f} s after the deadline")
 finally:
     watcher.terminate()
     watcher.wait()

@@ -86,6 +86,25 @@ wait_for has north aspirin,3.50
 "$PROGRAM" rollback office 3
 wait_for has south aspirin,3.50
 
+# A trial outlasts a restart, and hurry ends it.
+sed -i 's/"required": 2/&, "trial_seconds": 604800/' office/waves.json
+echo aspirin,3.70 > office/prices.csv
+wait_for has north aspirin,3.70
+wait_for has south aspirin,3.70
+answer north accepted
+answer south accepted
+wait_for grep -q 'wave 1 on trial until' office/status.txt
+until=$(grep -o 'on trial until .*' office/status.txt)
+kill -KILL $watcher
+wait $watcher || true
+rm office/status.txt "branches/old town/current"
+start
+wait_for grep -qs "$until" office/status.txt
+wait_for has "old town" aspirin,3.50
+"$PROGRAM" hurry office 4
+wait_for has "old town" aspirin,3.70
+wait_for grep -q 'wave 2 needs 1 more to accept (hurried)' office/status.txt
+
 # With nothing to do, it starts no rounds.
 sleep 1
 cp office/status.txt quiet
