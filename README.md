@@ -1,6 +1,6 @@
 # price-waves
 
-A watcher for Linux that releases each saved price list to a chain's branch folders, in widening waves. A wave opens when enough branches of the one before it have accepted the list. Rejections halt the rollout or roll it back, offline branches catch up when they return, and a status file shows who has which version.
+A watcher for Linux that releases each saved price list to a chain's branch folders, in widening waves. A wave opens when enough branches of the one before it have accepted the list, and have kept it through any trial period. Rejections halt the rollout or roll it back, offline branches catch up when they return, and a status file shows who has which version.
 
 ## Try it
 
@@ -42,22 +42,41 @@ island  ?    -            -          offline: branches/island: no such file or f
 | In OFFICE | |
 |-|-|
 | prices.csv | Save each list here. Its contents aren't interpreted. It's safest to write it under another name and rename it. A writer that dies partway looks like one that finished, and so can one that pauses, if it's another user's or on another machine. |
-| waves.json | The plan. Each wave has its `branches`, the number `required` to accept, and the numbers of its rejections that halt a rollout (`halt_at`, 1 by default) and roll it back (`roll_back_at`, 2). Raise those two for a large wave. |
+| waves.json | The plan. Each wave has its `branches`, the number `required` to accept, and the numbers of its rejections that halt a rollout (`halt_at`, 1 by default) and roll it back (`roll_back_at`, 2). Raise those two for a large wave. It may also have `trial_seconds` and `answer_seconds`, which are described below. |
 | status.txt | Each version's progress, each branch's version, and any problem. If its first line's time stops moving, the watcher isn't running. |
-| state/ | The watcher's ledger, and its copies of the lists. If ledger.json is lost, nothing is delivered until it's back. A running watcher then writes its own copy to ledger.rescued.json. Rename that to ledger.json, and repeat any order that status.txt doesn't show. A running watcher also notices a backup that lacks a version, a receipt or a rollback, but not one that lacks only a halt. That looks like `resume`, and the rollout goes on, so stop the watcher before you restore a backup, and halt again before you start it. |
+| state/ | The watcher's ledger, and its copies of the lists. If ledger.json is lost, nothing is delivered until it's back. A running watcher then writes its own copy to ledger.rescued.json. Rename that to ledger.json, and repeat any order that status.txt doesn't show. A running watcher also notices a backup that lacks a version, a receipt, a passed trial, a `hurry` or a rollback, but not one that lacks only a halt. That looks like `resume`, and the rollout goes on, so stop the watcher before you restore a backup, and halt again before you start it. |
 
 | Command | |
 |-|-|
 | `watch OFFICE BRANCHES` | Runs until a signal ends it, which is safe at any moment. It logs to standard error. Its hard limit on open files should allow four for each branch, in case many mounts hang at once. `watch --help` lists its timings. |
-| `check OFFICE` | Checks the plan. |
+| `check OFFICE` | Checks the plan, and prints each wave's limits and any times that it has. |
 | `halt OFFICE VERSION` | Sends that version to no more branches. Those that have it keep it. |
 | `resume OFFICE VERSION` | Lets a halted version go on. |
 | `rollback OFFICE VERSION` | Gives its branches the last good lists that they accepted. If it's a reissue, the versions that it copied are rolled back with it. It can't be undone. |
 | `reissue OFFICE VERSION` | Starts the newest list again as a new version, on the plan as it is now. That's also the way to retry a list that was rolled back by mistake. |
+| `hurry OFFICE VERSION` | Waives the newest version's trials, in every wave. It still needs its acceptances, keeps its deadlines, and stays halted if it was. A reissue or a newer list isn't hurried. |
 
-The last four work whether or not the watcher is running, and it's the watcher that carries them out. A command exits with 1 if it fails or is refused, and with 2 for a wrong command line.
+The last five work whether or not the watcher is running, and it's the watcher that carries them out. A command exits with 1 if it fails or is refused, and with 2 for a wrong command line.
 
 A ledger from an earlier release is converted as it's read, and that release can't read it afterwards. So stop the old watcher before you run any command of this one.
+
+## Trials and deadlines
+
+```json
+{"branches": ["north", "south"], "required": 2, "trial_seconds": 1800, "answer_seconds": 600}
+```
+
+Both are whole seconds, up to 604800, which is a week. A version keeps the times that it started with. Each is acted on by the first poll after its time, so it can run over by `--poll`.
+
+**`trial_seconds`** is 0 by default. A branch's trial starts when the watcher records its acceptance. It passes when, at least that much later, the watcher finds it online, still on that version and with no rejection. The next wave opens when `required` branches have passed. Until then the status file says `wave 1 on trial until TIME`, or once that has gone by, `wave 1 needs N more to pass the trial`. Trials run on during a halt, and while the watcher is down. On the last wave, a trial only delays the word `complete`.
+
+A newer list overtakes one that's on trial, which then opens no more waves. So if lists are saved more often than their trials take, the later waves get none of them, unless you hurry one.
+
+**`answer_seconds`** is at least 1, and there's no deadline by default. A branch that has been online and on a version for that long without a break, and has written no receipt for it, is silent. That's a rejection in every way, with a reason such as `no answer in 600 s`, and accepting later doesn't undo it. The wait starts again if the branch is found offline or without the list, or if the watcher restarts.
+
+A branch that's closed is silent too, if its folder stays online. With the default limits, one such branch halts a list, and two in a wave roll it back, even after it has gone everywhere. So take their folders offline, or give that wave higher limits or no deadline.
+
+**Changing the machine's clock** changes the trials that are running. Setting it forward shortens them by that much, and can end them at once. Setting it back lengthens them, until you hurry or reissue the version. A trial that has passed stays passed, and a change of time zone does nothing. Deadlines don't go by that clock, so they aren't affected.
 
 ## At a branch
 
@@ -73,11 +92,14 @@ inotify reports local changes at once. A branch that's a mount of its own is onl
 
 Of the ledger, which makes every decision:
 
-- **Waves.** A round opens a wave exactly when the required number of branches in the wave before it have accepted that version and not rejected it, and the version is the newest and isn't halted or rolled back. No branch is in two of a version's waves.
-- **Receipts.** Each one that the ledger is given counts for the exact version that it names, if that has reached the branch's wave. It adds to no other version's acceptances or rejections, not even a reissue's, and nothing counts without a receipt.
+- **Waves.** A round opens a wave exactly when the required number of branches in the wave before it have accepted that version, not rejected it and passed any trial that wasn't waived, and the version is the newest and isn't halted or rolled back. No branch is in two of a version's waves.
+- **Trials.** One starts in the round that first records the branch's acceptance, unless it has rejected the version too. It passes exactly when a round that began at least `trial_seconds` later, by the machine's clock, finds the branch on that exact version with no rejection. Nothing moves its start, or takes back a pass.
+- **Silence.** A round gives a branch a rejection exactly when it finds it on a version that isn't retired and has reached its wave, with no receipt for that, and a wait at least as long as the wave's deadline. That's counted as any other rejection is. Measuring the wait is only tested.
+- **Hurrying.** It marks that version and changes nothing else. It's refused exactly when the version isn't the newest, or was rolled back. It never opens a wave without the required acceptances.
+- **Receipts.** Each one that the ledger is given counts for the exact version that it names, if that has reached the branch's wave. It adds to no other version's acceptances or rejections, not even a reissue's, and nothing but silence counts without a receipt.
 - **Rejections.** A version is rolled back as soon as one wave's rejections reach its `roll_back_at`. Short of that, it's halted when a new one brings them to `halt_at` or beyond. Receipts don't halt, resume or roll it back in any other case, except with a reissue.
 - **Orders.** Halting, resuming or rolling back a version changes its state and nothing else, apart from a rollback of what it copied. That's refused only if the version isn't in the ledger, or to halt or resume one that was rolled back. No receipt or order undoes a rollback, or changes its reason.
-- **New lists.** A saved or reissued list becomes the next version, on the plan that it was given, at its first wave and with no receipts. Only the newest can be reissued, and a saved list is tied to no other.
+- **New lists.** A saved or reissued list becomes the next version, on the plan that it was given, at its first wave, with no receipts or trials, and not hurried. Only the newest can be reissued, and a saved list is tied to no other.
 - **Reissues.** Whenever one is rolled back, so are the versions that it copied, and so on back. No other version is ever given as the reason. A branch neither gets nor keeps a version once a reissue of it has been rolled back, or the branch has rejected that. This leaves out versions that an earlier release had already retired.
 - **What a branch is due.** It's the newest version that has reached its wave, apart from a halted or overtaken one that it neither holds nor accepted. If that version was rolled back, or the branch rejected it, it's the newest list that the branch accepted and that's still good, or none.
 - **What it's never due.** That's a version that was rolled back, that it rejected, or whose waves haven't reached it, or one that's older than its last good list. It's never left on a version that was rolled back or that it rejected, whatever has come since, and never left without a list while the ledger has a last good one for it.
@@ -97,22 +119,23 @@ Of the work around it:
 The proofs start from what a round saw in the folders, and end at the calls that write to them. Beyond that, these are only tested:
 
 - Telling when a list is saved, reading receipts and `current`, finding where a link leads, and comparing a branch's copy of a list.
+- That a round reads the clocks before it looks at the branches, and that each branch's wait starts at its delivery and again after any break.
 - That each round passes all of this to the ledger, and each command gives the order that it's named for.
 - That a retired list is back in the archive before its acceptance is heard, and that a branch keeps a spare list behind its last good one.
 - That every branch does get what it's due, in batches and in spite of hung mounts.
-- Writing the ledger and reading it back, and noticing that it's been lost. Each time that it's read, it's checked against the rules on waves, on `roll_back_at` and on reissues. Finding the reissues in an earlier release's ledger is only tested too.
+- Writing the ledger and reading it back, and noticing that it's been lost. Each time that it's read, it's checked against the rules on waves and their trials, on `roll_back_at` and on reissues. Finding the reissues in an earlier release's ledger is only tested too.
 - That it reads and writes nothing outside OFFICE and BRANCHES. The limits in package.stet don't enforce that, for a reason that's given there.
-- Removing old files, the status file, and surviving crashes, power cuts and full disks.
+- Removing old files, the status file, the wording of a silent branch's reason, and surviving crashes, power cuts and full disks.
 
 Those faults are simulated. No real network mount has been tried, and two names for one folder have been tried only with links, not bind mounts. The ledger is also compared with a model on random histories.
 
-The scripts in test/ run the built program with real folders, links and signals, with a system call that hangs (which needs strace), and on 1,000 branches. With every receipt arriving at once, a list reaches that many in about 6 seconds, and a rollback in under 2. Polling them takes about a tenth of a core. While any branch in the plan stays silent, the ledger keeps about 120 bytes for each retired version, and those branches' names. With 50 of them and 5,000 versions, that's 3.4 MB, and the times are much the same.
+The scripts in test/ run the built program with real folders, links and signals, with a system call that hangs (which needs strace), and on 1,000 branches. With every receipt arriving at once, a list reaches that many in about 6 seconds, and a rollback in under 2. Polling them takes about a tenth of a core. Trials on every wave add about 20 KB to the ledger for each version that isn't retired. While any branch in the plan stays silent, the ledger keeps about 120 bytes for each retired version, and those branches' names. With 50 of them and 5,000 versions, that's 3.4 MB, and the times are much the same.
 
 ## The code
 
 | In src/ | |
 |-|-|
-| plan, version, rollout, ledger, past | The rules, which touch nothing outside |
+| plan, version, rollout, silence, ledger, past | The rules, which touch nothing outside |
 | ledger_v1 | Reading an earlier release's ledger |
 | watcher | The rounds: look, decide, save, deliver, report |
 | office, intake | The head office's folder, and when a list has been saved there |

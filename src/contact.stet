@@ -55,7 +55,7 @@ pub fn Contact.mark_failed(edit self, trouble: Trouble) {
   (@trouble, @held_since) = (trouble, none)
 }
 
-// The branch is still online with the list that it had, so its wait goes on.
+// This round's look found the branch online, so any wait on the list that it had goes on.
 pub fn Contact.mark_undelivered(edit self, reason: Str) { @trouble = :not_updated(reason) }
 
 pub fn Contact.mark_hung(edit self, now: MonotonicTime) {
