@@ -1,10 +1,9 @@
 # Notes
 
 ## Open questions
-The brief and the tickets leave these open. Each line gives the answer that the program uses.
+The brief and the tickets leave this open. The line gives the answer that the program uses.
 
 - **Should setting the clock forward shorten a trial?** It does. A trial has to run on while the watcher is down, so it goes by the machine's clock, and the watcher can't tell a clock that jumped from time that passed. A running watcher could also time the trials that it started itself, but a restart would lose that.
-- **Does a trial have to be spent online?** No. A branch that accepts, goes offline at once and returns after the trial's time passes then, as long as it has no rejection. The alternative is to start its trial again, as the wait for an answer is.
 
 ## Settled questions
 The owner has confirmed these answers.

@@ -93,8 +93,8 @@ inotify reports local changes at once. A branch that's a mount of its own is onl
 Of the ledger, which makes every decision:
 
 - **Waves.** A round opens a wave exactly when the required number of branches in the wave before it have accepted that version, not rejected it and passed any trial that wasn't waived, and the version is the newest and isn't halted or rolled back. No branch is in two of a version's waves.
-- **Trials.** One starts in the round that first records the branch's acceptance, unless it has rejected the version too. It passes exactly when a round that began at least `trial_seconds` later, by the machine's clock, finds the branch on that exact version with no rejection. Nothing moves its start, or takes back a pass.
-- **Silence.** A round gives a branch a rejection exactly when it finds it on a version that isn't retired and has reached its wave, with no receipt for that, and a wait at least as long as the wave's deadline. That's counted as any other rejection is. Measuring the wait is only tested.
+- **Trials.** In a wave that has them, one starts in the round that first records the branch's acceptance, unless it has rejected the version too. It passes exactly when a round that began at least `trial_seconds` later, by the machine's clock, finds the branch on that exact version with no rejection. Nothing moves its start, or takes back a pass.
+- **Silence.** A round takes a branch for silent exactly when it finds it on a version that isn't retired and has reached its wave, with no receipt for that, and a wait at least as long as the wave's deadline. That's counted as any other rejection is. Measuring the wait is only tested.
 - **Hurrying.** It marks that version and changes nothing else. It's refused exactly when the version isn't the newest, or was rolled back. It never opens a wave without the required acceptances.
 - **Receipts.** Each one that the ledger is given counts for the exact version that it names, if that has reached the branch's wave. It adds to no other version's acceptances or rejections, not even a reissue's, and nothing but silence counts without a receipt.
 - **Rejections.** A version is rolled back as soon as one wave's rejections reach its `roll_back_at`. Short of that, it's halted when a new one brings them to `halt_at` or beyond. Receipts don't halt, resume or roll it back in any other case, except with a reissue.
