@@ -314,9 +314,12 @@ test "whatever happens, each branch has a list that the rules allow" (
   check_history(steps, keep)
 }
 
+// Each becomes five steps, and the model recounts the whole history after every one.
+type Interruptions = List<Step> where it.size <= 40
+
 // Random steps seldom outlast a trial, so these come among steps that take a list to every wave.
 test "with trials and deadlines too, each branch has a list that the rules allow" (
-  interruptions: List<Step>,
+  interruptions: Interruptions,
   times: Times,
   keep: Keep,
 ) {
