@@ -17,18 +17,21 @@ pub type Ledger {
   claim every index, each in @rollouts { each.version.number == @retired + index + 1 }
   claim every number, _ in @past.records { number <= @retired }
   // The versions that a reissue copied stay for as long as it does, and are rolled back if it is.
-  // allow(slow-guard): the inner loop is only over one list's reissues.
+  // allow(slow-guard): the inner loop only goes back to a reissue's original.
   claim every index, each in @rollouts {
-    each.copied <= index and every at in index - each.copied..index {
-      @rollouts[at].copied == each.copied - (index - at)
-        and (@rollouts[at].state is :rolled_back(_) or each.state is not :rolled_back(_))
-    }
+    each.since_original <= index
+      and @rollouts[index - each.since_original].since_original == 0
+      and every at in index - each.since_original..index {
+        @rollouts[at].since_original != each.since_original - (index - at)
+          or @rollouts[at].state is :rolled_back(_)
+          or each.state is not :rolled_back(_)
+      }
   }
   // No other version takes them with it.
   claim every each in @rollouts {
     if each.state is :rolled_back(:reissue(number)) {
       @rollouts.get(number - @retired - 1) is some(reissue)
-        and reissue.is_or_copies(each.version)
+        and reissue.is_or_copies(each)
         and reissue.state is :rolled_back(:operator | :rejections)
     }
   }
@@ -107,7 +110,7 @@ pub fn Ledger.remembers(self, earlier: Ledger) -> Bool {
 
 // Starts a list at the first wave. From now on, no earlier list widens.
 pub fn Ledger.add(edit self, checksum: Checksum, plan: Plan, now: Moment) {
-  claim @has_added(old self, checksum, 0, plan, now)
+  claim @has_added(old self, checksum, none, plan, now)
 
   @rollouts.push(Rollout.new(@next_version(checksum), plan, now))
 }
@@ -148,11 +151,13 @@ pub fn Ledger.record(edit self, receipt: Receipt) {
 
 // If this rollout has been rolled back, so are the versions that it copied.
 fn pass_rollback_on(edit rollouts: [Rollout], index: Size) {
-  require index < rollouts.size and rollouts[index].copied <= index
+  require index < rollouts.size and rollouts[index].since_original <= index
 
   claim every at, before in old rollouts {
     reissue = (old rollouts)[index]
-    if reissue.state is :rolled_back(_) and index - reissue.copied <= at < index {
+    if reissue.state is :rolled_back(_)
+        and index - reissue.since_original <= at < index
+        and before.original() == reissue.original() {
       rollouts[at].has_gone_back_with(before, reissue.version.number)
     } else {
       identical(rollouts[at], before)
@@ -160,8 +165,10 @@ fn pass_rollback_on(edit rollouts: [Rollout], index: Size) {
   }
 
   if rollouts[index].state is not :rolled_back(_) { return }
-  (number, copied) = (rollouts[index].version.number, rollouts[index].copied)
-  for at in index - copied..index { rollouts[at].roll_back_with(number) }
+  (number, original) = (rollouts[index].version.number, rollouts[index].original())
+  for at in index - rollouts[index].since_original..index {
+    if rollouts[at].original() == original { rollouts[at].roll_back_with(number) }
+  }
 }
 
 pub fn Ledger.record_all(edit self, receipts: [Receipt]) {
@@ -211,7 +218,7 @@ pub fn Ledger.obey(edit self, order: Order, number: version.Number) {
 // list that was saved after the operator last looked.
 pub fn Ledger.reissue(edit self, number: version.Number, plan: Plan, now: Moment) {
   claim if (old @rollouts).last() is some(newest) and newest.version.number == number {
-    succeeds and @has_added(old self, newest.version.checksum, newest.copied + 1, plan, now)
+    succeeds and @has_added(old self, newest.version.checksum, newest.original(), plan, now)
   } else {
     fails and identical(self, old self)
   }
@@ -219,7 +226,9 @@ pub fn Ledger.reissue(edit self, number: version.Number, plan: Plan, now: Moment
   index = @index_of(number) else fail Refusal.unknown_version
   if index != @rollouts.size - 1 { fail Refusal.not_latest }
   newest = @rollouts[index]
-  @rollouts.push(Rollout.new(@next_version(newest.version.checksum), plan, now, newest.copied + 1))
+  @rollouts.push(
+    Rollout.new(@next_version(newest.version.checksum), plan, now, newest.since_original + 1)
+  )
 }
 
 // Waives the newest version's trials.
@@ -275,7 +284,7 @@ pub fn Ledger.widen(edit self) {
 }
 
 // Drops each rollout that's older than the last `keep` good lists to have reached every wave,
-// unless it has a reissue that isn't.
+// as far as it can without parting a reissue from the versions that it copied.
 pub fn Ledger.retire(edit self, keep: plan.Count) {
   claim @has_only_retired(old self)
   claim every branch: Text { @last_good(branch) == (old self).last_good(branch) }
@@ -293,7 +302,7 @@ pub fn Ledger.retire(edit self, keep: plan.Count) {
 
   // It drops all that it may, and no more.
   claim every index in 1..@rollouts.size {
-    @rollouts[index].copied > 0 or fully_released(@rollouts[index..]) < keep
+    @parts_a_reissue(index) or fully_released(@rollouts[index..]) < keep
   }
 
   claim @retired == old @retired or fully_released(@rollouts) >= keep
@@ -311,7 +320,7 @@ pub fn Ledger.retire(edit self, keep: plan.Count) {
 }
 
 fn Ledger.retire_oldest(edit self, count: Size) {
-  require count == 0 or (count < @rollouts.size and @rollouts[count].copied == 0)
+  proved require count == 0 or (count < @rollouts.size and not @parts_a_reissue(count))
 
   claim @has_only_retired(old self) and @retired == old @retired + count
   claim every number, each in @past.records { each.original == (old self).original_of(number) }
@@ -341,7 +350,7 @@ fn Ledger.retire_oldest(edit self, count: Size) {
 fn Ledger.record_of(self, each: Rollout) -> Retired {
   require @index_of(each.version.number) is not none
 
-  claim result.version == each.version and result.original == each.version.number - each.copied
+  claim result.version == each.version and result.original == each.original()
   claim every branch: Text {
     is_good = each.reaches(branch) and not @is_taken_back(each, branch)
     result.accepted.has(branch) == (is_good and each.accepted.has(branch))
@@ -357,7 +366,7 @@ fn Ledger.record_of(self, each: Rollout) -> Retired {
 
   Retired {
     version: each.version,
-    original: each.version.number - each.copied,
+    original: each.original(),
     accepted: good_for.intersection(each.accepted),
     unanswered: good_for.difference(each.accepted),
   }
@@ -366,18 +375,19 @@ fn Ledger.record_of(self, each: Rollout) -> Retired {
 fn Ledger.count_to_retire(self, keep: plan.Count) -> Size {
   claim result == 0
     or (result < @rollouts.size
-      and @rollouts[result].copied == 0
+      and not @parts_a_reissue(result)
       and fully_released(@rollouts[result..]) >= keep)
   claim every index in result + 1..@rollouts.size {
-    @rollouts[index].copied > 0 or fully_released(@rollouts[index..]) < keep
+    @parts_a_reissue(index) or fully_released(@rollouts[index..]) < keep
   }
 
-  var released = 0
+  var released = 0, first_needed = @rollouts.size
   for index, each in reverse @rollouts {
     invariant released == fully_released(@rollouts[index..])
 
     if each.went_everywhere() { released += 1 }
-    if released >= keep and each.copied == 0 { return index }
+    first_needed = min(first_needed, index - each.since_original)
+    if released >= keep and first_needed == index { return index }
   }
 
   0
@@ -455,7 +465,7 @@ pub fn Ledger.due(self, branch: Str, held: Version?) -> Due {
   claim every reissue in @rollouts {
     if reissue.state is :rolled_back(_) or reissue.rejected.has(branch) {
       every each in @rollouts {
-        if reissue.version.number - reissue.copied <= each.version.number < reissue.version.number {
+        if each.original() == reissue.original() and each.version.number < reissue.version.number {
           result != :list(each.version) and (held != each.version or result is not :as_it_is)
         }
       }
@@ -522,12 +532,9 @@ fn Ledger.is_bad_for(self, each: Rollout, branch: Str) -> Bool {
   claim result == @is_taken_back(each, branch)
 
   if each.state is :rolled_back(_) { return true }
-  for later in @rollouts[each.version.number - @retired - 1..] {
-    if not later.is_or_copies(each.version) { break }
-    if later.rejected.has(branch) { return true }
-  }
-
-  false
+  @rollouts[each.version.number - @retired - 1..].any(
+    later => later.is_or_copies(each) and later.rejected.has(branch)
+  )
 }
 
 // A list that stopped spreading before it got to the branch is passed over.
@@ -561,18 +568,19 @@ spec fn Ledger.has_counted(self, before: Ledger, receipts: [Receipt]) -> Bool {
     }
 }
 
-// This list has been started on this plan, and nothing else has changed.
+// This list has been started on this plan, and nothing else has changed. Only a reissue is given an
+// original.
 spec fn Ledger.has_added(
   self,
   before: Ledger,
   checksum: Checksum,
-  copied: Int,
+  original: Int?,
   plan: Plan,
   now: Moment,
 ) -> Bool {
   added = @rollouts.last() else return false
   added.version.checksum == checksum
-    and added.copied == copied
+    and added.original() == (original else added.version.number)
     and added.is_start_of(plan, now)
     and identical(@rollouts[..@rollouts.size - 1], before.rollouts)
     and @has_same_past(before)
@@ -616,6 +624,11 @@ proof fn last_good_is_of_all(ledger: Ledger, branch: Text, count: Int) {
   }
 }
 
+// Retiring this many rollouts would drop the original of one that stays.
+spec fn Ledger.parts_a_reissue(self, count: Int) -> Bool {
+  any index, each in @rollouts { index - each.since_original < count <= index }
+}
+
 spec fn fully_released(rollouts: [Rollout]) -> Int {
   rollouts.count(each => each.open_waves == each.waves.size and each.state is not :rolled_back(_))
 }
@@ -628,14 +641,17 @@ spec fn has_branches(names: Set<Text>, waves: [plan.Wave]) -> Bool {
 
 spec fn Ledger.is_copied_by(self, each: Rollout, number: Int) -> Bool {
   any later in @rollouts {
-    later.version.number == number and number - later.copied <= each.version.number < number
+    later.version.number == number
+      and later.original() == each.original()
+      and each.version.number < number
   }
 }
 
 // It's been rolled back, or the branch has rejected it or a reissue of it.
 spec fn Ledger.is_taken_back(self, each: Rollout, branch: Str) -> Bool {
   each.state is :rolled_back(_) or any later in @rollouts {
-    later.version.number - later.copied <= each.version.number <= later.version.number
+    later.original() == each.original()
+      and each.version.number <= later.version.number
       and later.rejected.has(branch)
   }
 }
@@ -649,7 +665,7 @@ spec fn Ledger.is_good_for(self, branch: Str, version: Version) -> Bool {
 
 spec fn Ledger.original_of(self, number: version.Number) -> Int? {
   each = @rollouts.get(number - @retired - 1) else return @past.records.get(number)?.original
-  number - each.copied
+  each.original()
 }
 
 spec fn Ledger.is_safe(self, each: Rollout, branch: Str) -> Bool {

@@ -221,7 +221,7 @@ test "a ledger in the first format loses nothing, and its reissues are known for
 
 test "in the first format, only a version with the bytes of the one before it is a reissue" {
   source = first_format.replace(`4,"checksum":"6b`, `4,"checksum":"00`)
-  expect json.decode_saved<Ledger>(source).rollouts.all(each => each.copied == 0)
+  expect json.decode_saved<Ledger>(source).rollouts.all(each => each.since_original == 0)
 }
 
 // The last release before trials wrote this. It has retired, reissued and halted versions.

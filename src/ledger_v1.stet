@@ -6,7 +6,7 @@ type LedgerV1 { rollouts: List<Rollout>, retired: Size, fallbacks: Map<Text, Ver
   claim every _, fallback in @fallbacks { fallback.number <= @retired }
   // It didn't mark reissues.
   claim every each in @rollouts {
-    each.copied == 0 and each.state is not :rolled_back(:reissue(_))
+    each.since_original == 0 and each.state is not :rolled_back(:reissue(_))
   }
 
 pub LedgerV1 is Json

@@ -218,7 +218,11 @@ fn Past.spares(self, up_to_date: Set<Text>) -> Map<Text, Number> {
 }
 
 fn Past.has_accepted_later_list(self, branch: Str, earlier: Retired) -> Bool {
-  @records.any((_, each) => each.original > earlier.version.number and each.accepted.has(branch))
+  @records.any((number, each) => {
+    number > earlier.version.number
+      and each.original != earlier.original
+      and each.accepted.has(branch)
+  })
 }
 
 // Returns whether this has had every receipt that `earlier` had, for the versions up to `retired`.
@@ -289,9 +293,12 @@ pub proof fn part_remembers(first: Past, whole: Past, rest: Past, retired: Size)
   claim rest.remembers(first, retired)
 }
 
-// The branch has accepted this version, and a newer list as well.
+// The branch has accepted this version, and a newer one of a different list as well.
 spec fn Past.is_behind(self, number: Number, branch: Str, up_to_date: Set<Text>) -> Bool {
   each = @records.get(number) else return false
-  has_later = any _, later in @records { later.original > number and later.accepted.has(branch) }
+  has_later = any _, later in @records {
+    later.version.number > number and later.original != each.original and later.accepted.has(branch)
+  }
+
   each.accepted.has(branch) and (up_to_date.has(branch) or has_later)
 }

@@ -27,8 +27,8 @@ pub data Holding { version: Version, held_for: Duration }
 
 pub type Rollout {
   pub readonly version: Version,
-  // A reissue is the same list as this many of the versions just before it.
-  pub readonly copied: Size = 0,
+  // A reissue comes this many versions after the one that its list was saved as.
+  pub readonly since_original: Size = 0,
   pub readonly saved_at: Moment,
   // This is a copy of the plan, so that editing the plan can't move a wave that has opened.
   pub readonly waves: Waves,
@@ -74,14 +74,20 @@ pub type Rollout {
     }
   }
 
-pub Rollout is Json
+pub Rollout is Json { since_original as "copied" }
 
-pub fn Rollout.new(version: Version, plan: Plan, saved_at: Moment, copied: Size = 0) -> Rollout {
-  claim result.version == version and result.copied == copied and result.is_start_of(plan, saved_at)
+pub fn Rollout.new(
+  version: Version,
+  plan: Plan,
+  saved_at: Moment,
+  since_original: Size = 0,
+) -> Rollout {
+  claim result.version == version and result.since_original == since_original
+  claim result.is_start_of(plan, saved_at)
 
   Rollout {
     version,
-    copied,
+    since_original,
     saved_at,
     waves: plan.waves,
     open_waves: 1,
@@ -98,11 +104,16 @@ pub fn Rollout.reaches(self, branch: Str) -> Bool {
   @waves[..@open_waves].any(wave => wave.branches.has(branch))
 }
 
-pub fn Rollout.mark_as_reissue_of(edit self, previous: Rollout) { @copied = previous.copied + 1 }
+pub fn Rollout.mark_as_reissue_of(edit self, previous: Rollout) {
+  @since_original = previous.since_original + 1
+}
 
-// Returns whether this is that version, or a reissue of it.
-pub fn Rollout.is_or_copies(self, other: Version) -> Bool {
-  @version.number - @copied <= other.number <= @version.number
+// The number of the version that its list was saved as. That's its own, unless it's a reissue.
+pub fn Rollout.original(self) -> Int { @version.number - @since_original }
+
+// Returns whether this is that version, or a later reissue of the same list.
+pub fn Rollout.is_or_copies(self, other: Rollout) -> Bool {
+  @original() == other.original() and other.version.number <= @version.number
 }
 
 pub fn Rollout.is_fully_open(self) -> Bool { @open_waves == @waves.size }
@@ -309,7 +320,7 @@ pub spec fn Rollout.is_start_of(self, plan: Plan, saved_at: Moment) -> Bool {
 
 pub spec fn Rollout.is_same_list(self, before: Rollout) -> Bool {
   @version == before.version
-    and @copied == before.copied
+    and @since_original == before.since_original
     and @saved_at == before.saved_at
     and identical(@waves, before.waves)
     and @is_hurried == before.is_hurried

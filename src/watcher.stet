@@ -263,7 +263,7 @@ fn decide(
   claim if new_list is some(list) {
     saved.rollouts.last() is some(added)
       and added.version.checksum == list.checksum
-      and added.copied == 0
+      and added.since_original == 0
       and added.is_start_of(list.plan, now)
   }
 
