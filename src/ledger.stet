@@ -50,11 +50,16 @@ pub type Due =
   | no_list   // Its list was taken back, and it never accepted a good one.
   | as_it_is  // No list has been sent to it.
 
-pub table Refusal  | message: Str {
-  unknown_version  | "isn't in the ledger"
-  rolled_back      | "was rolled back, and that can't be undone"
-  not_latest       | "isn't the newest, so it can't be reissued"
-  too_old_to_hurry | "isn't the newest, so it can't be hurried"
+pub type Refusal = unknown_version | rolled_back | in_the_way(version.Number) | too_old_to_hurry
+
+// These words follow the number of the version that was named.
+pub fn Refusal.message(self) -> Text {
+  match self {
+    :unknown_version => "isn't in the ledger"
+    :rolled_back => "was rolled back, and that can't be undone"
+    :in_the_way(newer) => "can't be reissued until version {newer} is halted or rolled back"
+    :too_old_to_hurry => "isn't the newest, so it can't be hurried"
+  }
 }
 
 pub fn Ledger.new() -> Ledger { Ledger { rollouts: [], retired: 0, past: Past.new() } }
@@ -214,21 +219,36 @@ pub fn Ledger.obey(edit self, order: Order, number: version.Number) {
   pass_rollback_on(edit @rollouts, index)
 }
 
-// Starts the newest list again as a new version. It takes the number, so that it can't act on a
-// list that was saved after the operator last looked.
+// Starts a version's list again as a new version. Every later one has to have been stopped, so that
+// it can't overtake a list that was saved after the operator last looked.
 pub fn Ledger.reissue(edit self, number: version.Number, plan: Plan, now: Moment) {
-  claim if (old @rollouts).last() is some(newest) and newest.version.number == number {
-    succeeds and @has_added(old self, newest.version.checksum, newest.original(), plan, now)
-  } else {
-    fails and identical(self, old self)
+  claim succeeds
+    == ((any each in old @rollouts { each.version.number == number })
+      and every each in old @rollouts {
+        each.version.number <= number or each.state is :halted(_) | :rolled_back(_)
+      })
+
+  claim every named in old @rollouts {
+    if succeeds and named.version.number == number {
+      @has_added(old self, named.version.checksum, named.original(), plan, now)
+    }
+  }
+
+  claim if fails { identical(self, old self) }
+
+  // A refusal names the newest version that's in the way.
+  claim if @retired < number
+      and (old @rollouts).last_where(each => each.state is :active) is some(newest) {
+    if newest.version.number > number { fails Refusal.in_the_way(newest.version.number) }
   }
 
   index = @index_of(number) else fail Refusal.unknown_version
-  if index != @rollouts.size - 1 { fail Refusal.not_latest }
-  newest = @rollouts[index]
-  @rollouts.push(
-    Rollout.new(@next_version(newest.version.checksum), plan, now, newest.since_original + 1)
-  )
+  if @rollouts[index + 1..].last_where(each => each.state is :active) is some(newer) {
+    fail Refusal.in_the_way(newer.version.number)
+  }
+
+  added = @next_version(@rollouts[index].version.checksum)
+  @rollouts.push(Rollout.new(added, plan, now, added.number - @rollouts[index].original()))
 }
 
 // Waives the newest version's trials.

@@ -16,7 +16,8 @@ type Command =
   | halt(office: cli.File, version: Number)  // send a version to no more branches
   | resume(office: cli.File, version: Number)  // let a halted version go on
   | rollback(office: cli.File, version: Number)  // give its branches their last good lists
-  | reissue(office: cli.File, version: Number)  // start the newest list again, on today's plan
+  // start a version again, if all later ones are halted or rolled back
+  | reissue(office: cli.File, version: Number)
   | hurry(office: cli.File, version: Number)  // waive the newest version's trials
 
 data WatchOptions {
@@ -37,7 +38,7 @@ fn office_at(folder: cli.File) -> Office { Office { folder: folder.path() } }
 // These commands only change the ledger. The watcher does the rest, now or when it next runs.
 fn amend(folder: cli.File, number: Number, change: fn(edit Ledger) fails ledger.Refusal) {
   _ = office_at(folder).change_ledger(change: change) catch ledger.Refusal(refusal) {
-    fail error.other("version {number} {system.unquoted_line(refusal.message)}")
+    fail error.other("version {number} {system.unquoted_line(refusal.message())}")
   }
 }
 

@@ -57,7 +57,6 @@ test "a rollback that's ordered while the watcher is down is carried out, and is
     expect_picture("A A A A A A")
     expect_refusal("resume office 2", "version 2 was rolled back, and that can't be undone")
     expect_refusal("halt office 3", "version 3 isn't in the ledger")
-    expect_refusal("reissue office 1", "version 1 isn't the newest, so it can't be reissued")
     expect_refusal("reissue office 3", "version 3 isn't in the ledger")
     expect run_command("halt office 0").exit_code == 2
   })

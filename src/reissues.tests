@@ -1,0 +1,244 @@
+// Reissuing a version that isn't the newest, with the real watcher on a simulated machine.
+import server/scenarios {
+  CommandResult, HostProcess, check_all_or_nothing, check_concurrent, read_file, run_command, wait,
+  write_file,
+}
+import ./chain { accept, held_label, label, picture, reject, save_list, start_watcher, with_chain }
+import ./timed { held, order, row, state }
+
+with scenarios
+
+const five_branches = `
+  {"waves": [
+    {"branches": ["a", "b"], "required": 2 FIRST},
+    {"branches": ["c", "d"], "required": 1},
+    {"branches": ["e"], "required": 1}
+  ]}
+  `
+
+const quickly = "--poll 100ms --settle 100ms"
+
+// The argument is more fields for the first wave.
+fn save_plan(first: Str = "") {
+  write_file("office/waves.json", five_branches.replace("FIRST", first))
+}
+
+// Checks the versions that the branches a to e settle on.
+fn expect_held(expected: Str) {
+  wait(1s)
+  expect held() == "{expected} none"
+}
+
+// All five have accepted version 1, which is A. Version 2 is B, which a and b have accepted, and c
+// and d hold.
+fn with_second_list(options: Str = "", scene: fn(HostProcess)) {
+  with_chain(() => {
+    save_plan()
+    process = start_watcher("{quickly} {options}")
+    save_list("A")
+    for wave in ["a b", "c d", "e"] {
+      wait(1s)
+      accept(wave)
+    }
+
+    save_list("B")
+    expect_held("2 2 1 1 1")
+    accept("a b")
+    expect_held("2 2 2 2 1")
+    scene(process)
+  })
+}
+
+fn overtake() {
+  save_list("C")
+  expect_held("3 3 2 2 1")
+}
+
+fn with_overtaken_list(scene: fn(HostProcess)) {
+  with_second_list(process => {
+    overtake()
+    scene(process)
+  })
+}
+
+// Version 3 has been stopped by this command, and 2 reissued as 4.
+fn with_reissue(stop: Str = "rollback", scene: fn(HostProcess)) {
+  with_overtaken_list(process => {
+    order(stop, 3)
+    order("reissue", 2)
+    expect_held("4 4 2 2 1")
+    scene(process)
+  })
+}
+
+fn expect_refusal(number: Int, message: Str) {
+  before = read_file("office/state/ledger.json")
+  expect run_command("reissue office {number}")
+    == CommandResult { exit_code: 1, stderr: "price-waves: version {number} {message}\n" }
+  wait(1s)
+  expect read_file("office/state/ledger.json") == before
+}
+
+fn expect_in_the_way(number: Int, newer: Int) {
+  expect_refusal(number, "can't be reissued until version {newer} is halted or rolled back")
+}
+
+test "an overtaken list is reissued, and earns every wave again" {
+  with_reissue(_ => {
+    expect picture() == "B B B B A -" and read_file("office/prices.csv") == "C"
+    expect state(4) == "wave 1 needs 2 more to accept"
+    expect state(3) == "rolled back by the operator" and state(2) == "overtaken by a newer list"
+    accept("a b")
+    expect_held("4 4 4 4 1")
+    accept("c")
+    expect_held("4 4 4 4 4")
+  })
+}
+
+test "a newer version is in the way until it's halted" {
+  with_overtaken_list(_ => {
+    expect_in_the_way(2, 3)
+    expect_in_the_way(1, 3)
+    order("halt", 3)
+    order("reissue", 2)
+    expect_held("4 4 2 2 1")
+    expect state(3) == "halted by the operator"
+  })
+}
+
+test "a reissue is in the way of another" { with_reissue(_ => expect_in_the_way(2, 4)) }
+
+test "a late acceptance of the version that was copied doesn't count for its reissue" {
+  with_reissue(_ => {
+    accept("c")
+    expect_held("4 4 2 2 1")
+    expect row("c", 1) == "2 yes 2" and row("4", 2).starts_with("1 of 3 0 0 ")
+  })
+}
+
+test "a version that was overtaken is in the way too" {
+  with_overtaken_list(_ => {
+    save_list("D")
+    expect_held("4 4 2 2 1")
+    order("rollback", 4)
+    expect_held("2 2 2 2 1")
+    expect_in_the_way(2, 3)
+    order("reissue", 3)
+    expect_held("5 5 2 2 1")
+    expect picture() == "C C B B A -"
+  })
+}
+
+test "an earlier version that was rolled back can be reissued, and stays rolled back" {
+  with_overtaken_list(_ => {
+    order("rollback", 3)
+    order("rollback", 2)
+    expect_held("1 1 1 1 1")
+    order("reissue", 2)
+    expect_held("4 4 1 1 1")
+    expect picture() == "B B A A A -"
+    expect [2, 3].all(number => state(number) == "rolled back by the operator")
+  })
+}
+
+test "an earlier version's reissue has the trials of today's plan, though that was hurried" {
+  with_second_list(_ => {
+    order("hurry", 2)
+    overtake()
+    order("rollback", 3)
+    save_plan(timed.trial)
+    order("reissue", 2)
+    expect_held("4 4 2 2 1")
+    accept("a b")
+    wait(2s)
+    expect held_label("c") == label(2, "B")
+    wait(3s)
+    expect held_label("c") == label(4, "B")
+  })
+}
+
+test "a retired or unknown version isn't reissued" {
+  with_second_list("--keep 1", _ => {
+    accept("c")
+    expect_held("2 2 2 2 2")
+    save_list("C")
+    expect_held("3 3 2 2 2")
+    order("halt", 2)
+    order("halt", 3)
+    expect_refusal(each(1, 9), "isn't in the ledger")
+  })
+}
+
+test "a reissue's rollback takes the version that it copied, and not the one in between" {
+  with_overtaken_list(_ => {
+    accept("a")
+    order("halt", 3)
+    order("reissue", 2)
+    expect_held("4 4 2 2 1")
+    if each(true, false) { order("rollback", 4) } else { reject("a b") }
+    expect_held("3 1 1 1 1")
+    expect state(2) == "rolled back with version 4" and state(3) == "halted by the operator"
+  })
+}
+
+test "rejecting a reissue rules out the version that it copied, and not the one in between" {
+  with_reissue("halt", _ => {
+    reject("a")
+    expect_held("1 4 2 2 1")
+    write_file("branches/a/receipts/{label(3, "C")}.accepted", "")
+    expect_held("3 4 2 2 1")
+  })
+}
+
+test "no branch goes back from a reissue to an earlier reissue of the same list" {
+  with_reissue(_ => {
+    accept("a")
+    order("halt", 4)
+    order("reissue", 2)
+    expect_held("5 5 2 2 1")
+    reject("a")
+    expect_held("1 5 2 2 1")
+    order("rollback", 5)
+    expect_held("1 1 1 1 1")
+    expect [2, 4].all(number => state(number) == "rolled back with version 5")
+  })
+}
+
+test "a version isn't retired before its reissue, though another list is between them" {
+  with_second_list("--keep 1", _ => {
+    overtake()
+    order("halt", 3)
+    order("reissue", 2)
+    for wave in ["a b", "c d", "e"] {
+      wait(1s)
+      accept(wave)
+    }
+
+    expect_held("4 4 4 4 4")
+    expect_refusal(1, "isn't in the ledger")
+    order("rollback", 4)
+    expect_held("1 1 1 1 1")
+  })
+}
+
+// Version 2 may be reissued, and the watcher is down.
+fn with_halted_list(scene: fn()) {
+  with_overtaken_list(process => {
+    order("halt", 3)
+    process.signal(:kill)
+    scene()
+  })
+}
+
+test "a reissue and another order at once act as if one came after the other" {
+  with_halted_list(
+    () => check_concurrent(
+      "reissue office 2",
+      each("resume office 3", "reissue office 2", "reissue office 3"),
+    )
+  )
+}
+
+test "whatever fails, a reissue is saved whole or not at all" {
+  with_halted_list(() => check_all_or_nothing("reissue office 2"))
+}
