@@ -2,6 +2,7 @@
 part ledger_v1
 
 import json { Json }
+import system { FileTime }
 import ./past { Past, Retired }
 import ./plan { Plan }
 import ./rollout { Order, Receipt, Rollout, Survey }
@@ -13,6 +14,9 @@ pub type Ledger {
   // How many earlier rollouts have been dropped, so that the ledger doesn't grow forever.
   pub readonly retired: Size,
   pub readonly past: Past,
+  // Reissuing an earlier version leaves what was the newest list in prices.csv. These are those
+  // lists, since the last one was saved, each with the modification time that the file then had.
+  leftovers: Map<Checksum, FileTime> = Map(),
 }
   claim every index, each in @rollouts { each.version.number == @retired + index + 1 }
   claim every number, _ in @past.records { number <= @retired }
@@ -66,6 +70,11 @@ pub fn Ledger.new() -> Ledger { Ledger { rollouts: [], retired: 0, past: Past.ne
 
 pub fn Ledger.latest(self) -> Version? { @rollouts.last()?.version }
 
+// Returns whether prices.csv is to be released, if it has this list and this modification time.
+pub fn Ledger.is_new(self, checksum: Checksum, modified: FileTime) -> Bool {
+  @latest()?.checksum != checksum and @leftovers.get(checksum) != modified
+}
+
 // Every branch that's in some rollout's plan, with those of the newest first.
 pub fn Ledger.branches(self) -> List<Text> {
   // No branch that a list has reached is overlooked, even if it's been dropped from the plan.
@@ -116,7 +125,11 @@ pub fn Ledger.remembers(self, earlier: Ledger) -> Bool {
 // Starts a list at the first wave. From now on, no earlier list widens.
 pub fn Ledger.add(edit self, checksum: Checksum, plan: Plan, now: Moment) {
   claim @has_added(old self, checksum, none, plan, now)
+  claim every other: Checksum, modified: FileTime {
+    @is_new(other, modified) == (other != checksum)
+  }
 
+  @leftovers.clear()
   @rollouts.push(Rollout.new(@next_version(checksum), plan, now))
 }
 
@@ -220,8 +233,15 @@ pub fn Ledger.obey(edit self, order: Order, number: version.Number) {
 }
 
 // Starts a version's list again as a new version. Every later one has to have been stopped, so that
-// it can't overtake a list that was saved after the operator last looked.
-pub fn Ledger.reissue(edit self, number: version.Number, plan: Plan, now: Moment) {
+// it can't overtake a list that was saved after the operator last looked. `prices_modified` is
+// the modification time of prices.csv, which doesn't matter if the version is the newest.
+pub fn Ledger.reissue(
+  edit self,
+  number: version.Number,
+  plan: Plan,
+  now: Moment,
+  prices_modified: FileTime?,
+) {
   claim succeeds
     == ((any each in old @rollouts { each.version.number == number })
       and every each in old @rollouts {
@@ -242,11 +262,26 @@ pub fn Ledger.reissue(edit self, number: version.Number, plan: Plan, now: Moment
     if newest.version.number > number { fails Refusal.in_the_way(newest.version.number) }
   }
 
+  // If prices.csv wasn't going to be released, it still isn't. If it was, it still is, unless it
+  // has the list that was reissued.
+  claim every checksum: Checksum, modified: FileTime {
+    was_new = (old self).is_new(checksum, modified)
+    if prices_modified == modified and not was_new { not @is_new(checksum, modified) }
+  }
+
+  claim every checksum: Checksum, modified: FileTime {
+    if (old self).is_new(checksum, modified) and @latest()?.checksum != checksum {
+      @is_new(checksum, modified)
+    }
+  }
+
   index = @index_of(number) else fail Refusal.unknown_version
   if @rollouts[index + 1..].last_where(each => each.state is :active) is some(newer) {
     fail Refusal.in_the_way(newer.version.number)
   }
 
+  newest = @rollouts[@rollouts.size - 1].version
+  if prices_modified is some(modified) { @leftovers[newest.checksum] = modified }
   added = @next_version(@rollouts[index].version.checksum)
   @rollouts.push(Rollout.new(added, plan, now, added.number - @rollouts[index].original()))
 }

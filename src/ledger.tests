@@ -230,7 +230,7 @@ const before_trials: [u8] = embed "../test/ledger_v2.json"
 test "a ledger from before there were trials loses nothing, and gains only defaults" {
   ledger = json.decode_saved<Ledger>(before_trials)
   var written = json.encode(ledger)
-  for default in [`,"trial_seconds":0`, `,"trials":{}`, `,"is_hurried":false`] {
+  for default in [`,"trial_seconds":0`, `,"trials":{}`, `,"is_hurried":false`, `,"leftovers":{}`] {
     written = written.replace(default, "")
   }
 

@@ -148,7 +148,7 @@ fn Model.play(edit self, edit real: Ledger, step: Step) {
       @saves += 1
     }
     :reissue => {
-      real.reissue(@saves, three_waves(@times), Moment.epoch())
+      real.reissue(@saves, three_waves(@times), Moment.epoch(), none)
       @saves += 1
       @reissues.add(@saves)
     }

@@ -1,4 +1,6 @@
 // Reissuing a version that isn't the newest, with the real watcher on a simulated machine.
+import file_details
+import io
 import server/scenarios {
   CommandResult, HostProcess, check_all_or_nothing, check_concurrent, read_file, run_command, wait,
   write_file,
@@ -221,12 +223,89 @@ test "a version isn't retired before its reissue, though another list is between
   })
 }
 
+fn restart(process: HostProcess) {
+  process.signal(:kill)
+  _ = start_watcher(quickly)
+}
+
+test "the list that's left in prices.csv isn't released over a reissue" {
+  with_reissue(each("rollback", "halt"), process => {
+    if each(true, false) {
+      restart(process)
+    } else {
+      file_details.chmod("office/prices.csv", 0o600)
+    }
+
+    expect_held("4 4 2 2 1")
+  })
+}
+
+test "nor is it after more reissues, even if the reissued list was saved there meanwhile" {
+  with_reissue(process => {
+    if each(true, false) { save_list("B") }
+    expect_held("4 4 2 2 1")
+    for number in [2, 4] { order("halt", number) }
+    order("reissue", each(1, 2, 3, 4))
+    restart(process)
+    expect_held("5 5 2 2 1")
+  })
+}
+
+test "a list that's saved after a reissue is released, even the one that was left there" {
+  with_reissue(process => {
+    is_down = each(true, false)
+    if is_down { process.signal(:kill) }
+    save_list(each("A", "C", "D"))
+    if is_down { _ = start_watcher(quickly) }
+    expect_held("5 5 2 2 1")
+  })
+}
+
+test "the file that was left there is released if it's put back after another list" {
+  with_reissue(_ => {
+    io.rename("office/prices.csv", "aside")
+    save_list("D")
+    expect_held("5 5 2 2 1")
+    io.rename("aside", "office/prices.csv")
+    expect_held("6 6 2 2 1")
+  })
+}
+
 // Version 2 may be reissued, and the watcher is down.
 fn with_halted_list(scene: fn()) {
   with_overtaken_list(process => {
     order("halt", 3)
     process.signal(:kill)
     scene()
+  })
+}
+
+test "of the lists saved before a reissue with the watcher down, only a new one is released" {
+  with_halted_list(() => {
+    prices = each("C", "D")
+    save_list(prices)
+    order("reissue", 2)
+    _ = start_watcher(quickly)
+    expect_held(if prices == "D" { "5 5 2 2 1" } else { "4 4 2 2 1" })
+  })
+}
+
+test "a reissue needs no prices.csv" {
+  with_halted_list(() => {
+    io.remove("office/prices.csv")
+    order("reissue", 2)
+    _ = start_watcher(quickly)
+    expect_held("4 4 2 2 1")
+  })
+}
+
+test "only the newest version is reissued while prices.csv can't be looked at" {
+  with_halted_list(() => {
+    io.rename("office/prices.csv", "outside")
+    file_details.make_symlink("../outside", "office/prices.csv")
+    refusal = run_command("reissue office 2")
+    expect refusal.exit_code == 1 and refusal.stderr.contains("prices.csv")
+    order("reissue", 3)
   })
 }
 

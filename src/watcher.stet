@@ -117,7 +117,7 @@ fn Watcher.take_in_list(edit self) -> NewList? {
 
       // A new list is offered in every round until it's seen here, so a failed save can't lose it.
       // This asks the disk, since a save that was reported as failed may have added it anyway.
-      if @settings.office.load_ledger(@ledger).latest()?.checksum == checksum {
+      if not @settings.office.load_ledger(@ledger).is_new(checksum, @intake.modified()) {
         @settings.office.mend_list(checksum, prices)
         @intake.mark_handled()
         return none
