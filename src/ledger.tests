@@ -182,6 +182,24 @@ test "a ledger that lacks a receipt for a retired version is seen to be out of d
   expect later.remembers(earlier) and not earlier.remembers(later)
 }
 
+test "the spare behind a retired reissue is the list that came between it and its original" {
+  var ledger = with_first_list_everywhere()
+  for number in 2..=3 {
+    ledger.save_list()
+    ledger.hear(number, :accepted, "c")
+  }
+
+  ledger.obey(:halt, 3)
+  ledger.reissue(2, three_waves(), Moment.epoch(), none)
+  ledger.hear(4, :accepted, "c")
+  ledger.save_list()
+  ledger.hear(5, :accepted, "a b d")
+  ledger.retire(1)
+  expect ledger.past.good_for("c") == [numbered(3), numbered(4)]
+  ledger.hear(4, :rejected("no"), "c")
+  expect ledger.last_good("c") == numbered(3)
+}
+
 test "only a branch that has gone silent makes the ledger grow, and it keeps no later list" {
   var ledger = Ledger.new()
   is_closed = each(false, true)

@@ -1,7 +1,7 @@
 // Plays random histories against the ledger, and against a model that keeps every receipt and
 // recounts them whenever it's asked.
 import ./contact { Contact }
-import ./ledger { Ledger }
+import ./ledger { Ledger, Refusal }
 import ./plan { Plan, Wave }
 import ./rollout { Holding, Order, Receipt, Survey, Verdict }
 import ./silence
@@ -26,7 +26,9 @@ type Few = Int where 0 <= it <= 3
 
 type Step =
   | save
-  | reissue
+  | reissue(Age)
+  // Halts the versions that are in the way first.
+  | force_reissue(Age)
   | accept(Shop)
   | all_accept
   | reject(Shop)
@@ -43,7 +45,8 @@ data Model {
   times: Times,
   seconds: Int = 0,
   saves: Int = 0,
-  reissues: Set<Int> = Set(),
+  // The next version to have each one's list, if there's been a reissue since.
+  next_issues: Map<Int, Int> = Map(),
   acceptances: Set<(Shop, Int)> = Set(),
   rejections: Set<(Shop, Int)> = Set(),
   // These came after their versions were retired, so they only concern their own shops.
@@ -69,16 +72,20 @@ fn count_in_wave(receipts: Set<(Shop, Int)>, wave: Int, number: Int) -> Int {
   Shop.all.count(shop => shop.wave == wave and receipts.has((shop, number)))
 }
 
+fn Model.last_issue(self, number: Int) -> Int {
+  if @next_issues.get(number) is some(next) { @last_issue(next) } else { number }
+}
+
 fn Model.is_rolled_back(self, number: Int) -> Bool {
   @ordered_back.has(number)
     or [0, 1, 2].any(wave => count_in_wave(@rejections, wave, number) >= 2)
-    or (@reissues.has(number + 1) and @is_rolled_back(number + 1))
+    or (@next_issues.get(number) is some(next) and @is_rolled_back(next))
 }
 
 // Returns whether the shop rejected this version, or a reissue of it.
 fn Model.is_rejected_in(self, receipts: Set<(Shop, Int)>, shop: Shop, number: Int) -> Bool {
   receipts.has((shop, number))
-    or (@reissues.has(number + 1) and @is_rejected_in(receipts, shop, number + 1))
+    or (@next_issues.get(number) is some(next) and @is_rejected_in(receipts, shop, next))
 }
 
 fn Model.is_good(self, shop: Shop, number: Int) -> Bool {
@@ -99,9 +106,9 @@ fn Model.last_good(self, shop: Shop) -> Int? { @good_versions(shop).last() }
 
 // Behind a shop's last good list, only one more that's retired is kept.
 fn Model.forget(edit self, shop: Shop, retired: Int) {
-  var original = @last_good(shop) else return
-  while @reissues.has(original) { original -= 1 }
-  spare = @good_versions(shop).last_where(number => number < original and number <= retired)
+  good = @last_good(shop) else return
+  spare = @good_versions(shop)
+    .last_where(number => @last_issue(number) != @last_issue(good) and number <= retired)
   if spare is some(number) { @oldest_kept[shop] = number }
 }
 
@@ -141,16 +148,34 @@ fn three_waves(times: Times) -> Plan {
   Plan { waves }
 }
 
+fn Model.reissue(edit self, edit real: Ledger, number: Int) {
+  var refusal: Refusal? = none
+  for newer in number + 1..=@saves {
+    if not @halted.has(newer) and not @is_rolled_back(newer) { refusal = :in_the_way(newer) }
+  }
+
+  if number <= real.retired { refusal = :unknown_version }
+  before = copy real
+  real.reissue(number, three_waves(@times), Moment.epoch(), none) catch e {
+    expect refusal == e and real == before
+    return
+  }
+
+  expect refusal is none
+  @saves += 1
+  @next_issues[@last_issue(number)] = @saves
+}
+
 fn Model.play(edit self, edit real: Ledger, step: Step) {
   match step {
     :save => {
       real.add(numbered(1).checksum, three_waves(@times), Moment.epoch())
       @saves += 1
     }
-    :reissue => {
-      real.reissue(@saves, three_waves(@times), Moment.epoch(), none)
-      @saves += 1
-      @reissues.add(@saves)
+    :reissue(age) => @reissue(edit real, version.Number.of(@saves - age) else return)
+    :force_reissue(age) => {
+      for newer in 0..age { @play(edit real, :order(:halt, newer)) }
+      @play(edit real, :reissue(age))
     }
     :accept(shop) => @answer(edit real, shop, @held.get(shop) else 0, true)
     :all_accept => for shop in Shop.all { @answer(edit real, shop, @held.get(shop) else 0, true) }
@@ -264,6 +289,11 @@ fn Model.check_status(self, real: Ledger, shop: Shop) {
   expect words.contains("NOTES {shop.name} {number} {answer} {last_good} ")
 }
 
+// Returns whether a version before this one has been reissued as this, or as a later one.
+fn Model.is_tied_across(self, number: Int) -> Bool {
+  @next_issues.any((earlier, next) => earlier < number <= next)
+}
+
 // Only a rollback passes from a reissue to what it copied, and the two are retired together.
 fn Model.check_versions(self, real: Ledger, keep: Int) {
   for each in real.rollouts {
@@ -279,9 +309,9 @@ fn Model.check_versions(self, real: Ledger, keep: Int) {
     }
   }
 
-  expect not @reissues.has(real.retired + 1)
+  expect not @is_tied_across(real.retired + 1)
   for index, each in real.rollouts {
-    if index == 0 or @reissues.has(each.version.number) { continue }
+    if index == 0 or @is_tied_across(each.version.number) { continue }
     expect real.rollouts[index..].count(newer => newer.went_everywhere()) < keep
   }
 }
@@ -341,7 +371,8 @@ type Absence {
   rollbacks: Few,
 } where before.size <= 4 and receipts.size <= 4
 
-data Release { is_reissue: Bool, is_answered: Bool, is_rolled_back: Bool }
+// It's a new list, unless it reissues the version of that age.
+data Release { reissues: Few?, is_answered: Bool, is_rolled_back: Bool }
 
 fn accepted_by_others() -> List<Step> { [:accept(:a), :accept(:b), :accept(:d)] }
 
@@ -352,7 +383,7 @@ test "however long a branch is away, what it wrote there decides what it goes ba
   shop = each(Shop.c, Shop.f)
   var steps: List<Step> = [:all_accept, :all_accept]
   for release in absence.before {
-    steps.push(if release.is_reissue { :reissue } else { :save })
+    steps.push(if release.reissues is some(age) { :force_reissue(age) } else { :save })
     steps.append(accepted_by_others())
     if release.is_answered { steps.push(:accept(shop)) }
     if release.is_rolled_back { steps.push(:order(:roll_back, 0)) }
