@@ -41,6 +41,10 @@ pub type Ledger {
   }
   // No change forgets a version, a receipt or a rollback, except by retiring the version.
   claim every method { @remembers(old self) }
+  // Only a new version changes what was left in prices.csv.
+  claim every method {
+    @latest() != (old self).latest() or identical(@leftovers, old @leftovers)
+  }
 
 pub Ledger is Json {
   is_saved = true
@@ -362,7 +366,15 @@ pub fn Ledger.retire(edit self, keep: plan.Count) {
 
   claim @retired == old @retired or fully_released(@rollouts) >= keep
 
-  @retire_oldest(@count_to_retire(keep))
+  count = @count_to_retire(keep)
+  @retire_oldest(count)
+  prove every index in 1..@rollouts.size {
+    @parts_a_reissue(index) or fully_released(@rollouts[index..]) < keep
+  } by {
+    prove identical(@rollouts[index..], (old @rollouts)[index + count..])
+    retiring_keeps_ties(old self, self, index)
+  }
+
   up_to_date = Set.of(@branches().filter(branch => @last_good_rollout(branch) is not none))
   spec whole = @past
   @past.forget_surplus(up_to_date)
@@ -439,6 +451,15 @@ fn Ledger.count_to_retire(self, keep: plan.Count) -> Size {
   var released = 0, first_needed = @rollouts.size
   for index, each in reverse @rollouts {
     invariant released == fully_released(@rollouts[index..])
+    invariant every at in index..@rollouts.size {
+      first_needed <= at - @rollouts[at].since_original
+    }
+
+    invariant first_needed == index
+      or any at in index..@rollouts.size { first_needed == at - @rollouts[at].since_original }
+    invariant every at in index..@rollouts.size {
+      @parts_a_reissue(at) or fully_released(@rollouts[at..]) < keep
+    }
 
     if each.went_everywhere() { released += 1 }
     first_needed = min(first_needed, index - each.since_original)
@@ -664,6 +685,19 @@ proof fn retiring_keeps_last_good(before: Ledger, after: Ledger, branch: Text, c
     == before.last_good_of_first(count + after.retired - before.retired, branch)
 
   if count > 0 { retiring_keeps_last_good(before, after, branch, count - 1) }
+}
+
+proof fn retiring_keeps_ties(before: Ledger, after: Ledger, count: Int) {
+  require after.has_only_retired(before) and count >= 0
+
+  claim if before.parts_a_reissue(count + after.retired - before.retired) {
+    after.parts_a_reissue(count)
+  }
+
+  prove every index in after.retired - before.retired..before.rollouts.size {
+    before.rollouts[index].since_original
+      == after.rollouts[index - (after.retired - before.retired)].since_original
+  }
 }
 
 proof fn last_good_is_of_all(ledger: Ledger, branch: Text, count: Int) {
