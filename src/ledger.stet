@@ -372,7 +372,6 @@ pub fn Ledger.retire(edit self, keep: plan.Count) {
     @parts_a_reissue(index) or fully_released(@rollouts[index..]) < keep
   } by {
     prove identical(@rollouts[index..], (old @rollouts)[index + count..])
-    retiring_keeps_ties(old self, self, index)
   }
 
   up_to_date = Set.of(@branches().filter(branch => @last_good_rollout(branch) is not none))
@@ -457,9 +456,6 @@ fn Ledger.count_to_retire(self, keep: plan.Count) -> Size {
 
     invariant first_needed == index
       or any at in index..@rollouts.size { first_needed == at - @rollouts[at].since_original }
-    invariant every at in index..@rollouts.size {
-      @parts_a_reissue(at) or fully_released(@rollouts[at..]) < keep
-    }
 
     if each.went_everywhere() { released += 1 }
     first_needed = min(first_needed, index - each.since_original)
@@ -685,19 +681,6 @@ proof fn retiring_keeps_last_good(before: Ledger, after: Ledger, branch: Text, c
     == before.last_good_of_first(count + after.retired - before.retired, branch)
 
   if count > 0 { retiring_keeps_last_good(before, after, branch, count - 1) }
-}
-
-proof fn retiring_keeps_ties(before: Ledger, after: Ledger, count: Int) {
-  require after.has_only_retired(before) and count >= 0
-
-  claim if before.parts_a_reissue(count + after.retired - before.retired) {
-    after.parts_a_reissue(count)
-  }
-
-  prove every index in after.retired - before.retired..before.rollouts.size {
-    before.rollouts[index].since_original
-      == after.rollouts[index - (after.retired - before.retired)].since_original
-  }
 }
 
 proof fn last_good_is_of_all(ledger: Ledger, branch: Text, count: Int) {
