@@ -1,6 +1,7 @@
 #!/usr/bin/env python3
 """Takes lists through a large chain with the built program, $PROGRAM, and rolls the last one back.
-One more list then has trials and a deadline, which the last wave misses.
+One more list then has trials and a deadline, which the last wave misses. The last good list is then
+reissued past those two.
 
 usage: large_chain.py [BRANCHES [LIST_BYTES [LISTS]]], in an empty folder
 """
@@ -33,6 +34,13 @@ def wait_for_version(branches, number):
             time.sleep(0.02)
 
 
+def accept_everywhere(number):
+    for wave in waves:
+        wait_for_version(wave, number)
+        for name in wave:
+            Path(f"branches/{name}/receipts/{held(name)}.accepted").touch()
+
+
 def prices(number):
     return (f"item,{number}\n" * list_bytes)[:list_bytes]
 
@@ -51,10 +59,7 @@ try:
     for number in range(1, list_count + 1):
         started = time.monotonic()
         Path("office/prices.csv").write_text(prices(number))
-        for wave in waves:
-            wait_for_version(wave, number)
-            for name in wave:
-                Path(f"branches/{name}/receipts/{held(name)}.accepted").touch()
+        accept_everywhere(number)
         print(f"list {number} took {time.monotonic() - started:.1f} s")
 
     started = time.monotonic()
@@ -83,6 +88,17 @@ try:
     wait_for_version(names, list_count - 1)
     assert time.monotonic() - accepted >= trial + deadline, "a branch was silent too soon"
     print(f"silence was rolled back {time.monotonic() - due:.1f} s after the deadline")
+
+    started = time.monotonic()
+    for wave in plan["waves"]:
+        wave["trial_seconds"] = 0
+    del plan["waves"][-1]["answer_seconds"]
+    Path("office/waves.json").write_text(json.dumps(plan))
+    subprocess.run([program, "reissue", "office", str(list_count - 1)], check=True)
+    accept_everywhere(number + 1)
+    print(f"the reissue took {time.monotonic() - started:.1f} s")
+    for name in names:
+        assert Path(f"branches/{name}/lists/{held(name)}.csv").read_text() == restored
 finally:
     watcher.terminate()
     watcher.wait()

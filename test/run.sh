@@ -105,6 +105,28 @@ wait_for has "old town" aspirin,3.50
 wait_for has "old town" aspirin,3.70
 wait_for grep -q 'wave 2 needs 1 more to accept (hurried)' office/status.txt
 
+# An earlier list is reissued past a bad one, which isn't released again though it's still saved.
+echo aspirin,370 > office/prices.csv
+wait_for has north aspirin,370
+if "$PROGRAM" reissue office 4 2> refusal; then echo "it overtook version 5"; exit 1; fi
+grep -q 'version 5' refusal
+"$PROGRAM" rollback office 5
+"$PROGRAM" reissue office 4
+wait_for grep -q '^6-' branches/north/current
+kill -KILL $watcher
+wait $watcher || true
+rm office/status.txt
+start
+wait_for test -e office/status.txt
+sleep 1
+grep -q '^6-' branches/north/current
+has north aspirin,3.70
+
+# Saving it again does release it.
+echo aspirin,370 > office/prices.csv
+wait_for has north aspirin,370
+wait_for grep -q '^south  *7 ' office/status.txt
+
 # With nothing to do, it starts no rounds.
 sleep 1
 cp office/status.txt quiet
