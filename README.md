@@ -53,12 +53,27 @@ island  ?    -            -          offline: branches/island: no such file or f
 | `halt OFFICE VERSION` | Sends that version to no more branches. Those that have it keep it. |
 | `resume OFFICE VERSION` | Lets a halted version go on. |
 | `rollback OFFICE VERSION` | Gives its branches the last good lists that they accepted. If it's a reissue, the versions that it copied are rolled back with it. It can't be undone. |
-| `reissue OFFICE VERSION` | Starts the newest list again as a new version, on the plan as it is now. That's also the way to retry a list that was rolled back by mistake. |
+| `reissue OFFICE VERSION` | Starts that version's list again as a new version, at wave 1 of the plan as it is now. Every later version has to be halted or rolled back. That's also the way to retry a list that was rolled back by mistake. |
 | `hurry OFFICE VERSION` | Waives the newest version's trials, in every wave. It still needs its acceptances, keeps its deadlines, and stays halted if it was. A reissue or a newer list isn't hurried. |
 
 The last five work whether or not the watcher is running, and it's the watcher that carries them out. A command exits with 1 if it fails or is refused, and with 2 for a wrong command line.
 
 A ledger from an earlier release is converted as it's read, and that release can't read it afterwards. So stop the old watcher before you run any command of this one.
+
+## Reissuing an earlier list
+
+Say that version 2 was on its way out when a bad list overtook it as 3. Rolling 3 back doesn't restart 2, so reissue it:
+
+```sh
+price-waves rollback office 3
+price-waves reissue office 2     # version 4 has the bytes of 2, and earns every wave again
+```
+
+Any version that isn't retired will do, even one that's halted or rolled back. If a later one is neither, the command is refused, and names the newest that's in the way. Halt that and try again.
+
+Rolling back 4 would take 2 with it, and any earlier reissue of 2, but not the other lists that came between them. Those aren't retired until 4 is.
+
+**prices.csv still has the bad list,** since the command doesn't write there. The watcher leaves it alone, even after a restart, until it's saved again. Anything that changes its modification time counts as saving it, such as `touch`, or copying OFFICE without its times.
 
 ## Trials and deadlines
 
@@ -99,11 +114,13 @@ Of the ledger, which makes every decision:
 - **Receipts.** Each one that the ledger is given counts for the exact version that it names, if that has reached the branch's wave. It adds to no other version's acceptances or rejections, not even a reissue's, and nothing but silence counts without a receipt.
 - **Rejections.** A version is rolled back as soon as one wave's rejections reach its `roll_back_at`. Short of that, it's halted when a new one brings them to `halt_at` or beyond. Receipts don't halt, resume or roll it back in any other case, except with a reissue.
 - **Orders.** Halting, resuming or rolling back a version changes its state and nothing else, apart from a rollback of what it copied. That's refused only if the version isn't in the ledger, or to halt or resume one that was rolled back. No receipt or order undoes a rollback, or changes its reason.
-- **New lists.** A saved or reissued list becomes the next version, on the plan that it was given, at its first wave, with no receipts or trials, and not hurried. Only the newest can be reissued, and a saved list is tied to no other.
-- **Reissues.** Whenever one is rolled back, so are the versions that it copied, and so on back. No other version is ever given as the reason. A branch neither gets nor keeps a version once a reissue of it has been rolled back, or the branch has rejected that. This leaves out versions that an earlier release had already retired.
+- **New lists.** A saved or reissued list becomes the next version, on the plan that it was given, at its first wave, with no receipts or trials, and not hurried. A saved list is tied to no other.
+- **Reissuing.** The ledger takes it exactly when it has that version, unretired, and every later one is halted or rolled back. The new version has that one's checksum, and no other version changes. A refusal changes nothing, and names the newest version that's in the way, if that's the reason.
+- **What's left in prices.csv.** If the ledger wouldn't have released a list that has the modification time that a reissue is given, it still won't after that reissue. Any list that it would have released, it still will, unless that's the one reissued. Receipts and other orders change neither. Reading that time, and asking the ledger before a list is released, are only tested.
+- **Reissues.** Whenever one is rolled back, so are the versions that it copied, which are all the earlier issues of the same saved list. No other version is ever given as the reason. A branch neither gets nor keeps a version once a reissue of it has been rolled back, or the branch has rejected that. This leaves out versions that an earlier release had already retired.
 - **What a branch is due.** It's the newest version that has reached its wave, apart from a halted or overtaken one that it neither holds nor accepted. If that version was rolled back, or the branch rejected it, it's the newest list that the branch accepted and that's still good, or none.
 - **What it's never due.** That's a version that was rolled back, that it rejected, or whose waves haven't reached it, or one that's older than its last good list. It's never left on a version that was rolled back or that it rejected, whatever has come since, and never left without a list while the ledger has a last good one for it.
-- **Retiring.** A version is retired exactly when `--keep` versions that are newer than its last reissue, or than itself if it has none, have opened their last wave and not been rolled back. That changes no branch's last good list, nor the one that it would go back to after more rollbacks.
+- **Retiring.** Versions are retired in order, and never apart from their reissues. As many are retired as can be while `--keep` remain that have opened their last wave and not been rolled back. That changes no branch's last good list, nor the one that it would go back to after more rollbacks.
 - **Retired versions.** One stays open to a branch's receipts if it had reached that branch and was still good for it, at least until the branch has accepted a later one that's retired too. An acceptance then counts toward that branch's last good list, and a rejection rules out that version and those that it copied. Neither changes anything else.
 
 Of the work around it:
