@@ -105,29 +105,33 @@ inotify reports local changes at once. A branch that's a mount of its own is onl
 
 ## What's proved
 
+The watcher works in rounds. Each looks at the folders, records what it finds in the ledger, and then delivers the list that the ledger says each branch is *due*.
+
+**What's proved is which list a branch is due, and not that it gets it.** Until a delivery succeeds, the branch keeps what it has, even a list that was rolled back or that it rejected. So if a newer list is due and can't be copied there, it stays on the bad one. The status file then says `can't be updated`.
+
 Of the ledger, which makes every decision:
 
-- **Waves.** A round opens a wave exactly when the required number of branches in the wave before it have accepted that version, not rejected it and passed any trial that wasn't waived, and the version is the newest and isn't halted or rolled back. No branch is in two of a version's waves.
+- **Waves.** A round opens a wave exactly when enough branches in the wave before it have accepted that version, not rejected it, and passed any trial that wasn't waived. The version also has to be the newest, and not halted or rolled back. No branch is in two of a version's waves.
 - **Trials.** In a wave that has them, one starts in the round that first records the branch's acceptance, unless it has rejected the version too. It passes exactly when a round that began at least `trial_seconds` later, by the machine's clock, finds the branch on that exact version with no rejection. Nothing moves its start, or takes back a pass.
-- **Silence.** A round takes a branch for silent exactly when it finds it on a version that isn't retired and has reached its wave, with no receipt for that, and a wait at least as long as the wave's deadline. That's counted as any other rejection is. Measuring the wait is only tested.
+- **Silence.** A branch is taken for silent exactly when it has been on a version for its wave's whole deadline, with no receipt for it. The version has to have reached that wave, and not be retired. Silence is counted as any other rejection is. Measuring the wait is only tested.
 - **Hurrying.** It marks that version and changes nothing else. It's refused exactly when the version isn't the newest, or was rolled back. It never opens a wave without the required acceptances.
 - **Receipts.** Each one that the ledger is given counts for the exact version that it names, if that has reached the branch's wave. It adds to no other version's acceptances or rejections, not even a reissue's, and nothing but silence counts without a receipt.
 - **Rejections.** A version is rolled back as soon as one wave's rejections reach its `roll_back_at`. Short of that, it's halted when a new one brings them to `halt_at` or beyond. Receipts don't halt, resume or roll it back in any other case, except with a reissue.
-- **Orders.** Halting, resuming or rolling back a version changes its state and nothing else, apart from a rollback of what it copied. That's refused only if the version isn't in the ledger, or to halt or resume one that was rolled back. No receipt or order undoes a rollback, or changes its reason.
+- **Orders.** Halting, resuming or rolling back a version changes its state and nothing else, except that a rollback also takes the versions that it copied. An order is refused only if the version is unknown or retired, or to halt or resume one that was rolled back. No receipt or order undoes a rollback, or changes its reason.
 - **New lists.** A saved or reissued list becomes the next version, on the plan that it was given, at its first wave, with no receipts or trials, and not hurried. A saved list is tied to no other.
 - **Reissuing.** The ledger takes it exactly when it has that version, unretired, and every later one is halted or rolled back. The new version has that one's checksum, and no other version changes. A refusal changes nothing, and names the newest version that's in the way, if that's the reason.
-- **What's left in prices.csv.** If the ledger wouldn't have released a list that has the modification time that a reissue is given, it still won't after that reissue. Any list that it would have released, it still will, unless that's the one reissued. Receipts and other orders change neither. Reading that time, and asking the ledger before a list is released, are only tested.
-- **Reissues.** Whenever one is rolled back, so are the versions that it copied, which are all the earlier issues of the same saved list. No other version is ever given as the reason. A branch neither gets nor keeps a version once a reissue of it has been rolled back, or the branch has rejected that. This leaves out versions that an earlier release had already retired.
-- **What a branch is due.** It's the newest version that has reached its wave, apart from a halted or overtaken one that it neither holds nor accepted. If that version was rolled back, or the branch rejected it, it's the newest list that the branch accepted and that's still good, or none.
-- **What it's never due.** That's a version that was rolled back, that it rejected, or whose waves haven't reached it, or one that's older than its last good list. It's never left on a version that was rolled back or that it rejected, whatever has come since, and never left without a list while the ledger has a last good one for it.
-- **Retiring.** Versions are retired in order, and never apart from their reissues. As many are retired as can be while `--keep` remain that have opened their last wave and not been rolled back. That changes no branch's last good list, nor the one that it would go back to after more rollbacks.
-- **Retired versions.** One stays open to a branch's receipts if it had reached that branch and was still good for it, at least until the branch has accepted a later one that's retired too. An acceptance then counts toward that branch's last good list, and a rejection rules out that version and those that it copied. Neither changes anything else.
+- **What's left in prices.csv.** Reissuing an earlier version doesn't make the list that's left there count as new, while the file keeps its modification time. A list that was waiting to be released still counts as new, unless it's the one reissued. Receipts and other orders change neither. It's only tested that the leftover list stays held back if you then reissue the newest version, that the file's time is read, and that the watcher asks the ledger before it releases a list.
+- **Rolling back a reissue.** The versions that it copied, which are all the earlier issues of the same saved list, are rolled back with it. No other version is. If a branch rejects a reissue, it's due none of them either. This leaves out versions that an earlier release of this program had already retired.
+- **What a branch is due.** It's the newest version that has reached its wave. It skips one that was halted, or overtaken before its last wave opened, unless it holds that or has accepted it. If the version was rolled back, or the branch rejected it, it's due its last good list instead, or none if it has none. That's the newest that it accepted and that's still good for it, of those that the ledger remembers.
+- **What it's never due.** That's a version that was rolled back, that it rejected, that hasn't reached its wave, or that's older than its last good list. If it holds one that was rolled back or that it rejected, it's always due another list, or due to have that one taken away. It's always due a list while it has a last good one.
+- **Retiring.** Old versions are retired in order, and never apart from their reissues. As many go as can, while leaving `--keep` versions that have opened their last wave and not been rolled back. That changes no branch's last good list, nor the one that it would go back to after more rollbacks. But older retired lists are forgotten, so a branch that goes on to reject retired ones can run out.
+- **Retired versions.** A branch can still accept or reject one that had reached it and was good for it, at least until it has accepted a later one that's retired too. An acceptance counts toward its last good list, though the watcher passes it to the ledger only if a whole copy of that list can still be found. A rejection rules out that version for the branch, and those that it copied. Neither changes anything else.
 
 Of the work around it:
 
-- Branches are served, and archived lists removed, only by a ledger that has been saved. The lists that it names to keep include every one that could be due.
-- In serving, a branch is sent a list, or has one taken away, only if that ledger says so. The bytes are checked against the version's checksum each time that they're read from the archive.
-- A delivery writes `current` only after it has saved those bytes under that version's name, or the comparison with the copy that's there has passed. If the archive has lost the list, that copy is compared with the checksum.
+- The ledger is saved before any list is delivered, or removed from the archive in state/lists. The lists that it names to keep include every one that could be due.
+- A branch is sent a list, or has one taken away, only if that saved ledger says so. The bytes are checked against the version's checksum each time that they're read from the archive.
+- A delivery writes `current` only after it has saved the list in the branch's folder, or checked the copy that's already there. That check is only tested.
 - A list that's read back from a branch's folder has its version's checksum.
 - No two branches that are heard in a round were seen with the same receipts folder, as told by its device and inode.
 
@@ -139,7 +143,7 @@ The proofs start from what a round saw in the folders, and end at the calls that
 - That a round reads the clocks before it looks at the branches, and that each branch's wait starts at its delivery and again after any break.
 - That each round passes all of this to the ledger, and each command gives the order that it's named for.
 - That a retired list is back in the archive before its acceptance is heard, and that a branch keeps a spare list behind its last good one.
-- That every branch does get what it's due, in batches and in spite of hung mounts.
+- That every branch that can be written to does get what it's due, in batches and in spite of hung mounts.
 - Writing the ledger and reading it back, and noticing that it's been lost. Each time that it's read, it's checked against the rules on waves and their trials, on `roll_back_at` and on reissues. Finding the reissues in an earlier release's ledger is only tested too.
 - That it reads and writes nothing outside OFFICE and BRANCHES. The limits in package.stet don't enforce that, for a reason that's given there.
 - Removing old files, the status file, the wording of a silent branch's reason, and surviving crashes, power cuts and full disks.
