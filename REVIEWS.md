@@ -53,3 +53,41 @@ These follow the rules as they're written, but each was seen and could hurt.
 - **`reissue` exits with 0 for a list that's gone from state/lists.** With the watcher down, 3 was rolled back and 2 was reissued, and the archive's copy of 2 was removed. Branches a and b then stayed on 3, though each had those bytes whole as version 2. The status file says that they can't be updated.
 - **A list that's cut short in a branch's folder after its delivery isn't noticed.** The branch stays pointed at it, with no note. Only a missing list is sent again.
 - **A wide wave's time grows with the square of its size.** It took 4 s for 1,000 branches, 24 s for 3,000 and 186 s for 9,000, on a local disk. The branches are all looked at between batches of 64.
+
+## 2027-01-08, a second review, of 9295a39
+The code is the same as in the review above, whose findings aren't repeated.
+
+### What was tried
+All of it was with the built program and real folders.
+
+- 120 random histories of 70 steps, with offline branches, late receipts for retired lists, changed plans, orders, reissues and kills, and `--keep` of 1 to 3. No online branch was left on a bad list, or on wrong bytes. One fell behind its last good list, after rejecting three retired ones, which NOTES.md allows. They had no trials or deadlines.
+- By hand: a branch that's offline across a trial or a deadline, SIGTERM in the middle of a look, 150 branches that hang together, absolute links, a folder in state/lists, and extreme numbers on the command line.
+- Ledgers that were written by builds of 81425c5 and 407ee36. They lost nothing.
+- 1,000 branches with 500 overtaken versions, and with 800 of them silent for 1,800 versions. Those ledgers were made by editing a real one. A rollout took at most 12 s, and a rollback under 3.
+
+No real network mount was tried, nor a change of the clock or of user.
+
+### Bugs, worst first
+In both, there's one wave of 500 branches, s0 to s499, with 400 required and the default limits. All have accepted versions 1 and 2. Then `bad` is saved, and s0 rejects it as soon as its `current` names that.
+
+The right answer is the same for both. NOTES.md says "A wave gets its list 64 branches at a time, and receipts and orders are read between batches", with no exception. So the rejection should halt the list after the first batch. In an ordinary rollout it does, and 63 branches are left on `bad`.
+
+**1. After a passing failure to copy, a new list goes to the whole wave at once, and a rejection can't stop it.**
+
+- Input: the disk that holds BRANCHES is full when `bad` is saved, and gets room once every branch shows `can't be updated`. The full disk was made with `strace -f -e 'inject=/^rename:error=ENOSPC'` and a `-P` for each branch's lists/, and ended by killing strace. It does as well to make a folder named lists/3-2f05d4b689d270ca.csv in each branch, and then remove them all between two polls.
+- Seen, in three runs of three: version 3 is `halted by rejections`, but 499 branches are on it, and stay there. None of them had it before the disk had room.
+
+**2. After starting afresh, the first list goes to the whole wave at once too.**
+
+- Input: stop the watcher, remove state/ as NOTES.md says, save `bad`, and start the watcher.
+- Seen, in three runs of three: version 1 is `halted by rejections`, but 499 branches are on it. The new ledger has no last good list to give them.
+
+### For the owner to decide
+These follow the rules as they're written, but each was seen and could hurt. The plan is the five branches of the review above.
+
+- **A rollback takes a good list from a branch that never had the bad one.** Branch d held version 1, which was complete, but hadn't answered it. While d was offline, 2 reached its wave and was rolled back. On its return, d's `current` was removed, which tells its registers to stop using their list. The settled question in NOTES.md speaks only of taking the bad list away.
+- **Renaming a branch loses its last good list.** Branch c had accepted 1 and 2. Its folder and its name in the plan were changed to c2, and then 3 reached it and was rolled back. It was left with no `current`, though list 2 and its acceptance were both in its folder. README.md doesn't say how to rename a branch.
+- **A branch that's dropped from the plan while offline can stay on a rolled-back list, unreported.** With `--keep 1`, d went offline on 2, which was rolled back. It was dropped from the plan, and 3 reached every wave. On its return it kept 2, and the status file had no row for it. Rule 3 in NOTES.md says "however long it was away", but a later line ends its service when 2 is retired.
+- **One branch that hangs in a copy holds up everyone's rollback for two minutes.** With the default timeouts, d's copy of 2 hung, and `rollback office 2` took 119 s to reach a, which was healthy. The status file's time didn't move during the minute that it was watched, which README.md says means that the watcher isn't running.
+- **Going back to a backup of state/ puts the later waves back on the backup's prices.** The backup had version 1, and all five had since accepted 2 and 3. On the restart, c, d and e went from 3 to 1, and the prices of 3 began again at wave 1. README.md's advice on backups doesn't warn of it.
+- **Removing state/watcher.lock lets a second watcher run, and each save then becomes two versions.** Five saves made ten, in pairs with the same bytes. Someone could take that file for a stale lock.
