@@ -6,62 +6,12 @@ import server/scenarios {
   write_file,
 }
 import ./chain { accept, held_label, label, picture, reject, save_list, start_watcher, with_chain }
-import ./timed { held, order, row, state }
+import ./five {
+  expect_held, overtake, quickly, restart, save_plan, with_overtaken_list, with_second_list,
+}
+import ./timed { order, row, state }
 
 with scenarios
-
-const five_branches = `
-  {"waves": [
-    {"branches": ["a", "b"], "required": 2 FIRST},
-    {"branches": ["c", "d"], "required": 1},
-    {"branches": ["e"], "required": 1}
-  ]}
-  `
-
-const quickly = "--poll 100ms --settle 100ms"
-
-// The argument is more fields for the first wave.
-fn save_plan(first: Str = "") {
-  write_file("office/waves.json", five_branches.replace("FIRST", first))
-}
-
-// Checks the versions that the branches a to e settle on.
-fn expect_held(expected: Str) {
-  wait(1s)
-  expect held() == "{expected} none"
-}
-
-// All five have accepted version 1, which is A. Version 2 is B, which a and b have accepted, and c
-// and d hold.
-fn with_second_list(options: Str = "", scene: fn(HostProcess)) {
-  with_chain(() => {
-    save_plan()
-    process = start_watcher("{quickly} {options}")
-    save_list("A")
-    for wave in ["a b", "c d", "e"] {
-      wait(1s)
-      accept(wave)
-    }
-
-    save_list("B")
-    expect_held("2 2 1 1 1")
-    accept("a b")
-    expect_held("2 2 2 2 1")
-    scene(process)
-  })
-}
-
-fn overtake() {
-  save_list("C")
-  expect_held("3 3 2 2 1")
-}
-
-fn with_overtaken_list(scene: fn(HostProcess)) {
-  with_second_list(process => {
-    overtake()
-    scene(process)
-  })
-}
 
 // Version 3 has been stopped by this command, and 2 reissued as 4.
 fn with_reissue(stop: Str = "rollback", scene: fn(HostProcess)) {
@@ -221,11 +171,6 @@ test "a version isn't retired before its reissue, though another list is between
     order("rollback", 4)
     expect_held("1 1 1 1 1")
   })
-}
-
-fn restart(process: HostProcess) {
-  process.signal(:kill)
-  _ = start_watcher(quickly)
 }
 
 test "the list that's left in prices.csv isn't released over a reissue" {
