@@ -5,6 +5,7 @@ import server/scenarios {
   CommandResult, HostProcess, check_all_or_nothing, check_concurrent, read_file, run_command, wait,
   write_file,
 }
+import system { FileTime }
 import ./chain { accept, held_label, label, picture, reject, save_list, start_watcher, with_chain }
 import ./five {
   expect_held, overtake, quickly, restart, save_plan, with_overtaken_list, with_second_list,
@@ -185,6 +186,31 @@ test "the list that's left in prices.csv isn't released over a reissue" {
   })
 }
 
+// Packing and unpacking OFFICE with tar keeps only the whole seconds of a file's time.
+fn set_prices_time(seconds: Int) {
+  time = FileTime.of(Moment.from_seconds(seconds))
+  file_details.set_times("office/prices.csv", time, time)
+}
+
+test "nor is it if it's touched or saved again, so only a reissue sends it" {
+  with_reissue(process => {
+    set_prices_time(2_000_000_000)
+    expect_held("4 4 2 2 1")
+    save_list("C")
+    expect_held("4 4 2 2 1")
+    process.signal(:kill)
+    set_prices_time(1_000_000_000)
+    _ = start_watcher(quickly)
+    expect_held("4 4 2 2 1")
+    expect state(5) == ""
+
+    order("halt", 4)
+    order("reissue", 3)
+    expect_held("5 5 2 2 1")
+    expect picture() == "C C B B A -"
+  })
+}
+
 test "nor is it after more reissues, even if the reissued list was saved there meanwhile" {
   with_reissue(process => {
     if each(true, false) { save_list("B") }
@@ -193,6 +219,16 @@ test "nor is it after more reissues, even if the reissued list was saved there m
     order("reissue", each(1, 2, 3, 4))
     restart(process)
     expect_held("5 5 2 2 1")
+  })
+}
+
+test "it can be saved again once a different list has been released" {
+  with_reissue(_ => {
+    save_list("D")
+    expect_held("5 5 2 2 1")
+    save_list("C")
+    expect_held("6 6 2 2 1")
+    expect picture() == "C C B B A -"
   })
 }
 
@@ -235,11 +271,13 @@ test "of the lists saved before a reissue with the watcher down, only a new one 
   })
 }
 
-test "a reissue needs no prices.csv" {
+test "a reissue needs no prices.csv, and holds back the list that it replaced all the same" {
   with_halted_list(() => {
     io.remove("office/prices.csv")
     order("reissue", 2)
     _ = start_watcher(quickly)
+    expect_held("4 4 2 2 1")
+    save_list("C")
     expect_held("4 4 2 2 1")
   })
 }
