@@ -266,11 +266,10 @@ pub fn Ledger.reissue(
     if newest.version.number > number { fails Refusal.in_the_way(newest.version.number) }
   }
 
-  // If prices.csv wasn't going to be released, it still isn't. If it was, it still is, unless it
-  // has the list that was reissued.
+  // If a list wasn't going to be released, it still isn't. If it was, it still is, unless it's the
+  // one that was reissued.
   claim every checksum: Checksum, modified: FileTime {
-    was_new = (old self).is_new(checksum, modified)
-    if prices_modified == modified and not was_new { not @is_new(checksum, modified) }
+    if not (old self).is_new(checksum, modified) { not @is_new(checksum, modified) }
   }
 
   claim every checksum: Checksum, modified: FileTime {

@@ -2,8 +2,8 @@
 import file_details
 import io
 import server/scenarios {
-  CommandResult, HostProcess, check_all_or_nothing, check_concurrent, read_file, run_command, wait,
-  write_file,
+  CommandResult, HostProcess, check_all_or_nothing, check_concurrent, read_file, run_command,
+  set_disk_fault, wait, write_file,
 }
 import system { FileTime }
 import ./chain { accept, held_label, label, picture, reject, save_list, start_watcher, with_chain }
@@ -268,6 +268,25 @@ test "of the lists saved before a reissue with the watcher down, only a new one 
     order("reissue", 2)
     _ = start_watcher(quickly)
     expect_held(if prices == "D" { "5 5 2 2 1" } else { "4 4 2 2 1" })
+  })
+}
+
+test "a save isn't released if a reissue comes to hold it back while the branches are looked at" {
+  with_halted_list(() => {
+    save_list("B")
+    _ = start_watcher("--poll 1h --settle 2s")
+    wait(1s)
+    set_disk_fault(:stalled("branches/e"))
+    wait(2s)
+    order("reissue", 2)
+    is_replaced = each(false, true)
+    if is_replaced {
+      for number in [2, 4] { order("halt", number) }
+      order("reissue", 1)
+    }
+
+    set_disk_fault(:ok)
+    expect_held(if is_replaced { "5 5 2 2 1" } else { "4 4 2 2 1" })
   })
 }
 

@@ -259,6 +259,13 @@ fn decide(
       })
   }
 
+  // Whatever was ordered since prices.csv was read, no version is made of a list that's held back.
+  claim every modified: system.FileTime {
+    if saved.rollouts.size > (old saved).rollouts.size {
+      new_list is some(list) and (old saved).is_new(list.checksum, modified)
+    }
+  }
+
   // A new list starts at its first wave, with no receipts, and is tied to no other.
   claim if new_list is some(list) {
     saved.rollouts.last() is some(added)
