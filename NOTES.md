@@ -1,10 +1,7 @@
 # Notes
 
 ## Open questions
-The brief and the tickets leave these open. Each line gives the answer that the program uses.
-
-- **If one version is reissued twice, does the second reissue count as copying the first?** It does. Say that 2 is reissued as 4, which is halted, and then again as 5. Rolling back 5 takes both 2 and 4 with it, and a branch that rejects 5 gets neither. Otherwise a branch that had accepted 4 would go back to the very same prices.
-- **After an earlier version is reissued, should saving the list that it replaced release that again?** It does, even if that list was rolled back, as any save does that differs from the newest version. Only the file's modification time tells such a save from the file that was left there. So `touch` counts as one, and so does copying OFFICE without its times. The alternative is to ignore those bytes until a different list has been saved.
+There are none.
 
 ## Settled questions
 The owner has confirmed these answers.
@@ -27,6 +24,8 @@ The owner has confirmed these answers.
 - **How far back can a branch go by rejecting retired lists?** One list further than its last good one. Older ones are forgotten, so a branch that loses both has no list. Going further would keep more lists in the archive.
 - **Do the rules on reissues apply to a ledger that an earlier release wrote?** Yes, as soon as it's read. So a version whose reissue had been rolled back is rolled back then, and its branches are restored. But a version that had already been retired is tied to no reissue, and is still restored after that's rolled back, since the ledger has nothing older to give. It takes no acceptances either.
 - **Should setting the clock forward shorten a trial?** It does. A trial has to run on while the watcher is down, so it goes by the machine's clock, and the watcher can't tell a clock that jumped from time that passed. A running watcher could also time the trials that it started itself, but a restart would lose that.
+- **If one version is reissued twice, does the second reissue count as copying the first?** It does. Say that 2 is reissued as 4, which is halted, and then again as 5. Rolling back 5 takes both 2 and 4 with it, and a branch that rejects 5 gets neither. Otherwise a branch that had accepted 4 would go back to the very same prices.
+- **After an earlier version is reissued, should saving the list that it replaced release that again?** No. Those bytes are ignored until a different list has been released from prices.csv, whatever the file's time. To send them on purpose, use `reissue`.
 
 ## Rules that must always hold
 1. A wave opens only after the required number of branches in the wave before it have accepted that exact version, and no branch gets a list before its wave opens.
@@ -46,12 +45,13 @@ The owner has confirmed these answers.
 15. A reissue never overtakes a version that's newer than the one named, unless that has been halted or rolled back.
 16. A reissued list earns every wave again, with its own acceptances and trials.
 17. A refused reissue changes nothing.
-18. A list that was only left in prices.csv is never released over a reissue, even after a restart.
+18. A list that was the newest when an earlier version was reissued is never released from prices.csv until a different one has been, even after a restart.
+19. Whether a saved list counts as new never depends on its file's time.
 
 ## Other rules
 - prices.csv counts as saved once it has stayed the same for `--settle`, and nobody has it open for writing. If it stays open, the status file says so. A list that's replaced before then, or while the watcher is down, is never released.
-- An empty list isn't released, and nor is one with the same bytes as the newest version, even if that was rolled back. Nor is one that was the newest when an earlier version was reissued, while prices.csv has the modification time that it had then, and no other list has been released from there since. Any other save is a new version that needs its own receipts, and rolling it back leaves earlier versions with the same bytes alone.
-- `reissue` takes any version that isn't retired, in any state, if every version after it is halted or rolled back. Otherwise it's refused, and names the newest that isn't. It changes no other version's state, and doesn't write to prices.csv. To reissue any but the newest, it has to be able to read that file's modification time, unless the file is missing.
+- An empty list isn't released, and nor is one with the same bytes as the newest version, even if that was rolled back. Nor is one that rule 18 holds back. Any other save is a new version that needs its own receipts, and rolling it back leaves earlier versions with the same bytes alone.
+- `reissue` takes any version that isn't retired, in any state, if every version after it is halted or rolled back. Otherwise it's refused, and names the newest that isn't. It changes no other version's state, and neither reads nor writes prices.csv.
 - A reissue is the same list as the version that it copied, and so on back, and as any earlier reissue of those. All of them count as versions that it copied, but other lists that came in between don't. When it's rolled back, the status file shows those as "rolled back with version N", unless they already had a reason. A branch's rejection of it counts only toward its own limits. Nothing passes forward, and acceptances and halts pass in neither direction.
 - Each version keeps the plan that it started with, including its times. While the plan is invalid, a new list waits and earlier rollouts go on. A branch that's dropped from the plan is served until the last version that names it is retired.
 - A branch that both accepts and rejects a version has rejected it, and gets its last good list at once. Removing a receipt doesn't take it back.
@@ -67,7 +67,7 @@ The owner has confirmed these answers.
 - A wave gets its list 64 branches at a time, and receipts and orders are read between batches. A batch that has been decided on is still delivered after a halt or a rollback, and a rollback then restores it.
 - A folder that hangs delays one round by `--look-timeout` or `--copy-timeout`, for every 64 that hang together. It's then left alone until it answers, and for at least 30 seconds, which grows to 5 minutes if it keeps timing out.
 - Nothing is delivered, not even a rollback, while the ledger can't be read or saved. The watcher keeps trying.
-- The ledger is lost if it's damaged, or if it's missing while state/lists has lists. The watcher then won't start, and orders are refused. One that's running reports it, removes nothing, and writes its own copy to state/ledger.rescued.json, which is removed once a saved ledger has all that's in it. It does the same if the ledger is replaced by one that lacks a version, a receipt, a passed trial, a `hurry` or a rollback, so restart it to go back to a backup. To start afresh, stop the watcher and remove all of state/. Either way, prices.csv is then released unless it's that ledger's newest version or one of its reissues left it there, even if it had been rolled back.
+- The ledger is lost if it's damaged, or if it's missing while state/lists has lists. The watcher then won't start, and orders are refused. One that's running reports it, removes nothing, and writes its own copy to state/ledger.rescued.json, which is removed once a saved ledger has all that's in it. It does the same if the ledger is replaced by one that lacks a version, a receipt, a passed trial, a `hurry` or a rollback, so restart it to go back to a backup. To start afresh, stop the watcher and remove all of state/. Either way, prices.csv is then released unless it's that ledger's newest version or one of its reissues holds it back, even if it had been rolled back.
 - A version is retired once `--keep` newer ones have opened their last wave and not been rolled back, but only along with its last reissue. Each reissue counts as one of the newer ones. Versions are retired in order, so those between a version and its last reissue wait too, and so do their own reissues. A retired version takes no orders, but is still restored to a branch whose last good list it is. If that branch rejects it, no other branch is affected. A branch that holds a retired list which it never accepted goes back to its last good one, or to none.
 - When a branch turns out to have accepted a retired list, its own copy is taken back into state/lists, if that's needed and its checksum matches. The branch needn't still be pointed at it. Reading it may take up to `--copy-timeout`, after which the branch is treated as hung, though its other receipts count.
 - A list that's rolled back is also taken from a branch that was never sent it, such as one whose folder was copied from another's.

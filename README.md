@@ -73,7 +73,12 @@ Any version that isn't retired will do, even one that's halted or rolled back. I
 
 Rolling back 4 would take 2 with it, and any earlier reissue of 2, but not the other lists that came between them. Those aren't retired until 4 is.
 
-**prices.csv still has the bad list,** since the command doesn't write there. The watcher leaves it alone, even after a restart, until it's saved again. Anything that changes its modification time counts as saving it, such as `touch`, or copying OFFICE without its times.
+**prices.csv still has the bad list,** since the command doesn't write there. The watcher ignores a list that was the newest when an earlier version was reissued, until a different list has been released from prices.csv. The file's time makes no difference, so exporting those prices again, `touch`, a restart and copying OFFICE all leave it unsent. To send it on purpose, use `reissue`:
+
+```sh
+price-waves halt office 4
+price-waves reissue office 3     # version 5 has the bytes of 3
+```
 
 ## Trials and deadlines
 
@@ -120,7 +125,7 @@ Of the ledger, which makes every decision:
 - **Orders.** Halting, resuming or rolling back a version changes its state and nothing else, except that a rollback also takes the versions that it copied. An order is refused only if the version is unknown or retired, or to halt or resume one that was rolled back. No receipt or order undoes a rollback, or changes its reason.
 - **New lists.** A saved or reissued list becomes the next version, on the plan that it was given, at its first wave, with no receipts or trials, and not hurried. A saved list is tied to no other.
 - **Reissuing.** The ledger takes it exactly when it has that version, unretired, and every later one is halted or rolled back. The new version has that one's checksum, and no other version changes. A refusal changes nothing, and names the newest version that's in the way, if that's the reason.
-- **What's left in prices.csv.** Reissuing an earlier version doesn't make the list that's left there count as new, while the file keeps its modification time. A list that was waiting to be released still counts as new, unless it's the one reissued. Receipts and other orders change neither. It's only tested that the leftover list stays held back if you then reissue the newest version, that the file's time is read, and that the watcher asks the ledger before it releases a list.
+- **Which saved lists are new.** Once a list is released from prices.csv, it's the only one that's held back. Each reissue holds back its own list too, and frees none. Receipts, other orders and retiring change none of that, and the ledger isn't given the file's time. A round makes a version of the list that it's offered exactly when that isn't held back.
 - **Rolling back a reissue.** The versions that it copied, which are all the earlier issues of the same saved list, are rolled back with it. No other version is. If a branch rejects a reissue, it's due none of them either. This leaves out versions that an earlier release of this program had already retired.
 - **What a branch is due.** It's the newest version that has reached its wave. It skips one that was halted, or overtaken before its last wave opened, unless it holds that or has accepted it. If the version was rolled back, or the branch rejected it, it's due its last good list instead, or none if it has none. That's the newest that it accepted and that's still good for it, of those that the ledger remembers.
 - **What it's never due.** That's a version that was rolled back, that it rejected, that hasn't reached its wave, or that's older than its last good list. If it holds one that was rolled back or that it rejected, it's always due another list, or due to have that one taken away. It's always due a list while it has a last good one.

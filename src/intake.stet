@@ -1,7 +1,6 @@
 // Decides when the head office has finished saving a list.
 import error
 import io
-import system { FileTime }
 import unix { ChangeKind }
 import ./office { Office }
 
@@ -59,11 +58,6 @@ pub fn Intake.look(edit self) -> Arrival {
   }
 
   :saved(prices)
-}
-
-// The modification time of the list from the last look.
-pub fn Intake.modified(self) -> FileTime {
-  @last_seen?.stat.modified else panic("the last look found a list")
 }
 
 // Says that the list from the last look is in the ledger, so it needn't be read again.

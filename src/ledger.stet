@@ -2,7 +2,6 @@
 part ledger_v1
 
 import json { Json }
-import system { FileTime }
 import ./past { Past, Retired }
 import ./plan { Plan }
 import ./rollout { Order, Receipt, Rollout, Survey }
@@ -14,9 +13,6 @@ pub type Ledger {
   // How many earlier rollouts have been dropped, so that the ledger doesn't grow forever.
   pub readonly retired: Size,
   pub readonly past: Past,
-  // Reissuing an earlier version leaves what was the newest list in prices.csv. These are those
-  // lists, since the last one was saved, each with the modification time that the file then had.
-  leftovers: Map<Checksum, FileTime> = Map(),
 }
   claim every index, each in @rollouts { each.version.number == @retired + index + 1 }
   claim every number, _ in @past.records { number <= @retired }
@@ -41,14 +37,16 @@ pub type Ledger {
   }
   // No change forgets a version, a receipt or a rollback, except by retiring the version.
   claim every method { @remembers(old self) }
-  // Only a new version changes what was left in prices.csv.
+  // Only a new version changes which lists are held back.
   claim every method {
-    @latest() != (old self).latest() or identical(@leftovers, old @leftovers)
+    @latest() != (old self).latest()
+      or every checksum: Checksum { @is_new(checksum) == (old self).is_new(checksum) }
   }
 
 pub Ledger is Json {
   is_saved = true
   version = 2
+  removed = ["leftovers"]
   fn upgrade(take old: LedgerV1) -> Ledger { Ledger.from_v1(old) }
 }
 
@@ -74,9 +72,12 @@ pub fn Ledger.new() -> Ledger { Ledger { rollouts: [], retired: 0, past: Past.ne
 
 pub fn Ledger.latest(self) -> Version? { @rollouts.last()?.version }
 
-// Returns whether prices.csv is to be released, if it has this list and this modification time.
-pub fn Ledger.is_new(self, checksum: Checksum, modified: FileTime) -> Bool {
-  @latest()?.checksum != checksum and @leftovers.get(checksum) != modified
+// Returns whether prices.csv is to be released, if it has this list. The last list that came from
+// there is held back, and so is each that's been reissued since. None of those can be retired,
+// since the newest reissue keeps its original and all that come after that.
+pub fn Ledger.is_new(self, checksum: Checksum) -> Bool {
+  last_saved = @rollouts.find_last_where(each => each.since_original == 0) else return true
+  @rollouts[last_saved..].all(each => each.version.checksum != checksum)
 }
 
 // Every branch that's in some rollout's plan, with those of the newest first.
@@ -129,11 +130,8 @@ pub fn Ledger.remembers(self, earlier: Ledger) -> Bool {
 // Starts a list at the first wave. From now on, no earlier list widens.
 pub fn Ledger.add(edit self, checksum: Checksum, plan: Plan, now: Moment) {
   claim @has_added(old self, checksum, none, plan, now)
-  claim every other: Checksum, modified: FileTime {
-    @is_new(other, modified) == (other != checksum)
-  }
+  claim every other: Checksum { @is_new(other) == (other != checksum) }
 
-  @leftovers.clear()
   @rollouts.push(Rollout.new(@next_version(checksum), plan, now))
 }
 
@@ -237,15 +235,8 @@ pub fn Ledger.obey(edit self, order: Order, number: version.Number) {
 }
 
 // Starts a version's list again as a new version. Every later one has to have been stopped, so that
-// it can't overtake a list that was saved after the operator last looked. `prices_modified` is
-// the modification time of prices.csv, which doesn't matter if the version is the newest.
-pub fn Ledger.reissue(
-  edit self,
-  number: version.Number,
-  plan: Plan,
-  now: Moment,
-  prices_modified: FileTime?,
-) {
+// it can't overtake a list that was saved after the operator last looked.
+pub fn Ledger.reissue(edit self, number: version.Number, plan: Plan, now: Moment) {
   claim succeeds
     == ((any each in old @rollouts { each.version.number == number })
       and every each in old @rollouts {
@@ -268,14 +259,8 @@ pub fn Ledger.reissue(
 
   // If a list wasn't going to be released, it still isn't. If it was, it still is, unless it's the
   // one that was reissued.
-  claim every checksum: Checksum, modified: FileTime {
-    if not (old self).is_new(checksum, modified) { not @is_new(checksum, modified) }
-  }
-
-  claim every checksum: Checksum, modified: FileTime {
-    if (old self).is_new(checksum, modified) and @latest()?.checksum != checksum {
-      @is_new(checksum, modified)
-    }
+  claim every checksum: Checksum {
+    @is_new(checksum) == ((old self).is_new(checksum) and @latest()?.checksum != checksum)
   }
 
   index = @index_of(number) else fail Refusal.unknown_version
@@ -283,8 +268,6 @@ pub fn Ledger.reissue(
     fail Refusal.in_the_way(newer.version.number)
   }
 
-  newest = @rollouts[@rollouts.size - 1].version
-  if prices_modified is some(modified) { @leftovers[newest.checksum] = modified }
   added = @next_version(@rollouts[index].version.checksum)
   @rollouts.push(Rollout.new(added, plan, now, added.number - @rollouts[index].original()))
 }

@@ -190,7 +190,7 @@ test "the spare behind a retired reissue is the list that came between it and it
   }
 
   ledger.obey(:halt, 3)
-  ledger.reissue(2, three_waves(), Moment.epoch(), none)
+  ledger.reissue(2, three_waves(), Moment.epoch())
   ledger.hear(4, :accepted, "c")
   ledger.save_list()
   ledger.hear(5, :accepted, "a b d")
@@ -248,9 +248,21 @@ const before_trials: [u8] = embed "../test/ledger_v2.json"
 test "a ledger from before there were trials loses nothing, and gains only defaults" {
   ledger = json.decode_saved<Ledger>(before_trials)
   var written = json.encode(ledger)
-  for default in [`,"trial_seconds":0`, `,"trials":{}`, `,"is_hurried":false`, `,"leftovers":{}`] {
+  for default in [`,"trial_seconds":0`, `,"trials":{}`, `,"is_hurried":false`] {
     written = written.replace(default, "")
   }
 
   expect written.bytes == before_trials
+}
+
+// The last release that kept the time of prices.csv wrote this. Version 3, C, was rolled back, and
+// 2, B, was reissued as 4.
+const with_leftovers: [u8] = embed "../test/ledger_leftovers.json"
+
+test "a ledger that has the time of prices.csv loses only that, and holds back the same list" {
+  ledger = json.decode_saved<Ledger>(with_leftovers)
+  (rest, _) = with_leftovers.cut_bytes(`,"leftovers":`)
+  expect json.encode(ledger).bytes == concat([rest, "}"])
+  expect ["A", "B", "C"].map(prices => ledger.is_new(version.checksum_of(prices)))
+    == [true, false, false]
 }

@@ -36,11 +36,7 @@ WatchOptions is cli.Cli
 fn office_at(folder: cli.File) -> Office { Office { folder: folder.path() } }
 
 // These commands only change the ledger. The watcher does the rest, now or when it next runs.
-fn amend(
-  folder: cli.File,
-  number: Number,
-  change: fn(edit Ledger) fails ledger.Refusal | io.Error,
-) {
+fn amend(folder: cli.File, number: Number, change: fn(edit Ledger) fails ledger.Refusal) {
   _ = office_at(folder).change_ledger(change: change) catch ledger.Refusal(refusal) {
     fail error.other("version {number} {system.unquoted_line(refusal.message())}")
   }
@@ -63,11 +59,7 @@ fn run(command: Command) {
       amend(folder, number, (edit saved) => saved.obey(:roll_back, number))
     :reissue(folder, number) => {
       current_plan = office_at(folder).read_plan()
-      amend(folder, number, (edit saved) => {
-        is_newest = saved.latest()?.number == number
-        modified = if is_newest { none } else { office_at(folder).prices_modified() }
-        saved.reissue(number, current_plan, Clock.now(), modified)
-      })
+      amend(folder, number, (edit saved) => saved.reissue(number, current_plan, Clock.now()))
     }
     :hurry(folder, number) => amend(folder, number, (edit saved) => saved.hurry(number))
   }

@@ -156,7 +156,7 @@ fn Model.reissue(edit self, edit real: Ledger, number: Int) {
 
   if number <= real.retired { refusal = :unknown_version }
   before = copy real
-  real.reissue(number, three_waves(@times), Moment.epoch(), none) catch e {
+  real.reissue(number, three_waves(@times), Moment.epoch()) catch e {
     expect refusal == e and real == before
     return
   }

@@ -47,8 +47,6 @@ pub fn Office.real_prices_file(self) -> Path {
   file_details.resolve_inside(@folder, prices_name, :follow)
 }
 
-pub fn Office.prices_modified(self) -> system.FileTime? { io.stat(@prices_file())?.modified }
-
 fn Office.ledger_file(self) -> Path { "{@state_folder()}/{ledger_name}" }
 fn Office.rescued_file(self) -> Path { "{@state_folder()}/{rescued_name}" }
 fn Office.archive(self) -> Path { "{@state_folder()}/lists" }

@@ -232,11 +232,11 @@ test "it can be saved again once a different list has been released" {
   })
 }
 
-test "a list that's saved after a reissue is released, even the one that was left there" {
+test "a list that's saved after a reissue is released, if it isn't the one that was left" {
   with_reissue(process => {
     is_down = each(true, false)
     if is_down { process.signal(:kill) }
-    save_list(each("A", "C", "D"))
+    save_list(each("A", "D"))
     if is_down { _ = start_watcher(quickly) }
     expect_held("5 5 2 2 1")
   })
@@ -301,13 +301,11 @@ test "a reissue needs no prices.csv, and holds back the list that it replaced al
   })
 }
 
-test "only the newest version is reissued while prices.csv can't be looked at" {
+test "a version is reissued even while prices.csv can't be looked at" {
   with_halted_list(() => {
     io.rename("office/prices.csv", "outside")
     file_details.make_symlink("../outside", "office/prices.csv")
-    refusal = run_command("reissue office 2")
-    expect refusal.exit_code == 1 and refusal.stderr.contains("prices.csv")
-    order("reissue", 3)
+    order("reissue", each(2, 3))
   })
 }
 

@@ -117,7 +117,7 @@ fn Watcher.take_in_list(edit self) -> NewList? {
 
       // A new list is offered in every round until it's seen here, so a failed save can't lose it.
       // This asks the disk, since a save that was reported as failed may have added it anyway.
-      if not @settings.office.load_ledger(@ledger).is_new(checksum, @intake.modified()) {
+      if not @settings.office.load_ledger(@ledger).is_new(checksum) {
         @settings.office.mend_list(checksum, prices)
         @intake.mark_handled()
         return none
@@ -220,7 +220,6 @@ fn decide(
   // its plan's limits.
   spec heard = receipts + silence.rejections((old saved).rollouts, survey, receipts)
   claim saved.has_heard_about_past(old saved, heard)
-  claim saved.rollouts.size == (old saved).rollouts.size + if new_list is none { 0 } else { 1 }
   claim every index, before in (old saved).rollouts {
     saved.rollouts[index].has_counted(before, heard)
   }
@@ -259,15 +258,11 @@ fn decide(
       })
   }
 
-  // Whatever was ordered since prices.csv was read, no version is made of a list that's held back.
-  claim every modified: system.FileTime {
-    if saved.rollouts.size > (old saved).rollouts.size {
-      new_list is some(list) and (old saved).is_new(list.checksum, modified)
-    }
-  }
-
-  // A new list starts at its first wave, with no receipts, and is tied to no other.
-  claim if new_list is some(list) {
+  // A list that's held back makes no version, even if that's only since prices.csv was read. A new
+  // one starts at its first wave, with no receipts, and is tied to no other.
+  spec is_released = new_list is some(list) and (old saved).is_new(list.checksum)
+  claim saved.rollouts.size == (old saved).rollouts.size + if is_released { 1 } else { 0 }
+  claim if is_released and new_list is some(list) {
     saved.rollouts.last() is some(added)
       and added.version.checksum == list.checksum
       and added.since_original == 0
@@ -276,7 +271,10 @@ fn decide(
 
   saved.record_all(receipts + silence.rejections(saved.rollouts, survey, receipts))
   saved.run_trials(survey, now)
-  if new_list is some(list) { saved.add(list.checksum, list.plan, now) }
+  if new_list is some(list) and saved.is_new(list.checksum) {
+    saved.add(list.checksum, list.plan, now)
+  }
+
   saved.widen()
 }
 

@@ -122,8 +122,25 @@ sleep 1
 grep -q '^6-' branches/north/current
 has north aspirin,3.70
 
-# Saving it again does release it.
+# Nor is it released if it's touched, saved again, or packed and unpacked with the rest of OFFICE.
+touch office/prices.csv
+sleep 1
 echo aspirin,370 > office/prices.csv
+sleep 1
+kill -KILL $watcher
+wait $watcher || true
+rm office/status.txt
+tar cf office.tar office
+rm -r office
+tar xf office.tar
+start
+wait_for test -e office/status.txt
+sleep 1
+grep -q '^6-' branches/north/current
+
+# Only a reissue sends it.
+"$PROGRAM" halt office 6
+"$PROGRAM" reissue office 5
 wait_for has north aspirin,370
 wait_for grep -q '^south  *7 ' office/status.txt
 
