@@ -1,3 +1,4 @@
+import file_details
 import system { FakeDisk }
 import tasks
 
@@ -29,6 +30,20 @@ test "a list is read again after a change that keeps its size and time" {
   expect intake.look_after_settling() is :nothing
   intake.notice(:closed_after_write)
   expect intake.look_after_settling() is :saved(_)
+}
+
+// inotify reports nothing that's written through a link, or from another machine.
+test "a list that's written over the last one is found by polling, whatever time it's given" {
+  io.save("prices.csv", "A")
+  var intake = Intake(Office { folder: "." }, 2s)
+  expect intake.look_after_settling() is :saved(_)
+  intake.mark_handled()
+  before = io.stat("prices.csv")?.modified else panic("the file was just saved")
+  time = each(before, system.FileTime.of(Moment.from_seconds(each(0, 4_000_000_000))))
+  Fs.time += 1_000_000_000
+  io.open_to_write("prices.csv").write_at(0, "B")
+  file_details.set_times("prices.csv", time, time)
+  expect intake.look_after_settling() == :saved(copy "B".bytes)
 }
 
 test "a save that begins just as the last one is being read isn't taken half written" {
