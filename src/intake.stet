@@ -1,6 +1,8 @@
 // Decides when the head office has finished saving a list.
 import error
+import file_details
 import io
+import system { FileTime }
 import unix { ChangeKind }
 import ./office { Office }
 
@@ -13,7 +15,10 @@ pub type Intake {
   is_mid_write: Bool = false,
 }
 
-data Seen { stat: io.Stat, since: MonotonicTime, is_handled: Bool = false }
+// A writer can put the modification time back, but not the time of the file's last change.
+data Stamp { stat: io.Stat, changed: FileTime? }
+
+data Seen { stamp: Stamp, since: MonotonicTime, is_handled: Bool = false }
 
 pub type Arrival =
   | nothing
@@ -25,7 +30,7 @@ pub fn Intake.new(source: Office, settle: Duration) -> Intake { Intake { source,
 
 // Takes in what inotify reported about the file.
 pub fn Intake.notice(edit self, change: ChangeKind) {
-  // A copy that keeps the old size and time changes nothing in the file's Stat.
+  // A write within one tick of the disk's clock may change nothing in the file's Stamp.
   @last_seen = none
   if change is not :metadata_changed { @is_mid_write = change is :written }
 }
@@ -33,31 +38,35 @@ pub fn Intake.notice(edit self, change: ChangeKind) {
 // Keeps returning a saved list until `mark_handled` is called.
 pub fn Intake.look(edit self) -> Arrival {
   file = @source.prices_file()
-  stat = io.stat(file) else {
+  stamp = stamp_of(file) else {
     @last_seen = none
     return :nothing
   }
 
   now = Clock.monotonic()
-  seen = if @last_seen is some(same) and same.stat == stat {
+  seen = if @last_seen is some(same) and same.stamp == stamp {
     same
   } else {
-    Seen { stat, since: now }
+    Seen { stamp, since: now }
   }
 
   @last_seen = seen
   if seen.is_handled { return :nothing }
-  if stat.kind is not :file { fail io.error(file, :not_file) }
+  if stamp.stat.kind is not :file { fail io.error(file, :not_file) }
   if now < seen.since + @settle { return :unfinished(seen.since + @settle - now) }
   if @has_writer() { return :left_open }
 
   prices = io.read(file)
-  if @has_writer() or io.stat(file) != stat { return :unfinished(@settle) }
+  if @has_writer() or stamp_of(file) != stamp { return :unfinished(@settle) }
   if prices.is_empty() {
     fail error.other("the saved list is empty, so it won't be released")
   }
 
   :saved(prices)
+}
+
+fn stamp_of(file: Path) -> Stamp? {
+  Stamp { stat: try io.stat(file), changed: file_details.metadata(file, follow: true)?.changed }
 }
 
 // Says that the list from the last look is in the ledger, so it needn't be read again.
