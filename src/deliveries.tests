@@ -1,0 +1,187 @@
+// Plays random histories on a wave's folders, in which copies fail. The ledger says what each shop
+// is due, and this checks what each is left with after every round.
+import io
+import system { FakeDisk }
+import tasks
+import ./fleet { Fleet, Timeouts }
+import ./ledger { Ledger }
+import ./office { Office }
+import ./plan { Plan, Wave }
+import ./probes { ProbeList, Probes }
+import ./rollout { Receipt }
+import ./version { Version }
+
+with Fs, Disk, FileInfo, FileControl = FakeDisk.new()
+with Probes = ProbeList.new()
+
+type Shop = a | b | c | d | e
+
+// How many versions before the newest one.
+type Age = Int where 0 <= it <= 2
+
+type Step =
+  | save
+  | accept(Shop)
+  | all_accept
+  | reject(Shop)
+  | roll_back(Age)
+  | halt(Age)
+  | block_or_clear(Shop)
+  | block_all
+  | clear_all
+  | lose_from_archive(Age)
+  | restart
+
+type World {
+  keep: plan.Count,
+  fleet: Fleet,
+  ledger: Ledger = Ledger.new(),
+  saved: List<Version> = [],
+  rolled_back: Set<Version> = Set(),
+  rejections: Set<(Shop, Version)> = Set(),
+  // These shops can't take a list that isn't in their folders already.
+  blocked: Set<Shop> = Set(),
+}
+
+fn head_office() -> Office { Office { folder: "office" } }
+
+fn new_fleet() -> Fleet { Fleet("branches", Timeouts { look: 5s, copy_list: 5s }) }
+
+fn World.new(keep: plan.Count) -> World {
+  for shop in Shop.all { io.make_folders("branches/{shop.name}/receipts") }
+  io.make_folders("office/state/lists")
+  World { keep, fleet: new_fleet() }
+}
+
+fn held_by(shop: Shop) -> Version? {
+  Version.from_label(try (try Fs.files.get("branches/{shop.name}/current")).trim().utf8())
+}
+
+fn list_path(shop: Shop, list: Version) -> Path { "branches/{shop.name}/lists/{list.label()}.csv" }
+
+fn has_copy(shop: Shop, list: Version) -> Bool { io.stat(list_path(shop, list))?.kind == :file }
+
+fn World.unretired(self, age: Age) -> Version? {
+  (try @ledger.rollouts.get(@ledger.rollouts.size - 1 - age)).version
+}
+
+fn World.play(edit self, step: Step) {
+  match step {
+    :save => {
+      prices = "list {@saved.size}"
+      branches = Set.of(Shop.all.map(shop => plan.BranchName(shop.name)))
+      wave = Wave { branches, required: 1, halt_at: 9, roll_back_at: 9 }
+      head_office().store_list(version.checksum_of(prices), prices)
+      @ledger.add(version.checksum_of(prices), Plan { waves: [wave] }, Moment.epoch())
+      @saved.push(@ledger.latest() else panic("a list was just added"))
+    }
+    :accept(shop) => {
+      held = held_by(shop) else return
+      @ledger.record(Receipt { branch: shop.name, version: held, verdict: :accepted })
+    }
+    :all_accept => for shop in Shop.all { @play(:accept(shop)) }
+    :reject(shop) => {
+      held = held_by(shop) else return
+      @ledger.record(Receipt { branch: shop.name, version: held, verdict: :rejected("no") })
+      @rejections.add((shop, held))
+    }
+    :roll_back(age) => {
+      list = @unretired(age) else return
+      @ledger.obey(:roll_back, list.number)
+      @rolled_back.add(list)
+    }
+    :halt(age) => {
+      list = @unretired(age) else return
+      if not @rolled_back.has(list) { @ledger.obey(:halt, list.number) }
+    }
+    :block_or_clear(shop) => if not @blocked.add(shop) { @blocked.swap_remove(shop) }
+    :block_all => @blocked = Set.of(Shop.all)
+    :clear_all => @blocked = Set()
+    :lose_from_archive(age) => {
+      list = @unretired(age) else return
+      io.remove("office/state/lists/{list.checksum}", durable: false)
+    }
+    :restart => @fleet = new_fleet()
+  }
+}
+
+// A copy is blocked by a folder that has its name.
+fn World.arrange_blocks(self) {
+  for shop in Shop.all {
+    for list in @saved {
+      if has_copy(shop, list) { continue }
+      if @blocked.has(shop) {
+        io.make_folders(list_path(shop, list), durable: false)
+      } else {
+        io.remove(list_path(shop, list), durable: false)
+      }
+    }
+  }
+}
+
+fn World.can_get(self, shop: Shop, list: Version?) -> Bool {
+  wanted = list else return true
+  has_copy(shop, wanted)
+    or (not @blocked.has(shop) and head_office().has_whole_list(wanted.checksum))
+}
+
+fn World.is_bad(self, shop: Shop, list: Version?) -> Bool {
+  held = list else return false
+  @rolled_back.has(held) or @rejections.has((shop, held))
+}
+
+// What a shop held as a round began, and what the round should leave it with.
+data Outlook { shop: Shop, held: Version?, due: Version?, right: Version? }
+
+fn World.outlook(self, shop: Shop) -> Outlook {
+  (held, last_good) = (held_by(shop), @ledger.last_good(shop.name))
+  due: Version? = match @ledger.due(shop.name, held) {
+    :list(list) => list
+    :no_list => none
+    :as_it_is => held
+  }
+
+  right = if @can_get(shop, due) {
+    due
+  } else if @is_bad(shop, held) and @can_get(shop, last_good) {
+    last_good
+  } else {
+    held
+  }
+
+  Outlook { shop, held, due, right }
+}
+
+fn World.check_round(edit self) {
+  @ledger.retire(@keep)
+  @arrange_blocks()
+  outlooks = Shop.all.map(shop => @outlook(shop))
+  sightings = @fleet.look(@ledger.branches())
+  expect @fleet.serve(@ledger, sightings, head_office())
+  for Outlook { shop, due, right, .. } in outlooks {
+    expect held_by(shop) == right
+    expect (@fleet.contacts[shop.name].trouble is some(:not_updated(_))) == (right != due)
+  }
+
+  _ = tasks.sleep(1s)
+}
+
+// Each has the steps that come between one round and the next.
+type History = List<(Step, Step?)> where it.size <= 12
+
+type Keep = Int where 1 <= it <= 3
+
+test "whichever copies fail, each shop is left with the best list that it can get" (
+  history: History,
+  keep: Keep,
+) {
+  var world = World(keep)
+
+  // A history begins with the shops on a list that they haven't answered, and a newer one due.
+  start: List<(Step, Step?)> = [(:save, none), (:all_accept, :save), (:block_all, :save)]
+  for (first, second) in start + history {
+    world.play(first)
+    if second is some(step) { world.play(step) }
+    world.check_round()
+  }
+}
