@@ -112,7 +112,7 @@ inotify reports local changes at once. A branch that's a mount of its own is onl
 
 The watcher works in rounds. Each looks at the folders, records what it finds in the ledger, and then delivers the list that the ledger says each branch is *due*.
 
-**What's proved is which list a branch is due, and not that it gets it.** Until a delivery succeeds, the branch keeps what it has, even a list that was rolled back or that it rejected. So if a newer list is due and can't be copied there, it stays on the bad one. The status file then says `can't be updated`.
+**What's proved is which lists a branch is offered, and not that it gets one.** If the list that it's due can't be delivered, the status file says `can't be updated`, and the watcher keeps trying. Meanwhile a branch keeps a good list. One that's on a list that was rolled back, or that it rejected, gets its last good list instead, or has the bad one taken away if it has none. It stays on the bad one only while that fails too.
 
 Of the ledger, which makes every decision:
 
@@ -135,7 +135,9 @@ Of the ledger, which makes every decision:
 Of the work around it:
 
 - The ledger is saved before any list is delivered, or removed from the archive in state/lists. The lists that it names to keep include every one that could be due.
-- A branch is sent a list, or has one taken away, only if that saved ledger says so. The bytes are checked against the version's checksum each time that they're read from the archive.
+- A branch is only sent what that saved ledger says it's due, or its last good list in place of a bad one. The same goes for taking its list away. A retired list counts as bad unless the ledger remembers that it's good for that branch.
+- The lists to try at a branch that's on a bad list always include its last good one, or taking the bad one away if it has none. That they're tried in turn is only tested.
+- The bytes are checked against the version's checksum each time that they're read from the archive.
 - A delivery writes `current` only after it has saved the list in the branch's folder, or checked the copy that's already there. That check is only tested.
 - A list that's read back from a branch's folder has its version's checksum.
 - No two branches that are heard in a round were seen with the same receipts folder, as told by its device and inode.

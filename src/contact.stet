@@ -16,6 +16,7 @@ pub type Contact {
   pub readonly held_since: MonotonicTime? = none,
   pub readonly trouble: Trouble? = none,
   left_alone_until: MonotonicTime? = none,
+  copying_paused_until: MonotonicTime? = none,
   next_pause: Duration = first_pause,
 }
   // No time is counted for a branch that's offline, is left out or has no list.
@@ -25,6 +26,10 @@ pub fn Contact.new() -> Contact { Contact {} }
 
 pub fn Contact.may_be_visited(self, now: MonotonicTime) -> Bool {
   now >= (@left_alone_until else now)
+}
+
+pub fn Contact.is_copying_paused(self, now: MonotonicTime) -> Bool {
+  now < (@copying_paused_until else now)
 }
 
 // `now` mustn't be earlier than when the folder was seen like this.
@@ -45,7 +50,8 @@ pub fn Contact.mark_seen(edit self, held: Version?, has_list: Bool, now: Monoton
 }
 
 pub fn Contact.mark_up_to_date(edit self) {
-  (@trouble, @left_alone_until, @next_pause) = (none, none, first_pause)
+  (@trouble, @next_pause) = (none, first_pause)
+  (@left_alone_until, @copying_paused_until) = (none, none)
 }
 
 // A look didn't find out what the branch holds.
@@ -58,8 +64,18 @@ pub fn Contact.mark_failed(edit self, trouble: Trouble) {
 // This round's look found the branch online, so any wait on the list that it had goes on.
 pub fn Contact.mark_undelivered(edit self, reason: Str) { @trouble = :not_updated(reason) }
 
-pub fn Contact.mark_hung(edit self, now: MonotonicTime) {
+pub fn Contact.mark_hung(edit self, now: MonotonicTime) { @left_alone_until = @time_out(now) }
+
+// It may be only the copy of a newer list that hangs. So the folder is still looked at once it
+// answers, or that copy would keep the branch on a bad list for the whole pause.
+pub fn Contact.mark_copy_hung(edit self, now: MonotonicTime) {
+  @copying_paused_until = @time_out(now)
+}
+
+// Returns when the pause ends.
+fn Contact.time_out(edit self, now: MonotonicTime) -> MonotonicTime {
   @mark_failed(:offline("its folder didn't answer in time"))
-  @left_alone_until = now + @next_pause
-  @next_pause = min(@next_pause * 2, longest_pause)
+  pause = @next_pause
+  @next_pause = min(pause * 2, longest_pause)
+  now + pause
 }

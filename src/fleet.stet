@@ -27,8 +27,9 @@ pub type Fleet {
   places: Map<Text, Place> = Map(),
 }
 
-// A change to one branch's folder. Its list is to be taken away if `due` is none.
-data Errand { name: Text, held: Version?, due: Version? }
+// A change to one branch's folder. The choices are tried in order, until one is delivered. To
+// deliver none is to take the branch's list away.
+data Errand { name: Text, held: Version?, due: Version?, choices: List<Version?> }
 
 type Outcome<T> = done(T) | failed(reason: Text) | no_answer
 
@@ -163,13 +164,13 @@ pub fn Fleet.serve(
   sightings: Map<Text, Sighting>,
   source: Office,
 ) -> Bool {
-  // Only a branch that was seen is given anything, and that's what it's due for what it held.
+  // Only a branch that was seen is given anything, and that's what it may have for what it held.
   claim before Fleet.run_errands(_, errands, _, _) {
     every errand in errands {
       sightings.get(errand.name) is some(sighting)
         and sighting.pointer is :readable(held, _)
         and errand.held == held
-        and is_due(errand, saved)
+        and is_allowed(errand, saved)
     }
   }
 
@@ -177,13 +178,19 @@ pub fn Fleet.serve(
   for name, sighting in sightings {
     // What a branch is due depends on what it holds.
     :readable(held, has_list) = sighting.pointer else continue
-    errand = errand_for(name, held, has_list, saved) else {
-      @contacts[name].mark_up_to_date()
+    edit contact = @contacts[name]
+    is_paused = contact.is_copying_paused(Clock.monotonic())
+    errand = errand_for(name, held, has_list, is_paused, saved) else {
+      contact.mark_up_to_date()
       continue
     }
 
+    if is_paused {
+      contact.mark_undelivered("its last copy didn't finish in time")
+    }
+
     is_newer = (errand.due?.number else 0) > (errand.held?.number else 0)
-    if is_newer and @contacts[name].trouble is none {
+    if is_newer and contact.trouble is none and not saved.holds_bad_list(name, held) {
       routine.push(errand)
     } else {
       urgent.push(errand)
@@ -194,9 +201,16 @@ pub fn Fleet.serve(
   routine.size <= max_visits
 }
 
-fn errand_for(name: Str, held: Version?, has_list: Bool, saved: Ledger) -> Errand? {
+// A branch whose copying is paused can only be given its last good list.
+fn errand_for(
+  name: Str,
+  held: Version?,
+  has_list: Bool,
+  is_paused: Bool,
+  saved: Ledger,
+) -> Errand? {
   claim if result is some(errand) {
-    errand.name == name and errand.held == held and is_due(errand, saved)
+    errand.name == name and errand.held == held and is_allowed(errand, saved)
   }
 
   // A branch is only left alone if it has what it's due.
@@ -206,38 +220,56 @@ fn errand_for(name: Str, held: Version?, has_list: Bool, saved: Ledger) -> Erran
     :as_it_is => true
   }
 
-  match saved.due(name, held) {
-    :list(due) if held != due or not has_list => Errand { name, held, due }
-    :no_list if held is not none => Errand { name, held, due: none }
-    :list(_) | :no_list | :as_it_is => none
+  claim if result is some(errand) and not is_paused { errand.choices.first() == some(errand.due) }
+
+  // Whatever else can't be delivered, a branch on a bad list is offered its last good one.
+  claim if saved.holds_bad_list(name, held) {
+    result is some(errand) and errand.choices.has(saved.last_good(name))
   }
+
+  due: Version? = match saved.due(name, held) {
+    :list(list) if held != list or not has_list => list
+    :no_list if held is not none => none
+    :list(_) | :no_list | :as_it_is => return none
+  }
+
+  last_good = saved.last_good(name)
+  var choices = List<Version?>()
+  if due != last_good and not is_paused { choices.push(due) }
+  if due == last_good or saved.holds_bad_list(name, held) { choices.push(last_good) }
+  Errand { name, held, due, choices }
 }
 
-spec fn is_due(errand: Errand, saved: Ledger) -> Bool {
+// The branch gets what it's due, or its last good list in place of a bad one.
+spec fn is_allowed(errand: Errand, saved: Ledger) -> Bool {
   due = saved.due(errand.name, errand.held)
-  if errand.due is some(list) { due == :list(list) } else { due == :no_list }
+  is_due = if errand.due is some(list) { due == :list(list) } else { due == :no_list }
+  is_due and every choice in errand.choices {
+    choice == errand.due
+      or (saved.holds_bad_list(errand.name, errand.held) and choice == saved.last_good(errand.name))
+  }
 }
 
 // A list from the head office's archive, or why it couldn't be read.
 type Stored = found(prices: List<u8>) | lost(reason: Text)
 
 fn Fleet.run_errands(edit self, errands: [Errand], saved: Ledger, source: Office) {
-  // What's delivered is the errand's version, with the bytes that its checksum names.
+  // What's delivered is one of the errand's choices, with the bytes that its checksum names.
   claim before Branch.deliver(target, due, prices) {
     version.checksum_of(prices) == due.checksum
-      and any errand in errands { errand.name == target.name and errand.due == due }
+      and any errand in errands { errand.name == target.name and errand.choices.has(due) }
   }
 
   claim before Branch.point_to_own_copy(target, due) {
-    any errand in errands { errand.name == target.name and errand.due == due }
+    any errand in errands { errand.name == target.name and errand.choices.has(due) }
   }
 
   claim before Branch.take_list_away(target) {
-    any errand in errands { errand.name == target.name and errand.due is none }
+    any errand in errands { errand.name == target.name and errand.choices.has(none) }
   }
 
   var lists = Map<Checksum, Stored>()
-  for due in errands.filter_map(errand => errand.due) {
+  for due in errands.flat_map(errand => errand.choices.filter_map(each => each)) {
     invariant every checksum, stored in lists {
       if stored is :found(prices) { version.checksum_of(prices) == checksum }
     }
@@ -246,35 +278,59 @@ fn Fleet.run_errands(edit self, errands: [Errand], saved: Ledger, source: Office
     lists[due.checksum] = Stored.found(source.stored_list(due.checksum)) catch e { :lost("{e}") }
   }
 
-  outcomes = tasks.map(errands, max_tasks: max_visits, errand => {
+  reports = tasks.map(errands, max_tasks: max_visits, errand => {
     (@run_errand(errand, saved, lists), Clock.monotonic())
   })
 
   for index, errand in errands {
     edit contact = @contacts[errand.name]
-    (outcome, ended) = outcomes[index]
-    match outcome {
-      :done(held) => {
-        contact.mark_seen(held, has_list: true, ended)
-        contact.mark_up_to_date()
+    (outcomes, ended) = reports[index]
+    last_good = saved.last_good(errand.name)
+    for at, outcome in outcomes {
+      match outcome {
+        :done(held) => {
+          contact.mark_seen(held, has_list: true, ended)
+          if held == errand.due { contact.mark_up_to_date() }
+        }
+        :failed(reason) => contact.mark_undelivered(reason)
+        :no_answer if errand.held is not none and errand.choices[at] != last_good => {
+          contact.mark_copy_hung(Clock.monotonic())
+          Probes.start(errand.name)
+        }
+        :no_answer => give_up_on(edit contact, errand.name)
       }
-      :failed(reason) => contact.mark_undelivered(reason)
-      :no_answer => give_up_on(edit contact, errand.name)
     }
   }
 }
 
-// The outcome has the version that the branch then holds.
+// Returns the outcome of each choice that was tried.
 fn Fleet.run_errand(
   self,
   errand: Errand,
   saved: Ledger,
   lists: Map<Checksum, Stored>,
+) -> List<Outcome<Version?>> {
+  var outcomes = List<Outcome<Version?>>()
+  for choice in errand.choices {
+    outcomes.push(@give(errand, choice, saved, lists))
+    if outcomes.last() is not some(:failed(_)) { break }
+  }
+
+  outcomes
+}
+
+// The outcome has the version that the branch then holds.
+fn Fleet.give(
+  self,
+  errand: Errand,
+  choice: Version?,
+  saved: Ledger,
+  lists: Map<Checksum, Stored>,
 ) -> Outcome<Version?> {
   target = @branch(errand.name)
-  due = errand.due else return visit(@timeouts.look, () => {
+  due = choice else return visit(@timeouts.look, () => {
     target.take_list_away()
-    errand.due
+    choice
   })
 
   // The branch's system may still be reading the list that it held.
@@ -283,7 +339,7 @@ fn Fleet.run_errand(
   awaited = fallbacks.filter(list => saved.past.awaits(errand.name, list))
   match lists[due.checksum] {
     :lost(reason) => match visit(@timeouts.copy_list, () => target.point_to_own_copy(due)) {
-      :done(true) => :done(errand.due)
+      :done(true) => :done(choice)
       :done(false) => :failed(reason)
       :failed(cause) => :failed(cause)
       :no_answer => :no_answer
@@ -294,7 +350,7 @@ fn Fleet.run_errand(
         Log.line("{errand.name}: can't remove old files: {e}")
       }
 
-      errand.due
+      choice
     })
   }
 }

@@ -575,8 +575,23 @@ pub fn Ledger.due(self, branch: Str, held: Version?) -> Due {
   holds_retired_list = held is some(named) and named.number <= @retired
 
   // A folder that was copied from another branch's can hold a list that never reached it.
-  holds_bad_list = @rollouts.any(each => each.version == held and @is_bad_for(each, branch))
-  if deciding is not none or holds_retired_list or holds_bad_list { :no_list } else { :as_it_is }
+  is_bad = @holds_bad_list(branch, held)
+  if deciding is not none or holds_retired_list or is_bad { :no_list } else { :as_it_is }
+}
+
+// Returns whether the branch has to leave this list. A retired one that isn't known to be good for
+// it may have been rolled back.
+pub fn Ledger.holds_bad_list(self, branch: Str, held: Version?) -> Bool {
+  claim every each in @rollouts {
+    if held == each.version { result == @is_taken_back(each, branch) }
+  }
+
+  claim if held is some(named) and @is_good_for(branch, named) { not result }
+  claim if result { held is not none and @last_good(branch) != held }
+
+  named = held else return false
+  if named.number <= @retired { return not @past.is_good_for(branch, named) }
+  @rollouts.any(each => each.version == named and @is_bad_for(each, branch))
 }
 
 // A branch's rejection of a reissue also stands against the versions that it copied.
