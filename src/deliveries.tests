@@ -14,7 +14,9 @@ import ./version { Version }
 with Fs, Disk, FileInfo, FileControl = FakeDisk.new()
 with Probes = ProbeList.new()
 
-type Shop = a | b | c | d | e
+type Shop = a | b | c | d | e | f | g
+
+const batch_size = 3
 
 // How many versions before the newest one.
 type Age = Int where 0 <= it <= 2
@@ -31,12 +33,15 @@ type Step =
   | clear_all
   | lose_from_archive(Age)
   | restart
+  | start_afresh
 
 type World {
   keep: plan.Count,
   fleet: Fleet,
   ledger: Ledger = Ledger.new(),
   saved: List<Version> = [],
+  // These were saved before the office last started afresh.
+  forgotten: Set<Version> = Set(),
   rolled_back: Set<Version> = Set(),
   rejections: Set<(Shop, Version)> = Set(),
   // These shops can't take a list that isn't in their folders already.
@@ -45,7 +50,9 @@ type World {
 
 fn head_office() -> Office { Office { folder: "office" } }
 
-fn new_fleet() -> Fleet { Fleet("branches", Timeouts { look: 5s, copy_list: 5s }) }
+fn new_fleet() -> Fleet {
+  Fleet("branches", Timeouts { look: 5s, copy_list: 5s }, batch_size)
+}
 
 fn World.new(keep: plan.Count) -> World {
   for shop in Shop.all { io.make_folders("branches/{shop.name}/receipts") }
@@ -102,6 +109,13 @@ fn World.play(edit self, step: Step) {
       io.remove("office/state/lists/{list.checksum}", durable: false)
     }
     :restart => @fleet = new_fleet()
+    :start_afresh => {
+      io.remove_tree("office/state", durable: false)
+      io.make_folders("office/state/lists")
+      (@fleet, @ledger, @rolled_back, @rejections) = (new_fleet(), Ledger.new(), Set(), Set())
+      @forgotten = Set.of(@saved)
+      @play(:save)
+    }
   }
 }
 
@@ -127,10 +141,13 @@ fn World.can_get(self, shop: Shop, list: Version?) -> Bool {
 
 fn World.is_bad(self, shop: Shop, list: Version?) -> Bool {
   held = list else return false
+
+  // By then, nothing tells it from a list that was rolled back and retired.
+  if @forgotten.has(held) { return held.number <= @ledger.retired }
   @rolled_back.has(held) or @rejections.has((shop, held))
 }
 
-// What a shop held as a round began, and what the round should leave it with.
+// What a shop held as a round began, and what it should be left with once it has had its turn.
 data Outlook { shop: Shop, held: Version?, due: Version?, right: Version? }
 
 fn World.outlook(self, shop: Shop) -> Outlook {
@@ -152,36 +169,63 @@ fn World.outlook(self, shop: Shop) -> Outlook {
   Outlook { shop, held, due, right }
 }
 
-fn World.check_round(edit self) {
+// Returns how many shops got a list that had to wait for a batch, or none if no more rounds are
+// needed.
+fn World.check_round(edit self) -> Int? {
   @ledger.retire(@keep)
   @arrange_blocks()
   outlooks = Shop.all.map(shop => @outlook(shop))
   sightings = @fleet.look(@ledger.branches())
-  expect @fleet.serve(@ledger, sightings, head_office())
-  for Outlook { shop, due, right, .. } in outlooks {
-    expect held_by(shop) == right
-    expect (@fleet.contacts[shop.name].trouble is some(:not_updated(_))) == (right != due)
+  is_done = @fleet.serve(@ledger, sightings, head_office())
+  var further = 0
+  for Outlook { shop, held, due, right } in outlooks {
+    if is_done or @is_bad(shop, held) {
+      expect held_by(shop) == right
+      expect (@fleet.contacts[shop.name].trouble is some(:not_updated(_))) == (right != due)
+    } else {
+      expect held_by(shop) == right or held_by(shop) == held
+    }
+
+    if held_by(shop) is some(now) and held != now and not @is_bad(shop, held) { further += 1 }
   }
 
+  expect further <= batch_size
   _ = tasks.sleep(1s)
+  if is_done { none } else { further }
 }
 
-// Each has the steps that come between one round and the next.
-type History = List<(Step, Step?)> where it.size <= 12
+// The shops that fail may cost a round for each batch of them, but no more.
+fn World.check_rounds_until_done(edit self) {
+  var short_rounds = 0
+  while @check_round() is some(further) {
+    if further < batch_size { short_rounds += 1 }
+    expect short_rounds <= Shop.all.size.ceil_div(batch_size)
+  }
+}
+
+// What happens before the next round, and whether the watcher then has time to serve every shop.
+data Turn { step: Step, next_step: Step? = none, is_long: Bool = true }
+
+type History = List<Turn> where it.size <= 12
 
 type Keep = Int where 1 <= it <= 3
 
-test "whichever copies fail, each shop is left with the best list that it can get" (
+test "whichever copies fail, each shop gets the best list that it can, a batch at a time" (
   history: History,
   keep: Keep,
 ) {
   var world = World(keep)
 
   // A history begins with the shops on a list that they haven't answered, and a newer one due.
-  start: List<(Step, Step?)> = [(:save, none), (:all_accept, :save), (:block_all, :save)]
-  for (first, second) in start + history {
-    world.play(first)
-    if second is some(step) { world.play(step) }
-    world.check_round()
+  start: List<Turn> = [
+    Turn { step: :save },
+    Turn { step: :all_accept, next_step: :save },
+    Turn { step: :block_all, next_step: :save },
+  ]
+
+  for Turn { step, next_step, is_long } in start + history {
+    world.play(step)
+    if next_step is some(next) { world.play(next) }
+    if is_long { world.check_rounds_until_done() } else { _ = world.check_round() }
   }
 }

@@ -9,6 +9,7 @@ import ./ledger { Ledger }
 import ./office { Office }
 import ./past { Past }
 import ./place { Place }
+import ./plan { Count }
 import ./probes { Probes }
 import ./rollout { Receipt }
 import ./version { Checksum, Version }
@@ -21,6 +22,7 @@ pub data Timeouts { look: Duration, copy_list: Duration }
 pub type Fleet {
   folder: Path,
   timeouts: Timeouts,
+  batch_size: Count,
   pub readonly contacts: Map<Text, Contact> = Map(),
   // A branch that hangs keeps its place, so that another name can't take over its receipts. One
   // that fails doesn't, since the numbers of a folder that's been unmounted are used again.
@@ -33,7 +35,9 @@ data Errand { name: Text, held: Version?, due: Version?, choices: List<Version?>
 
 type Outcome<T> = done(T) | failed(reason: Text) | no_answer
 
-pub fn Fleet.new(folder: Path, timeouts: Timeouts) -> Fleet { Fleet { folder, timeouts } }
+pub fn Fleet.new(folder: Path, timeouts: Timeouts, batch_size: Count = max_visits) -> Fleet {
+  Fleet { folder, timeouts, batch_size }
+}
 
 pub fn Fleet.branch(self, name: Str) -> Branch { Branch(@folder, name) }
 
@@ -197,8 +201,8 @@ pub fn Fleet.serve(
     }
   }
 
-  @run_errands(urgent + routine.first_items(max_visits), saved, source)
-  routine.size <= max_visits
+  @run_errands(urgent + routine.first_items(@batch_size), saved, source)
+  routine.size <= @batch_size
 }
 
 // A branch whose copying is paused can only be given its last good list.
