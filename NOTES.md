@@ -48,6 +48,7 @@ The owner has confirmed these answers.
 18. A list that was the newest when an earlier version was reissued is never released from prices.csv until a different one has been, even after a restart.
 19. Whether a saved list counts as new never depends on its file's time.
 20. A newer list that can't be delivered never keeps a branch on one that's rolled back, or that it rejected.
+21. A new list never goes to more than 64 further branches before receipts and orders are read again, other than to take them off a bad list.
 
 ## Other rules
 - prices.csv counts as saved once it has stayed the same for `--settle`, and nobody has it open for writing. If it stays open, the status file says so. A list that's replaced before then, or while the watcher is down, is never released.
@@ -65,7 +66,7 @@ The owner has confirmed these answers.
 - `hurry` waives a version's trials in every wave, and nothing else. It's refused unless the version is the newest and isn't rolled back. It can't be undone, and doesn't pass to a reissue. Whatever that version's state is from then on, it ends with `(hurried)`.
 - A `trial_seconds` of 0 is no trial, so `check` doesn't print it. Neither time may be `null`.
 - A branch that returns gets the newest list that has reached its wave. It skips one that's halted, or that was overtaken before its last wave opened.
-- A wave gets its list 64 branches at a time, and receipts and orders are read between batches. A batch that has been decided on is still delivered after a halt or a rollback, and a rollback then restores it.
+- A wave gets its list 64 branches at a time, and receipts and orders are read between batches. That includes retries, and the first list after starting afresh. A batch in which every copy fails doesn't count, and a branch whose copy failed goes behind the others. A branch on a bad list never waits for a batch, even if what it gets is a new list. A batch that has been decided on is still delivered after a halt or a rollback, and a rollback then restores it.
 - A folder that hangs delays one round by `--look-timeout` or `--copy-timeout`, for every 64 that hang together. It's then left alone until it answers, and for at least 30 seconds, which grows to 5 minutes if it keeps timing out. But if the branch has a list, and what hung was the copy of one that isn't its last good list, only such copies wait out that pause. Once the folder answers, it's looked at and can be restored, and the status file says that it can't be updated.
 - A branch on a list that's rolled back, or that it rejected, gets the newer list that it's due. If that can't be delivered, it gets its last good list meanwhile, or has the bad one taken away if it has none. The status file says that it can't be updated until the newer one arrives. A branch whose list is still good keeps it. A retired list counts as bad unless the ledger remembers that it's good for that branch.
 - Nothing is delivered, not even a rollback, while the ledger can't be read or saved. The watcher keeps trying.

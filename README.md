@@ -138,6 +138,7 @@ Of the work around it:
 - A branch is only sent what that saved ledger says it's due, or its last good list in place of a bad one. The same goes for taking its list away. A retired list counts as bad unless the ledger remembers that it's good for that branch.
 - The lists to try at a branch that's on a bad list always include its last good one, or taking the bad one away if it has none. That they're tried in turn is only tested.
 - The bytes are checked against the version's checksum each time that they're read from the archive.
+- No batch has more than 64 branches that are to be given a different list, apart from those on a bad one. It's only tested that the watcher sets that size, and reads receipts and orders after each batch that reaches a branch.
 - A delivery writes `current` only after it has saved the list in the branch's folder, or checked the copy that's already there. That check is only tested.
 - A list that's read back from a branch's folder has its version's checksum.
 - No two branches that are heard in a round were seen with the same receipts folder, as told by its device and inode.

@@ -50,6 +50,8 @@ pub fn Branch.look(self) -> Sighting {
   Sighting { place: found, is_mount, pointer: read_pointer(folder), receipts }
 }
 
+pub fn Branch.pointer(self) -> Pointer { read_pointer(io.Folder.open_to_read(@folder)) }
+
 fn Branch.locate(self, folder: io.Folder) -> Place {
   stat = folder.stat("receipts") else fail folder.error("receipts", :missing)
   Place { real_name: @real_name(), id: FolderId { device: stat.device, inode: stat.inode } }

@@ -15,6 +15,8 @@ pub type Contact {
   // Since when it's been online with that list, as far as the watcher knows, without a break.
   pub readonly held_since: MonotonicTime? = none,
   pub readonly trouble: Trouble? = none,
+  // When a delivery was last tried, unless the branch has had what it's due since.
+  pub readonly tried_at: MonotonicTime? = none,
   left_alone_until: MonotonicTime? = none,
   copying_paused_until: MonotonicTime? = none,
   next_pause: Duration = first_pause,
@@ -49,8 +51,10 @@ pub fn Contact.mark_seen(edit self, held: Version?, has_list: Bool, now: Monoton
   if @trouble is some(:offline(_) | :same_folder(_)) { @trouble = none }
 }
 
+pub fn Contact.mark_tried(edit self, now: MonotonicTime) { @tried_at = now }
+
 pub fn Contact.mark_up_to_date(edit self) {
-  (@trouble, @next_pause) = (none, first_pause)
+  (@trouble, @tried_at, @next_pause) = (none, none, first_pause)
   (@left_alone_until, @copying_paused_until) = (none, none)
 }
 

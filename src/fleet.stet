@@ -160,8 +160,8 @@ fn Fleet.recover_list(self, receipt: Receipt, source: Office) -> Outcome<Bool> {
 // Gives each branch that was seen the list that it's due. Returns false if some have to wait.
 //
 // A wide wave gets its list one batch in each round, so that an early rejection can stop the rest.
-// Restoring a branch never waits. Nor does a retry, or those that keep failing could fill the
-// batch.
+// A batch that reaches no branch doesn't count, and those that failed go to the back of the queue,
+// so they can't keep the others waiting. Taking a branch off a bad list never waits.
 pub fn Fleet.serve(
   edit self,
   saved: Ledger,
@@ -170,15 +170,35 @@ pub fn Fleet.serve(
 ) -> Bool {
   // Only a branch that was seen is given anything, and that's what it may have for what it held.
   claim before Fleet.run_errands(_, errands, _, _) {
-    every errand in errands {
-      sightings.get(errand.name) is some(sighting)
-        and sighting.pointer is :readable(held, _)
-        and errand.held == held
-        and is_allowed(errand, saved)
-    }
+    every errand in errands { is_called_for(errand, sightings, saved) }
   }
 
-  var urgent = List<Errand>(), routine = List<Errand>()
+  claim before Fleet.run_errands(_, errands, _, _) {
+    errands.count(errand => spreads_a_list(errand, saved)) <= old @batch_size
+  }
+
+  needed = @find_errands(saved, sightings)
+  var urgent = needed.filter(errand => not spreads_a_list(errand, saved))
+  queue = @in_turn(needed.filter(errand => spreads_a_list(errand, saved)))
+  var waiting = queue[..]
+  loop {
+    invariant every errand in waiting { is_called_for(errand, sightings, saved) }
+    invariant every errand in urgent {
+      is_called_for(errand, sightings, saved) and not spreads_a_list(errand, saved)
+    }
+
+    batch = waiting.first_items(@batch_size)
+    waiting = waiting[batch.size..]
+    @run_errands(replace(edit urgent, []) + batch, saved, source)
+    if waiting.is_empty() { return true }
+    if @may_have_reached_any(batch) { return false }
+  }
+}
+
+fn Fleet.find_errands(edit self, saved: Ledger, sightings: Map<Text, Sighting>) -> List<Errand> {
+  claim every errand in result { is_called_for(errand, sightings, saved) }
+
+  var errands = List<Errand>()
   for name, sighting in sightings {
     // What a branch is due depends on what it holds.
     :readable(held, has_list) = sighting.pointer else continue
@@ -193,16 +213,41 @@ pub fn Fleet.serve(
       contact.mark_undelivered("its last copy didn't finish in time")
     }
 
-    is_newer = (errand.due?.number else 0) > (errand.held?.number else 0)
-    if is_newer and contact.trouble is none and not saved.holds_bad_list(name, held) {
-      routine.push(errand)
-    } else {
-      urgent.push(errand)
-    }
+    if not errand.choices.is_empty() { errands.push(errand) }
   }
 
-  @run_errands(urgent + routine.first_items(@batch_size), saved, source)
-  routine.size <= @batch_size
+  errands
+}
+
+// Those that haven't been tried come first, and then those that have waited longest for a retry.
+fn Fleet.in_turn(self, errands: [Errand]) -> List<Errand> {
+  now = Clock.monotonic()
+  errands.sorted_by(errand => {
+    tried_at = @contacts[errand.name].tried_at
+    (tried_at is not none, tried_at else now)
+  })
+}
+
+// The numbers say nothing of which list is newer, since they begin again with a new ledger.
+fn spreads_a_list(errand: Errand, saved: Ledger) -> Bool {
+  errand.due is not none
+    and errand.due != errand.held
+    and not saved.holds_bad_list(errand.name, errand.held)
+}
+
+// A delivery can fail after it has changed `current`, so that has to be read again.
+fn Fleet.may_have_reached_any(self, batch: [Errand]) -> Bool {
+  if batch.any(errand => @contacts[errand.name].trouble is not some(:not_updated(_))) {
+    return true
+  }
+
+  tasks
+    .map(batch, max_tasks: max_visits, errand => {
+      target = @branch(errand.name)
+      visit(@timeouts.look, () => target.pointer()) is :done(:readable(held, _))
+        and held == errand.held
+    })
+    .has(false)
 }
 
 // A branch whose copying is paused can only be given its last good list.
@@ -242,6 +287,13 @@ fn errand_for(
   if due != last_good and not is_paused { choices.push(due) }
   if due == last_good or saved.holds_bad_list(name, held) { choices.push(last_good) }
   Errand { name, held, due, choices }
+}
+
+spec fn is_called_for(errand: Errand, sightings: Map<Text, Sighting>, saved: Ledger) -> Bool {
+  sightings.get(errand.name) is some(sighting)
+    and sighting.pointer is :readable(held, _)
+    and errand.held == held
+    and is_allowed(errand, saved)
 }
 
 // The branch gets what it's due, or its last good list in place of a bad one.
@@ -290,6 +342,7 @@ fn Fleet.run_errands(edit self, errands: [Errand], saved: Ledger, source: Office
     edit contact = @contacts[errand.name]
     (outcomes, ended) = reports[index]
     last_good = saved.last_good(errand.name)
+    contact.mark_tried(ended)
     for at, outcome in outcomes {
       match outcome {
         :done(held) => {

@@ -28,6 +28,7 @@ fn Chain.release(edit self, prices: Str) {
 
 // Returns how many shops then have this version.
 fn Chain.serve_round(edit self, number: Int) -> Int {
+  _ = tasks.sleep(1s)
   sightings = @fleet.look(@shops)
   _ = @fleet.serve(@ledger, sightings, @source)
   @shops.count(shop => {
@@ -56,7 +57,26 @@ test "a whole batch of branches that can't be written to doesn't keep the rest w
   var chain = Chain.new()
   for shop in chain.shops[..max_visits] { io.save("branches/{shop}/lists", "in the way") }
   chain.release("A")
-  expect chain.serve_round(1) == 0 and chain.serve_round(1) == 6
+  expect chain.serve_round(1) == 6
+}
+
+test "branches that keep failing don't take most of every batch from those that have recovered" {
+  var chain = Chain.new()
+  chain.fleet.batch_size = 4
+  for shop in chain.shops { io.save("branches/{shop}/lists", "in the way") }
+  chain.release("A")
+  expect chain.serve_round(1) == 0
+  for shop in chain.shops[3..] { io.remove("branches/{shop}/lists") }
+  expect [1, 5, 9].all(count => chain.serve_round(1) == count)
+}
+
+test "a delivery that fails after it has changed `current` counts toward the batch" {
+  var chain = Chain.new()
+  chain.fleet.batch_size = 1
+  chain.shops.truncate(3)
+  chain.release("A")
+  Fs.failing_changes = [each(0..16)]
+  expect chain.serve_round(1) == 1
 }
 
 test "a second name for a folder isn't heard while the first is left alone after hanging" {
