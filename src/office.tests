@@ -7,6 +7,8 @@ import ./chain {
   accept, expect_picture, held_label, label, picture, reject, release_everywhere, save_list,
   start_watcher, status, with_chain,
 }
+import ./five { expect_held, quickly, with_overtaken_list }
+import ./timed { order, row, state }
 
 with scenarios
 
@@ -123,6 +125,44 @@ test "a running watcher doesn't start afresh when all of its state is emptied" {
     expect_picture("C C C A A A")
     expect status().contains("PROBLEM: state/ledger.json has lost")
     expect read_file(ledger_path) is none
+  })
+}
+
+test "when state/ is lost under the watcher, nothing starts until its own copy is renamed" {
+  with_overtaken_list(process => {
+    order("rollback", 3)
+    expect_held("2 2 2 2 1")
+    io.rename("office/state", "aside")
+    wait(1s)
+    expect read_file(rescued_path) is not none
+    expect status().contains("rename state/ledger.rescued.json to ledger.json")
+
+    process.signal(:kill)
+    for command in ["watch office branches", "halt office 2"] {
+      refused = run_command(command)
+      expect refused.exit_code == 1 and refused.stderr.contains("ledger.rescued.json")
+    }
+
+    expect_held("2 2 2 2 1")
+    io.rename(rescued_path, ledger_path)
+    _ = start_watcher(quickly)
+    expect_held("2 2 2 2 1")
+    expect state(3) == "rolled back by the operator" and row("a", 1) == "2 yes 2"
+    expect state(4) == ""
+    save_list("D")
+    expect_held("4 4 2 2 1")
+  })
+}
+
+test "a watcher that can't make state/ again says to leave it running, and keeps trying" {
+  with_history(_ => {
+    io.remove_tree("office/state")
+    write_file("office/state", "a file where the folder should be")
+    wait(3s)
+    expect status().contains("Leave the watcher running")
+    remove_file("office/state")
+    wait(3s)
+    expect read_file(rescued_path) is not none and not status().contains("Leave the watcher")
   })
 }
 
