@@ -1,7 +1,7 @@
 // What the real watcher does when its ledger is lost, on a simulated machine.
 import server/scenarios {
   CommandResult, becomes_true, power_loss, read_file, remove_file, run_command, wait, write_file,
-  HostProcess,
+  HostProcess, set_disk_fault,
 }
 import ./chain {
   accept, expect_picture, held_label, label, picture, reject, release_everywhere, save_list,
@@ -151,6 +151,63 @@ test "when state/ is lost under the watcher, nothing starts until its own copy i
     expect state(4) == ""
     save_list("D")
     expect_held("4 4 2 2 1")
+  })
+}
+
+// These are what can go missing, besides the ledger.
+type Loss = nothing_else | lists | folder_of_lists | contents | folder | folder_moved
+
+fn lose_ledger_and(loss: Loss) {
+  match loss {
+    :nothing_else => {}
+    :lists => for name in io.list_names("office/state/lists") {
+      io.remove("office/state/lists/{name}")
+    }
+    :folder_of_lists => io.remove_tree("office/state/lists")
+    :contents => for name in io.list_names("office/state") { io.remove_tree("office/state/{name}") }
+    :folder => return io.remove_tree("office/state")
+    :folder_moved => return io.rename("office/state", "aside")
+  }
+
+  io.remove(ledger_path)
+}
+
+// A branch that hangs makes the first round last, so the new watcher has saved nothing yet.
+fn restart_into_first_round(process: HostProcess) -> HostProcess {
+  process.signal(:kill)
+  set_disk_fault(:stalled("branches/f"))
+  restarted = start_watcher()
+  wait(1s)
+  restarted
+}
+
+test "whatever is lost with the ledger, and whenever, no rollback is forgotten" {
+  with_history(first => {
+    expect run_command("rollback office 3").exit_code == 0
+    expect_picture("A A A A A A")
+    is_early = each(false, true)
+    process = if is_early { restart_into_first_round(first) } else { first }
+    lose_ledger_and(each(Loss.all))
+    if is_early { set_disk_fault(:ok) }
+    wait(3s)
+    expect status().contains("rename state/ledger.rescued.json") and read_file(ledger_path) is none
+
+    is_restarted = each(false, true)
+    if is_restarted { process.signal(:kill) }
+    expect start_watcher().wait_for_exit(1s) == 1
+    for command in ["halt office 1", "reissue office 3"] {
+      expect run_command(command).exit_code == 1
+    }
+
+    io.rename(rescued_path, ledger_path)
+    if is_restarted { _ = start_watcher() }
+    expect_picture("A A A A A A")
+    expect state(3) == "rolled back by the operator" and not status().contains("PROBLEM")
+    second = start_watcher()
+    expect second.wait_for_exit(1s) == 1 and second.stderr().contains("another watcher")
+    save_list("D")
+    expect_picture("D D D A A A")
+    expect held_label("a") == label(4, "D")
   })
 }
 
