@@ -37,7 +37,7 @@ The owner has confirmed these answers.
 7. A crash or a power cut loses no receipt and undoes no rollback.
 8. A version is halted, and rolled back, as soon as a wave's rejections reach the plan's limits.
 9. A folder counts for only one branch at a time.
-10. A ledger that's lost is never taken for an empty one, unless state/lists is empty too and the watcher has been restarted.
+10. A ledger that's lost is never taken for an empty one, unless state/lists is empty too, there's no state/ledger.rescued.json, and the watcher has been restarted.
 11. Rolling back or rejecting a reissued list never leaves that branch on a version that it copied.
 12. Unless a version is hurried, no wave opens until enough branches in the wave before it have each passed a whole trial of that exact version.
 13. Time when a branch was found offline or didn't have the list, or when the watcher was down, never counts toward its silence.
@@ -70,7 +70,7 @@ The owner has confirmed these answers.
 - A folder that hangs delays one round by `--look-timeout` or `--copy-timeout`, for every 64 that hang together. It's then left alone until it answers, and for at least 30 seconds, which grows to 5 minutes if it keeps timing out. But if the branch has a list, and what hung was the copy of one that isn't its last good list, only such copies wait out that pause. Once the folder answers, it's looked at and can be restored, and the status file says that it can't be updated.
 - A branch on a list that's rolled back, or that it rejected, gets the newer list that it's due. If that can't be delivered, it gets its last good list meanwhile, or has the bad one taken away if it has none. The status file says that it can't be updated until the newer one arrives. A branch whose list is still good keeps it. A retired list counts as bad unless the ledger remembers that it's good for that branch.
 - Nothing is delivered, not even a rollback, while the ledger can't be read or saved. The watcher keeps trying.
-- The ledger is lost if it's damaged, or if it's missing while state/lists has lists. The watcher then won't start, and orders are refused. One that's running reports it, removes nothing, and writes its own copy to state/ledger.rescued.json, which is removed once a saved ledger has all that's in it. It does the same if the ledger is replaced by one that lacks a version, a receipt, a passed trial, a `hurry` or a rollback, so restart it to go back to a backup. To start afresh, stop the watcher and remove all of state/. Either way, prices.csv is then released unless it's that ledger's newest version or one of its reissues holds it back, even if it had been rolled back.
+- The ledger is lost if it's damaged, or if it's missing while state/lists has lists or state/ledger.rescued.json is there. The watcher then won't start, and orders are refused. One that's running reports it, removes nothing, and writes its own copy to state/ledger.rescued.json, which is removed once a saved ledger has all that's in it. If it can't, it says to leave it running. It does the same if all of state/ goes missing, which it makes again, along with its lock. So it does if the ledger is replaced by one that lacks a version, a receipt, a passed trial, a `hurry` or a rollback, so restart it to go back to a backup. To start afresh, stop the watcher and remove all of state/. Either way, prices.csv is then released unless it's that ledger's newest version or one of its reissues holds it back, even if it had been rolled back.
 - A version is retired once `--keep` newer ones have opened their last wave and not been rolled back, but only along with its last reissue. Each reissue counts as one of the newer ones. Versions are retired in order, so those between a version and its last reissue wait too, and so do their own reissues. A retired version takes no orders, but is still restored to a branch whose last good list it is. If that branch rejects it, no other branch is affected. A branch that holds a retired list which it never accepted goes back to its last good one, or to none.
 - When a branch turns out to have accepted a retired list, its own copy is taken back into state/lists, if that's needed and its checksum matches. The branch needn't still be pointed at it. Reading it may take up to `--copy-timeout`, after which the branch is treated as hung, though its other receipts count.
 - A list that's rolled back is also taken from a branch that was never sent it, such as one whose folder was copied from another's.

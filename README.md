@@ -44,7 +44,7 @@ island  ?    -            -          offline: branches/island: no such file or f
 | prices.csv | Save each list here. Its contents aren't interpreted. It's safest to write it under another name and rename it. A writer that dies partway looks like one that finished, and so can one that pauses, if it's another user's or on another machine. |
 | waves.json | The plan. Each wave has its `branches`, the number `required` to accept, and the numbers of its rejections that halt a rollout (`halt_at`, 1 by default) and roll it back (`roll_back_at`, 2). Raise those two for a large wave. It may also have `trial_seconds` and `answer_seconds`, which are described below. |
 | status.txt | Each version's progress, each branch's version, and any problem. If its first line's time stops moving, the watcher isn't running. |
-| state/ | The watcher's ledger, and its copies of the lists. If ledger.json is lost, nothing is delivered until it's back. A running watcher then writes its own copy to ledger.rescued.json. Rename that to ledger.json, and repeat any order that status.txt doesn't show. A running watcher also notices a backup that lacks a version, a receipt, a passed trial, a `hurry` or a rollback, but not one that lacks only a halt. That looks like `resume`, and the rollout goes on, so stop the watcher before you restore a backup, and halt again before you start it. |
+| state/ | The watcher's ledger, and its copies of the lists. If ledger.json is lost, or all of state/, nothing is delivered until it's back. A running watcher then writes its own copy to state/ledger.rescued.json, or says to leave it running until it can. Rename that to ledger.json, and repeat any order that status.txt doesn't show. Until then, no watcher will start and orders are refused. To start afresh, stop the watcher and then remove all of state/. A running watcher also notices a backup that lacks a version, a receipt, a passed trial, a `hurry` or a rollback, but not one that lacks only a halt. That looks like `resume`, and the rollout goes on, so stop the watcher before you restore a backup, and halt again before you start it. |
 
 | Command | |
 |-|-|

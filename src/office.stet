@@ -23,7 +23,7 @@ pub const rescued_name = "ledger.rescued.json"
 pub data Office { folder: Path }
 
 // Going on without the ledger would forget every rollback and every branch's last good list.
-pub type LostLedger = missing | damaged(cause: Text) | outdated
+pub type LostLedger = missing | damaged(cause: Text) | outdated | no_folder | only_rescued
 
 pub LostLedger is Shown {
   fn text(self) -> LogLine {
@@ -31,6 +31,9 @@ pub LostLedger is Shown {
       :missing => "state/ledger.json is missing, though state/lists has lists"
       :damaged(cause) => "state/ledger.json is damaged: {system.unquoted_line(cause)}"
       :outdated => "state/ledger.json has lost what the watcher saved there"
+      :no_folder => "state/ledger.json is missing, and so is its folder"
+      :only_rescued =>
+        "state/ledger.json is missing. To go on, rename state/ledger.rescued.json to ledger.json"
     }
   }
 }
@@ -49,13 +52,26 @@ pub fn Office.real_prices_file(self) -> Path {
 
 fn Office.ledger_file(self) -> Path { "{@state_folder()}/{ledger_name}" }
 fn Office.rescued_file(self) -> Path { "{@state_folder()}/{rescued_name}" }
+fn Office.lock_file(self) -> Path { "{@state_folder()}/watcher.lock" }
 fn Office.archive(self) -> Path { "{@state_folder()}/lists" }
 
 // Makes the watcher's folders, and keeps other watchers out until the result is dropped.
 pub fn Office.open_for_watcher(self) -> io.Lock {
   if not io.exists(@plan_file()) { fail io.error(@plan_file(), :missing) }
   io.make_folders(@archive())
-  io.lock("{@state_folder()}/watcher.lock", 0s) catch io.Error { reason: :busy, .. } {
+  @lock_out_watchers()
+}
+
+// Makes those again if state/ has been lost, and then returns the new lock.
+pub fn Office.reopen_for_watcher(self) -> io.Lock? {
+  if io.exists(@lock_file()) { return none }
+  if not io.exists(@folder) { fail io.error(@folder, :missing) }
+  io.make_folders(@archive())
+  @lock_out_watchers()
+}
+
+fn Office.lock_out_watchers(self) -> io.Lock {
+  io.lock(@lock_file(), 0s) catch io.Error { reason: :busy, .. } {
     fail error.other("another watcher is using this office")
   }
 }
@@ -69,16 +85,19 @@ pub fn Office.read_plan(self) -> Plan {
 
 // `known` is a ledger that was there earlier, so that an old backup isn't taken for the latest.
 pub fn Office.load_ledger(self, known: read Ledger? = none) -> Ledger {
-  loaded = @read_ledger()
+  found = @read_ledger()
+  is_missing = found is none
+  loaded = found else Ledger.new()
   if known is some(earlier) and not loaded.remembers(earlier) { fail LostLedger.outdated }
+  if is_missing and io.exists(@rescued_file()) { fail LostLedger.only_rescued }
   loaded
 }
 
-// Only an office that has never archived a list starts with an empty ledger.
-fn Office.read_ledger(self) -> Ledger {
+// Only an office that has never archived a list may be without a ledger.
+fn Office.read_ledger(self) -> Ledger? {
   source = io.read(@ledger_file()) catch io.Error { reason: :missing, .. } {
     if @has_lists() { fail LostLedger.missing }
-    return Ledger.new()
+    return none
   }
 
   json.decode_saved<Ledger>(source) catch e { fail LostLedger.damaged("{e}") }
@@ -100,23 +119,28 @@ fn Office.remove_rescued_if_in(self, saved: Ledger) {
 
 // The watcher and the operator's commands take turns here. The result is durable when this returns.
 //
-// The save is skipped only if the ledger is still `last_saved`, which the caller itself saved. Any
+// The save is skipped only if the ledger is still `known`, and the caller itself saved that. Any
 // other that was loaded may not be durable, if an earlier save failed or was killed partway.
 pub fn Office.change_ledger<E>(
   self,
-  last_saved: read Ledger? = none,
+  known: read Ledger? = none,
+  has_saved_known: Bool = false,
   change: fn(edit Ledger) fails E,
 ) -> Ledger {
   claim if succeeds {
-    last_saved == result
+    (has_saved_known and known == result)
       or (last Office.save_ledger(_, written) returned _ and identical(written, result))
   } except [change]
 
-  _lock = io.lock("{@state_folder()}/", 30s)
-  var changed = @load_ledger(last_saved)
-  is_as_saved = last_saved == changed
+  _lock = io.lock("{@state_folder()}/", 30s) catch e {
+    if known is not none and e.reason is :missing | :not_folder { fail LostLedger.no_folder }
+    fail e
+  }
+
+  var changed = @load_ledger(known)
+  is_as_saved = has_saved_known and known == changed
   change(edit changed)
-  if not is_as_saved or last_saved != changed { @save_ledger(changed) }
+  if not is_as_saved or known != changed { @save_ledger(changed) }
   changed
 }
 

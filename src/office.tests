@@ -211,6 +211,29 @@ test "whatever is lost with the ledger, and whenever, no rollback is forgotten" 
   })
 }
 
+test "losing state/ wakes the watcher, and so does renaming its copy in the new folder" {
+  with_history(first => {
+    first.signal(:kill)
+    _ = start_watcher("--poll 1h")
+    wait(5s)
+    lose_ledger_and(each(Loss.folder, Loss.folder_moved))
+    wait(1s)
+    io.rename(rescued_path, ledger_path)
+    wait(1s)
+    expect not status().contains("PROBLEM")
+  })
+}
+
+test "a watcher that has released nothing has nothing to rescue" {
+  with_chain(() => {
+    _ = start_watcher()
+    wait(3s)
+    io.remove_tree("office/state")
+    save_list("A")
+    expect_picture("A A A - - -")
+  })
+}
+
 test "a watcher that can't make state/ again says to leave it running, and keeps trying" {
   with_history(_ => {
     io.remove_tree("office/state")

@@ -42,6 +42,9 @@ pub fn Wakeups.watch(edit self, source: Source, folder: Path) -> Bool {
   true
 }
 
+// The source's folder has been made again, so it needs a new watch.
+pub fn Wakeups.forget(edit self, source: Source) { @watches.swap_remove(source) }
+
 // Waits for a reason to start a round, for no longer than `limit`. Returns what happened to the
 // head office's list meanwhile, in order.
 pub fn Wakeups.wait(edit self, limit: Duration) -> List<ChangeKind> {

@@ -1,6 +1,7 @@
 // The watcher works in rounds. Each reads the folders as they are, saves what that changes in the
 // ledger, and only then writes to the branches. So a restart is just another round.
 import error
+import io
 import system
 import tasks
 import ./branch { Sighting }
@@ -28,6 +29,8 @@ pub data Settings {
 
 type Watcher {
   settings: Settings,
+  // These keep other watchers out. One whose folder was lost is kept, in case that's put back.
+  locks: List<io.Lock>,
   ledger: Ledger,
   has_saved: Bool = false,
   intake: Intake,
@@ -43,9 +46,9 @@ type Watcher {
 data NewList { checksum: Checksum, plan: Plan }
 
 pub fn run(settings: Settings) {
-  _lock = settings.office.open_for_watcher()
   var watcher = Watcher {
     settings,
+    locks: [settings.office.open_for_watcher()],
     ledger: settings.office.load_ledger(),
     intake: Intake(settings.office, settings.settle),
     wakeups: Wakeups.new(),
@@ -60,8 +63,6 @@ pub fn run(settings: Settings) {
 fn Watcher.run_rounds(edit self) {
   while not tasks.is_canceled() {
     @pause = @settings.poll
-    _ = @wakeups.watch(:office, @settings.office.folder)
-    _ = @wakeups.watch(:state, @settings.office.state_folder())
     @round()
     for change in @wakeups.wait(@pause) { @intake.notice(change) }
   }
@@ -69,6 +70,9 @@ fn Watcher.run_rounds(edit self) {
 
 fn Watcher.round(edit self) {
   var problems = List<Text>()
+  @regain_state() catch e { problems.push("{e}") }
+  _ = @wakeups.watch(:office, @settings.office.folder)
+  _ = @wakeups.watch(:state, @settings.office.state_folder())
 
   // A list that can't be taken in mustn't hold up the rollouts that are under way.
   new_list = @take_in_list() catch e {
@@ -90,6 +94,12 @@ fn Watcher.round(edit self) {
   }
 
   @report(problems, began_at)
+}
+
+fn Watcher.regain_state(edit self) {
+  lock = @settings.office.reopen_for_watcher() else return
+  @locks.push(lock)
+  @wakeups.forget(:state)
 }
 
 // Returns what the operator should do.
@@ -158,13 +168,10 @@ fn Watcher.decide_and_deliver(
   }
 
   receipts = receipts_in(sightings)
-  decided = @settings.office.change_ledger(
-    if @has_saved { @ledger } else { none },
-    (edit saved) => {
-      decide(edit saved, new_list, receipts, survey, Clock.now())
-      saved.retire(@settings.keep)
-    },
-  )
+  decided = @settings.office.change_ledger(@ledger, @has_saved, (edit saved) => {
+    decide(edit saved, new_list, receipts, survey, Clock.now())
+    saved.retire(@settings.keep)
+  })
 
   // A new version's plan may name branches that this round didn't look at.
   if decided.latest() != @ledger.latest() { @pause = 0s }

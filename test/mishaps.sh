@@ -45,6 +45,15 @@ test -e "office/state/lists/${label#1-}"
 mv office/state/ledger.rescued.json office/state/ledger.json
 wait_for sh -c '! grep -q PROBLEM office/status.txt'
 
+# Nor does it when all of state/ goes, and it still keeps other watchers out.
+mv office/state aside
+shows 'rename state/ledger.rescued.json'
+if "$PROGRAM" halt office 1; then echo "an order was taken without a ledger"; exit 1; fi
+mv office/state/ledger.rescued.json office/state/ledger.json
+wait_for sh -c '! grep -q PROBLEM office/status.txt'
+shows 'wave 1 needs 1 more'
+timeout 10 "$PROGRAM" watch office branches 2>&1 | grep -q 'another watcher'
+
 # A rejection is heard though `current` is a folder. The watcher is paused, or it might mend
 # `current` as soon as that's gone.
 kill -STOP $watcher
