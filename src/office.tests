@@ -246,6 +246,21 @@ test "a watcher that can't make state/ again says to leave it running, and keeps
   })
 }
 
+test "when state/lists is lost under the watcher, lists are still mended and released" {
+  with_overtaken_list(_ => {
+    io.remove_tree("office/state/lists")
+    save_list("C")
+    accept("a b")
+    expect_held("3 3 3 3 1")
+    expect state(4) == ""
+
+    io.remove_tree("office/state/lists")
+    save_list("D")
+    expect_held("4 4 3 3 1")
+    expect not status().contains("PROBLEM")
+  })
+}
+
 test "without its ledger, an office that has released lists takes no watcher and no order" {
   with_history(process => {
     process.signal(:kill)
