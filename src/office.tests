@@ -261,6 +261,22 @@ test "when state/lists is lost under the watcher, lists are still mended and rel
   })
 }
 
+test "whatever else is lost from state/, a watcher that has its ledger goes on by itself" {
+  with_history(_ => {
+    for name in io.list_names("office/state") {
+      if name != "ledger.json" and each(false, true) { io.remove_tree("office/state/{name}") }
+    }
+
+    wait(each(0s, 3s))
+    prices = each("C", "D")
+    save_list(prices)
+    expect_picture("{prices} {prices} {prices} A A A")
+    accept("a b")
+    expect_picture("{prices} {prices} {prices} {prices} {prices} A")
+    expect not status().contains("PROBLEM") and start_watcher().wait_for_exit(1s) == 1
+  })
+}
+
 test "without its ledger, an office that has released lists takes no watcher and no order" {
   with_history(process => {
     process.signal(:kill)
