@@ -70,14 +70,14 @@ The owner has confirmed these answers.
 - A folder that hangs delays one round by `--look-timeout` or `--copy-timeout`, for every 64 that hang together. It's then left alone until it answers, and for at least 30 seconds, which grows to 5 minutes if it keeps timing out. But if the branch has a list, and what hung was the copy of one that isn't its last good list, only such copies wait out that pause. Once the folder answers, it's looked at and can be restored, and the status file says that it can't be updated.
 - A branch on a list that's rolled back, or that it rejected, gets the newer list that it's due. If that can't be delivered, it gets its last good list meanwhile, or has the bad one taken away if it has none. The status file says that it can't be updated until the newer one arrives. A branch whose list is still good keeps it. A retired list counts as bad unless the ledger remembers that it's good for that branch.
 - Nothing is delivered, not even a rollback, while the ledger can't be read or saved. The watcher keeps trying.
-- The ledger is lost if it's damaged, or if it's missing while state/lists has lists or state/ledger.rescued.json is there. The watcher then won't start, and orders are refused. One that's running reports it, removes nothing, and writes its own copy to state/ledger.rescued.json, which is removed once a saved ledger has all that's in it. If it can't, it says to leave it running. It does the same if all of state/ goes missing, which it makes again, along with its lock. So it does if the ledger is replaced by one that lacks a version, a receipt, a passed trial, a `hurry` or a rollback, so restart it to go back to a backup. To start afresh, stop the watcher and remove all of state/. Either way, prices.csv is then released unless it's that ledger's newest version or one of its reissues holds it back, even if it had been rolled back.
+- The ledger is lost if it's damaged, or if it's missing while state/lists has lists or state/ledger.rescued.json is there. The watcher then won't start, and orders are refused. One that's running reports it, removes nothing, and writes its own copy to state/ledger.rescued.json, which is removed once a saved ledger has all that's in it. If it can't, it says to leave it running. It does the same if all of state/ goes missing, or if the ledger is replaced by one that lacks a version, a receipt, a passed trial, a `hurry` or a rollback, so restart it to go back to a backup. To start afresh, stop the watcher and remove all of state/. Either way, prices.csv is then released unless it's that ledger's newest version or one of its reissues holds it back, even if it had been rolled back.
 - A version is retired once `--keep` newer ones have opened their last wave and not been rolled back, but only along with its last reissue. Each reissue counts as one of the newer ones. Versions are retired in order, so those between a version and its last reissue wait too, and so do their own reissues. A retired version takes no orders, but is still restored to a branch whose last good list it is. If that branch rejects it, no other branch is affected. A branch that holds a retired list which it never accepted goes back to its last good one, or to none.
 - When a branch turns out to have accepted a retired list, its own copy is taken back into state/lists, if that's needed and its checksum matches. The branch needn't still be pointed at it. Reading it may take up to `--copy-timeout`, after which the branch is treated as hung, though its other receipts count.
 - A list that's rolled back is also taken from a branch that was never sent it, such as one whose folder was copied from another's.
 - For a branch that holds a retired list, the status file may not know whether it accepted it, and shows `?`.
 - A branch's folder keeps its current, previous and last good lists, and a retired one whose acceptance is yet to be heard. Each delivery removes the others, and their receipts if they're retired.
 - If `current` or its list goes missing from a branch's folder, the branch is sent what it's due again.
-- If a list is lost or damaged in state/lists, a branch that has a whole copy is still pointed at that. For any other, the status file says that it can't be updated, and it keeps what it has. That's so even of a bad list, if it can't be given its last good one either. Saving the newest list again mends its copy.
+- If a list is lost or damaged in state/lists, a branch that has a whole copy is still pointed at that. For any other, the status file says that it can't be updated, and it keeps what it has. That's so even of a bad list, if it can't be given its last good one either. Saving the newest list again mends its copy. A running watcher makes state/lists and state/watcher.lock again in its next round, if they go missing.
 - If `current` can't be read, as when it's a folder or a link, the branch's receipts still count. The status file says that it can't be updated, and it's sent nothing, not even a rollback, until that's mended.
 - No link can lead out of OFFICE, and status.txt can't be a link at all.
 - No link inside a branch's folder is followed, and the folder can't be a link that leaves BRANCHES. Use a bind mount.

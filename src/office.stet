@@ -62,12 +62,15 @@ pub fn Office.open_for_watcher(self) -> io.Lock {
   @lock_out_watchers()
 }
 
-// Makes those again if state/ has been lost, and then returns the new lock.
+// Makes again whichever of those has been lost, and returns the lock if that's new.
 pub fn Office.reopen_for_watcher(self) -> io.Lock? {
-  if io.exists(@lock_file()) { return none }
-  if not io.exists(@folder) { fail io.error(@folder, :missing) }
-  io.make_folders(@archive())
-  @lock_out_watchers()
+  if not io.exists(@archive()) {
+    // An office that has gone may be a mount, and its state may come back with it.
+    if not io.exists(@folder) { fail io.error(@folder, :missing) }
+    io.make_folders(@archive())
+  }
+
+  if io.exists(@lock_file()) { none } else { @lock_out_watchers() }
 }
 
 fn Office.lock_out_watchers(self) -> io.Lock {
