@@ -4,6 +4,7 @@
 The simulated disk doesn't show which thread makes each system call.
 """
 import contextlib
+import hashlib
 import json
 import os
 import re
@@ -78,6 +79,22 @@ with traced_watcher("rename", hang, ["--copy-timeout", "1s"]):
     roll_back(1)
     wait_for("b has no list", lambda: held("b") == "")
     assert held("a") == "", "a's rename didn't hang"
+
+# A newer list whose copy hangs doesn't keep a branch on one that's rolled back.
+hang = ["-P", f"{top}/copy/branches/a/lists", "-e", "inject=/^rename:delay_enter=60s"]
+with traced_watcher("copy", hang, ["--copy-timeout", "1s"]):
+    # The first two lists are in a's folder already, so they need no copying.
+    os.mkdir("branches/a/lists")
+    for number in [1, 2]:
+        prices = f"aspirin,{number}\n".encode()
+        label = f"{number}-{hashlib.sha256(prices).hexdigest()[:16]}"
+        Path(f"branches/a/lists/{label}.csv").write_bytes(prices)
+        release(number, ["a", "b"])
+        Path(f"branches/a/receipts/{label}.accepted").touch()
+    release(3, ["b"])
+    roll_back(2)
+    wait_for("a is restored", lambda: held("a").startswith("1-"))
+    wait_for("a is reported", lambda: "can't be updated" in Path("office/status.txt").read_text())
 
 # Any call on a branch's folder can hang, so the thread that runs the rounds makes none. It only
 # adds the watch, which is safe for these folders since they aren't mounts.

@@ -1,10 +1,11 @@
 #!/usr/bin/env python3
 """Takes lists through a large chain with the built program, $PROGRAM, and rolls the last one back.
 One more list then has trials and a deadline, which the last wave misses. The last good list is then
-reissued past those two.
+reissued past those two. Last, a list is rolled back while the next is blocked at most branches.
 
 usage: large_chain.py [BRANCHES [LIST_BYTES [LISTS]]], in an empty folder
 """
+import hashlib
 import json
 import os
 import resource
@@ -34,8 +35,9 @@ def wait_for_version(branches, number):
             time.sleep(0.02)
 
 
-def accept_everywhere(number):
-    for wave in waves:
+def accept_everywhere(number, but=()):
+    for whole_wave in waves:
+        wave = [name for name in whole_wave if name not in but]
         wait_for_version(wave, number)
         for name in wave:
             Path(f"branches/{name}/receipts/{held(name)}.accepted").touch()
@@ -99,6 +101,29 @@ try:
     print(f"the reissue took {time.monotonic() - started:.1f} s")
     for name in names:
         assert Path(f"branches/{name}/lists/{held(name)}.csv").read_text() == restored
+
+    # A list is rolled back while the next one is blocked at most of the last wave.
+    bad, blocked = number + 2, waves[-1][:len(waves[-1]) * 3 // 4]
+    Path("office/prices.csv").write_text(prices(bad))
+    accept_everywhere(bad)
+    checksum = hashlib.sha256(prices(bad + 1).encode()).hexdigest()[:16]
+    blocks = [Path(f"branches/{name}/lists/{bad + 1}-{checksum}.csv") for name in blocked]
+    for block in blocks:
+        block.mkdir()
+    started = time.monotonic()
+    Path("office/prices.csv").write_text(prices(bad + 1))
+    accept_everywhere(bad + 1, but=set(blocked))
+    print(f"the list that was blocked took {time.monotonic() - started:.1f} s at the rest")
+
+    started = time.monotonic()
+    subprocess.run([program, "rollback", "office", str(bad)], check=True)
+    wait_for_version(blocked, number + 1)
+    print(f"the rollback at the blocked branches took {time.monotonic() - started:.1f} s")
+    started = time.monotonic()
+    for block in blocks:
+        block.rmdir()
+    wait_for_version(names, bad + 1)
+    print(f"they caught up in {time.monotonic() - started:.1f} s")
 finally:
     watcher.terminate()
     watcher.wait()
