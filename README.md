@@ -136,7 +136,7 @@ Of the work around it:
 
 - The ledger is saved before any list is delivered, or removed from the archive in state/lists. The lists that it names to keep include every one that could be due.
 - A branch is only sent what that saved ledger says it's due, or its last good list in place of a bad one. The same goes for taking its list away. A retired list counts as bad unless the ledger remembers that it's good for that branch.
-- The lists to try at a branch that's on a bad list always include its last good one, or taking the bad one away if it has none. That they're tried in turn is only tested.
+- The lists to try at a branch that's on a bad list always include its last good one, or taking the bad one away if it has none. That they're then tried is only tested.
 - The bytes are checked against the version's checksum each time that they're read from the archive.
 - No batch has more than 64 branches that are to be given a different list, apart from those on a bad one. It's only tested that the watcher sets that size, and reads receipts and orders after each batch that reaches a branch.
 - A delivery writes `current` only after it has saved the list in the branch's folder, or checked the copy that's already there. That check is only tested.

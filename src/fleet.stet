@@ -173,8 +173,9 @@ pub fn Fleet.serve(
     every errand in errands { is_called_for(errand, sightings, saved) }
   }
 
+  // No more than a batch of branches are given other lists at once, unless they hold bad ones.
   claim before Fleet.run_errands(_, errands, _, _) {
-    errands.count(errand => spreads_a_list(errand, saved)) <= old @batch_size
+    errands.count(errand => may_reach_further(errand, saved)) <= old @batch_size
   }
 
   needed = @find_errands(saved, sightings)
@@ -184,7 +185,7 @@ pub fn Fleet.serve(
   loop {
     invariant every errand in waiting { is_called_for(errand, sightings, saved) }
     invariant every errand in urgent {
-      is_called_for(errand, sightings, saved) and not spreads_a_list(errand, saved)
+      is_called_for(errand, sightings, saved) and not may_reach_further(errand, saved)
     }
 
     batch = waiting.first_items(@batch_size)
@@ -241,13 +242,13 @@ fn Fleet.may_have_reached_any(self, batch: [Errand]) -> Bool {
     return true
   }
 
-  tasks
-    .map(batch, max_tasks: max_visits, errand => {
-      target = @branch(errand.name)
-      visit(@timeouts.look, () => target.pointer()) is :done(:readable(held, _))
-        and held == errand.held
-    })
-    .has(false)
+  are_unchanged = tasks.map(batch, max_tasks: max_visits, errand => {
+    target = @branch(errand.name)
+    pointer = visit(@timeouts.look, () => target.pointer())
+    pointer is :done(:readable(held, _)) and held == errand.held
+  })
+
+  are_unchanged.has(false)
 }
 
 // A branch whose copying is paused can only be given its last good list.
@@ -287,6 +288,11 @@ fn errand_for(
   if due != last_good and not is_paused { choices.push(due) }
   if due == last_good or saved.holds_bad_list(name, held) { choices.push(last_good) }
   Errand { name, held, due, choices }
+}
+
+spec fn may_reach_further(errand: Errand, saved: Ledger) -> Bool {
+  not saved.holds_bad_list(errand.name, errand.held)
+    and any choice in errand.choices { choice is not none and choice != errand.held }
 }
 
 spec fn is_called_for(errand: Errand, sightings: Map<Text, Sighting>, saved: Ledger) -> Bool {

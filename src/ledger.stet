@@ -586,8 +586,12 @@ pub fn Ledger.holds_bad_list(self, branch: Str, held: Version?) -> Bool {
     if held == each.version { result == @is_taken_back(each, branch) }
   }
 
+  claim if every each in @rollouts { held != each.version } {
+    result == (held is some(named) and named.number <= @retired and not @is_good_for(branch, named))
+  }
+
   claim if held is some(named) and @is_good_for(branch, named) { not result }
-  claim if result { held is not none and @last_good(branch) != held }
+  claim if result { @last_good(branch) != held }
 
   named = held else return false
   if named.number <= @retired { return not @past.is_good_for(branch, named) }
