@@ -60,6 +60,8 @@ The last five work whether or not the watcher is running, and it's the watcher t
 
 A ledger from an earlier release is converted as it's read, and that release can't read it afterwards. So stop the old watcher before you run any command of this one.
 
+A wave gets a new list 64 branches at a time, and receipts and orders are read between batches, so an early rejection stops the rest. A branch on a list that's rolled back, or that it rejected, never waits for a batch. So if a newer list is already due when you roll one back, every branch on the bad one gets the newer one at once.
+
 ## Reissuing an earlier list
 
 Say that version 2 was on its way out when a bad list overtook it as 3. Rolling 3 back doesn't restart 2, so reissue it:
@@ -151,12 +153,12 @@ The proofs start from what a round saw in the folders, and end at the calls that
 - That a round reads the clocks before it looks at the branches, and that each branch's wait starts at its delivery and again after any break.
 - That each round passes all of this to the ledger, and each command gives the order that it's named for.
 - That a retired list is back in the archive before its acceptance is heard, and that a branch keeps a spare list behind its last good one.
-- That every branch that can be written to does get what it's due, in batches and in spite of hung mounts.
-- Writing the ledger and reading it back, and noticing that it's been lost. Each time that it's read, it's checked against the rules on waves and their trials, on `roll_back_at` and on reissues. Finding the reissues in an earlier release's ledger is only tested too.
+- That every branch that can be written to does get what it's due, in spite of hung mounts and of other branches that keep failing.
+- Writing the ledger and reading it back, noticing that it's been lost, and making state/ and state/lists again. Each time that it's read, it's checked against the rules on waves and their trials, on `roll_back_at` and on reissues. Finding the reissues in an earlier release's ledger is only tested too.
 - That it reads and writes nothing outside OFFICE and BRANCHES. The limits in package.stet don't enforce that, for a reason that's given there.
 - Removing old files, the status file, the wording of a silent branch's reason, and surviving crashes, power cuts and full disks.
 
-Those faults are simulated. No real network mount has been tried, and two names for one folder have been tried only with links, not bind mounts. The ledger is also compared with a model on random histories.
+Those faults are simulated. No real network mount has been tried, and two names for one folder have been tried only with links, not bind mounts. The ledger is also compared with a model on random histories, and so are the lists that branches are left with when copies fail.
 
 The scripts in test/ run the built program with real folders, links and signals, with a system call that hangs (which needs strace), and on 1,000 branches. With every receipt arriving at once, a list reaches that many in about 6 seconds, and a rollback in under 2. Polling them takes about a tenth of a core. Trials on every wave add about 20 KB to the ledger for each version that isn't retired. While any branch in the plan stays silent, the ledger keeps about 120 bytes for each retired version, and those branches' names. With 50 of them and 5,000 versions, that's 3.4 MB, and the times are much the same.
 
