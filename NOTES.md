@@ -1,10 +1,5 @@
 # Notes
 
-## Open questions
-The brief and the tickets leave this open. The line gives the answer that the program uses.
-
-- **Should a bad list be taken away if the branch has a last good one, but that can't be delivered either?** It isn't. The branch stays on the bad list, and the status file says that it can't be updated, until its last good list or a newer one can be delivered. The alternative is to leave it with no list meanwhile.
-
 ## Settled questions
 The owner has confirmed these answers.
 
@@ -70,7 +65,7 @@ The owner has confirmed these answers.
 - A branch that returns gets the newest list that has reached its wave. It skips one that's halted, or that was overtaken before its last wave opened.
 - A wave gets its list 64 branches at a time, and receipts and orders are read between batches. That includes retries, and the first list after starting afresh. A batch in which every copy fails doesn't count, and a branch whose copy failed goes behind the others. A branch on a bad list never waits for a batch, even if what it gets is a new list. A batch that has been decided on is still delivered after a halt or a rollback, and a rollback then restores it.
 - A folder that hangs delays one round by `--look-timeout` or `--copy-timeout`, for every 64 that hang together. It's then left alone until it answers, and for at least 30 seconds, which grows to 5 minutes if it keeps timing out. But if the branch has a list, and what hung was the copy of one that isn't its last good list, only such copies wait out that pause. Once the folder answers, it's looked at and can be restored, and the status file says that it can't be updated.
-- A branch on a list that's rolled back, or that it rejected, gets the newer list that it's due. If that can't be delivered, it gets its last good list meanwhile, or has the bad one taken away if it has none. The status file says that it can't be updated until the newer one arrives. A branch whose list is still good keeps it. A retired list counts as bad unless the ledger remembers that it's good for that branch.
+- A branch on a list that's rolled back, or that it rejected, gets the newer list that it's due. If that can't be delivered, it gets its last good list meanwhile, or has the bad one taken away if it has none. If it has a last good list, but neither that nor a newer one can be delivered, it stays on the bad one. The status file says that it can't be updated until it has what it's due. A branch whose list is still good keeps it. A retired list counts as bad unless the ledger remembers that it's good for that branch.
 - Nothing is delivered, not even a rollback, while the ledger can't be read or saved. The watcher keeps trying.
 - The ledger is lost if it's damaged, or if it's missing while state/lists has lists or state/ledger.rescued.json is there. The watcher then won't start, and orders are refused. One that's running reports it, removes nothing, and writes its own copy to state/ledger.rescued.json, which is removed once a saved ledger has all that's in it. If it can't write that, it says to leave it running. Losing all of state/ is no different. It does the same if the ledger is replaced by one that lacks a version, a receipt, a passed trial, a `hurry` or a rollback, so restart it to go back to a backup. To start afresh, stop the watcher and remove all of state/. Either way, prices.csv is then released unless it's that ledger's newest version or one of its reissues holds it back, even if it had been rolled back.
 - A version is retired once `--keep` newer ones have opened their last wave and not been rolled back, but only along with its last reissue. Each reissue counts as one of the newer ones. Versions are retired in order, so those between a version and its last reissue wait too, and so do their own reissues. A retired version takes no orders, but is still restored to a branch whose last good list it is. If that branch rejects it, no other branch is affected. A branch that holds a retired list which it never accepted goes back to its last good one, or to none.
