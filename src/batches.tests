@@ -1,11 +1,11 @@
 // A wave of 500 branches, with the real watcher on a simulated machine.
 import io
 import json
-import server/scenarios { HostProcess, becomes_true, main_host, wait, write_file }
+import server/scenarios { HostProcess, wait, write_file }
 import ./chain {
   accept, bring_online, held_label, label, reject, save_list, start_watcher, status, with_chain,
 }
-import ./timed { order, state }
+import ./rows { state }
 
 with scenarios
 

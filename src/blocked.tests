@@ -1,9 +1,10 @@
 // A newer list that can't be copied to a branch, with the real watcher on a simulated machine.
 import io
-import server/scenarios { HostProcess, becomes_true, remove_file, set_disk_fault, wait, write_file }
-import ./chain { held_label, label, picture, reject, save_list, start_watcher, with_chain }
+import server/scenarios { becomes_true, remove_file, set_disk_fault, wait, write_file }
+import ./chain { held_label, label, picture, reject, save_list, start_watcher }
 import ./five { expect_held, overtake, quickly, restart, with_overtaken_list, with_second_list }
-import ./timed { order, row }
+import ./rows { notes }
+import ./timed { order }
 import ./version
 
 with scenarios
@@ -19,7 +20,7 @@ fn spoil_version_3() {
 }
 
 fn expect_waiting_for_4(name: Str) {
-  expect row(name, 4).contains("can't be updated") and row(name, 4).contains("; due version 4")
+  expect notes(name).contains("can't be updated") and notes(name).contains("; due version 4")
 }
 
 test "a branch goes back from a bad list while a newer one is blocked, and then gets that" {
@@ -36,7 +37,7 @@ test "a branch goes back from a bad list while a newer one is blocked, and then 
 
     io.remove("branches/a/lists/{label(4, "D")}.csv")
     expect_held("4 4 2 2 1")
-    expect not row("a", 1).contains("can't be updated")
+    expect not notes("a").contains("can't be updated")
   })
 }
 

@@ -1,7 +1,5 @@
 // Plays the head office and the branches' systems, for the tests that run the real main.
-import server/scenarios {
-  HostProcess, becomes_true, main_host, read_file, start_command, wait, write_file,
-}
+import server/scenarios { HostProcess, becomes_true, read_file, start_command, wait, write_file }
 import ./main
 import ./version
 

@@ -4,17 +4,14 @@ import server/scenarios {
   becomes_true, move_clock, power_loss, remove_file, set_disk_fault, wait, write_file,
 }
 import ./chain { accept, label, save_list, start_watcher }
-import ./timed {
-  bring_back, expect_at_once, held, order, row, save_plan, state, take_offline, with_version_2,
-}
+import ./rows { branch_row, notes, rejections, state, version_row }
+import ./timed { bring_back, expect_at_once, held, order, save_plan, take_offline, with_version_2 }
 import ./version
 
 with scenarios
 
 const deadline = `, "answer_seconds": 3`
 const both = timed.trial + deadline
-
-fn rejections(number: Int) -> Text { copy row("{number}", 6).cut(' ').0 }
 
 test "a silent branch has rejected the list, and accepting it later doesn't undo that" {
   with_version_2(both, time => {
@@ -23,7 +20,7 @@ test "a silent branch has rejected the list, and accepting it later doesn't undo
     time.expect_held(3300ms, "2 2 1 1 1 1")
     time.expect_held(6s, "2 2 1 1 1 1")
     expect state(2) == "halted by rejections"
-    expect row("c", 4) == "rejected 2: no answer in 3 s"
+    expect notes("c") == "rejected 2: no answer in 3 s"
 
     write_file("branches/c/receipts/{label(2, "B")}.accepted", "")
     expect_at_once("2 2 1 1 1 1")
@@ -177,12 +174,14 @@ test "a retired version has no deadline" {
     expect_at_once("3 3 2 3 3 1")
     accept("d")
     time.expect_held(10s, "3 3 2 3 3 3")
-    expect state(2) == ""
+    expect version_row(2) is none
 
     // A rejection would have ruled this out.
     accept("c")
     wait(1s)
-    expect row("c", 1).starts_with("2 yes 2 ")
+    row = branch_row("c") else panic("c has no row")
+    expect row.has == "2" and row.accepted_it == "yes" and row.last_good == "2"
+    expect not row.notes.is_empty()
   })
 }
 
@@ -199,7 +198,7 @@ test "whatever fails as a deadline passes, a branch that's been restored stays r
     if was_restored { expect held() == "2 2 1 1 1 1" }
     expect becomes_true(
       10s,
-      () => state(2) == "halted by rejections" and row("c", 1).starts_with("1 "),
+      () => state(2) == "halted by rejections" and branch_row("c")?.has == "1",
     )
   })
 }

@@ -3,14 +3,12 @@ import file_details
 import io
 import tasks
 import server/scenarios {
-  HostProcess, becomes_true, main_host, power_loss, read_file, remove_file, run_command,
-  set_disk_fault, wait, write_file,
+  HostProcess, becomes_true, power_loss, remove_file, run_command, set_disk_fault, wait, write_file,
 }
 import ./chain {
-  held_label, label, accept, bring_online, expect_picture, picture, reject, release_everywhere,
+  accept, bring_online, expect_picture, held_label, label, picture, reject, release_everywhere,
   save_list, start_watcher, status, with_chain,
 }
-
 import ./version
 
 with scenarios

@@ -1,14 +1,15 @@
 // What the real watcher does when its ledger is lost, on a simulated machine.
 import server/scenarios {
-  CommandResult, becomes_true, power_loss, read_file, remove_file, run_command, wait, write_file,
-  HostProcess, set_disk_fault,
+  CommandResult, HostProcess, becomes_true, power_loss, read_file, remove_file, run_command,
+  set_disk_fault, wait, write_file,
 }
 import ./chain {
   accept, expect_picture, held_label, label, picture, reject, release_everywhere, save_list,
   start_watcher, status, with_chain,
 }
 import ./five { expect_held, quickly, with_overtaken_list }
-import ./timed { order, row, state }
+import ./rows { BranchRow, branch_row, state, version_row }
+import ./timed { order }
 
 with scenarios
 
@@ -147,8 +148,9 @@ test "when state/ is lost under the watcher, nothing starts until its own copy i
     io.rename(rescued_path, ledger_path)
     _ = start_watcher(quickly)
     expect_held("2 2 2 2 1")
-    expect state(3) == "rolled back by the operator" and row("a", 1) == "2 yes 2"
-    expect state(4) == ""
+    expect state(3) == "rolled back by the operator"
+    expect branch_row("a") == BranchRow { has: "2", accepted_it: "yes", last_good: "2" }
+    expect version_row(4) is none
     save_list("D")
     expect_held("4 4 2 2 1")
   })
@@ -252,7 +254,7 @@ test "when state/lists is lost under the watcher, lists are still mended and rel
     save_list("C")
     accept("a b")
     expect_held("3 3 3 3 1")
-    expect state(4) == ""
+    expect version_row(4) is none
 
     io.remove_tree("office/state/lists")
     save_list("D")

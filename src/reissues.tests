@@ -1,16 +1,17 @@
 // Reissuing a version that isn't the newest, with the real watcher on a simulated machine.
 import file_details
 import io
+import system { FileTime }
 import server/scenarios {
   CommandResult, HostProcess, check_all_or_nothing, check_concurrent, read_file, run_command,
   set_disk_fault, wait, write_file,
 }
-import system { FileTime }
-import ./chain { accept, held_label, label, picture, reject, save_list, start_watcher, with_chain }
+import ./chain { accept, held_label, label, picture, reject, save_list, start_watcher }
 import ./five {
   expect_held, overtake, quickly, restart, save_plan, with_overtaken_list, with_second_list,
 }
-import ./timed { order, row, state }
+import ./rows { BranchRow, VersionRow, branch_row, state, version_row }
+import ./timed { order }
 
 with scenarios
 
@@ -65,7 +66,8 @@ test "a late acceptance of the version that was copied doesn't count for its rei
   with_reissue(_ => {
     accept("c")
     expect_held("4 4 2 2 1")
-    expect row("c", 1) == "2 yes 2" and row("4", 2).starts_with("1 of 3 0 0 ")
+    expect branch_row("c") == BranchRow { has: "2", accepted_it: "yes", last_good: "2" }
+    expect version_row(4) is some(VersionRow { wave: "1 of 3", accepted: "0", rejected: "0", .. })
   })
 }
 
@@ -202,7 +204,7 @@ test "nor is it if it's touched or saved again, so only a reissue sends it" {
     set_prices_time(1_000_000_000)
     _ = start_watcher(quickly)
     expect_held("4 4 2 2 1")
-    expect state(5) == ""
+    expect version_row(5) is none
 
     order("halt", 4)
     order("reissue", 3)

@@ -7,6 +7,7 @@ import server/scenarios {
 import ./chain {
   accept, bring_online, held_label, label, reject, save_list, start_watcher, status, with_chain,
 }
+import ./rows { BranchRow, branch_row, rejections, state }
 import ./version
 
 with scenarios
@@ -57,14 +58,6 @@ fn expect_held(expected: Str) {
   expect everyone.words().map(name => held_number(name)).join(" ") == expected
 }
 
-// Returns the words of the status file's row for a version or a branch, from this column on.
-fn row(name: Str, from: Int) -> Text {
-  line = status().lines().first_where(line => line.words().first() == name) else return ""
-  line.words().list()[from..].join(" ")
-}
-
-fn rejections_and_state(number: Int) -> Text { row("{number}", 6) }
-
 // Version 2 has reached the second wave, and its reissue, 3, the first.
 fn reissue_partway() {
   release(2, "a b")
@@ -78,8 +71,8 @@ test "rejections that roll back a reissue take the version that it copied with i
     reissue_partway()
     reject("a b")
     expect_held("1 1 1 1 1 1 1")
-    expect rejections_and_state(3) == "2 rolled back by rejections"
-    expect rejections_and_state(2) == "0 rolled back with version 3"
+    expect rejections(3) == "2" and state(3) == "rolled back by rejections"
+    expect rejections(2) == "0" and state(2) == "rolled back with version 3"
   })
 }
 
@@ -88,9 +81,11 @@ test "a branch that rejects a reissue doesn't go back to the version that it cop
     reissue_partway()
     reject("a")
     expect_held("1 3 2 2 2 1 1")
-    expect rejections_and_state(3) == "1 halted by rejections"
-    expect rejections_and_state(2) == "0 overtaken by a newer list"
-    expect row("a", 1) == "1 yes 1 rejected 3: no" and row("b", 1) == "3 not yet 2"
+    expect rejections(3) == "1" and state(3) == "halted by rejections"
+    expect rejections(2) == "0" and state(2) == "overtaken by a newer list"
+    expect branch_row("a")
+      == BranchRow { has: "1", accepted_it: "yes", last_good: "1", notes: "rejected 3: no" }
+    expect branch_row("b") == BranchRow { has: "3", accepted_it: "not yet", last_good: "2" }
   })
 }
 
@@ -106,11 +101,11 @@ test "a rollback and rejections don't pass forward to a reissue" {
     }
 
     expect_held("3 3 3 3 3 1 1")
-    expect rejections_and_state(3) == "0 wave 2 needs 2 more to accept"
+    expect rejections(3) == "0" and state(3) == "wave 2 needs 2 more to accept"
 
     order("rollback", 3)
     expect_held("1 1 1 1 1 1 1")
-    expect rejections_and_state(2) == "2 rolled back by the operator"
+    expect rejections(2) == "2" and state(2) == "rolled back by the operator"
   })
 }
 
@@ -124,7 +119,8 @@ test "a version isn't retired before its last reissue, so it's rolled back with 
 
     order("rollback", 4)
     expect_held("1 1 1 1 1 1 1")
-    expect rejections_and_state(each(2, 3)) == "0 rolled back with version 4"
+    copied = each(2, 3)
+    expect rejections(copied) == "0" and state(copied) == "rolled back with version 4"
   })
 }
 
@@ -286,12 +282,13 @@ test "a branch that hangs as its retired list is read is still heard, and delays
     bring_g_back()
     set_disk_fault(:stalled(path_of_list_2("g")))
     wait(12s)
-    expect rejections_and_state(5) == "1 halted by rejections"
+    expect rejections(5) == "1" and state(5) == "halted by rejections"
     order("rollback", 5)
     expect_held("4 4 4 4 4 4 2")
 
     set_disk_fault(:ok)
-    expect becomes_true(1m, () => row("g", 1) == "2 yes 2 rejected 5")
+    restored = BranchRow { has: "2", accepted_it: "yes", last_good: "2", notes: "rejected 5" }
+    expect becomes_true(1m, () => branch_row("g") == restored)
   })
 }
 

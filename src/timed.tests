@@ -1,9 +1,7 @@
 // A chain whose waves have trials and deadlines, for the tests that run the real main.
 import io
-import server/scenarios { CommandResult, HostProcess, becomes_true, run_command, wait, write_file }
-import ./chain {
-  held_label, names, release_everywhere, save_list, start_watcher, status, with_chain,
-}
+import server/scenarios { CommandResult, HostProcess, run_command, wait, write_file }
+import ./chain { held_label, names, release_everywhere, save_list, start_watcher, with_chain }
 
 pub const trial = `, "trial_seconds": 4`
 
@@ -76,11 +74,3 @@ pub fn bring_back(name: Str) { io.rename("branches/{name}.away", "branches/{name
 pub fn order(command: Str, number: Int) {
   expect run_command("{command} office {number}") == CommandResult {}
 }
-
-// Returns the words of the status file's row for a version or a branch, from this column on.
-pub fn row(name: Str, from: Int) -> Text {
-  line = status().lines().first_where(line => line.words().first() == name) else return ""
-  line.words().list()[from..].join(" ")
-}
-
-pub fn state(number: Int) -> Text { row("{number}", 7) }

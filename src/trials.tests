@@ -6,8 +6,9 @@ import server/scenarios {
   CommandResult, becomes_true, move_clock, power_loss, run_command, set_disk_fault, wait,
 }
 import ./chain { accept, label, reject, save_list, start_watcher }
+import ./rows { state, version_row }
 import ./timed {
-  bring_back, expect_at_once, held, order, save_plan, state, take_offline, with_version_2, Timeline,
+  Timeline, bring_back, expect_at_once, held, order, save_plan, take_offline, with_version_2,
 }
 
 with scenarios
@@ -148,7 +149,7 @@ test "the last wave's trial only delays the word complete, even once there's a n
     save_list("C")
     time.expect_held(9s, "3 3 3 2 2 2")
     expect_trial(time, 3, until: 10s)
-    expect state(1) == ""
+    expect version_row(1) is none
     time.wait_until(11s)
     expect state(2) == "complete"
   })
