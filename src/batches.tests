@@ -1,9 +1,10 @@
 // A wave of 500 branches, with the real watcher on a simulated machine.
 import io
 import json
-import server/scenarios { HostProcess, wait, write_file }
+import server/scenarios { HostProcess, wait }
 import ./chain {
-  accept, bring_online, held_label, label, reject, save_list, start_watcher, status, with_chain,
+  accept, bring_online, held_label, label, reject, save_list, save_plan, start_watcher, status,
+  with_chain,
 }
 import ./rows { state }
 
@@ -23,7 +24,7 @@ fn with_wide_wave(scene: fn(HostProcess)) {
   with_chain(() => {
     for shop in shops() { bring_online(shop) }
     plan = `{"waves": [{"branches": SHOPS, "required": 400}]}`
-    write_file("office/waves.json", plan.replace("SHOPS", json.encode(shops())))
+    save_plan(plan.replace("SHOPS", json.encode(shops())))
     process = start_watcher(options)
     for prices in ["A", "B"] {
       save_list(prices)

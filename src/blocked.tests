@@ -1,10 +1,9 @@
 // A newer list that can't be copied to a branch, with the real watcher on a simulated machine.
 import io
 import server/scenarios { becomes_true, remove_file, set_disk_fault, wait, write_file }
-import ./chain { held_label, label, picture, reject, save_list, start_watcher }
-import ./five { expect_held, overtake, quickly, restart, with_overtaken_list, with_second_list }
+import ./chain { held_label, label, order, picture, reject, restart, save_list, start_watcher }
+import ./five { expect_held, overtake, quickly, with_overtaken_list, with_second_list }
 import ./rows { notes }
-import ./timed { order }
 import ./version
 
 with scenarios
@@ -31,7 +30,7 @@ test "a branch goes back from a bad list while a newer one is blocked, and then 
     spoil_version_3()
     expect_held("2 4 2 2 1")
     expect_waiting_for_4("a")
-    restart(process)
+    restart(process, quickly)
     expect_held("2 4 2 2 1")
     expect_waiting_for_4("a")
 

@@ -1,8 +1,7 @@
 import system { FakeDisk }
+import ./samples { numbered }
 
 with Fs, Disk, FileInfo, FileControl = FakeDisk.new()
-
-fn numbered(number: version.Number) -> Version { Version { number, checksum: "0123456789abcdef" } }
 
 fn online_branch() -> Branch {
   io.make_folders("branches/a/receipts")

@@ -1,5 +1,8 @@
 // Plays the head office and the branches' systems, for the tests that run the real main.
-import server/scenarios { HostProcess, becomes_true, read_file, start_command, wait, write_file }
+import io
+import server/scenarios {
+  CommandResult, HostProcess, becomes_true, read_file, run_command, start_command, wait, write_file,
+}
 import ./main
 import ./version
 
@@ -11,7 +14,8 @@ const three_waves = `
   ]}
   `
 
-pub const names = "a b c d e f"
+const names = "a b c d e f"
+const usual_options = "--poll 1s"
 
 pub fn with_chain(offline: Str = "", scene: fn()) {
   scenarios.run(main.main, autostart: false, files: [("office/waves.json", three_waves)], () => {
@@ -29,15 +33,46 @@ pub fn with_chain(offline: Str = "", scene: fn()) {
 
 pub fn bring_online(name: Str) { write_file("branches/{name}/receipts/.keep", "") }
 
-pub fn start_watcher(options: Str = "--poll 1s") -> HostProcess {
+// The branch's system goes on working in the folder NAME.away, which the watcher doesn't look at.
+pub fn take_offline(name: Str) { io.rename("branches/{name}", "branches/{name}.away") }
+
+pub fn bring_back(name: Str) { io.rename("branches/{name}.away", "branches/{name}") }
+
+pub fn start_watcher(options: Str = usual_options) -> HostProcess {
   start_command("watch office branches {options}".trim())
 }
+
+// Whatever state the watcher was left in, this leaves exactly one running.
+pub fn restart(process: HostProcess, options: Str = usual_options) {
+  process.signal(:kill)
+  _ = start_watcher(options)
+}
+
+pub fn order(command: Str, number: Int) {
+  expect run_command("{command} office {number}") == CommandResult {}
+}
+
+// The order is refused with these words after the version's number, and the ledger is unchanged.
+pub fn expect_refusal(command: Str, number: Int, reason: Str) {
+  before = read_file("office/state/ledger.json")
+  expect run_command("{command} office {number}")
+    == CommandResult { exit_code: 1, stderr: "price-waves: version {number} {reason}\n" }
+  wait(1s)
+  expect read_file("office/state/ledger.json") == before
+}
+
+pub fn save_plan(plan: Str) { write_file("office/waves.json", plan) }
 
 pub fn save_list(prices: Str) { write_file("office/prices.csv", prices) }
 
 pub fn label(number: Int, prices: Str) -> Text { "{number}-{version.checksum_of(prices)}" }
 
 pub fn held_label(name: Str) -> Text? { copy (try read_file("branches/{name}/current")).trim() }
+
+// Lists the versions that these branches are pointed at, as in "2 2 none".
+pub fn held(branches: Str = names) -> Text {
+  branches.words().map(name => copy (held_label(name) else "none").cut('-').0).join(" ")
+}
 
 // Has each of the branches accept whichever list its folder points to.
 pub fn accept(branches: Str) { answer(branches, "accepted", "") }
@@ -46,8 +81,8 @@ pub fn reject(branches: Str, reason: Str = "no") { answer(branches, "rejected", 
 
 fn answer(branches: Str, ending: Str, reason: Str) {
   for name in branches.words() {
-    held = held_label(name) else panic("{name} has no list to answer")
-    write_file("branches/{name}/receipts/{held}.{ending}", reason)
+    current = held_label(name) else panic("{name} has no list to answer")
+    write_file("branches/{name}/receipts/{current}.{ending}", reason)
   }
 }
 
@@ -55,8 +90,8 @@ fn answer(branches: Str, ending: Str, reason: Str) {
 pub fn picture() -> Text {
   names.words()
     .map(name => {
-      held = held_label(name) else return "-"
-      read_file("branches/{name}/lists/{held}.csv") else "MISSING"
+      current = held_label(name) else return "-"
+      read_file("branches/{name}/lists/{current}.csv") else "MISSING"
     })
     .join(" ")
 }

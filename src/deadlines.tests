@@ -3,15 +3,17 @@ import io
 import server/scenarios {
   becomes_true, move_clock, power_loss, remove_file, set_disk_fault, wait, write_file,
 }
-import ./chain { accept, label, save_list, start_watcher }
+import ./chain {
+  accept, bring_back, held, label, order, save_list, save_plan, start_watcher, take_offline,
+}
 import ./rows { branch_row, notes, rejections, state, version_row }
-import ./timed { bring_back, expect_at_once, held, order, save_plan, take_offline, with_version_2 }
+import ./timed { expect_at_once, timed_plan, trial, with_version_2 }
 import ./version
 
 with scenarios
 
 const deadline = `, "answer_seconds": 3`
-const both = timed.trial + deadline
+const both = trial + deadline
 
 test "a silent branch has rejected the list, and accepting it later doesn't undo that" {
   with_version_2(both, time => {
@@ -166,7 +168,7 @@ test "changing the clock doesn't move a deadline" {
 test "a retired version has no deadline" {
   with_version_2(deadline, options: "--poll 100ms --keep 1", time => {
     write_file("branches/c/lists/{label(3, "C")}.csv/in the way", "")
-    save_plan("")
+    save_plan(timed_plan(""))
     save_list("C")
     time.expect_held(1s, "3 3 2 1 1 1")
     order("hurry", 3)

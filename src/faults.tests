@@ -7,7 +7,7 @@ import server/scenarios {
 }
 import ./chain {
   accept, bring_online, expect_picture, held_label, label, picture, reject, release_everywhere,
-  save_list, start_watcher, status, with_chain,
+  restart, save_list, save_plan, start_watcher, status, with_chain,
 }
 import ./version
 
@@ -99,7 +99,7 @@ const with_z_first = `
 
 fn with_link(target: Path, scene: fn()) {
   with_chain(() => {
-    write_file("office/waves.json", with_z_first)
+    save_plan(with_z_first)
     file_details.make_symlink(target, "branches/z")
     _ = start_watcher()
     save_list("A")
@@ -247,12 +247,6 @@ test "a branch gets its list if the archive, its own folder or a new save has a 
   })
 }
 
-// Whatever state the watcher was left in, this leaves exactly one running.
-fn restart(process: HostProcess) {
-  process.signal(:kill)
-  _ = start_watcher()
-}
-
 fn expect_only(allowed: [Str]) { expect picture().words().all(prices => allowed.has(prices)) }
 
 // A shorter chain has fewer file operations, so that a fault can be tried at more of them.
@@ -262,7 +256,7 @@ const two_waves = `
 
 fn with_list_at_first_wave(scene: fn(HostProcess)) {
   with_chain(() => {
-    write_file("office/waves.json", two_waves)
+    save_plan(two_waves)
     process = start_watcher()
     save_list("old")
     expect becomes_true(10s, () => picture() == "old old - - - -")

@@ -1,7 +1,6 @@
 // A chain of five branches with a rollout under way, for the tests that run the real main.
-import server/scenarios { HostProcess, wait, write_file }
-import ./chain { accept, save_list, start_watcher, with_chain }
-import ./timed { held }
+import server/scenarios { HostProcess, wait }
+import ./chain { accept, held, save_list, save_plan, start_watcher, with_chain }
 
 const five_branches = `
   {"waves": [
@@ -14,9 +13,7 @@ const five_branches = `
 pub const quickly = "--poll 100ms --settle 100ms"
 
 // The argument is more fields for the first wave.
-pub fn save_plan(first: Str = "") {
-  write_file("office/waves.json", five_branches.replace("FIRST", first))
-}
+pub fn five_branch_plan(first: Str = "") -> Text { five_branches.replace("FIRST", first) }
 
 // Checks the versions that the branches a to e settle on.
 pub fn expect_held(expected: Str) {
@@ -28,7 +25,7 @@ pub fn expect_held(expected: Str) {
 // and d hold.
 pub fn with_second_list(options: Str = "", scene: fn(HostProcess)) {
   with_chain(() => {
-    save_plan()
+    save_plan(five_branch_plan())
     process = start_watcher("{quickly} {options}")
     save_list("A")
     for wave in ["a b", "c d", "e"] {
@@ -54,9 +51,4 @@ pub fn with_overtaken_list(scene: fn(HostProcess)) {
     overtake()
     scene(process)
   })
-}
-
-pub fn restart(process: HostProcess) {
-  process.signal(:kill)
-  _ = start_watcher(quickly)
 }

@@ -1,5 +1,6 @@
 import ./plan { Wave }
 import ./rollout { State, Verdict }
+import ./samples { numbered }
 
 fn three_waves() -> Plan {
   Plan {
@@ -10,9 +11,6 @@ fn three_waves() -> Plan {
     ],
   }
 }
-
-// Every version has the same prices, so only the numbers tell them apart.
-fn numbered(number: version.Number) -> Version { Version { number, checksum: "0123456789abcdef" } }
 
 fn Ledger.save_list(edit self) { @add(numbered(1).checksum, three_waves(), Moment.epoch()) }
 

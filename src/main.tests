@@ -6,8 +6,8 @@ import server/scenarios {
   CommandResult, main_host, read_file, remove_file, run_command, wait, write_file,
 }
 import ./chain {
-  accept, bring_online, expect_picture, held_label, label, reject, release_everywhere, save_list,
-  start_watcher, status, with_chain,
+  accept, bring_online, expect_picture, held_label, label, order, reject, release_everywhere,
+  restart, save_list, save_plan, start_watcher, status, with_chain,
 }
 
 with scenarios
@@ -23,7 +23,7 @@ test "check describes the plan, or says what's wrong with it" {
         """,
     }
 
-    write_file("office/waves.json", `{"waves": []}`)
+    save_plan(`{"waves": []}`)
     expect run_command("check office") == CommandResult {
       exit_code: 1,
       stderr: "price-waves: \"waves.json\": \"waves\": needs at least one wave\n",
@@ -33,7 +33,7 @@ test "check describes the plan, or says what's wrong with it" {
 
 fn check_wave_with(fields: Str) -> CommandResult {
   plan = `{"waves": [{"branches": ["a"], "required": 1, FIELDS}]}`
-  write_file("office/waves.json", plan.replace("FIELDS", fields))
+  save_plan(plan.replace("FIELDS", fields))
   run_command("check office")
 }
 
@@ -114,8 +114,7 @@ test "rejections restore each branch's last good list, and a restart changes not
     reject("c")
     expect_picture("B A A A A A")
 
-    first.signal(:kill)
-    _ = start_watcher()
+    restart(first)
     expect_picture("B A A A A A")
   })
 }
@@ -143,12 +142,12 @@ test "a branch's pointer or list is put back if it's lost" {
 
 test "a list waits for a broken plan to be mended" {
   with_chain(() => {
-    write_file("office/waves.json", "\{")
+    save_plan("\{")
     _ = start_watcher()
     save_list("A")
     expect_picture("- - - - - -")
     expect status().contains("PROBLEM: \"waves.json\"")
-    write_file("office/waves.json", `{"waves": [{"branches": ["f"], "required": 1}]}`)
+    save_plan(`{"waves": [{"branches": ["f"], "required": 1}]}`)
     expect_picture("- - - - - A")
   })
 }
@@ -322,7 +321,7 @@ test "a wide wave goes out in batches, and an early rejection stops the rest" {
     shops = List.filled_by(70, index => "shop{index}")
     for shop in shops { bring_online(shop) }
     plan = `{"waves": [{"branches": SHOPS, "required": 70}]}`.replace("SHOPS", json.encode(shops))
-    write_file("office/waves.json", plan)
+    save_plan(plan)
     _ = start_watcher("--poll 1h")
     save_list("A")
     wait(5s)
@@ -342,7 +341,7 @@ test "the archive keeps only the lists that a branch could still be given" {
     for prices in ["A", "B", "C"] { release_everywhere(prices) }
     wait(3s)
     expect io.list_names("office/state/lists").size == 2
-    expect run_command("rollback office 3").exit_code == 0
+    order("rollback", 3)
     expect_picture("B B B B B B")
   })
 }
@@ -351,7 +350,7 @@ test "a branch isn't left on a list that it rejects after that's been retired" {
   with_chain(() => {
     _ = start_watcher("--poll 1s --keep 1")
     for prices in ["A", "B"] { release_everywhere(prices) }
-    expect run_command("rollback office 2").exit_code == 0
+    order("rollback", 2)
     expect_picture("A A A A A A")
     reject("c")
     expect_picture("A A - A A A")
@@ -362,7 +361,7 @@ test "the status file still shows a retired list as accepted" {
   with_chain(() => {
     _ = start_watcher("--poll 1s --keep 1")
     for prices in ["A", "B"] { release_everywhere(prices) }
-    expect run_command("rollback office 2").exit_code == 0
+    order("rollback", 2)
     expect_picture("A A A A A A")
     expect status().contains("\na       1    yes          1\n")
   })

@@ -4,9 +4,10 @@ import ./contact { Contact }
 import ./ledger { Ledger, Refusal }
 import ./plan { Plan, Wave }
 import ./rollout { Holding, Order, Receipt, Survey, Verdict }
+import ./samples { numbered }
 import ./silence
 import ./status { Status }
-import ./version { Version }
+import ./version
 
 table Shop | wave: Int {
   a        | 0
@@ -119,9 +120,6 @@ fn Model.has_passed_waves_before(self, shop: Shop, number: Int) -> Bool {
       and (not has_trial or count_in_wave(@passes, wave, number) >= required[wave])
   }
 }
-
-// Every list has the same prices, so only the numbers tell them apart.
-fn numbered(number: Int) -> Version { Version { number, checksum: "0123456789abcdef" } }
 
 fn Model.answer(edit self, edit real: Ledger, shop: Shop, number: Int, is_accepted: Bool) {
   if not @given.has((shop, number)) or @offline.has(shop) { return }

@@ -4,12 +4,11 @@ import server/scenarios {
   set_disk_fault, wait, write_file,
 }
 import ./chain {
-  accept, expect_picture, held_label, label, picture, reject, release_everywhere, save_list,
-  start_watcher, status, with_chain,
+  accept, expect_picture, held_label, label, order, picture, reject, release_everywhere, restart,
+  save_list, save_plan, start_watcher, status, with_chain,
 }
 import ./five { expect_held, quickly, with_overtaken_list }
 import ./rows { BranchRow, branch_row, state, version_row }
-import ./timed { order }
 
 with scenarios
 
@@ -24,7 +23,7 @@ fn with_history(scene: fn(HostProcess)) {
     process = start_watcher()
     release_everywhere("A")
     release_everywhere("B")
-    expect run_command("rollback office 2").exit_code == 0
+    order("rollback", 2)
     save_list("C")
     expect_picture("C C C A A A")
     scene(process)
@@ -69,7 +68,7 @@ test "a ledger from before a rollback, a receipt or a list isn't believed by a r
     release_everywhere("B")
     wait(3s)
     backups.push(saved_ledger())
-    expect run_command("rollback office 2").exit_code == 0
+    order("rollback", 2)
     save_list("C")
     expect_picture("C C C A A A")
     backups.push(saved_ledger())
@@ -87,7 +86,7 @@ test "a rescued copy that wasn't needed isn't left to undo a later rollback" {
     io.rename(ledger_path, "aside")
     expect becomes_true(5s, () => read_file(rescued_path) is not none)
     io.rename("aside", ledger_path)
-    expect run_command("rollback office 3").exit_code == 0
+    order("rollback", 3)
     expect_picture("A A A A A A")
     expect read_file(rescued_path) is none
   })
@@ -107,7 +106,7 @@ test "a rescued copy stays only while it has something that the ledger lacks" {
     write_file(ledger_path, if is_behind { older } else { newest })
     remove_file("branches/a/receipts/{label(3, "C")}.accepted")
     if each(true, false) {
-      expect run_command("halt office 3").exit_code == 0
+      order("halt", 3)
     } else {
       _ = start_watcher()
       wait(3s)
@@ -185,7 +184,7 @@ fn restart_into_first_round(process: HostProcess) -> HostProcess {
 
 test "whatever is lost with the ledger, and whenever, no rollback is forgotten" {
   with_history(first => {
-    expect run_command("rollback office 3").exit_code == 0
+    order("rollback", 3)
     expect_picture("A A A A A A")
     is_early = each(false, true)
     process = if is_early { restart_into_first_round(first) } else { first }
@@ -215,8 +214,7 @@ test "whatever is lost with the ledger, and whenever, no rollback is forgotten" 
 
 test "losing state/ wakes the watcher, and so does renaming its copy in the new folder" {
   with_history(first => {
-    first.signal(:kill)
-    _ = start_watcher("--poll 1h")
+    restart(first, "--poll 1h")
     wait(5s)
     lose_ledger_and(each(Loss.folder, Loss.folder_moved))
     wait(1s)
@@ -295,7 +293,7 @@ test "without its ledger, an office that has released lists takes no watcher and
 
 test "whatever fails as the first list is taken in, the ledger isn't thought to be lost" {
   with_chain(() => {
-    write_file("office/waves.json", `{"waves": [{"branches": ["a"], "required": 1}]}`)
+    save_plan(`{"waves": [{"branches": ["a"], "required": 1}]}`)
     save_list("A")
     process = start_watcher("--poll 1h --settle 1ms")
     simulate(() => wait(300ms))

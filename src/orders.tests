@@ -1,32 +1,24 @@
 // The operator's commands, run beside the real watcher on a simulated machine.
-import server/scenarios {
-  CommandResult, check_all_or_nothing, check_concurrent, run_command, wait, write_file,
-}
+import server/scenarios { check_all_or_nothing, check_concurrent, run_command, wait }
 import ./chain {
-  accept, bring_online, expect_picture, held_label, label, reject, release_everywhere, save_list,
-  start_watcher, status, with_chain,
+  accept, bring_online, expect_picture, expect_refusal, held_label, label, order, reject,
+  release_everywhere, save_list, save_plan, start_watcher, status, with_chain,
 }
 
 with scenarios
-
-fn order(command: Str) { expect run_command(command) == CommandResult {} }
-
-fn expect_refusal(command: Str, message: Str) {
-  expect run_command(command) == CommandResult { exit_code: 1, stderr: "price-waves: {message}\n" }
-}
 
 test "a halted list opens no wave and reaches no returning branch, until it's resumed" {
   with_chain(offline: "c", () => {
     _ = start_watcher()
     save_list("A")
     expect_picture("A A - - - -")
-    order("halt office 1")
+    order("halt", 1)
     accept("a b")
     bring_online("c")
     wait(5s)
     expect_picture("A A - - - -")
     expect status().contains("halted by the operator")
-    order("resume office 1")
+    order("resume", 1)
     expect_picture("A A A A A -")
   })
 }
@@ -40,7 +32,7 @@ test "a rollout that's resumed after a rejection goes on without that branch" {
     reject("c")
     accept("a b")
     expect_picture("B B A A A A")
-    order("resume office 2")
+    order("resume", 2)
     expect_picture("B B A B B A")
   })
 }
@@ -51,13 +43,13 @@ test "a rollback that's ordered while the watcher is down is carried out, and is
     release_everywhere("A")
     release_everywhere("B")
     first.signal(:kill)
-    order("rollback office 2")
-    order("rollback office 2")
+    order("rollback", 2)
+    order("rollback", 2)
     _ = start_watcher()
     expect_picture("A A A A A A")
-    expect_refusal("resume office 2", "version 2 was rolled back, and that can't be undone")
-    expect_refusal("halt office 3", "version 3 isn't in the ledger")
-    expect_refusal("reissue office 3", "version 3 isn't in the ledger")
+    expect_refusal("resume", 2, "was rolled back, and that can't be undone")
+    expect_refusal("halt", 3, "isn't in the ledger")
+    expect_refusal("reissue", 3, "isn't in the ledger")
     expect run_command("halt office 0").exit_code == 2
   })
 }
@@ -68,11 +60,8 @@ test "a changed plan applies once the list is reissued, and needs new receipts" 
     save_list("A")
     expect_picture("A - - - - -")
     accept("a")
-    write_file(
-      "office/waves.json",
-      `{"waves": [{"branches": ["a"], "required": 1}, {"branches": ["f"], "required": 1}]}`,
-    )
-    order("reissue office 1")
+    save_plan(`{"waves": [{"branches": ["a"], "required": 1}, {"branches": ["f"], "required": 1}]}`)
+    order("reissue", 1)
     expect_picture("A - - - - -")
     expect held_label("a") == label(2, "A")
     accept("a")

@@ -3,15 +3,16 @@ import file_details
 import io
 import system { FileTime }
 import server/scenarios {
-  CommandResult, HostProcess, check_all_or_nothing, check_concurrent, read_file, run_command,
-  set_disk_fault, wait, write_file,
+  HostProcess, check_all_or_nothing, check_concurrent, read_file, set_disk_fault, wait, write_file,
 }
-import ./chain { accept, held_label, label, picture, reject, save_list, start_watcher }
+import ./chain {
+  accept, expect_refusal, held_label, label, order, picture, reject, restart, save_list, save_plan,
+  start_watcher,
+}
 import ./five {
-  expect_held, overtake, quickly, restart, save_plan, with_overtaken_list, with_second_list,
+  expect_held, five_branch_plan, overtake, quickly, with_overtaken_list, with_second_list,
 }
 import ./rows { BranchRow, VersionRow, branch_row, state, version_row }
-import ./timed { order }
 
 with scenarios
 
@@ -25,16 +26,12 @@ fn with_reissue(stop: Str = "rollback", scene: fn(HostProcess)) {
   })
 }
 
-fn expect_refusal(number: Int, message: Str) {
-  before = read_file("office/state/ledger.json")
-  expect run_command("reissue office {number}")
-    == CommandResult { exit_code: 1, stderr: "price-waves: version {number} {message}\n" }
-  wait(1s)
-  expect read_file("office/state/ledger.json") == before
-}
-
 fn expect_in_the_way(number: Int, newer: Int) {
-  expect_refusal(number, "can't be reissued until version {newer} is halted or rolled back")
+  expect_refusal(
+    "reissue",
+    number,
+    "can't be reissued until version {newer} is halted or rolled back",
+  )
 }
 
 test "an overtaken list is reissued, and earns every wave again" {
@@ -101,7 +98,7 @@ test "an earlier version's reissue has the trials of today's plan, though that w
     order("hurry", 2)
     overtake()
     order("rollback", 3)
-    save_plan(timed.trial)
+    save_plan(five_branch_plan(`, "trial_seconds": 4`))
     order("reissue", 2)
     expect_held("4 4 2 2 1")
     accept("a b")
@@ -120,7 +117,7 @@ test "a retired or unknown version isn't reissued" {
     expect_held("3 3 2 2 2")
     order("halt", 2)
     order("halt", 3)
-    expect_refusal(each(1, 9), "isn't in the ledger")
+    expect_refusal("reissue", each(1, 9), "isn't in the ledger")
   })
 }
 
@@ -170,7 +167,7 @@ test "a version isn't retired before its reissue, though another list is between
     }
 
     expect_held("4 4 4 4 4")
-    expect_refusal(1, "isn't in the ledger")
+    expect_refusal("reissue", 1, "isn't in the ledger")
     order("rollback", 4)
     expect_held("1 1 1 1 1")
   })
@@ -179,7 +176,7 @@ test "a version isn't retired before its reissue, though another list is between
 test "the list that's left in prices.csv isn't released over a reissue" {
   with_reissue(each("rollback", "halt"), process => {
     if each(true, false) {
-      restart(process)
+      restart(process, quickly)
     } else {
       file_details.chmod("office/prices.csv", 0o600)
     }
@@ -219,7 +216,7 @@ test "nor is it after more reissues, even if the reissued list was saved there m
     expect_held("4 4 2 2 1")
     for number in [2, 4] { order("halt", number) }
     order("reissue", each(1, 2, 3, 4))
-    restart(process)
+    restart(process, quickly)
     expect_held("5 5 2 2 1")
   })
 }

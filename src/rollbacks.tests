@@ -1,11 +1,12 @@
 // Which list a rollback leaves at each branch, with the real watcher on a simulated machine.
 import io
 import server/scenarios {
-  CommandResult, HostProcess, becomes_true, power_loss, read_file, remove_file, run_command,
-  set_disk_fault, wait, write_file,
+  HostProcess, becomes_true, power_loss, read_file, remove_file, run_command, set_disk_fault, wait,
+  write_file,
 }
 import ./chain {
-  accept, bring_online, held_label, label, reject, save_list, start_watcher, status, with_chain,
+  accept, bring_back, bring_online, held, label, order, reject, restart, save_list, save_plan,
+  start_watcher, status, take_offline, with_chain,
 }
 import ./rows { BranchRow, branch_row, rejections, state }
 import ./version
@@ -25,7 +26,7 @@ const everyone = "a b c d e f g"
 // All seven have accepted version 1, whose prices are "list 1".
 fn with_seven(options: Str = "", scene: fn(HostProcess)) {
   with_chain(() => {
-    write_file("office/waves.json", seven_branches)
+    save_plan(seven_branches)
     bring_online("g")
     process = start_watcher("--poll 1s --settle 100ms {options}")
     release(1, everyone)
@@ -33,12 +34,10 @@ fn with_seven(options: Str = "", scene: fn(HostProcess)) {
   })
 }
 
-fn held_number(name: Str) -> Text { copy (held_label(name) else "none").cut('-').0 }
-
 // Each of the branches in turn waits for the version, and accepts it.
 fn accept_when_held(number: Int, branches: Str) {
   for name in branches.words() {
-    expect becomes_true(30s, () => held_number(name) == "{number}")
+    expect becomes_true(30s, () => held(name) == "{number}")
     accept(name)
   }
 }
@@ -48,14 +47,10 @@ fn release(number: Int, accepting: Str) {
   accept_when_held(number, accepting)
 }
 
-fn order(command: Str, number: Int) {
-  expect run_command("{command} office {number}") == CommandResult {}
-}
-
 // Checks the versions that the branches a to g settle on.
 fn expect_held(expected: Str) {
   wait(3s)
-  expect everyone.words().map(name => held_number(name)).join(" ") == expected
+  expect held(everyone) == expected
 }
 
 // Version 2 has reached the second wave, and its reissue, 3, the first.
@@ -138,26 +133,19 @@ test "a list that's saved again after a different one is tied to no other" {
 
 const all_but_g = "a b c d e f"
 
-// Once it's offline, g's system goes on working in a folder that the watcher can't see.
-const g_offline = "g.offline"
-
-fn take_g_offline() { io.rename("branches/g", "branches/{g_offline}") }
-
-fn bring_g_back() { io.rename("branches/{g_offline}", "branches/g") }
-
 // g goes offline with version 2, which only the others have accepted.
 fn leave_g_with_version_2() {
   release(2, all_but_g)
   expect_held("2 2 2 2 2 2 2")
-  take_g_offline()
+  take_offline("g")
 }
 
 // g misses these versions, and then returns and gets the last of them.
 fn keep_g_away(first: Int, last: Int) {
   for number in first..=last { release(number, all_but_g) }
   wait(2s)
-  bring_g_back()
-  expect becomes_true(30s, () => held_number("g") == "{last}")
+  bring_back("g")
+  expect becomes_true(30s, () => held("g") == "{last}")
 }
 
 type WhileAway = accepts | accepts_what_is_rolled_back | accepts_and_rejects
@@ -166,16 +154,15 @@ test "a list that a branch accepted offline is its last good one, though it's be
   with_seven(process => {
     story = each(WhileAway.all)
     leave_g_with_version_2()
-    accept(g_offline)
+    accept("g.away")
     match story {
       :accepts => {}
       :accepts_what_is_rolled_back => order("rollback", 2)
-      :accepts_and_rejects => reject(g_offline)
+      :accepts_and_rejects => reject("g.away")
     }
 
     keep_g_away(3, 22)
-    process.signal(:kill)
-    _ = start_watcher()
+    restart(process)
     expect run_command("halt office 2").stderr.contains("isn't in the ledger")
     order("rollback", 22)
     expect_held("21 21 21 21 21 21 {if story is :accepts { 2 } else { 1 }}")
@@ -192,8 +179,8 @@ test "a branch that took back its acceptance offline goes back to the list befor
     }
 
     wait(2s)
-    take_g_offline()
-    reject(g_offline)
+    take_offline("g")
+    reject("g.away")
     keep_g_away(if is_reissued { 4 } else { 3 }, 6)
     order("rollback", 6)
     expect_held("5 5 5 5 5 5 1")
@@ -204,7 +191,7 @@ test "a branch that took back its acceptance offline goes back to the list befor
 fn with_version_2_only_at_g(scene: fn(HostProcess)) {
   with_seven("--keep 1 --copy-timeout 10s", process => {
     leave_g_with_version_2()
-    accept(g_offline)
+    accept("g.away")
     for number in 3..=5 { release(number, all_but_g) }
     wait(2s)
 
@@ -218,7 +205,7 @@ fn path_of_list_2(folder: Str) -> Text { "branches/{folder}/lists/{label(2, "lis
 
 test "a branch's own copy of a retired list will do, even after it has moved on from that" {
   with_version_2_only_at_g(_ => {
-    bring_g_back()
+    bring_back("g")
     accept_when_held(5, "g")
     release(6, "a b c d e f")
     expect_held("6 6 6 6 6 6 6")
@@ -235,12 +222,12 @@ test "a branch's own copy of a retired list will do, even after it has moved on 
 test "a branch isn't left on a bad list for want of a retired one that nobody has" {
   with_version_2_only_at_g(_ => {
     if each(true, false) {
-      write_file(path_of_list_2(g_offline), "list X")
+      write_file(path_of_list_2("g.away"), "list X")
     } else {
-      remove_file(path_of_list_2(g_offline))
+      remove_file(path_of_list_2("g.away"))
     }
 
-    bring_g_back()
+    bring_back("g")
     expect_held("5 5 5 5 5 5 5")
     expect status().contains("PROBLEM: g's acceptance of 2 doesn't count: there's no whole copy")
     order("rollback", 5)
@@ -252,8 +239,8 @@ test "a branch isn't left on a bad list for want of a retired one that nobody ha
 test "a retired list that's still in the archive needs no copy at the branch" {
   with_seven("--keep 1", _ => {
     leave_g_with_version_2()
-    accept(g_offline)
-    write_file(path_of_list_2(g_offline), "list X")
+    accept("g.away")
+    write_file(path_of_list_2("g.away"), "list X")
     keep_g_away(3, 3)
     order("rollback", 3)
     expect_held("2 2 2 2 2 2 2")
@@ -265,7 +252,7 @@ test "an acceptance outlasts the deliveries that are made while the archive can'
   with_version_2_only_at_g(_ => {
     in_the_way = "office/state/lists/{version.checksum_of("list 2")}"
     write_file("{in_the_way}/file", "")
-    bring_g_back()
+    bring_back("g")
     expect_held("5 5 5 5 5 5 5")
     expect status().contains("PROBLEM: g's acceptance of 2 doesn't count: ")
     order("rollback", 5)
@@ -278,8 +265,8 @@ test "an acceptance outlasts the deliveries that are made while the archive can'
 
 test "a branch that hangs as its retired list is read is still heard, and delays only one round" {
   with_version_2_only_at_g(_ => {
-    write_file("branches/{g_offline}/receipts/{label(5, "list 5")}.rejected", "")
-    bring_g_back()
+    write_file("branches/g.away/receipts/{label(5, "list 5")}.rejected", "")
+    bring_back("g")
     set_disk_fault(:stalled(path_of_list_2("g")))
     wait(12s)
     expect rejections(5) == "1" and state(5) == "halted by rejections"
@@ -294,7 +281,7 @@ test "a branch that hangs as its retired list is read is still heard, and delays
 
 test "whatever fails as a branch returns, it still goes back to the list that it accepted" {
   with_version_2_only_at_g(process => {
-    bring_g_back()
+    bring_back("g")
     simulate(() => wait(1s))
     process.signal(:kill)
     power_loss()

@@ -1,7 +1,6 @@
 // A chain whose waves have trials and deadlines, for the tests that run the real main.
-import io
-import server/scenarios { CommandResult, HostProcess, run_command, wait, write_file }
-import ./chain { held_label, names, release_everywhere, save_list, start_watcher, with_chain }
+import server/scenarios { HostProcess, wait }
+import ./chain { held, release_everywhere, save_list, save_plan, start_watcher, with_chain }
 
 pub const trial = `, "trial_seconds": 4`
 
@@ -14,8 +13,8 @@ const timed_waves = `
   `
 
 // The arguments are more fields for those waves.
-pub fn save_plan(first: Str, last: Str = "") {
-  write_file("office/waves.json", timed_waves.replace("FIRST", first).replace("LAST", last))
+pub fn timed_plan(first: Str, last: Str = "") -> Text {
+  timed_waves.replace("FIRST", first).replace("LAST", last)
 }
 
 // Times run from when version 2 reached the first wave.
@@ -31,7 +30,7 @@ pub fn with_version_2(
   with_chain(() => {
     watcher = start_watcher("--settle 100ms {options}")
     release_everywhere("A")
-    save_plan(first, last)
+    save_plan(timed_plan(first, last))
     save_list("B")
     while held() == "1 1 1 1 1 1" { wait(10ms) }
     expect held() == "2 2 2 1 1 1"
@@ -56,21 +55,7 @@ pub fn Timeline.restart_watcher(self, down_at: Duration, up_at: Duration) {
   _ = start_watcher(@options)
 }
 
-// Lists the versions that the branches a to f are pointed at.
-pub fn held() -> Text {
-  names.words().map(name => copy (held_label(name) else "none").cut('-').0).join(" ")
-}
-
 pub fn expect_at_once(expected: Str) {
   wait(300ms)
   expect held() == expected
-}
-
-// The branch's system goes on working in the folder NAME.away, which the watcher doesn't look at.
-pub fn take_offline(name: Str) { io.rename("branches/{name}", "branches/{name}.away") }
-
-pub fn bring_back(name: Str) { io.rename("branches/{name}.away", "branches/{name}") }
-
-pub fn order(command: Str, number: Int) {
-  expect run_command("{command} office {number}") == CommandResult {}
 }

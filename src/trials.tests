@@ -2,14 +2,13 @@
 import file_details
 import system
 import time as times
-import server/scenarios {
-  CommandResult, becomes_true, move_clock, power_loss, run_command, set_disk_fault, wait,
+import server/scenarios { becomes_true, move_clock, power_loss, set_disk_fault, wait }
+import ./chain {
+  accept, bring_back, expect_refusal, held, label, order, reject, save_list, save_plan,
+  start_watcher, take_offline,
 }
-import ./chain { accept, label, reject, save_list, start_watcher }
 import ./rows { state, version_row }
-import ./timed {
-  Timeline, bring_back, expect_at_once, held, order, save_plan, take_offline, with_version_2,
-}
+import ./timed { Timeline, expect_at_once, timed_plan, trial, with_version_2 }
 
 with scenarios
 
@@ -97,7 +96,7 @@ test "a trial starts when the acceptance is recorded, and not while the watcher 
 
 test "a version keeps its times, and a reissue starts afresh with the plan's new ones" {
   with_version_2(time => {
-    save_plan(`, "trial_seconds": 2`)
+    save_plan(timed_plan(`, "trial_seconds": 2`))
     accept("a b")
     time.expect_held(3s, "2 2 2 1 1 1")
     order("reissue", 2)
@@ -140,7 +139,7 @@ test "the time that's shown is the earliest that enough could pass, whoever is o
 }
 
 test "the last wave's trial only delays the word complete, even once there's a newer list" {
-  with_version_2("", last: timed.trial, options: "--poll 100ms --keep 1", time => {
+  with_version_2("", last: trial, options: "--poll 100ms --keep 1", time => {
     accept("a b")
     time.expect_held(1s, "2 2 2 2 2 1")
     accept("d")
@@ -195,11 +194,6 @@ test "whatever fails as trials start, none is cut short, and the wave still open
   })
 }
 
-fn expect_no_hurry(number: Int, reason: Str) {
-  expect run_command("hurry office {number}")
-    == CommandResult { exit_code: 1, stderr: "price-waves: version {number} {reason}\n" }
-}
-
 test "hurrying waives every wave's trial, but no acceptance, and doesn't pass to a reissue" {
   with_version_2(_ => {
     accept("a")
@@ -216,12 +210,12 @@ test "hurrying waives every wave's trial, but no acceptance, and doesn't pass to
     accept("a b")
     wait(2s)
     expect held() == "3 3 3 2 2 2"
-    expect_no_hurry(2, "isn't the newest, so it can't be hurried")
+    expect_refusal("hurry", 2, "isn't the newest, so it can't be hurried")
   })
 }
 
 test "a version can be hurried while the watcher is down, and twice, but a newer list isn't" {
-  with_version_2(last: timed.trial, time => {
+  with_version_2(last: trial, time => {
     accept("a b")
     time.wait_until(1s)
     time.watcher.signal(:kill)
@@ -253,7 +247,7 @@ test "hurrying doesn't resume a halted version, and is refused after a rollback"
     reject("d e")
     expect_at_once("1 1 1 1 1 1")
     expect state(2) == "rolled back by rejections (hurried)"
-    expect_no_hurry(2, "was rolled back, and that can't be undone")
-    expect_no_hurry(3, "isn't in the ledger")
+    expect_refusal("hurry", 2, "was rolled back, and that can't be undone")
+    expect_refusal("hurry", 3, "isn't in the ledger")
   })
 }
