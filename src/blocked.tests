@@ -2,7 +2,7 @@
 import io
 import server/scenarios { becomes_true, remove_file, set_disk_fault, wait, write_file }
 import ./chain { held_label, label, order, picture, reject, restart, save_list, start_watcher }
-import ./five { expect_held, overtake, quickly, with_overtaken_list, with_second_list }
+import ./five { expect_five_hold, overtake, quickly, with_overtaken_list, with_second_list }
 import ./rows { notes }
 import ./version
 
@@ -26,16 +26,16 @@ test "a branch goes back from a bad list while a newer one is blocked, and then 
   with_overtaken_list(process => {
     block_copy_of_4()
     save_list("D")
-    expect_held("3 4 2 2 1")
+    expect_five_hold("3 4 2 2 1")
     spoil_version_3()
-    expect_held("2 4 2 2 1")
+    expect_five_hold("2 4 2 2 1")
     expect_waiting_for_4("a")
     restart(process, quickly)
-    expect_held("2 4 2 2 1")
+    expect_five_hold("2 4 2 2 1")
     expect_waiting_for_4("a")
 
     io.remove("branches/a/lists/{label(4, "D")}.csv")
-    expect_held("4 4 2 2 1")
+    expect_five_hold("4 4 2 2 1")
     expect not notes("a").contains("can't be updated")
   })
 }
@@ -44,10 +44,10 @@ test "a branch with no good list loses the bad one while a newer one is blocked"
   with_overtaken_list(_ => {
     block_copy_of_4()
     save_list("D")
-    expect_held("3 4 2 2 1")
+    expect_five_hold("3 4 2 2 1")
     for number in [1, 2] { order("rollback", number) }
     spoil_version_3()
-    expect_held("none 4 none none none")
+    expect_five_hold("none 4 none none none")
     expect_waiting_for_4("a")
   })
 }
@@ -60,7 +60,7 @@ test "branches go back to their own copies while a newer list is lost from the a
     archived = "office/state/lists/{version.checksum_of("B")}"
     if each(true, false) { remove_file(archived) } else { write_file(archived, "X") }
     _ = start_watcher(quickly)
-    expect_held("2 2 2 2 1")
+    expect_five_hold("2 2 2 2 1")
     expect picture() == "B B B B A -"
     for name in ["a", "b"] { expect_waiting_for_4(name) }
   })
@@ -73,9 +73,9 @@ test "a branch gets a newer list though it can't get its last good one" {
     remove_file("office/state/lists/{version.checksum_of("B")}")
     remove_file("branches/a/lists/{label(2, "B")}.csv")
     spoil_version_3()
-    expect_held("3 4 2 2 1")
+    expect_five_hold("3 4 2 2 1")
     io.remove("branches/a/lists/{label(4, "D")}.csv")
-    expect_held("4 4 2 2 1")
+    expect_five_hold("4 4 2 2 1")
   })
 }
 
@@ -92,7 +92,7 @@ test "a branch goes back from a bad list though the copy of a newer one keeps ha
     wait(each(1s, 4s))
     spoil_version_3()
     wait(1s)
-    expect_held("2 4 2 2 1")
+    expect_five_hold("2 4 2 2 1")
     expect_waiting_for_4("a")
 
     // The copy isn't tried again until the pause is over.

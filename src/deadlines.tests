@@ -18,9 +18,9 @@ const both = trial + deadline
 test "a silent branch has rejected the list, and accepting it later doesn't undo that" {
   with_version_2(both, time => {
     accept("a b")
-    time.expect_held(2900ms, "2 2 2 1 1 1")
-    time.expect_held(3300ms, "2 2 1 1 1 1")
-    time.expect_held(6s, "2 2 1 1 1 1")
+    time.expect_held_at(2900ms, "2 2 2 1 1 1")
+    time.expect_held_at(3300ms, "2 2 1 1 1 1")
+    time.expect_held_at(6s, "2 2 1 1 1 1")
     expect state(2) == "halted by rejections"
     expect notes("c") == "rejected 2: no answer in 3 s"
 
@@ -30,7 +30,7 @@ test "a silent branch has rejected the list, and accepting it later doesn't undo
     expect_at_once("2 2 1 2 2 1")
 
     // The second wave has no deadline.
-    time.expect_held(20s, "2 2 1 2 2 1")
+    time.expect_held_at(20s, "2 2 1 2 2 1")
     expect state(2) == "wave 2 needs 1 more to accept"
   })
 }
@@ -38,7 +38,7 @@ test "a silent branch has rejected the list, and accepting it later doesn't undo
 test "a list that nobody answers is rolled back, even if it's halted or hurried" {
   with_version_2(both, time => {
     order(each("resume", "halt", "hurry"), 2)
-    time.expect_held(4s, "1 1 1 1 1 1")
+    time.expect_held_at(4s, "1 1 1 1 1 1")
     expect state(2).starts_with("rolled back by rejections")
   })
 }
@@ -48,13 +48,13 @@ test "a branch's wait starts again when it returns" {
     accept("a b")
     time.wait_until(2s)
     take_offline("c")
-    time.expect_held(5s, "2 2 none 2 2 1")
+    time.expect_held_at(5s, "2 2 none 2 2 1")
     time.wait_until(10s)
     bring_back("c")
-    time.expect_held(12s, "2 2 2 2 2 1")
-    time.expect_held(12900ms, "2 2 2 2 2 1")
+    time.expect_held_at(12s, "2 2 2 2 2 1")
+    time.expect_held_at(12900ms, "2 2 2 2 2 1")
     expect rejections(2) == "0"
-    time.expect_held(14s, "2 2 1 2 2 1")
+    time.expect_held_at(14s, "2 2 1 2 2 1")
     expect state(2) == "halted by rejections"
   })
 }
@@ -78,8 +78,8 @@ test "any other break starts the wait again too" {
       }
     }
 
-    time.expect_held(4900ms, "2 2 2 2 2 1")
-    time.expect_held(5600ms, "2 2 1 2 2 1")
+    time.expect_held_at(4900ms, "2 2 2 2 2 1")
+    time.expect_held_at(5600ms, "2 2 1 2 2 1")
   })
 }
 
@@ -92,8 +92,8 @@ test "a branch isn't silent while its mount hangs, and the wait starts again whe
     set_disk_fault(:ok)
 
     // It was given up on at 6 s, and is left alone for 30 more.
-    time.expect_held(38900ms, "2 2 2 2 2 1")
-    time.expect_held(40s, "2 2 1 2 2 1")
+    time.expect_held_at(38900ms, "2 2 2 2 2 1")
+    time.expect_held_at(40s, "2 2 1 2 2 1")
   })
 }
 
@@ -103,7 +103,7 @@ test "a branch isn't silent about a list that it lacks and can't be sent" {
     time.wait_until(1s)
     remove_file("office/state/lists/{version.checksum_of("B")}")
     remove_file("branches/c/lists/{label(2, "B")}.csv")
-    time.expect_held(10s, "2 2 2 2 2 1")
+    time.expect_held_at(10s, "2 2 2 2 2 1")
     expect rejections(2) == "0"
   })
 }
@@ -113,7 +113,7 @@ test "a branch is still silent about an older list while a newer one can't be de
     write_file("branches/c/lists/{label(3, "C")}.csv/in the way", "")
     accept("a b")
     save_list("C")
-    time.expect_held(1s, "3 3 2 2 2 1")
+    time.expect_held_at(1s, "3 3 2 2 2 1")
     accept("a b")
     time.wait_until(10s)
     expect rejections(2) == "1" and rejections(3) == "0"
@@ -128,8 +128,8 @@ test "each version has its own wait, and silence about a reissue rules out what 
     order("reissue", 2)
     expect_at_once("3 3 3 1 1 1")
     accept("a b")
-    time.expect_held(4900ms, "3 3 3 1 1 1")
-    time.expect_held(5500ms, "3 3 1 1 1 1")
+    time.expect_held_at(4900ms, "3 3 3 1 1 1")
+    time.expect_held_at(5500ms, "3 3 1 1 1 1")
     expect rejections(2) == "0" and rejections(3) == "1"
   })
 }
@@ -140,7 +140,7 @@ test "the first poll after a deadline acts on it, before a trial, and after it r
     time.wait_until(5s)
     is_answered = each(true, false)
     if is_answered { accept("c") }
-    time.expect_held(11s, if is_answered { "2 2 2 2 2 1" } else { "2 2 1 1 1 1" })
+    time.expect_held_at(11s, if is_answered { "2 2 2 2 2 1" } else { "2 2 1 1 1 1" })
   })
 }
 
@@ -151,7 +151,7 @@ test "a round that a hung mount holds past a deadline doesn't miss an answer bef
     set_disk_fault(:stalled("branches/f"))
     time.wait_until(2s)
     accept("c")
-    time.expect_held(10s, "2 2 2 2 2 1")
+    time.expect_held_at(10s, "2 2 2 2 2 1")
     expect rejections(2) == "0"
   })
 }
@@ -160,8 +160,8 @@ test "changing the clock doesn't move a deadline" {
   with_version_2(deadline, time => {
     accept("a b")
     move_clock(each(1h, -1h))
-    time.expect_held(2900ms, "2 2 2 2 2 1")
-    time.expect_held(3300ms, "2 2 1 2 2 1")
+    time.expect_held_at(2900ms, "2 2 2 2 2 1")
+    time.expect_held_at(3300ms, "2 2 1 2 2 1")
   })
 }
 
@@ -170,12 +170,12 @@ test "a retired version has no deadline" {
     write_file("branches/c/lists/{label(3, "C")}.csv/in the way", "")
     save_plan(timed_plan(""))
     save_list("C")
-    time.expect_held(1s, "3 3 2 1 1 1")
+    time.expect_held_at(1s, "3 3 2 1 1 1")
     order("hurry", 3)
     accept("a b")
     expect_at_once("3 3 2 3 3 1")
     accept("d")
-    time.expect_held(10s, "3 3 2 3 3 3")
+    time.expect_held_at(10s, "3 3 2 3 3 3")
     expect version_row(2) is none
 
     // A rejection would have ruled this out.

@@ -1,4 +1,5 @@
 // A chain of five branches with a rollout under way, for the tests that run the real main.
+import io
 import server/scenarios { HostProcess, wait }
 import ./chain { accept, held, save_list, save_plan, start_watcher, with_chain }
 
@@ -16,9 +17,9 @@ pub const quickly = "--poll 100ms --settle 100ms"
 pub fn five_branch_plan(first: Str = "") -> Text { five_branches.replace("FIRST", first) }
 
 // Checks the versions that the branches a to e settle on.
-pub fn expect_held(expected: Str) {
+pub fn expect_five_hold(expected: Str) {
   wait(1s)
-  expect held() == "{expected} none"
+  expect held("a b c d e") == expected
 }
 
 // All five have accepted version 1, which is A. Version 2 is B, which a and b have accepted, and c
@@ -34,16 +35,19 @@ pub fn with_second_list(options: Str = "", scene: fn(HostProcess)) {
     }
 
     save_list("B")
-    expect_held("2 2 1 1 1")
+    expect_five_hold("2 2 1 1 1")
     accept("a b")
-    expect_held("2 2 2 2 1")
+    expect_five_hold("2 2 2 2 1")
     scene(process)
+
+    // The sixth folder is in no plan, so nothing may ever have been sent to it.
+    expect io.list_names("branches/f") == ["receipts"]
   })
 }
 
 pub fn overtake() {
   save_list("C")
-  expect_held("3 3 2 2 1")
+  expect_five_hold("3 3 2 2 1")
 }
 
 pub fn with_overtaken_list(scene: fn(HostProcess)) {

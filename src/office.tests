@@ -7,7 +7,7 @@ import ./chain {
   accept, expect_picture, held_label, label, order, picture, reject, release_everywhere, restart,
   save_list, save_plan, start_watcher, status, with_chain,
 }
-import ./five { expect_held, quickly, with_overtaken_list }
+import ./five { expect_five_hold, quickly, with_overtaken_list }
 import ./rows { BranchRow, branch_row, state, version_row }
 
 with scenarios
@@ -131,7 +131,7 @@ test "a running watcher doesn't start afresh when all of its state is emptied" {
 test "when state/ is lost under the watcher, nothing starts until its own copy is renamed" {
   with_overtaken_list(process => {
     order("rollback", 3)
-    expect_held("2 2 2 2 1")
+    expect_five_hold("2 2 2 2 1")
     io.rename("office/state", "aside")
     wait(1s)
     expect read_file(rescued_path) is not none
@@ -143,15 +143,15 @@ test "when state/ is lost under the watcher, nothing starts until its own copy i
       expect refused.exit_code == 1 and refused.stderr.contains("ledger.rescued.json")
     }
 
-    expect_held("2 2 2 2 1")
+    expect_five_hold("2 2 2 2 1")
     io.rename(rescued_path, ledger_path)
     _ = start_watcher(quickly)
-    expect_held("2 2 2 2 1")
+    expect_five_hold("2 2 2 2 1")
     expect state(3) == "rolled back by the operator"
     expect branch_row("a") == BranchRow { has: "2", accepted_it: "yes", last_good: "2" }
     expect version_row(4) is none
     save_list("D")
-    expect_held("4 4 2 2 1")
+    expect_five_hold("4 4 2 2 1")
   })
 }
 
@@ -251,12 +251,12 @@ test "when state/lists is lost under the watcher, lists are still mended and rel
     io.remove_tree("office/state/lists")
     save_list("C")
     accept("a b")
-    expect_held("3 3 3 3 1")
+    expect_five_hold("3 3 3 3 1")
     expect version_row(4) is none
 
     io.remove_tree("office/state/lists")
     save_list("D")
-    expect_held("4 4 3 3 1")
+    expect_five_hold("4 4 3 3 1")
     expect not status().contains("PROBLEM")
   })
 }

@@ -10,7 +10,7 @@ import ./chain {
   start_watcher,
 }
 import ./five {
-  expect_held, five_branch_plan, overtake, quickly, with_overtaken_list, with_second_list,
+  expect_five_hold, five_branch_plan, overtake, quickly, with_overtaken_list, with_second_list,
 }
 import ./rows { BranchRow, VersionRow, branch_row, state, version_row }
 
@@ -21,7 +21,7 @@ fn with_reissue(stop: Str = "rollback", scene: fn(HostProcess)) {
   with_overtaken_list(process => {
     order(stop, 3)
     order("reissue", 2)
-    expect_held("4 4 2 2 1")
+    expect_five_hold("4 4 2 2 1")
     scene(process)
   })
 }
@@ -40,9 +40,9 @@ test "an overtaken list is reissued, and earns every wave again" {
     expect state(4) == "wave 1 needs 2 more to accept"
     expect state(3) == "rolled back by the operator" and state(2) == "overtaken by a newer list"
     accept("a b")
-    expect_held("4 4 4 4 1")
+    expect_five_hold("4 4 4 4 1")
     accept("c")
-    expect_held("4 4 4 4 4")
+    expect_five_hold("4 4 4 4 4")
   })
 }
 
@@ -52,7 +52,7 @@ test "a newer version is in the way until it's halted" {
     expect_in_the_way(1, 3)
     order("halt", 3)
     order("reissue", 2)
-    expect_held("4 4 2 2 1")
+    expect_five_hold("4 4 2 2 1")
     expect state(3) == "halted by the operator"
   })
 }
@@ -62,7 +62,7 @@ test "a reissue is in the way of another" { with_reissue(_ => expect_in_the_way(
 test "a late acceptance of the version that was copied doesn't count for its reissue" {
   with_reissue(_ => {
     accept("c")
-    expect_held("4 4 2 2 1")
+    expect_five_hold("4 4 2 2 1")
     expect branch_row("c") == BranchRow { has: "2", accepted_it: "yes", last_good: "2" }
     expect version_row(4) is some(VersionRow { wave: "1 of 3", accepted: "0", rejected: "0", .. })
   })
@@ -71,12 +71,12 @@ test "a late acceptance of the version that was copied doesn't count for its rei
 test "a version that was overtaken is in the way too" {
   with_overtaken_list(_ => {
     save_list("D")
-    expect_held("4 4 2 2 1")
+    expect_five_hold("4 4 2 2 1")
     order("rollback", 4)
-    expect_held("2 2 2 2 1")
+    expect_five_hold("2 2 2 2 1")
     expect_in_the_way(2, 3)
     order("reissue", 3)
-    expect_held("5 5 2 2 1")
+    expect_five_hold("5 5 2 2 1")
     expect picture() == "C C B B A -"
   })
 }
@@ -85,9 +85,9 @@ test "an earlier version that was rolled back can be reissued, and stays rolled 
   with_overtaken_list(_ => {
     order("rollback", 3)
     order("rollback", 2)
-    expect_held("1 1 1 1 1")
+    expect_five_hold("1 1 1 1 1")
     order("reissue", 2)
-    expect_held("4 4 1 1 1")
+    expect_five_hold("4 4 1 1 1")
     expect picture() == "B B A A A -"
     expect [2, 3].all(number => state(number) == "rolled back by the operator")
   })
@@ -100,7 +100,7 @@ test "an earlier version's reissue has the trials of today's plan, though that w
     order("rollback", 3)
     save_plan(five_branch_plan(`, "trial_seconds": 4`))
     order("reissue", 2)
-    expect_held("4 4 2 2 1")
+    expect_five_hold("4 4 2 2 1")
     accept("a b")
     wait(2s)
     expect held_label("c") == label(2, "B")
@@ -112,9 +112,9 @@ test "an earlier version's reissue has the trials of today's plan, though that w
 test "a retired or unknown version isn't reissued" {
   with_second_list("--keep 1", _ => {
     accept("c")
-    expect_held("2 2 2 2 2")
+    expect_five_hold("2 2 2 2 2")
     save_list("C")
-    expect_held("3 3 2 2 2")
+    expect_five_hold("3 3 2 2 2")
     order("halt", 2)
     order("halt", 3)
     expect_refusal("reissue", each(1, 9), "isn't in the ledger")
@@ -126,9 +126,9 @@ test "a reissue's rollback takes the version that it copied, and not the one in 
     accept("a")
     order("halt", 3)
     order("reissue", 2)
-    expect_held("4 4 2 2 1")
+    expect_five_hold("4 4 2 2 1")
     if each(true, false) { order("rollback", 4) } else { reject("a b") }
-    expect_held("3 1 1 1 1")
+    expect_five_hold("3 1 1 1 1")
     expect state(2) == "rolled back with version 4" and state(3) == "halted by the operator"
   })
 }
@@ -136,9 +136,9 @@ test "a reissue's rollback takes the version that it copied, and not the one in 
 test "rejecting a reissue rules out the version that it copied, and not the one in between" {
   with_reissue("halt", _ => {
     reject("a")
-    expect_held("1 4 2 2 1")
+    expect_five_hold("1 4 2 2 1")
     write_file("branches/a/receipts/{label(3, "C")}.accepted", "")
-    expect_held("3 4 2 2 1")
+    expect_five_hold("3 4 2 2 1")
   })
 }
 
@@ -147,11 +147,11 @@ test "no branch goes back from a reissue to an earlier reissue of the same list"
     accept("a")
     order("halt", 4)
     order("reissue", 2)
-    expect_held("5 5 2 2 1")
+    expect_five_hold("5 5 2 2 1")
     reject("a")
-    expect_held("1 5 2 2 1")
+    expect_five_hold("1 5 2 2 1")
     order("rollback", 5)
-    expect_held("1 1 1 1 1")
+    expect_five_hold("1 1 1 1 1")
     expect [2, 4].all(number => state(number) == "rolled back with version 5")
   })
 }
@@ -166,10 +166,10 @@ test "a version isn't retired before its reissue, though another list is between
       accept(wave)
     }
 
-    expect_held("4 4 4 4 4")
+    expect_five_hold("4 4 4 4 4")
     expect_refusal("reissue", 1, "isn't in the ledger")
     order("rollback", 4)
-    expect_held("1 1 1 1 1")
+    expect_five_hold("1 1 1 1 1")
   })
 }
 
@@ -181,7 +181,7 @@ test "the list that's left in prices.csv isn't released over a reissue" {
       file_details.chmod("office/prices.csv", 0o600)
     }
 
-    expect_held("4 4 2 2 1")
+    expect_five_hold("4 4 2 2 1")
   })
 }
 
@@ -191,63 +191,63 @@ fn set_prices_time(seconds: Int) {
   file_details.set_times("office/prices.csv", time, time)
 }
 
-test "nor is it if it's touched or saved again, so only a reissue sends it" {
+test "a list that a reissue replaced is sent only by a reissue, and not if it's touched or saved" {
   with_reissue(process => {
     set_prices_time(2_000_000_000)
-    expect_held("4 4 2 2 1")
+    expect_five_hold("4 4 2 2 1")
     save_list("C")
-    expect_held("4 4 2 2 1")
+    expect_five_hold("4 4 2 2 1")
     process.signal(:kill)
     set_prices_time(1_000_000_000)
     _ = start_watcher(quickly)
-    expect_held("4 4 2 2 1")
+    expect_five_hold("4 4 2 2 1")
     expect version_row(5) is none
 
     order("halt", 4)
     order("reissue", 3)
-    expect_held("5 5 2 2 1")
+    expect_five_hold("5 5 2 2 1")
     expect picture() == "C C B B A -"
   })
 }
 
-test "nor is it after more reissues, even if the reissued list was saved there meanwhile" {
+test "prices.csv is held back after more reissues, even if the reissued list was saved there" {
   with_reissue(process => {
     if each(true, false) { save_list("B") }
-    expect_held("4 4 2 2 1")
+    expect_five_hold("4 4 2 2 1")
     for number in [2, 4] { order("halt", number) }
     order("reissue", each(1, 2, 3, 4))
     restart(process, quickly)
-    expect_held("5 5 2 2 1")
+    expect_five_hold("5 5 2 2 1")
   })
 }
 
-test "it can be saved again once a different list has been released" {
+test "a list that a reissue replaced can be saved again once a different one has been released" {
   with_reissue(_ => {
     save_list("D")
-    expect_held("5 5 2 2 1")
+    expect_five_hold("5 5 2 2 1")
     save_list("C")
-    expect_held("6 6 2 2 1")
+    expect_five_hold("6 6 2 2 1")
     expect picture() == "C C B B A -"
   })
 }
 
-test "a list that's saved after a reissue is released, if it isn't the one that was left" {
+test "a list that's saved after a reissue is released, if it isn't the one that was replaced" {
   with_reissue(process => {
     is_down = each(true, false)
     if is_down { process.signal(:kill) }
     save_list(each("A", "D"))
     if is_down { _ = start_watcher(quickly) }
-    expect_held("5 5 2 2 1")
+    expect_five_hold("5 5 2 2 1")
   })
 }
 
-test "the file that was left there is released if it's put back after another list" {
+test "the prices.csv that a reissue replaced is released if it's put back after another list" {
   with_reissue(_ => {
     io.rename("office/prices.csv", "aside")
     save_list("D")
-    expect_held("5 5 2 2 1")
+    expect_five_hold("5 5 2 2 1")
     io.rename("aside", "office/prices.csv")
-    expect_held("6 6 2 2 1")
+    expect_five_hold("6 6 2 2 1")
   })
 }
 
@@ -266,7 +266,7 @@ test "of the lists saved before a reissue with the watcher down, only a new one 
     save_list(prices)
     order("reissue", 2)
     _ = start_watcher(quickly)
-    expect_held(if prices == "D" { "5 5 2 2 1" } else { "4 4 2 2 1" })
+    expect_five_hold(if prices == "D" { "5 5 2 2 1" } else { "4 4 2 2 1" })
   })
 }
 
@@ -285,7 +285,7 @@ test "a save isn't released if a reissue comes to hold it back while the branche
     }
 
     set_disk_fault(:ok)
-    expect_held(if is_replaced { "5 5 2 2 1" } else { "4 4 2 2 1" })
+    expect_five_hold(if is_replaced { "5 5 2 2 1" } else { "4 4 2 2 1" })
   })
 }
 
@@ -294,9 +294,9 @@ test "a reissue needs no prices.csv, and holds back the list that it replaced al
     io.remove("office/prices.csv")
     order("reissue", 2)
     _ = start_watcher(quickly)
-    expect_held("4 4 2 2 1")
+    expect_five_hold("4 4 2 2 1")
     save_list("C")
-    expect_held("4 4 2 2 1")
+    expect_five_hold("4 4 2 2 1")
   })
 }
 

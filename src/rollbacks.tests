@@ -48,7 +48,7 @@ fn release(number: Int, accepting: Str) {
 }
 
 // Checks the versions that the branches a to g settle on.
-fn expect_held(expected: Str) {
+fn expect_seven_hold(expected: Str) {
   wait(3s)
   expect held(everyone) == expected
 }
@@ -56,16 +56,16 @@ fn expect_held(expected: Str) {
 // Version 2 has reached the second wave, and its reissue, 3, the first.
 fn reissue_partway() {
   release(2, "a b")
-  expect_held("2 2 2 2 2 1 1")
+  expect_seven_hold("2 2 2 2 2 1 1")
   order("reissue", 2)
-  expect_held("3 3 2 2 2 1 1")
+  expect_seven_hold("3 3 2 2 2 1 1")
 }
 
 test "rejections that roll back a reissue take the version that it copied with it" {
   with_seven(_ => {
     reissue_partway()
     reject("a b")
-    expect_held("1 1 1 1 1 1 1")
+    expect_seven_hold("1 1 1 1 1 1 1")
     expect rejections(3) == "2" and state(3) == "rolled back by rejections"
     expect rejections(2) == "0" and state(2) == "rolled back with version 3"
   })
@@ -75,7 +75,7 @@ test "a branch that rejects a reissue doesn't go back to the version that it cop
   with_seven(_ => {
     reissue_partway()
     reject("a")
-    expect_held("1 3 2 2 2 1 1")
+    expect_seven_hold("1 3 2 2 2 1 1")
     expect rejections(3) == "1" and state(3) == "halted by rejections"
     expect rejections(2) == "0" and state(2) == "overtaken by a newer list"
     expect branch_row("a")
@@ -87,7 +87,7 @@ test "a branch that rejects a reissue doesn't go back to the version that it cop
 test "a rollback and rejections don't pass forward to a reissue" {
   with_seven(_ => {
     release(2, "")
-    expect_held("2 2 1 1 1 1 1")
+    expect_seven_hold("2 2 1 1 1 1 1")
     order("rollback", 2)
     order("reissue", 2)
     accept_when_held(3, "a b")
@@ -95,11 +95,11 @@ test "a rollback and rejections don't pass forward to a reissue" {
       write_file("branches/{name}/receipts/{label(2, "list 2")}.rejected", "")
     }
 
-    expect_held("3 3 3 3 3 1 1")
+    expect_seven_hold("3 3 3 3 3 1 1")
     expect rejections(3) == "0" and state(3) == "wave 2 needs 2 more to accept"
 
     order("rollback", 3)
-    expect_held("1 1 1 1 1 1 1")
+    expect_seven_hold("1 1 1 1 1 1 1")
     expect rejections(2) == "2" and state(2) == "rolled back by the operator"
   })
 }
@@ -113,7 +113,7 @@ test "a version isn't retired before its last reissue, so it's rolled back with 
     }
 
     order("rollback", 4)
-    expect_held("1 1 1 1 1 1 1")
+    expect_seven_hold("1 1 1 1 1 1 1")
     copied = each(2, 3)
     expect rejections(copied) == "0" and state(copied) == "rolled back with version 4"
   })
@@ -125,9 +125,9 @@ test "a list that's saved again after a different one is tied to no other" {
     save_list("list 1")
     accept_when_held(3, everyone)
     order("rollback", 3)
-    expect_held("2 2 2 2 2 2 2")
+    expect_seven_hold("2 2 2 2 2 2 2")
     order("rollback", 2)
-    expect_held("1 1 1 1 1 1 1")
+    expect_seven_hold("1 1 1 1 1 1 1")
   })
 }
 
@@ -136,7 +136,7 @@ const all_but_g = "a b c d e f"
 // g goes offline with version 2, which only the others have accepted.
 fn leave_g_with_version_2() {
   release(2, all_but_g)
-  expect_held("2 2 2 2 2 2 2")
+  expect_seven_hold("2 2 2 2 2 2 2")
   take_offline("g")
 }
 
@@ -165,7 +165,7 @@ test "a list that a branch accepted offline is its last good one, though it's be
     restart(process)
     expect run_command("halt office 2").stderr.contains("isn't in the ledger")
     order("rollback", 22)
-    expect_held("21 21 21 21 21 21 {if story is :accepts { 2 } else { 1 }}")
+    expect_seven_hold("21 21 21 21 21 21 {if story is :accepts { 2 } else { 1 }}")
   })
 }
 
@@ -183,7 +183,7 @@ test "a branch that took back its acceptance offline goes back to the list befor
     reject("g.away")
     keep_g_away(if is_reissued { 4 } else { 3 }, 6)
     order("rollback", 6)
-    expect_held("5 5 5 5 5 5 1")
+    expect_seven_hold("5 5 5 5 5 5 1")
   })
 }
 
@@ -208,13 +208,13 @@ test "a branch's own copy of a retired list will do, even after it has moved on 
     bring_back("g")
     accept_when_held(5, "g")
     release(6, "a b c d e f")
-    expect_held("6 6 6 6 6 6 6")
+    expect_seven_hold("6 6 6 6 6 6 6")
     release(7, "a b")
     wait(2s)
     remove_file(path_of_list_2("g"))
     write_file("branches/g/receipts/{label(5, "list 5")}.rejected", "")
     order("rollback", 6)
-    expect_held("7 7 7 7 7 5 2")
+    expect_seven_hold("7 7 7 7 7 5 2")
     expect read_file(path_of_list_2("g")) == "list 2"
   })
 }
@@ -228,10 +228,10 @@ test "a branch isn't left on a bad list for want of a retired one that nobody ha
     }
 
     bring_back("g")
-    expect_held("5 5 5 5 5 5 5")
+    expect_seven_hold("5 5 5 5 5 5 5")
     expect status().contains("PROBLEM: g's acceptance of 2 doesn't count: there's no whole copy")
     order("rollback", 5)
-    expect_held("4 4 4 4 4 4 1")
+    expect_seven_hold("4 4 4 4 4 4 1")
     expect not status().contains("PROBLEM")
   })
 }
@@ -243,7 +243,7 @@ test "a retired list that's still in the archive needs no copy at the branch" {
     write_file(path_of_list_2("g.away"), "list X")
     keep_g_away(3, 3)
     order("rollback", 3)
-    expect_held("2 2 2 2 2 2 2")
+    expect_seven_hold("2 2 2 2 2 2 2")
     expect read_file(path_of_list_2("g")) == "list 2"
   })
 }
@@ -253,13 +253,13 @@ test "an acceptance outlasts the deliveries that are made while the archive can'
     in_the_way = "office/state/lists/{version.checksum_of("list 2")}"
     write_file("{in_the_way}/file", "")
     bring_back("g")
-    expect_held("5 5 5 5 5 5 5")
+    expect_seven_hold("5 5 5 5 5 5 5")
     expect status().contains("PROBLEM: g's acceptance of 2 doesn't count: ")
     order("rollback", 5)
-    expect_held("4 4 4 4 4 4 1")
+    expect_seven_hold("4 4 4 4 4 4 1")
 
     remove_file("{in_the_way}/file")
-    expect_held("4 4 4 4 4 4 2")
+    expect_seven_hold("4 4 4 4 4 4 2")
   })
 }
 
@@ -271,7 +271,7 @@ test "a branch that hangs as its retired list is read is still heard, and delays
     wait(12s)
     expect rejections(5) == "1" and state(5) == "halted by rejections"
     order("rollback", 5)
-    expect_held("4 4 4 4 4 4 2")
+    expect_seven_hold("4 4 4 4 4 4 2")
 
     set_disk_fault(:ok)
     restored = BranchRow { has: "2", accepted_it: "yes", last_good: "2", notes: "rejected 5" }
@@ -286,8 +286,8 @@ test "whatever fails as a branch returns, it still goes back to the list that it
     process.signal(:kill)
     power_loss()
     _ = start_watcher()
-    expect_held("5 5 5 5 5 5 5")
+    expect_seven_hold("5 5 5 5 5 5 5")
     order("rollback", 5)
-    expect_held("4 4 4 4 4 4 2")
+    expect_seven_hold("4 4 4 4 4 4 2")
   })
 }

@@ -43,7 +43,7 @@ pub fn Timeline.wait_until(self, time: Duration) {
   wait(@began + time - Clock.monotonic())
 }
 
-pub fn Timeline.expect_held(self, time: Duration, expected: Str) {
+pub fn Timeline.expect_held_at(self, time: Duration, expected: Str) {
   @wait_until(time)
   expect held() == expected
 }

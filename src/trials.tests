@@ -25,11 +25,11 @@ test "a wave opens when enough branches have each lasted a whole trial" {
     time.wait_until(2s)
     expect state(2) == "wave 1 needs 1 more to accept"
     accept("b")
-    time.expect_held(5s, "2 2 2 1 1 1")
+    time.expect_held_at(5s, "2 2 2 1 1 1")
     expect_trial(time, 1, until: 6s)
-    time.expect_held(5900ms, "2 2 2 1 1 1")
-    time.expect_held(6400ms, "2 2 2 2 2 1")
-    time.expect_held(7s, "2 2 2 2 2 1")
+    time.expect_held_at(5900ms, "2 2 2 1 1 1")
+    time.expect_held_at(6400ms, "2 2 2 2 2 1")
+    time.expect_held_at(7s, "2 2 2 2 2 1")
     expect time.watcher.stderr().count("trial") == 1
   })
 }
@@ -39,13 +39,13 @@ test "a branch that rejects the list on trial doesn't pass, and trials run on du
     accept("a b")
     time.wait_until(2s)
     reject("a")
-    time.expect_held(3s, "1 2 2 1 1 1")
+    time.expect_held_at(3s, "1 2 2 1 1 1")
     expect state(2) == "halted by rejections"
     accept("c")
     order("resume", 2)
-    time.expect_held(6s, "1 2 2 1 1 1")
+    time.expect_held_at(6s, "1 2 2 1 1 1")
     expect_trial(time, 1, until: 7s)
-    time.expect_held(8s, "1 2 2 2 2 1")
+    time.expect_held_at(8s, "1 2 2 2 2 1")
   })
 }
 
@@ -54,7 +54,7 @@ test "a branch that's offline when its trial ends passes on its return, if it ha
     accept("a b")
     time.wait_until(2s)
     take_offline("b")
-    time.expect_held(6s, "2 none 2 1 1 1")
+    time.expect_held_at(6s, "2 none 2 1 1 1")
     expect state(2) == "wave 1 needs 1 more to pass the trial"
     if each(true, false) {
       bring_back("b")
@@ -62,7 +62,7 @@ test "a branch that's offline when its trial ends passes on its return, if it ha
     } else {
       reject("b.away")
       bring_back("b")
-      time.expect_held(8s, "2 1 2 1 1 1")
+      time.expect_held_at(8s, "2 1 2 1 1 1")
       expect state(2) == "halted by rejections"
     }
   })
@@ -78,9 +78,9 @@ test "neither a receipt's file time nor a restart changes the length of a trial"
     }
 
     time.restart_watcher(1s, 2s)
-    time.expect_held(3s, "2 2 2 1 1 1")
-    time.expect_held(3900ms, "2 2 2 1 1 1")
-    time.expect_held(5s, "2 2 2 2 2 1")
+    time.expect_held_at(3s, "2 2 2 1 1 1")
+    time.expect_held_at(3900ms, "2 2 2 1 1 1")
+    time.expect_held_at(5s, "2 2 2 2 2 1")
   })
 }
 
@@ -89,8 +89,8 @@ test "a trial starts when the acceptance is recorded, and not while the watcher 
     time.watcher.signal(:kill)
     accept("a b")
     time.restart_watcher(1s, 10s)
-    time.expect_held(13900ms, "2 2 2 1 1 1")
-    time.expect_held(15s, "2 2 2 2 2 1")
+    time.expect_held_at(13900ms, "2 2 2 1 1 1")
+    time.expect_held_at(15s, "2 2 2 2 2 1")
   })
 }
 
@@ -98,12 +98,12 @@ test "a version keeps its times, and a reissue starts afresh with the plan's new
   with_version_2(time => {
     save_plan(timed_plan(`, "trial_seconds": 2`))
     accept("a b")
-    time.expect_held(3s, "2 2 2 1 1 1")
+    time.expect_held_at(3s, "2 2 2 1 1 1")
     order("reissue", 2)
-    time.expect_held(6s, "3 3 3 1 1 1")
+    time.expect_held_at(6s, "3 3 3 1 1 1")
     accept("a b")
-    time.expect_held(7900ms, "3 3 3 1 1 1")
-    time.expect_held(9s, "3 3 3 3 3 1")
+    time.expect_held_at(7900ms, "3 3 3 1 1 1")
+    time.expect_held_at(9s, "3 3 3 3 3 1")
   })
 }
 
@@ -112,10 +112,10 @@ test "a newer list overtakes one that's on trial, which is still a last good lis
     accept("a b")
     time.wait_until(1s)
     save_list("C")
-    time.expect_held(2s, "3 3 3 1 1 1")
+    time.expect_held_at(2s, "3 3 3 1 1 1")
     order("rollback", 3)
-    time.expect_held(3s, "2 2 1 1 1 1")
-    time.expect_held(6s, "2 2 1 1 1 1")
+    time.expect_held_at(3s, "2 2 1 1 1 1")
+    time.expect_held_at(6s, "2 2 1 1 1 1")
     expect state(2) == "overtaken by a newer list"
   })
 }
@@ -141,12 +141,12 @@ test "the time that's shown is the earliest that enough could pass, whoever is o
 test "the last wave's trial only delays the word complete, even once there's a newer list" {
   with_version_2("", last: trial, options: "--poll 100ms --keep 1", time => {
     accept("a b")
-    time.expect_held(1s, "2 2 2 2 2 1")
+    time.expect_held_at(1s, "2 2 2 2 2 1")
     accept("d")
-    time.expect_held(6s, "2 2 2 2 2 2")
+    time.expect_held_at(6s, "2 2 2 2 2 2")
     accept("f")
     save_list("C")
-    time.expect_held(9s, "3 3 3 2 2 2")
+    time.expect_held_at(9s, "3 3 3 2 2 2")
     expect_trial(time, 3, until: 10s)
     expect version_row(1) is none
     time.wait_until(11s)
@@ -161,7 +161,7 @@ test "a round that a hung mount holds past a trial's end doesn't miss a rejectio
     set_disk_fault(:stalled("branches/f"))
     time.wait_until(3s)
     reject("a")
-    time.expect_held(8s, "1 2 2 1 1 1")
+    time.expect_held_at(8s, "1 2 2 1 1 1")
     expect state(2) == "halted by rejections"
   })
 }
@@ -226,9 +226,9 @@ test "a version can be hurried while the watcher is down, and twice, but a newer
     expect_at_once("2 2 2 2 2 2")
     accept("f")
     save_list("C")
-    time.expect_held(6s, "3 3 3 2 2 2")
+    time.expect_held_at(6s, "3 3 3 2 2 2")
     accept("a b")
-    time.expect_held(9s, "3 3 3 2 2 2")
+    time.expect_held_at(9s, "3 3 3 2 2 2")
     expect state(3).starts_with("wave 1 on trial") and not state(3).contains("hurried")
     expect state(2) == "complete (hurried)"
   })
