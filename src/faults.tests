@@ -9,6 +9,7 @@ import ./chain {
   accept, bring_online, expect_picture, held_label, label, picture, reject, release_everywhere,
   restart, save_list, save_plan, start_watcher, status, with_chain,
 }
+import ./five { expect_five_hold, with_overtaken_list }
 import ./version
 
 with scenarios
@@ -190,6 +191,21 @@ test "a branch whose lists can't be looked at is still heard, and loses the list
     reject("a")
     expect_picture("- A A - - -")
     expect status().contains("halted by rejections")
+  })
+}
+
+test "a folder in place of prices.csv is reported, and holds up no rollout" {
+  with_overtaken_list(_ => {
+    io.remove("office/prices.csv")
+    io.make_folders("office/prices.csv")
+    accept("a b")
+    expect_five_hold("3 3 3 3 1")
+    expect status().lines().any(line => line.starts_with("PROBLEM") and line.contains("prices.csv"))
+
+    io.remove("office/prices.csv")
+    save_list("D")
+    expect_five_hold("4 4 3 3 1")
+    expect not status().contains("PROBLEM")
   })
 }
 

@@ -9,6 +9,8 @@ import ./chain {
   accept, bring_online, expect_picture, held_label, label, order, reject, release_everywhere,
   restart, save_list, save_plan, start_watcher, status, with_chain,
 }
+import ./five { expect_five_hold, with_overtaken_list }
+import ./rows { notes }
 
 with scenarios
 
@@ -61,6 +63,12 @@ test "check refuses a time that isn't a whole number of seconds, up to a week" {
     }
 
     expect check_wave_with(`"answer_seconds": 0`).exit_code == 1
+  })
+}
+
+test "watch refuses to poll with no pause, or to keep no versions" {
+  with_chain(() => {
+    expect run_command("watch office branches {each("--poll 0s", "--keep 0")}").exit_code == 2
   })
 }
 
@@ -313,6 +321,14 @@ test "the status file shows who has which version, and the log says each thing o
       """
     expect process.stderr().count("version 2: halted by rejections") == 1
     expect process.stderr().count("e: offline") == 1
+  })
+}
+
+test "a rejection with no reason is shown without a colon" {
+  with_overtaken_list(_ => {
+    reject("a", reason: "")
+    expect_five_hold("2 3 2 2 1")
+    expect notes("a") == "rejected 3"
   })
 }
 

@@ -81,6 +81,37 @@ test "a ledger from before a rollback, a receipt or a list isn't believed by a r
   })
 }
 
+fn copy_state(from: Path, to: Path) {
+  io.make_folders("{to}/lists")
+  io.copy_file("{from}/ledger.json", "{to}/ledger.json")
+  for name in io.list_names("{from}/lists") {
+    io.copy_file("{from}/lists/{name}", "{to}/lists/{name}")
+  }
+}
+
+test "restoring an older backup of state/ puts the later waves back on older prices" {
+  with_overtaken_list(first => {
+    first.signal(:kill)
+    copy_state("office/state", "backup")
+    second = start_watcher(quickly)
+    save_list("D")
+    expect_five_hold("4 4 2 2 1")
+    save_list("E")
+    for wave in ["a b", "c d", "e"] {
+      wait(1s)
+      accept(wave)
+    }
+
+    expect_five_hold("5 5 5 5 5")
+    second.signal(:kill)
+    io.remove_tree("office/state")
+    copy_state("backup", "office/state")
+    _ = start_watcher(quickly)
+    expect_five_hold("4 4 1 1 1")
+    expect picture() == "E E A A A -"
+  })
+}
+
 test "a rescued copy that wasn't needed isn't left to undo a later rollback" {
   with_history(_ => {
     io.rename(ledger_path, "aside")

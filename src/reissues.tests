@@ -3,7 +3,8 @@ import file_details
 import io
 import system { FileTime }
 import server/scenarios {
-  HostProcess, check_all_or_nothing, check_concurrent, read_file, set_disk_fault, wait, write_file,
+  HostProcess, check_all_or_nothing, check_concurrent, read_file, run_command, set_disk_fault, wait,
+  write_file,
 }
 import ./chain {
   accept, expect_refusal, held_label, label, order, picture, reject, restart, save_list, save_plan,
@@ -12,7 +13,7 @@ import ./chain {
 import ./five {
   expect_five_hold, five_branch_plan, overtake, quickly, with_overtaken_list, with_second_list,
 }
-import ./rows { BranchRow, VersionRow, branch_row, state, version_row }
+import ./rows { BranchRow, VersionRow, branch_row, notes, state, version_row }
 
 with scenarios
 
@@ -121,6 +122,20 @@ test "a retired or unknown version isn't reissued" {
   })
 }
 
+test "a broken plan stops a reissue, but not a rollback" {
+  with_overtaken_list(_ => {
+    save_plan("\{")
+    before = read_file("office/state/ledger.json")
+    refused = run_command("reissue office 3")
+    expect refused.exit_code == 1 and refused.stderr.contains("waves.json")
+    expect_five_hold("3 3 2 2 1")
+    expect read_file("office/state/ledger.json") == before
+
+    order("rollback", 3)
+    expect_five_hold("2 2 2 2 1")
+  })
+}
+
 test "a reissue's rollback takes the version that it copied, and not the one in between" {
   with_overtaken_list(_ => {
     accept("a")
@@ -130,6 +145,18 @@ test "a reissue's rollback takes the version that it copied, and not the one in 
     if each(true, false) { order("rollback", 4) } else { reject("a b") }
     expect_five_hold("3 1 1 1 1")
     expect state(2) == "rolled back with version 4" and state(3) == "halted by the operator"
+  })
+}
+
+test "rolling back a reissue of a complete list takes that list from the whole chain" {
+  with_overtaken_list(_ => {
+    for number in [3, 2] { order("rollback", number) }
+    order("reissue", 1)
+    expect_five_hold("4 4 1 1 1")
+    order("rollback", 4)
+    expect_five_hold("none none none none none")
+    expect state(1) == "rolled back with version 4"
+    for name in "a b c d e".words() { expect notes(name) == "has no good list to go back to" }
   })
 }
 

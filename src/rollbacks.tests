@@ -8,7 +8,8 @@ import ./chain {
   accept, bring_back, bring_online, held, label, order, reject, restart, save_list, save_plan,
   start_watcher, status, take_offline, with_chain,
 }
-import ./rows { BranchRow, branch_row, rejections, state }
+import ./five { expect_five_hold, five_branch_plan, with_overtaken_list }
+import ./rows { BranchRow, branch_row, notes, rejections, state }
 import ./version
 
 with scenarios
@@ -128,6 +129,25 @@ test "a list that's saved again after a different one is tied to no other" {
     expect_seven_hold("2 2 2 2 2 2 2")
     order("rollback", 2)
     expect_seven_hold("1 1 1 1 1 1 1")
+  })
+}
+
+test "a branch that's renamed loses its last good list" {
+  with_overtaken_list(_ => {
+    accept("c")
+    expect_five_hold("3 3 2 2 1")
+    expect branch_row("c")?.last_good == "2"
+    io.rename("branches/c", "branches/c2")
+    save_plan(five_branch_plan().replace(`"c"`, `"c2"`))
+    save_list("D")
+    accept_when_held(4, "a b")
+    wait(1s)
+    expect held("a b c2 d e") == "4 4 4 4 1"
+
+    order("rollback", 4)
+    wait(1s)
+    expect held("a b c2 d e") == "2 2 none 1 1"
+    expect notes("c2") == "has no good list to go back to"
   })
 }
 
