@@ -5,6 +5,7 @@ import io
 import tasks
 import ./branch { Branch, Sighting }
 import ./contact { Contact }
+import ./errand { Errand }
 import ./ledger { Ledger }
 import ./office { Office }
 import ./past { Past }
@@ -28,10 +29,6 @@ pub type Fleet {
   // that fails doesn't, since the numbers of a folder that's been unmounted are used again.
   places: Map<Text, Place> = Map(),
 }
-
-// A change to one branch's folder. The choices are tried in order, until one is delivered. To
-// deliver none is to take the branch's list away.
-data Errand { name: Text, held: Version?, due: Version?, choices: List<Version?> }
 
 type Outcome<T> = done(T) | failed(reason: Text) | no_answer
 
@@ -179,8 +176,8 @@ pub fn Fleet.serve(
   }
 
   needed = @find_errands(saved, sightings)
-  var urgent = needed.filter(errand => not spreads_a_list(errand, saved))
-  queue = @in_turn(needed.filter(errand => spreads_a_list(errand, saved)))
+  var urgent = needed.filter(errand => not errand.spreads_a_list(saved))
+  queue = @in_turn(needed.filter(errand => errand.spreads_a_list(saved)))
   var waiting = queue[..]
   loop {
     invariant every errand in waiting { is_called_for(errand, sightings, saved) }
@@ -205,7 +202,7 @@ fn Fleet.find_errands(edit self, saved: Ledger, sightings: Map<Text, Sighting>) 
     :readable(held, has_list) = sighting.pointer else continue
     edit contact = @contacts[name]
     is_paused = contact.is_copying_paused(Clock.monotonic())
-    errand = errand_for(name, held, has_list, is_paused, saved) else {
+    errand = Errand.of(name, held, has_list, is_paused, saved) else {
       contact.mark_up_to_date()
       continue
     }
@@ -214,7 +211,7 @@ fn Fleet.find_errands(edit self, saved: Ledger, sightings: Map<Text, Sighting>) 
       contact.mark_undelivered("its last copy didn't finish in time")
     }
 
-    if not errand.choices.is_empty() { errands.push(errand) }
+    if errand.has_something_to_try() { errands.push(errand) }
   }
 
   errands
@@ -227,13 +224,6 @@ fn Fleet.in_turn(self, errands: [Errand]) -> List<Errand> {
     tried_at = @contacts[errand.name].tried_at
     (tried_at is not none, tried_at else now)
   })
-}
-
-// The numbers say nothing of which list is newer, since they begin again with a new ledger.
-fn spreads_a_list(errand: Errand, saved: Ledger) -> Bool {
-  errand.due is not none
-    and errand.due != errand.held
-    and not saved.holds_bad_list(errand.name, errand.held)
 }
 
 // A delivery can fail after it has changed `current`, so that has to be read again.
@@ -251,87 +241,41 @@ fn Fleet.may_have_reached_any(self, batch: [Errand]) -> Bool {
   are_unchanged.has(false)
 }
 
-// A branch whose copying is paused can only be given its last good list.
-fn errand_for(
-  name: Str,
-  held: Version?,
-  has_list: Bool,
-  is_paused: Bool,
-  saved: Ledger,
-) -> Errand? {
-  claim if result is some(errand) {
-    errand.name == name and errand.held == held and is_allowed(errand, saved)
-  }
-
-  // A branch is only left alone if it has what it's due.
-  claim (result is none) == match saved.due(name, held) {
-    :list(due) => held == due and has_list
-    :no_list => held is none
-    :as_it_is => true
-  }
-
-  claim if result is some(errand) and not is_paused { errand.choices.first() == some(errand.due) }
-
-  // Whatever else can't be delivered, a branch on a bad list is offered its last good one.
-  claim if saved.holds_bad_list(name, held) {
-    result is some(errand) and errand.choices.has(saved.last_good(name))
-  }
-
-  due: Version? = match saved.due(name, held) {
-    :list(list) if held != list or not has_list => list
-    :no_list if held is not none => none
-    :list(_) | :no_list | :as_it_is => return none
-  }
-
-  last_good = saved.last_good(name)
-  var choices = List<Version?>()
-  if due != last_good and not is_paused { choices.push(due) }
-  if due == last_good or saved.holds_bad_list(name, held) { choices.push(last_good) }
-  Errand { name, held, due, choices }
-}
-
 spec fn may_reach_further(errand: Errand, saved: Ledger) -> Bool {
   not saved.holds_bad_list(errand.name, errand.held)
-    and any choice in errand.choices { choice is not none and choice != errand.held }
+    and any list: Version { errand.offers(:list(list)) and errand.held != list }
 }
 
 spec fn is_called_for(errand: Errand, sightings: Map<Text, Sighting>, saved: Ledger) -> Bool {
   sightings.get(errand.name) is some(sighting)
     and sighting.pointer is :readable(held, _)
     and errand.held == held
-    and is_allowed(errand, saved)
-}
-
-// The branch gets what it's due, or its last good list in place of a bad one.
-spec fn is_allowed(errand: Errand, saved: Ledger) -> Bool {
-  due = saved.due(errand.name, errand.held)
-  is_due = if errand.due is some(list) { due == :list(list) } else { due == :no_list }
-  is_due and every choice in errand.choices {
-    choice == errand.due
-      or (saved.holds_bad_list(errand.name, errand.held) and choice == saved.last_good(errand.name))
-  }
+    and errand.is_allowed(saved)
 }
 
 // A list from the head office's archive, or why it couldn't be read.
 type Stored = found(prices: List<u8>) | lost(reason: Text)
 
+// How each part of an errand went, if it was tried.
+data Report { newer: Outcome<()>?, otherwise: Outcome<()>?, ended: MonotonicTime }
+
 fn Fleet.run_errands(edit self, errands: [Errand], saved: Ledger, source: Office) {
-  // What's delivered is one of the errand's choices, with the bytes that its checksum names.
+  // What's delivered is what an errand offers, with the bytes that its checksum names.
   claim before Branch.deliver(target, due, prices) {
     version.checksum_of(prices) == due.checksum
-      and any errand in errands { errand.name == target.name and errand.choices.has(due) }
+      and any errand in errands { errand.name == target.name and errand.offers(:list(due)) }
   }
 
   claim before Branch.point_to_own_copy(target, due) {
-    any errand in errands { errand.name == target.name and errand.choices.has(due) }
+    any errand in errands { errand.name == target.name and errand.offers(:list(due)) }
   }
 
   claim before Branch.take_list_away(target) {
-    any errand in errands { errand.name == target.name and errand.choices.has(none) }
+    any errand in errands { errand.name == target.name and errand.offers(:no_list) }
   }
 
   var lists = Map<Checksum, Stored>()
-  for due in errands.flat_map(errand => errand.choices.filter_map(each => each)) {
+  for due in errands.flat_map(errand => errand.lists()) {
     invariant every checksum, stored in lists {
       if stored is :found(prices) { version.checksum_of(prices) == checksum }
     }
@@ -340,69 +284,43 @@ fn Fleet.run_errands(edit self, errands: [Errand], saved: Ledger, source: Office
     lists[due.checksum] = Stored.found(source.stored_list(due.checksum)) catch e { :lost("{e}") }
   }
 
-  reports = tasks.map(errands, max_tasks: max_visits, errand => {
-    (@run_errand(errand, saved, lists), Clock.monotonic())
-  })
-
+  reports = tasks.map(errands, max_tasks: max_visits, errand => @run_errand(errand, saved, lists))
   for index, errand in errands {
-    edit contact = @contacts[errand.name]
-    (outcomes, ended) = reports[index]
-    last_good = saved.last_good(errand.name)
-    contact.mark_tried(ended)
-    for at, outcome in outcomes {
-      match outcome {
-        :done(held) => {
-          contact.mark_seen(held, has_list: true, ended)
-          if held == errand.due { contact.mark_up_to_date() }
-        }
-        :failed(reason) => contact.mark_undelivered(reason)
-        :no_answer if errand.held is not none and errand.choices[at] != last_good => {
-          contact.mark_copy_hung(Clock.monotonic())
-          Probes.start(errand.name)
-        }
-        :no_answer => give_up_on(edit contact, errand.name)
-      }
-    }
+    note_report(edit @contacts[errand.name], errand, reports[index])
   }
 }
 
-// Returns the outcome of each choice that was tried.
-fn Fleet.run_errand(
-  self,
-  errand: Errand,
-  saved: Ledger,
-  lists: Map<Checksum, Stored>,
-) -> List<Outcome<Version?>> {
-  var outcomes = List<Outcome<Version?>>()
-  for choice in errand.choices {
-    outcomes.push(@give(errand, choice, saved, lists))
-    if outcomes.last() is not some(:failed(_)) { break }
+fn Fleet.run_errand(self, errand: Errand, saved: Ledger, lists: Map<Checksum, Stored>) -> Report {
+  var newer: Outcome<()>? = none
+  if errand.newer_to_try() is some(list) { newer = @give(errand, list, saved, lists) }
+
+  target = @branch(errand.name)
+  otherwise: Outcome<()>? = match errand.otherwise {
+    _ if newer is some(:done(_) | :no_answer) => none
+    :list(good) => @give(errand, good, saved, lists)
+    :no_list => visit(@timeouts.look, () => target.take_list_away())
+    :as_it_is => none
   }
 
-  outcomes
+  Report { newer, otherwise, ended: Clock.monotonic() }
 }
 
-// The outcome has the version that the branch then holds.
 fn Fleet.give(
   self,
   errand: Errand,
-  choice: Version?,
+  due: Version,
   saved: Ledger,
   lists: Map<Checksum, Stored>,
-) -> Outcome<Version?> {
+) -> Outcome<()> {
   target = @branch(errand.name)
-  due = choice else return visit(@timeouts.look, () => {
-    target.take_list_away()
-    choice
-  })
 
   // The branch's system may still be reading the list that it held.
-  keep = [errand.due, errand.held, saved.last_good(errand.name)].filter_map(each => each)
+  keep = [errand.newer, errand.held, saved.last_good(errand.name)].filter_map(each => each)
   (retired, fallbacks) = (saved.retired, saved.past.good_for(errand.name))
   awaited = fallbacks.filter(list => saved.past.awaits(errand.name, list))
   match lists[due.checksum] {
     :lost(reason) => match visit(@timeouts.copy_list, () => target.point_to_own_copy(due)) {
-      :done(true) => :done(choice)
+      :done(true) => :done(())
       :done(false) => :failed(reason)
       :failed(cause) => :failed(cause)
       :no_answer => :no_answer
@@ -412,9 +330,35 @@ fn Fleet.give(
       target.tidy(keep, retired, fallbacks, awaited) catch e {
         Log.line("{errand.name}: can't remove old files: {e}")
       }
-
-      choice
     })
+  }
+}
+
+fn note_report(edit contact: Contact, errand: Errand, report: Report) {
+  contact.mark_tried(report.ended)
+  match report.newer {
+    none => {}
+    some(:done(_)) => {
+      contact.mark_seen(errand.newer, has_list: true, report.ended)
+      contact.mark_up_to_date()
+    }
+    some(:failed(reason)) => contact.mark_undelivered(reason)
+    // The list that the branch has may go bad during the pause, and it then has to be restored.
+    some(:no_answer) if errand.held is not none => {
+      contact.mark_copy_hung(Clock.monotonic())
+      Probes.start(errand.name)
+    }
+    some(:no_answer) => give_up_on(edit contact, errand.name)
+  }
+
+  match report.otherwise {
+    none => {}
+    some(:done(_)) => {
+      contact.mark_seen(errand.otherwise.version(), has_list: true, report.ended)
+      if errand.newer is none { contact.mark_up_to_date() }
+    }
+    some(:failed(reason)) => contact.mark_undelivered(reason)
+    some(:no_answer) => give_up_on(edit contact, errand.name)
   }
 }
 

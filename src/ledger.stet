@@ -56,6 +56,10 @@ pub type Due =
   | no_list   // Its list was taken back, and it never accepted a good one.
   | as_it_is  // No list has been sent to it.
 
+pub fn Due.version(self) -> Version? {
+  if self is :list(due) { due } else { none }
+}
+
 pub type Refusal = unknown_version | rolled_back | in_the_way(version.Number) | too_old_to_hurry
 
 // These words follow the number of the version that was named.
