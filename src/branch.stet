@@ -29,6 +29,19 @@ pub data Sighting { place: Place, is_mount: Bool, pointer: Pointer, receipts: Li
 // What `current` said, and whether the list that it names was there.
 pub type Pointer = readable(held: Version?, has_list: Bool) | unreadable(reason: Text)
 
+// What tidying has to leave in a branch's folder. A receipt that could still count stays, since it
+// may not have been heard yet.
+pub data Needs {
+  // These lists stay, with their receipts.
+  lists: List<Version>,
+  // So does every receipt for a version after this one.
+  retired: Size,
+  // A rejection of these retired versions would still count.
+  rejectable: List<Version> = [],
+  // So would an acceptance of these, which then needs the branch's copy of its list.
+  awaited: List<Version> = [],
+}
+
 pub fn Branch.new(branches: Path, name: Str) -> Branch {
   Branch { name, branches, folder: "{branches}/{name}" }
 }
@@ -111,17 +124,14 @@ pub fn Branch.read_own_copy(self, list: Version) -> List<u8>? {
 
 pub fn Branch.take_list_away(self) { io.Folder.open_to_edit(@folder).remove(pointer_name) }
 
-// Removes the lists that aren't in `keep`, and their receipts once the ledger has retired them.
-// Files with other names are the branch's own.
-//
-// A receipt that could still count stays, since it may not have been heard yet. That's a rejection
-// of one of `fallbacks`, or an acceptance that's `awaited`, along with the list that it needs.
-pub fn Branch.tidy(self, keep: [Version], retired: Size, fallbacks: [Version], awaited: [Version]) {
+// Removes the lists that aren't needed, and their receipts once the ledger has retired them. Files
+// with other names are the branch's own.
+pub fn Branch.tidy(self, needs: Needs) {
   folder = io.Folder.open_to_edit(@folder)
   receipts = folder.list_names("receipts")
-  kept = keep + receipts.filter_map(name => {
+  kept = needs.lists + receipts.filter_map(name => {
     (named, "accepted") = split_name(name) else return none
-    if awaited.has(named) and has_whole_copy(folder, named) { named } else { none }
+    if needs.awaited.has(named) and has_whole_copy(folder, named) { named } else { none }
   })
 
   for name in folder.list_names("lists") {
@@ -131,8 +141,8 @@ pub fn Branch.tidy(self, keep: [Version], retired: Size, fallbacks: [Version], a
 
   for name in receipts {
     (named, ending) = split_name(name) else continue
-    is_spent = ending == "accepted" or (ending == "rejected" and not fallbacks.has(named))
-    if is_spent and named.number <= retired and not kept.has(named) {
+    is_spent = ending == "accepted" or (ending == "rejected" and not needs.rejectable.has(named))
+    if is_spent and named.number <= needs.retired and not kept.has(named) {
       folder.remove("receipts/{name}", durable: false)
     }
   }

@@ -64,9 +64,9 @@ test "tidying leaves every receipt that could still count" {
     write_receipt(number, ".rejected")
   }
 
-  branch.tidy([numbered(1), numbered(4)], retired: 2, fallbacks: [numbered(2)], awaited: [])
+  branch.tidy(Needs { lists: [numbered(1), numbered(4)], retired: 2, rejectable: [numbered(2)] })
   expect branch.look().receipts.size == 4
-  branch.tidy([numbered(1), numbered(4)], retired: 2, fallbacks: [], awaited: [])
+  branch.tidy(Needs { lists: [numbered(1), numbered(4)], retired: 2 })
   expect branch.look().receipts.map(receipt => Int(receipt.version.number)) == [1, 3, 4]
   expect io.list_names("branches/a/lists").size == 2
 }
@@ -77,7 +77,8 @@ test "tidying leaves an acceptance that's awaited, and its list, if that's whole
   (is_awaited, is_accepted, is_whole) = (each(true, false), each(true, false), each(true, false))
   branch.deliver(list, if is_whole { "A" } else { "X" })
   if is_accepted { io.save("branches/a/receipts/{list.label()}.accepted", "") }
-  branch.tidy([], retired: 1, fallbacks: [list], awaited: if is_awaited { [list][..] } else { [] })
+  awaited: List<Version> = if is_awaited { [list] } else { [] }
+  branch.tidy(Needs { lists: [], retired: 1, rejectable: [list], awaited })
 
   left = if is_awaited and is_accepted and is_whole { 1 } else { 0 }
   expect branch.look().receipts.size == left and io.list_names("branches/a/lists").size == left
@@ -87,6 +88,6 @@ test "tidying clears away what a save that was killed left behind" {
   branch = online_branch()
   branch.deliver(numbered(1), "A")
   io.save("branches/a/lists/.{numbered(2).label()}.csv.3facefcdb439d668.saving~", "half")
-  branch.tidy([numbered(1)], retired: 0, fallbacks: [], awaited: [])
+  branch.tidy(Needs { lists: [numbered(1)], retired: 0 })
   expect io.list_names("branches/a/lists") == ["{numbered(1).label()}.csv"]
 }

@@ -1,4 +1,5 @@
 // Chooses what to try at a branch that doesn't have what it's due. Nothing here touches a folder.
+import ./branch { Needs }
 import ./ledger { Due, Ledger }
 import ./version { Version }
 
@@ -99,4 +100,13 @@ pub fn Errand.lists(self) -> List<Version> {
 pub fn Errand.spreads_a_list(self, saved: Ledger) -> Bool {
   due = @newer else @otherwise.version()
   due is not none and due != @held and not saved.holds_bad_list(@name, @held)
+}
+
+// What has to stay in the branch's folder after a delivery. Its system may still be reading the
+// list that it held.
+pub fn Errand.needs(self, saved: Ledger) -> Needs {
+  lists = [@newer, @held, saved.last_good(@name)].filter_map(each => each)
+  rejectable = saved.past.good_for(@name)
+  awaited = rejectable.filter(list => saved.past.awaits(@name, list))
+  Needs { lists, retired: saved.retired, rejectable, awaited }
 }

@@ -313,11 +313,7 @@ fn Fleet.give(
   lists: Map<Checksum, Stored>,
 ) -> Outcome<()> {
   target = @branch(errand.name)
-
-  // The branch's system may still be reading the list that it held.
-  keep = [errand.newer, errand.held, saved.last_good(errand.name)].filter_map(each => each)
-  (retired, fallbacks) = (saved.retired, saved.past.good_for(errand.name))
-  awaited = fallbacks.filter(list => saved.past.awaits(errand.name, list))
+  needs = errand.needs(saved)
   match lists[due.checksum] {
     :lost(reason) => match visit(@timeouts.copy_list, () => target.point_to_own_copy(due)) {
       :done(true) => :done(())
@@ -327,9 +323,7 @@ fn Fleet.give(
     }
     :found(prices) => visit(@timeouts.copy_list, () => {
       target.deliver(due, prices)
-      target.tidy(keep, retired, fallbacks, awaited) catch e {
-        Log.line("{errand.name}: can't remove old files: {e}")
-      }
+      target.tidy(needs) catch e { Log.line("{errand.name}: can't remove old files: {e}") }
     })
   }
 }
