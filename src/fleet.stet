@@ -98,45 +98,46 @@ pub fn Fleet.look(edit self, names: [Text]) -> Map<Text, Sighting> {
   sightings
 }
 
+pub data Recovery {
+  // There's a line for each acceptance that doesn't count.
+  problems: List<Text> = [],
+  // These branches stopped answering while their lists were being read.
+  hung: Set<Text> = Set(),
+}
+
 // Takes each retired list that a branch turns out to have accepted back into the archive. Where
-// that can't be done, the acceptance is left out of the sighting, or a rollback would wait forever
-// for a list that nobody has. Returns a line for each of those.
+// that can't be done, the acceptance is dropped from the receipts, or a rollback would wait forever
+// for a list that nobody has.
 pub fn Fleet.recover_lists(
   edit self,
-  edit sightings: Map<Text, Sighting>,
+  edit receipts: List<Receipt>,
   past: Past,
   source: Office,
-) -> List<Text> {
-  var late = List<Receipt>()
-  for name, sighting in sightings {
-    late += sighting.receipts.filter(
-      each => each.verdict is :accepted and past.awaits(name, each.version)
-    )
-  }
-
+) -> Recovery {
+  late =
+    receipts.filter(each => each.verdict is :accepted and past.awaits(each.branch, each.version))
   outcomes = tasks.map(late, max_tasks: max_visits, receipt => @recover_list(receipt, source))
-  var problems = List<Text>()
+  var recovery = Recovery {}, dropped = Set<Receipt>()
   for index, receipt in late {
-    edit sighting = sightings[receipt.branch]
     reason = match outcomes[index] {
       :done(true) => continue
       :done(false) => "there's no whole copy of that list"
       :failed(cause) => cause
       :no_answer => {
-        // Its other receipts still count, but it isn't served.
         give_up_on(edit @contacts[receipt.branch], receipt.branch)
-        sighting.pointer = :unreadable("its folder has hung")
+        recovery.hung.add(receipt.branch)
         "its copy of that list took too long to read"
       }
     }
 
-    sighting.receipts.retain(each => each != receipt)
-    problems.push(
+    dropped.add(receipt)
+    recovery.problems.push(
       "{receipt.branch}'s acceptance of {receipt.version.number} doesn't count: {reason}"
     )
   }
 
-  problems
+  if not dropped.is_empty() { receipts.retain(each => not dropped.has(each)) }
+  recovery
 }
 
 // The outcome is whether the archive then has the list.

@@ -84,9 +84,14 @@ fn Watcher.round(edit self) {
   // that a hung mount held up would overlook a receipt that was written in time.
   (began_at, began) = (Clock.now(), Clock.monotonic())
   var sightings = @look_at_branches()
-  problems += @fleet.recover_lists(edit sightings, @ledger.past, @settings.office)
+  var receipts = receipts_in(sightings)
+  recovery = @fleet.recover_lists(edit receipts, @ledger.past, @settings.office)
+  problems += recovery.problems
+
+  // A branch that has just hung is still heard, but it isn't timed or served.
+  if not recovery.hung.is_empty() { sightings.retain((name, _) => not recovery.hung.has(name)) }
   survey = Survey { began_at, holdings: holdings_in(sightings, @fleet.contacts, began) }
-  @decide_and_deliver(new_list, sightings, survey) catch e {
+  @decide_and_deliver(new_list, receipts, sightings, survey) catch e {
     problems.push(match e {
       LostLedger(loss) => "{loss}. {@rescue_ledger()}"
       else => "{e}"
@@ -155,6 +160,7 @@ fn Watcher.look_at_branches(edit self) -> Map<Text, Sighting> {
 fn Watcher.decide_and_deliver(
   edit self,
   new_list: NewList?,
+  receipts: [Receipt],
   sightings: Map<Text, Sighting>,
   survey: Survey,
 ) {
@@ -167,7 +173,6 @@ fn Watcher.decide_and_deliver(
     last Office.change_ledger returned saved and identical(needed, saved.checksums())
   }
 
-  receipts = receipts_in(sightings)
   decided = @settings.office.change_ledger(@ledger, @has_saved, (edit saved) => {
     decide(edit saved, new_list, receipts, survey, Clock.now())
     saved.retire(@settings.keep)
