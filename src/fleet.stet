@@ -18,6 +18,10 @@ import ./version { Checksum, Version }
 // A visit has a few files open, and this keeps them all well within the usual limit of 1,024.
 const max_visits = 64
 
+// README.md promises that no more branches than this get a new list between two reads of the
+// receipts.
+const promised_batch_size = 64
+
 pub data Timeouts { look: Duration, copy_list: Duration }
 
 pub type Fleet {
@@ -32,7 +36,11 @@ pub type Fleet {
 
 type Outcome<T> = done(T) | failed(reason: Text) | no_answer
 
-pub fn Fleet.new(folder: Path, timeouts: Timeouts, batch_size: Count = max_visits) -> Fleet {
+pub fn Fleet.new(
+  folder: Path,
+  timeouts: Timeouts,
+  batch_size: Count = promised_batch_size,
+) -> Fleet {
   Fleet { folder, timeouts, batch_size }
 }
 
@@ -177,21 +185,23 @@ pub fn Fleet.serve(
   }
 
   needed = @find_errands(saved, sightings)
-  var urgent = needed.filter(errand => not errand.spreads_a_list(saved))
+  urgent = needed.filter(errand => not errand.spreads_a_list(saved))
   queue = @in_turn(needed.filter(errand => errand.spreads_a_list(saved)))
-  var waiting = queue[..]
-  loop {
-    invariant every errand in waiting { is_called_for(errand, sightings, saved) }
-    invariant every errand in urgent {
-      is_called_for(errand, sightings, saved) and not may_reach_further(errand, saved)
-    }
 
+  // Those that needn't wait go along with the first batch.
+  var batch = queue.first_items(@batch_size)
+  var waiting = queue[batch.size..]
+  @run_errands(urgent + batch, saved, source)
+  while not waiting.is_empty() {
+    invariant every errand in waiting { is_called_for(errand, sightings, saved) }
+
+    if @may_have_reached_any(batch) { return false }
     batch = waiting.first_items(@batch_size)
     waiting = waiting[batch.size..]
-    @run_errands(replace(edit urgent, []) + batch, saved, source)
-    if waiting.is_empty() { return true }
-    if @may_have_reached_any(batch) { return false }
+    @run_errands(batch, saved, source)
   }
+
+  true
 }
 
 fn Fleet.find_errands(edit self, saved: Ledger, sightings: Map<Text, Sighting>) -> List<Errand> {

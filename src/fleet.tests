@@ -11,7 +11,7 @@ with Probes = ProbeList.new()
 type Chain { shops: List<Text>, source: Office, fleet: Fleet, ledger: Ledger = Ledger.new() }
 
 fn Chain.new() -> Chain {
-  shops = List.filled_by(max_visits + 6, index => "shop{index}")
+  shops = List.filled_by(promised_batch_size + 6, index => "shop{index}")
   for shop in shops { io.make_folders("branches/{shop}/receipts") }
   io.make_folders("office/state/lists")
   fleet = Fleet("branches", Timeouts { look: 5s, copy_list: 5s })
@@ -55,7 +55,7 @@ test "a new list waits its turn, but a rollback reaches every branch in one roun
 
 test "a whole batch of branches that can't be written to doesn't keep the rest waiting" {
   var chain = Chain.new()
-  for shop in chain.shops[..max_visits] { io.save("branches/{shop}/lists", "in the way") }
+  for shop in chain.shops[..promised_batch_size] { io.save("branches/{shop}/lists", "in the way") }
   chain.release("A")
   expect chain.serve_round(1) == 6
 }
