@@ -5,4 +5,4 @@ limits src/main.stet
   // Under any narrower line, the runtime makes each rename on the main thread, so a mount that hung
   // in one would stop the watcher. The paths themselves keep it inside OFFICE and BRANCHES.
   may edit anything
-  only src/office, src/intake, src/branch, src/wakeups may use files
+  only src/office, src/archive, src/intake, src/branch, src/wakeups may use files

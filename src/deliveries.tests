@@ -3,9 +3,9 @@
 import io
 import system { FakeDisk }
 import tasks
+import ./archive { Archive }
 import ./fleet { Fleet, Timeouts }
 import ./ledger { Ledger }
-import ./office { Office }
 import ./plan { Plan, Wave }
 import ./probes { ProbeList, Probes }
 import ./rollout { Receipt }
@@ -48,7 +48,7 @@ type World {
   blocked: Set<Shop> = Set(),
 }
 
-fn head_office() -> Office { Office { folder: "office" } }
+fn the_archive() -> Archive { Archive { folder: "office/state/lists" } }
 
 fn new_fleet() -> Fleet {
   Fleet("branches", Timeouts { look: 5s, copy_list: 5s }, batch_size)
@@ -78,7 +78,7 @@ fn World.play(edit self, step: Step) {
       prices = "list {@saved.size}"
       branches = Set.of(Shop.all.map(shop => plan.BranchName(shop.name)))
       wave = Wave { branches, required: 1, halt_at: 9, roll_back_at: 9 }
-      head_office().store_list(version.checksum_of(prices), prices)
+      the_archive().store(version.checksum_of(prices), prices)
       @ledger.add(version.checksum_of(prices), Plan { waves: [wave] }, Moment.epoch())
       @saved.push(@ledger.latest() else panic("a list was just added"))
     }
@@ -136,7 +136,7 @@ fn World.arrange_blocks(self) {
 fn World.can_get(self, shop: Shop, list: Version?) -> Bool {
   wanted = list else return true
   has_copy(shop, wanted)
-    or (not @blocked.has(shop) and head_office().has_whole_list(wanted.checksum))
+    or (not @blocked.has(shop) and the_archive().has_whole_list(wanted.checksum))
 }
 
 fn World.is_bad(self, shop: Shop, list: Version?) -> Bool {
@@ -176,7 +176,7 @@ fn World.check_round(edit self) -> Int? {
   @arrange_blocks()
   outlooks = Shop.all.map(shop => @outlook(shop))
   sightings = @fleet.look(@ledger.branches())
-  is_done = @fleet.serve(@ledger, sightings, head_office())
+  is_done = @fleet.serve(@ledger, sightings, the_archive())
   var further = 0
   for Outlook { shop, held, due, right } in outlooks {
     if is_done or @is_bad(shop, held) {

@@ -6,11 +6,11 @@ part fleet_recovery, fleet_batches, fleet_delivery
 import cores
 import io
 import tasks
+import ./archive { Archive }
 import ./branch { Branch, Sighting }
 import ./contact { Contact }
 import ./errand { Errand }
 import ./ledger { Ledger }
-import ./office { Office }
 import ./past { Past }
 import ./place { Place }
 import ./plan { Count }

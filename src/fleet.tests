@@ -8,21 +8,21 @@ import ./rollout { Receipt }
 with Fs, Disk, FileInfo, FileControl = FakeDisk.new()
 with Probes = ProbeList.new()
 
-type Chain { shops: List<Text>, source: Office, fleet: Fleet, ledger: Ledger = Ledger.new() }
+type Chain { shops: List<Text>, archive: Archive, fleet: Fleet, ledger: Ledger = Ledger.new() }
 
 fn Chain.new() -> Chain {
   shops = List.filled_by(promised_batch_size + 6, index => "shop{index}")
   for shop in shops { io.make_folders("branches/{shop}/receipts") }
   io.make_folders("office/state/lists")
   fleet = Fleet("branches", Timeouts { look: 5s, copy_list: 5s })
-  Chain { shops, source: Office { folder: "office" }, fleet }
+  Chain { shops, archive: Archive { folder: "office/state/lists" }, fleet }
 }
 
 fn Chain.release(edit self, prices: Str) {
   var branches = Set<plan.BranchName>()
   for shop in @shops { branches.add(shop) }
   checksum = version.checksum_of(prices)
-  @source.store_list(checksum, prices)
+  @archive.store(checksum, prices)
   @ledger.add(checksum, Plan { waves: [Wave { branches, required: 1 }] }, Moment.epoch())
 }
 
@@ -30,7 +30,7 @@ fn Chain.release(edit self, prices: Str) {
 fn Chain.serve_round(edit self, number: Int) -> Int {
   _ = tasks.sleep(1s)
   sightings = @fleet.look(@shops)
-  _ = @fleet.serve(@ledger, sightings, @source)
+  _ = @fleet.serve(@ledger, sightings, @archive)
   @shops.count(shop => {
     @fleet.branch(shop).look().pointer is :readable(some(held), true) and held.number == number
   })

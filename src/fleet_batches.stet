@@ -14,7 +14,7 @@ pub fn Fleet.serve(
   edit self,
   saved: Ledger,
   sightings: Map<Text, Sighting>,
-  source: Office,
+  archive: Archive,
 ) -> Bool {
   // Only a branch that was seen is given anything, and that's what it may have for what it held.
   claim before Fleet.run_errands(_, errands, _, _) {
@@ -33,14 +33,14 @@ pub fn Fleet.serve(
   // Those that needn't wait go along with the first batch.
   var batch = queue.first_items(@batch_size)
   var waiting = queue[batch.size..]
-  @run_errands(urgent + batch, saved, source)
+  @run_errands(urgent + batch, saved, archive)
   while not waiting.is_empty() {
     invariant every errand in waiting { is_called_for(errand, sightings, saved) }
 
     if @may_have_reached_any(batch) { return false }
     batch = waiting.first_items(@batch_size)
     waiting = waiting[batch.size..]
-    @run_errands(batch, saved, source)
+    @run_errands(batch, saved, archive)
   }
 
   true

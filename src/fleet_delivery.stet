@@ -7,7 +7,7 @@ type Stored = found(prices: List<u8>) | lost(reason: Text)
 // How each part of an errand went, if it was tried.
 data Report { newer: Outcome<()>?, otherwise: Outcome<()>?, ended: MonotonicTime }
 
-fn Fleet.run_errands(edit self, errands: [Errand], saved: Ledger, source: Office) {
+fn Fleet.run_errands(edit self, errands: [Errand], saved: Ledger, archive: Archive) {
   // What's delivered is what an errand offers, with the bytes that its checksum names.
   claim before Branch.deliver(target, due, prices) {
     version.checksum_of(prices) == due.checksum
@@ -29,7 +29,7 @@ fn Fleet.run_errands(edit self, errands: [Errand], saved: Ledger, source: Office
     }
 
     if lists.has(due.checksum) { continue }
-    lists[due.checksum] = Stored.found(source.stored_list(due.checksum)) catch e { :lost("{e}") }
+    lists[due.checksum] = Stored.found(archive.read(due.checksum)) catch e { :lost("{e}") }
   }
 
   reports = tasks.map(errands, max_tasks: max_visits, errand => @run_errand(errand, saved, lists))

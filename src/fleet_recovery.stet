@@ -15,11 +15,11 @@ pub fn Fleet.recover_lists(
   edit self,
   edit receipts: List<Receipt>,
   past: Past,
-  source: Office,
+  archive: Archive,
 ) -> Recovery {
   late =
     receipts.filter(each => each.verdict is :accepted and past.awaits(each.branch, each.version))
-  outcomes = tasks.map(late, max_tasks: max_visits, receipt => @recover_list(receipt, source))
+  outcomes = tasks.map(late, max_tasks: max_visits, receipt => @recover_list(receipt, archive))
   var recovery = Recovery {}, dropped = Set<Receipt>()
   for index, receipt in late {
     reason = match outcomes[index] {
@@ -44,12 +44,12 @@ pub fn Fleet.recover_lists(
 }
 
 // The outcome is whether the archive then has the list.
-fn Fleet.recover_list(self, receipt: Receipt, source: Office) -> Outcome<Bool> {
+fn Fleet.recover_list(self, receipt: Receipt, archive: Archive) -> Outcome<Bool> {
   (target, list) = (@branch(receipt.branch), receipt.version)
-  if source.has_whole_list(list.checksum) { return :done(true) }
+  if archive.has_whole_list(list.checksum) { return :done(true) }
   match visit(@timeouts.copy_list, () => target.read_own_copy(list)) {
     :done(some(prices)) => {
-      source.take_list_back(list.checksum, prices) catch e { return :failed(e.unquoted()) }
+      archive.store(list.checksum, prices) catch e { return :failed(e.unquoted()) }
       :done(true)
     }
     :done(none) => :done(false)

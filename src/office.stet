@@ -11,9 +11,9 @@ import file_details
 import io
 import json
 import system
+import ./archive { Archive }
 import ./ledger { Ledger }
 import ./plan { Plan }
-import ./version { Checksum }
 
 pub const plan_name = "waves.json"
 pub const prices_name = "prices.csv"
@@ -53,21 +53,22 @@ pub fn Office.real_prices_file(self) -> Path {
 fn Office.ledger_file(self) -> Path { "{@state_folder()}/{ledger_name}" }
 fn Office.rescued_file(self) -> Path { "{@state_folder()}/{rescued_name}" }
 fn Office.lock_file(self) -> Path { "{@state_folder()}/watcher.lock" }
-fn Office.archive(self) -> Path { "{@state_folder()}/lists" }
+
+pub fn Office.archive(self) -> Archive { Archive { folder: "{@state_folder()}/lists" } }
 
 // Makes the watcher's folders, and keeps other watchers out until the result is dropped.
 pub fn Office.open_for_watcher(self) -> io.Lock {
   if not io.exists(@plan_file()) { fail io.error(@plan_file(), :missing) }
-  io.make_folders(@archive())
+  io.make_folders(@archive().folder)
   @lock_out_watchers()
 }
 
 // Makes again whichever of those has been lost, and returns the lock if that's new.
 pub fn Office.reopen_for_watcher(self) -> io.Lock? {
-  if not io.exists(@archive()) {
+  if not io.exists(@archive().folder) {
     // An office that has gone may be a mount, and its state may come back with it.
     if not io.exists(@folder) { fail io.error(@folder, :missing) }
-    io.make_folders(@archive())
+    io.make_folders(@archive().folder)
   }
 
   if io.exists(@lock_file()) { none } else { @lock_out_watchers() }
@@ -99,15 +100,11 @@ pub fn Office.load_ledger(self, known: read Ledger? = none) -> Ledger {
 // Only an office that has never archived a list may be without a ledger.
 fn Office.read_ledger(self) -> Ledger? {
   source = io.read(@ledger_file()) catch io.Error { reason: :missing, .. } {
-    if @has_lists() { fail LostLedger.missing }
+    if @archive().has_lists() { fail LostLedger.missing }
     return none
   }
 
   json.decode_saved<Ledger>(source) catch e { fail LostLedger.damaged("{e}") }
-}
-
-fn Office.has_lists(self) -> Bool {
-  io.exists(@archive()) and not io.list_names(@archive()).is_empty()
 }
 
 // This doesn't replace the ledger, since the one that was lost may have had an order that the
@@ -154,47 +151,13 @@ fn Office.save_ledger(self, changed: Ledger) {
   @remove_rescued_if_in(changed) catch e { Log.line("{rescued_name} can't be cleared away: {e}") }
 }
 
-// The next round writes it again, so it needn't survive a power cut.
-pub fn Office.save_status(self, page: Str) { io.save(@path("status.txt"), page, durable: false) }
-
-pub fn Office.store_list(self, checksum: Checksum, prices: [u8]) {
-  // A list without a ledger means that the ledger was lost, so a crash mustn't leave one.
-  if not @has_lists() {
+// Call this before a list from prices.csv is archived. A list without a ledger means that the
+// ledger was lost, so a crash mustn't leave one.
+pub fn Office.save_ledger_before_first_list(self) {
+  if not @archive().has_lists() {
     _ = @change_ledger(change: (edit _) => {})
   }
-
-  io.save("{@archive()}/{checksum}", prices)
 }
 
-// Stores a list that was retired. Unlike a new list, it must never start a ledger.
-pub fn Office.take_list_back(self, checksum: Checksum, prices: [u8]) {
-  io.save("{@archive()}/{checksum}", prices)
-}
-
-// Stores the list again if the archive's copy has been lost or damaged.
-pub fn Office.mend_list(self, checksum: Checksum, prices: [u8]) {
-  if not @has_whole_list(checksum) { @store_list(checksum, prices) }
-}
-
-pub fn Office.has_whole_list(self, checksum: Checksum) -> Bool {
-  _ = @stored_list(checksum) catch _ { return false }
-  true
-}
-
-pub fn Office.stored_list(self, checksum: Checksum) -> List<u8> {
-  claim if succeeds { version.checksum_of(result) == checksum }
-
-  prices = io.read("{@archive()}/{checksum}")
-  if version.checksum_of(prices) != checksum {
-    fail error.other("state/lists/{checksum} is damaged")
-  }
-
-  prices
-}
-
-// This also clears away what a save that was killed left there.
-pub fn Office.remove_lists_except(self, needed: Set<Text>) {
-  for name in io.list_names(@archive()) {
-    if not needed.has(name) { io.remove("{@archive()}/{name}", durable: false) }
-  }
-}
+// The next round writes it again, so it needn't survive a power cut.
+pub fn Office.save_status(self, page: Str) { io.save(@path("status.txt"), page, durable: false) }

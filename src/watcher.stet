@@ -4,6 +4,7 @@ import error
 import io
 import system
 import tasks
+import ./archive { Archive }
 import ./branch { Sighting }
 import ./contact { Contact }
 import ./fleet { Fleet, Timeouts }
@@ -85,7 +86,7 @@ fn Watcher.round(edit self) {
   (began_at, began) = (Clock.now(), Clock.monotonic())
   var sightings = @look_at_branches()
   var receipts = receipts_in(sightings)
-  recovery = @fleet.recover_lists(edit receipts, @ledger.past, @settings.office)
+  recovery = @fleet.recover_lists(edit receipts, @ledger.past, @settings.office.archive())
   problems += recovery.problems
 
   // A branch that has just hung is still heard, but it isn't timed or served.
@@ -133,16 +134,24 @@ fn Watcher.take_in_list(edit self) -> NewList? {
       // A new list is offered in every round until it's seen here, so a failed save can't lose it.
       // This asks the disk, since a save that was reported as failed may have added it anyway.
       if not @settings.office.load_ledger(@ledger).is_new(checksum) {
-        @settings.office.mend_list(checksum, prices)
+        if not @settings.office.archive().has_whole_list(checksum) {
+          @archive_saved_list(checksum, prices)
+        }
+
         @intake.mark_handled()
         return none
       }
 
       plan = @settings.office.read_plan()
-      @settings.office.store_list(checksum, prices)
+      @archive_saved_list(checksum, prices)
       NewList { checksum, plan }
     }
   }
+}
+
+fn Watcher.archive_saved_list(self, checksum: Checksum, prices: [u8]) {
+  @settings.office.save_ledger_before_first_list()
+  @settings.office.archive().store(checksum, prices)
 }
 
 fn Watcher.look_at_branches(edit self) -> Map<Text, Sighting> {
@@ -169,7 +178,7 @@ fn Watcher.decide_and_deliver(
     last Office.change_ledger returned saved and identical(saved, served)
   }
 
-  claim before Office.remove_lists_except(_, needed) {
+  claim before Archive.remove_lists_except(_, needed) {
     last Office.change_ledger returned saved and identical(needed, saved.checksums())
   }
 
@@ -181,8 +190,9 @@ fn Watcher.decide_and_deliver(
   // A new version's plan may name branches that this round didn't look at.
   if decided.latest() != @ledger.latest() { @pause = 0s }
   (@ledger, @has_saved) = (decided, true)
-  if not @fleet.serve(@ledger, sightings, @settings.office) { @pause = 0s }
-  @settings.office.remove_lists_except(@ledger.checksums())
+  archive = @settings.office.archive()
+  if not @fleet.serve(@ledger, sightings, archive) { @pause = 0s }
+  archive.remove_lists_except(@ledger.checksums())
 }
 
 fn receipts_in(sightings: Map<Text, Sighting>) -> List<Receipt> {
