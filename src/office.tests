@@ -308,6 +308,32 @@ test "whatever else is lost from state/, a watcher that has its ledger goes on b
   })
 }
 
+test "each loss is reported in its own words, and so is what to do about it" {
+  with_chain(() => {
+    expect run_command("halt office 1").stderr
+      == "price-waves: \"office/state/\": no such file or folder\n"
+
+    process = start_watcher()
+    release_everywhere("A")
+    io.remove_tree("office/state")
+    write_file("office/state", "a file where the folder should be")
+    wait(3s)
+    expect status().contains("PROBLEM: state/ledger.json is missing, and so is its folder. Leave ")
+
+    remove_file("office/state")
+    wait(3s)
+    advice = "rename state/ledger.rescued.json to ledger.json"
+    expect status().contains(
+      "PROBLEM: state/ledger.json has lost what the watcher saved there. "
+        + "To go on from the watcher's own copy, {advice}\n"
+    )
+
+    process.signal(:kill)
+    expect run_command("halt office 1").stderr
+      == "price-waves: state/ledger.json is missing. To go on, {advice}\n"
+  })
+}
+
 test "without its ledger, an office that has released lists takes no watcher and no order" {
   with_history(process => {
     process.signal(:kill)
