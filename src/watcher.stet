@@ -10,7 +10,7 @@ import ./contact { Contact }
 import ./fleet { Fleet, Timeouts }
 import ./intake { Intake }
 import ./ledger { Ledger }
-import ./office { LostLedger, Office }
+import ./office { Known, LostLedger, Office }
 import ./plan { Plan }
 import ./probes { ProbeList, Probes }
 import ./rollout { Holding, Receipt, Survey }
@@ -32,8 +32,7 @@ type Watcher {
   settings: Settings,
   // These keep other watchers out. One whose folder was lost is kept, in case that's put back.
   locks: List<io.Lock>,
-  ledger: Ledger,
-  has_saved: Bool = false,
+  known: Known,
   intake: Intake,
   wakeups: Wakeups,
   fleet: Fleet,
@@ -50,7 +49,7 @@ pub fn run(settings: Settings) {
   var watcher = Watcher {
     settings,
     locks: [settings.office.open_for_watcher()],
-    ledger: settings.office.load_ledger(),
+    known: Known { ledger: settings.office.load_ledger(), is_saved: false },
     intake: Intake(settings.office, settings.settle),
     wakeups: Wakeups.new(),
     fleet: Fleet(settings.branches, settings.timeouts),
@@ -86,7 +85,7 @@ fn Watcher.round(edit self) {
   (began_at, began) = (Clock.now(), Clock.monotonic())
   var sightings = @look_at_branches()
   var receipts = receipts_in(sightings)
-  recovery = @fleet.recover_lists(edit receipts, @ledger.past, @settings.office.archive())
+  recovery = @fleet.recover_lists(edit receipts, @known.ledger.past, @settings.office.archive())
   problems += recovery.problems
 
   // A branch that has just hung is still heard, but it isn't timed or served.
@@ -94,7 +93,7 @@ fn Watcher.round(edit self) {
   survey = Survey { began_at, holdings: holdings_in(sightings, @fleet.contacts, began) }
   @decide_and_deliver(new_list, receipts, sightings, survey) catch e {
     problems.push(match e {
-      LostLedger(loss) => "{loss}. {@rescue_ledger()}"
+      LostLedger(loss) => "{loss}. {@settings.office.rescue_ledger(@known)}"
       else => "{e}"
     })
   }
@@ -106,15 +105,6 @@ fn Watcher.regain_state(edit self) {
   lock = @settings.office.reopen_for_watcher() else return
   @locks.push(lock)
   @wakeups.forget(:state)
-}
-
-// Returns what the operator should do.
-fn Watcher.rescue_ledger(self) -> Text {
-  @settings.office.rescue_ledger(@ledger) catch e {
-    return "Leave the watcher running, since it can't save its own copy yet: {e}"
-  }
-
-  "To go on from the watcher's own copy, rename state/{office.rescued_name} to {office.ledger_name}"
 }
 
 fn Watcher.take_in_list(edit self) -> NewList? {
@@ -133,7 +123,7 @@ fn Watcher.take_in_list(edit self) -> NewList? {
 
       // A new list is offered in every round until it's seen here, so a failed save can't lose it.
       // This asks the disk, since a save that was reported as failed may have added it anyway.
-      if not @settings.office.load_ledger(@ledger).is_new(checksum) {
+      if not @settings.office.load_ledger(@known).is_new(checksum) {
         if not @settings.office.archive().has_whole_list(checksum) {
           @archive_saved_list(checksum, prices)
         }
@@ -155,7 +145,7 @@ fn Watcher.archive_saved_list(self, checksum: Checksum, prices: [u8]) {
 }
 
 fn Watcher.look_at_branches(edit self) -> Map<Text, Sighting> {
-  sightings = @fleet.look(@ledger.branches())
+  sightings = @fleet.look(@known.ledger.branches())
 
   // Adding a watch has no time limit, so a mount that hung just then would stop every round.
   for name, sighting in sightings {
@@ -182,17 +172,17 @@ fn Watcher.decide_and_deliver(
     last Office.change_ledger returned saved and identical(needed, saved.checksums())
   }
 
-  decided = @settings.office.change_ledger(@ledger, @has_saved, (edit saved) => {
+  decided = @settings.office.change_ledger(@known, (edit saved) => {
     decide(edit saved, new_list, receipts, survey, Clock.now())
     saved.retire(@settings.keep)
   })
 
   // A new version's plan may name branches that this round didn't look at.
-  if decided.latest() != @ledger.latest() { @pause = 0s }
-  (@ledger, @has_saved) = (decided, true)
+  if decided.latest() != @known.ledger.latest() { @pause = 0s }
+  @known = Known { ledger: decided, is_saved: true }
   archive = @settings.office.archive()
-  if not @fleet.serve(@ledger, sightings, archive) { @pause = 0s }
-  archive.remove_lists_except(@ledger.checksums())
+  if not @fleet.serve(@known.ledger, sightings, archive) { @pause = 0s }
+  archive.remove_lists_except(@known.ledger.checksums())
 }
 
 fn receipts_in(sightings: Map<Text, Sighting>) -> List<Receipt> {
@@ -301,7 +291,7 @@ fn decide(
 }
 
 fn Watcher.report(edit self, problems: [Text], surveyed_at: Moment) {
-  status = Status { ledger: @ledger, contacts: @fleet.contacts, problems, surveyed_at }
+  status = Status { ledger: @known.ledger, contacts: @fleet.contacts, problems, surveyed_at }
   var headlines = status.headlines()
   @settings.office.save_status(status.page(Clock.now())) catch e { headlines.add("{e}") }
   for line in headlines {
