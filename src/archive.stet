@@ -8,9 +8,9 @@ pub data Archive { folder: Path }
 
 fn Archive.file(self, name: Str) -> Path { "{@folder}/{name}" }
 
-pub fn Archive.has_lists(self) -> Bool {
-  io.exists(@folder) and not io.list_names(@folder).is_empty()
-}
+pub fn Archive.exists(self) -> Bool { io.exists(@folder) }
+
+pub fn Archive.has_lists(self) -> Bool { @exists() and not io.list_names(@folder).is_empty() }
 
 pub fn Archive.store(self, checksum: Checksum, prices: [u8]) { io.save(@file(checksum), prices) }
 

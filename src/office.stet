@@ -40,25 +40,17 @@ fn Office.lock_file(self) -> Path { "{@state_folder()}/watcher.lock" }
 
 pub fn Office.archive(self) -> Archive { Archive { folder: "{@state_folder()}/lists" } }
 
-// Makes the watcher's folders, and keeps other watchers out until the result is dropped.
-pub fn Office.open_for_watcher(self) -> io.Lock {
-  if not io.exists(@plan_file()) { fail io.error(@plan_file(), :missing) }
+// Makes state/ and state/lists, unless the landmark is missing, which means that this may not be
+// the office at all.
+pub fn Office.make_state_folders(self, landmark: Path) {
+  if not io.exists(landmark) { fail io.error(landmark, :missing) }
   io.make_folders(@archive().folder)
-  @lock_out_watchers()
 }
 
-// Makes again whichever of those has been lost, and returns the lock if that's new.
-pub fn Office.reopen_for_watcher(self) -> io.Lock? {
-  if not io.exists(@archive().folder) {
-    // An office that has gone may be a mount, and its state may come back with it.
-    if not io.exists(@folder) { fail io.error(@folder, :missing) }
-    io.make_folders(@archive().folder)
-  }
+pub fn Office.has_lock_file(self) -> Bool { io.exists(@lock_file()) }
 
-  if io.exists(@lock_file()) { none } else { @lock_out_watchers() }
-}
-
-fn Office.lock_out_watchers(self) -> io.Lock {
+// Keeps other watchers out until the result is dropped.
+pub fn Office.lock_out_watchers(self) -> io.Lock {
   io.lock(@lock_file(), 0s) catch io.Error { reason: :busy, .. } {
     fail error.other("another watcher is using this office")
   }

@@ -46,9 +46,10 @@ type Watcher {
 data NewList { checksum: Checksum, plan: Plan }
 
 pub fn run(settings: Settings) {
+  settings.office.make_state_folders(landmark: settings.office.plan_file())
   var watcher = Watcher {
     settings,
-    locks: [settings.office.open_for_watcher()],
+    locks: [settings.office.lock_out_watchers()],
     known: Known { ledger: settings.office.load_ledger(), is_saved: false },
     intake: Intake(settings.office, settings.settle),
     wakeups: Wakeups.new(),
@@ -101,9 +102,15 @@ fn Watcher.round(edit self) {
   @report(problems, began_at)
 }
 
+// Makes the folders and the lock again, if they've been lost.
 fn Watcher.regain_state(edit self) {
-  lock = @settings.office.reopen_for_watcher() else return
-  @locks.push(lock)
+  if not @settings.office.archive().exists() {
+    // An office that has gone may be a mount, and its state may come back with it.
+    @settings.office.make_state_folders(landmark: @settings.office.folder)
+  }
+
+  if @settings.office.has_lock_file() { return }
+  @locks.push(@settings.office.lock_out_watchers())
   @wakeups.forget(:state)
 }
 
