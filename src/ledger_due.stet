@@ -1,4 +1,19 @@
 // Says which list a branch should have.
+//
+// A version is *taken back* from a branch once it's rolled back, or the branch has rejected it or a
+// reissue of it. The ledger knows that of each rollout. Of a retired version, it only knows which
+// branches it's still good for. The claims are written in these terms:
+//
+//     is_taken_back              that rule, for a rollout
+//     is_good_for                it has reached the branch and isn't taken back, retired or not
+//     can_go_back_to             the branch accepted the rollout, and it isn't taken back
+//     is_retired_or_taken_back   what a branch loses even if there's no list to give it instead
+//
+// The code has its own two, which are kept apart from those so that one slip can't change both:
+//
+//     is_bad_for                 works out is_taken_back
+//     holds_bad_list             the same for whatever a folder points to. A retired version is bad
+//                                unless it's known to be good.
 part of ledger
 
 // What a branch's folder should point to.
@@ -69,7 +84,7 @@ pub fn Ledger.due(self, branch: Str, held: Version?) -> Due {
     if @last_good(branch) is some(good) {
       result == :list(good)
     } else {
-      result == if @may_be_bad(branch, held) { Due.no_list } else { :as_it_is }
+      result == if @is_retired_or_taken_back(branch, held) { Due.no_list } else { :as_it_is }
     }
   }
 
@@ -91,16 +106,13 @@ pub fn Ledger.due(self, branch: Str, held: Version?) -> Due {
     }
   }
 
-  deciding = @rollouts.last_where(each => @decides(each, branch, held))
-  if deciding is some(each) and not @is_bad_for(each, branch) { return :list(each.version) }
+  deciding = @rollouts.find_last_where(each => @decides(each, branch, held))
+  if deciding is some(index) and not @is_bad_for(@rollouts[index], branch) {
+    return :list(@rollouts[index].version)
+  }
+
   if @last_good(branch) is some(good) { return :list(good) }
-
-  // A retired list that the branch never accepted may be one that was rolled back.
-  holds_retired_list = held is some(named) and named.number <= @retired
-
-  // A folder that was copied from another branch's can hold a list that never reached it.
-  is_bad = @holds_bad_list(branch, held)
-  if deciding is not none or holds_retired_list or is_bad { :no_list } else { :as_it_is }
+  if deciding is not none or @must_give_up(branch, held) { :no_list } else { :as_it_is }
 }
 
 // A branch skips a list that hasn't reached its wave. It also skips a good one that it never had,
@@ -117,10 +129,23 @@ spec fn Ledger.skips_from(self, first: Int, branch: Str, held: Version?) -> Bool
   every index in first..@rollouts.size { @skips(index, branch, held) }
 }
 
-spec fn Ledger.may_be_bad(self, branch: Str, held: Version?) -> Bool {
+spec fn Ledger.is_retired_or_taken_back(self, branch: Str, held: Version?) -> Bool {
   named = held else return false
   named.number <= @retired
     or any each in @rollouts { each.version == named and @is_taken_back(each, branch) }
+}
+
+// This is for a branch that skips every rollout, and has no last good list.
+fn Ledger.must_give_up(self, branch: Str, held: Version?) -> Bool {
+  claim result == @is_retired_or_taken_back(branch, held)
+
+  match held {
+    none => false
+    // It never accepted this list, which may be one that was rolled back.
+    some(named) if named.number <= @retired => true
+    // A folder that was copied from another branch's can hold a list that never reached it.
+    some(named) => @holds_bad_list(branch, named)
+  }
 }
 
 // A list that stopped spreading before it got to the branch is passed over.
@@ -138,20 +163,22 @@ fn Ledger.is_spreading(self, each: Rollout) -> Bool {
 // Returns the newest list that the branch accepted, and that's still good for it.
 pub fn Ledger.last_good(self, branch: Str) -> Version? {
   claim every index, each in @rollouts {
-    if @is_safe(each, branch)
-        and every later in index + 1..@rollouts.size { not @is_safe(@rollouts[later], branch) } {
+    if @can_go_back_to(each, branch) and every later in index + 1..@rollouts.size {
+      not @can_go_back_to(@rollouts[later], branch)
+    } {
       result == each.version
     }
   }
 
-  claim (any each in @rollouts { each.version == result and @is_safe(each, branch) })
+  claim (any each in @rollouts { each.version == result and @can_go_back_to(each, branch) })
     or (result == @past.last_good(branch)
-      and every each in @rollouts { not @is_safe(each, branch) })
+      and every each in @rollouts { not @can_go_back_to(each, branch) })
 
   @last_good_rollout(branch)?.version else @past.last_good(branch)
 }
 
-spec fn Ledger.is_safe(self, each: Rollout, branch: Str) -> Bool {
+// The newest of these is the branch's last good list.
+spec fn Ledger.can_go_back_to(self, each: Rollout, branch: Str) -> Bool {
   each.accepted.has(branch) and not @is_taken_back(each, branch)
 }
 

@@ -57,7 +57,7 @@ spec fn Ledger.has_only_retired(self, before: Ledger) -> Bool {
 spec fn Ledger.last_good_of_first(self, count: Int, branch: Str) -> Version? {
   if count <= 0 or count > @rollouts.size { return @past.last_good(branch) }
   each = @rollouts[count - 1]
-  if @is_safe(each, branch) { each.version } else { @last_good_of_first(count - 1, branch) }
+  if @can_go_back_to(each, branch) { each.version } else { @last_good_of_first(count - 1, branch) }
 }
 
 spec fn Ledger.original_of(self, number: version.Number) -> Int? {
@@ -86,12 +86,12 @@ proof fn retiring_keeps_last_good(before: Ledger, after: Ledger, branch: Text, c
 proof fn last_good_is_of_all(ledger: Ledger, branch: Text, count: Int) {
   require 0 <= count <= ledger.rollouts.size
   require every at in count..ledger.rollouts.size {
-    not ledger.is_safe(ledger.rollouts[at], branch)
+    not ledger.can_go_back_to(ledger.rollouts[at], branch)
   }
 
   claim ledger.last_good(branch) == ledger.last_good_of_first(count, branch)
 
-  if count > 0 and not ledger.is_safe(ledger.rollouts[count - 1], branch) {
+  if count > 0 and not ledger.can_go_back_to(ledger.rollouts[count - 1], branch) {
     last_good_is_of_all(ledger, branch, count - 1)
   }
 }
