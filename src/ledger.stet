@@ -47,6 +47,9 @@ pub type Ledger {
 pub Ledger is Json {
   is_saved = true
   version = 2
+
+  // Some releases kept the modification time of prices.csv here, to tell whether a list that a
+  // reissue replaced had been saved again. That time no longer counts, but their ledgers must load.
   removed = ["leftovers"]
   fn upgrade(take old: LedgerV1) -> Ledger { Ledger.from_v1(old) }
 }

@@ -241,7 +241,7 @@ test "in the first format, only a version with the bytes of the one before it is
 }
 
 // The last release before trials wrote this. It has retired, reissued and halted versions.
-const before_trials: [u8] = embed "../test/ledger_v2.json"
+const before_trials: [u8] = embed "../test/ledger_v2_before_trials.json"
 
 test "a ledger from before there were trials loses nothing, and gains only defaults" {
   ledger = json.decode_saved<Ledger>(before_trials)
@@ -253,13 +253,13 @@ test "a ledger from before there were trials loses nothing, and gains only defau
   expect written.bytes == before_trials
 }
 
-// The last release that kept the time of prices.csv wrote this. Version 3, C, was rolled back, and
-// 2, B, was reissued as 4.
-const with_leftovers: [u8] = embed "../test/ledger_leftovers.json"
+// The last release that kept the time of prices.csv, as "leftovers", wrote this. Version 3, C, was
+// rolled back, and 2, B, was reissued as 4.
+const with_time_of_prices: [u8] = embed "../test/ledger_v2_with_time_of_prices.json"
 
 test "a ledger that has the time of prices.csv loses only that, and holds back the same list" {
-  ledger = json.decode_saved<Ledger>(with_leftovers)
-  (rest, _) = with_leftovers.cut_bytes(`,"leftovers":`)
+  ledger = json.decode_saved<Ledger>(with_time_of_prices)
+  (rest, _) = with_time_of_prices.cut_bytes(`,"leftovers":`)
   expect json.encode(ledger).bytes == concat([rest, "}"])
   expect ["A", "B", "C"].map(prices => ledger.is_new(version.checksum_of(prices)))
     == [true, false, false]

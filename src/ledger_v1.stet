@@ -1,6 +1,7 @@
-// The ledger as the first releases saved it.
+// The ledger as the first releases saved it. It's converted as it's read, and never written.
 part of ledger
 
+// `fallbacks` has each branch's last good list among the retired ones.
 type LedgerV1 { rollouts: List<Rollout>, retired: Size, fallbacks: Map<Text, Version> }
   claim every index, each in @rollouts { each.version.number == @retired + index + 1 }
   claim every _, fallback in @fallbacks { fallback.number <= @retired }
@@ -22,7 +23,7 @@ fn Ledger.from_v1(saved: LedgerV1) -> Ledger {
   claim result.rollouts.size == saved.rollouts.size
   claim every index, before in saved.rollouts { result.rollouts[index].remembers(before) }
 
-  var ledger = Ledger { rollouts: [], retired: saved.retired, past: Past.of(saved.fallbacks) }
+  var ledger = Ledger { rollouts: [], retired: saved.retired, past: Past.from_v1(saved.fallbacks) }
   for index, each in saved.rollouts {
     invariant ledger.rollouts.size == index
     invariant every at in 0..index { ledger.rollouts[at].remembers(saved.rollouts[at]) }
@@ -30,7 +31,7 @@ fn Ledger.from_v1(saved: LedgerV1) -> Ledger {
     var rollout = each
     if ledger.rollouts.last() is some(previous)
         and previous.version.checksum == each.version.checksum {
-      rollout.mark_as_reissue_of(previous)
+      rollout.mark_v1_reissue_of(previous)
     }
 
     ledger.rollouts.push(rollout)

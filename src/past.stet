@@ -23,8 +23,9 @@ fn Retired.is_good_for(self, branch: Str) -> Bool {
 
 pub fn Past.new() -> Past { Past {} }
 
-// The first format kept only each branch's last good list among the retired ones.
-pub fn Past.of(fallbacks: Map<Text, Version>) -> Past {
+// This is only for ledger_v1.stet. Of the retired versions, that format kept just each branch's
+// last good list.
+pub fn Past.from_v1(fallbacks: Map<Text, Version>) -> Past {
   claim every number, _ in result.records {
     any _, version in fallbacks { version.number == number }
   }

@@ -74,6 +74,8 @@ pub type Rollout {
     }
   }
 
+// Saved ledgers have the field's first name. It counted the versions that a reissue copied, which
+// was the same number while no other list could come between them.
 pub Rollout is Json { since_original as "copied" }
 
 pub fn Rollout.new(
@@ -104,7 +106,9 @@ pub fn Rollout.reaches(self, branch: Str) -> Bool {
   @waves[..@open_waves].any(wave => wave.branches.has(branch))
 }
 
-pub fn Rollout.mark_as_reissue_of(edit self, previous: Rollout) {
+// This is only for ledger_v1.stet. That format didn't mark reissues, and each came straight after
+// the version that it copied.
+pub fn Rollout.mark_v1_reissue_of(edit self, previous: Rollout) {
   @since_original = previous.since_original + 1
 }
 
