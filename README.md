@@ -1,13 +1,16 @@
 # price-waves
 
-A watcher for Linux that releases each saved price list to a chain's branch folders, in widening waves. A wave opens when enough branches of the one before it have accepted the list, and have kept it through any trial period. Rejections halt the rollout or roll it back, offline branches catch up when they return, and a status file shows who has which version.
+A chain's head office saves a new price list several times a day, and one bad list could stop every register. price-waves is a watcher for Linux that gives each list to a few branches first, and waits for their systems to accept or reject it. Acceptances send the list on to more branches, in widening waves. Rejections halt it, or put the branches back on earlier lists. Branches that are offline catch up when they return, and a status file shows who has which version.
+
+The watcher works through two folders. OFFICE is the head office's, and BRANCHES has a folder for each branch.
 
 ## Try it
 
-Build it with `stet build`, which writes tmp/main. Then, from the project's folder:
+Run this from the project's folder. It builds the program, releases a good list to two branches, and then has the first branch reject a bad one.
 
 ```sh
-price_waves=$PWD/tmp/main
+stet build -o tmp/price-waves
+PATH=$PWD/tmp:$PATH
 cd "$(mktemp -d)"
 mkdir -p office branches/north/receipts branches/south/receipts
 cat > office/waves.json <<'END'
@@ -16,19 +19,19 @@ cat > office/waves.json <<'END'
   {"branches": ["south", "island"], "required": 1}
 ]}
 END
-"$price_waves" check office
-"$price_waves" watch office branches &
+price-waves check office
+price-waves watch office branches &
 
-echo aspirin,3.50 > office/prices.csv; sleep 3     # north gets version 1
+echo aspirin,3.50 > office/prices.csv; sleep 4     # north gets version 1
 touch "branches/north/receipts/$(cat branches/north/current).accepted"; sleep 1   # so south does too
 
-echo aspirin,350 > office/prices.csv; sleep 3      # north gets version 2, and rejects it
+echo aspirin,350 > office/prices.csv; sleep 4      # north gets version 2, and rejects it
 echo "aspirin is too dear" > "branches/north/receipts/$(cat branches/north/current).rejected"; sleep 1
 cat office/status.txt
 kill $!
 ```
 
-The status file ends with:
+The status file ends with this table. North is back on version 1, south never saw version 2, and island is offline because it has no folder.
 
 ```
 BRANCH  HAS  ACCEPTED IT  LAST GOOD  NOTES
@@ -37,30 +40,56 @@ south   1    not yet      -
 island  ?    -            -          offline: branches/island: no such file or folder; due version 1
 ```
 
+## How a list goes out
+
+Each list that's saved becomes a numbered **version**, and starts at the first **wave** of branches in the plan. A branch answers with a **receipt**, which is a file that accepts or rejects that version. The next wave opens when enough branches in this one have accepted. The watcher records all of this in its **ledger**.
+
+A version can stop in three ways:
+
+- It's **halted** by a rejection, or by your order. It goes to no more branches until it's resumed, but those that have it keep it, unless they rejected it.
+- It's **rolled back** by more rejections, or by your order, even if it has already gone everywhere. It's then taken from every branch, and that can't be undone.
+- It's **overtaken** when a newer list is saved. It opens no more waves, even if the newer list is later rolled back. So if lists are always saved faster than they go out, the last waves get none of them.
+
+A version is **bad** for a branch if it was rolled back, or if that branch rejected it. Otherwise it's **good**, even if it was halted or overtaken. A branch's **last good list** is the newest good one that it accepted. A branch on a bad list goes back to that, unless a newer one is on its way there. If there's neither, the bad list is taken away and it's left with none.
+
+The list that a branch should have is the one that it's **due**. If that can't be delivered, the status file says `can't be updated`, and the watcher keeps trying. Meanwhile a branch keeps a good list. One that's on a bad list gets its last good list instead, or has the bad one taken away if it has none. If that fails too, it stays on the bad one.
+
+A wave gets a new list 64 branches at a time, and receipts and orders are read between batches, so an early rejection stops the rest. A branch on a bad list never waits for a batch. So if a newer list is already due when you roll one back, every branch on the bad one gets the newer one at once.
+
+A version is **retired** once 20 newer ones have reached their last wave and not been rolled back. `--keep` changes that number. A retired version leaves the status file's table of versions and takes no more orders, but a branch can still go back to it as its last good list.
+
 ## At the head office
 
-| In OFFICE | |
-|-|-|
-| prices.csv | Save each list here. Its contents aren't interpreted. It's safest to write it under another name and rename it. A writer that dies partway looks like one that finished, and so can one that pauses, if it's another user's or on another machine. |
-| waves.json | The plan. Each wave has its `branches`, the number `required` to accept, and the numbers of its rejections that halt a rollout (`halt_at`, 1 by default) and roll it back (`roll_back_at`, 2). Raise those two for a large wave. It may also have `trial_seconds` and `answer_seconds`, which are described below. |
-| status.txt | Each version's progress, each branch's version, and any problem. If its first line's time stops moving, the watcher isn't running. |
-| state/ | The watcher's ledger, and its copies of the lists. If ledger.json is lost, or all of state/, nothing is delivered until it's back. A running watcher then writes its own copy to state/ledger.rescued.json, or says to leave it running until it can. Rename that to ledger.json, and repeat any order that status.txt doesn't show. Until then, no watcher will start and orders are refused. To start afresh, stop the watcher and then remove all of state/. A running watcher also notices a backup that lacks a version, a receipt, a passed trial, a `hurry` or a rollback, but not one that lacks only a halt. That looks like `resume`, and the rollout goes on, so stop the watcher before you restore a backup, and halt again before you start it. |
+OFFICE holds these:
 
-| Command | |
-|-|-|
-| `watch OFFICE BRANCHES` | Runs until a signal ends it, which is safe at any moment. It logs to standard error. Its hard limit on open files should allow four for each branch, in case many mounts hang at once. `watch --help` lists its timings. |
-| `check OFFICE` | Checks the plan, and prints each wave's limits and any times that it has. |
-| `halt OFFICE VERSION` | Sends that version to no more branches. Those that have it keep it. |
-| `resume OFFICE VERSION` | Lets a halted version go on. |
-| `rollback OFFICE VERSION` | Gives its branches the last good lists that they accepted. If it's a reissue, the versions that it copied are rolled back with it. It can't be undone. |
-| `reissue OFFICE VERSION` | Starts that version's list again as a new version, at wave 1 of the plan as it is now. Every later version has to be halted or rolled back. That's also the way to retry a list that was rolled back by mistake. |
-| `hurry OFFICE VERSION` | Waives the newest version's trials, in every wave. It still needs its acceptances, keeps its deadlines, and stays halted if it was. A reissue or a newer list isn't hurried. |
+- **prices.csv** is where you save each list. Its contents aren't interpreted. It's safest to write it under another name and rename it. A writer that dies partway looks like one that finished, and so can one that pauses, if it's another user's or on another machine.
+- **waves.json** is the plan. Each wave has its `branches`, the number `required` to accept, and the numbers of its rejections that halt a version (`halt_at`, 1 by default) and roll it back (`roll_back_at`, 2 by default). Raise those two for a large wave. A wave may also have a [trial and a deadline](#trials-and-deadlines).
+- **status.txt** shows each version's progress, each branch's version, and any problem. If its first line's time stops moving, the watcher has stopped, or is waiting for a folder that hangs.
+- **state/** is the watcher's own. It has the ledger, in ledger.json, and an archive of the lists, in lists/.
 
-The last five work whether or not the watcher is running, and it's the watcher that carries them out. A command exits with 1 if it fails or is refused, and with 2 for a wrong command line.
+| Command | What it does |
+|-|-|
+| `watch OFFICE BRANCHES` | It runs until a signal ends it, which is safe at any moment. It logs to standard error. Its hard limit on open files should allow four for each branch, in case many mounts hang at once. `watch --help` lists its options. |
+| `check OFFICE` | It checks the plan, and prints each wave's limits and any times that it has. |
+| `halt OFFICE VERSION` | It sends that version to no more branches. Those that have it keep it. |
+| `resume OFFICE VERSION` | It lets a halted version go on. |
+| `rollback OFFICE VERSION` | It gives that version's branches the last good lists that they accepted. If it's a [reissue](#reissuing-an-earlier-list), the versions that it copied are rolled back with it. It can't be undone. |
+| `reissue OFFICE VERSION` | It starts that version's list again as a new version, at wave 1 of the plan as it is now. Every later version has to be halted or rolled back. That's also the way to retry a list that was rolled back by mistake. |
+| `hurry OFFICE VERSION` | It waives the newest version's trials, in every wave. The version still needs its acceptances, keeps its deadlines, and stays halted if it was. A reissue or a newer list isn't hurried. |
+
+The last five are the orders. They work whether or not the watcher is running, and it's the watcher that carries them out. A command exits with 1 if it fails or is refused, and with 2 for a wrong command line.
 
 A ledger from an earlier release is converted as it's read, and that release can't read it afterwards. So stop the old watcher before you run any command of this one.
 
-A wave gets a new list 64 branches at a time, and receipts and orders are read between batches, so an early rejection stops the rest. A branch on a list that's rolled back, or that it rejected, never waits for a batch. So if a newer list is already due when you roll one back, every branch on the bad one gets the newer one at once.
+## At a branch
+
+Each branch has a folder in BRANCHES, which may be a mount or a folder that's synced to it. The branch counts as online while there's a `receipts` folder in there. Its system should:
+
+1. Read `current`, which has a label such as `17-9f86d081884c7d65`. That's the version, and the start of the list's SHA-256.
+2. If the label has changed, even to an earlier one, load `lists/LABEL.csv`. If `current` is gone, stop using the last list.
+3. Create `receipts/LABEL.accepted`, or `receipts/LABEL.rejected` with a reason on its first line. It may reject a list that it accepted earlier.
+
+inotify reports local changes at once. A branch that's a mount of its own is only polled, every 5 seconds, which also finds what another machine writes.
 
 ## Reissuing an earlier list
 
@@ -73,7 +102,7 @@ price-waves reissue office 2     # version 4 has the bytes of 2, and earns every
 
 Any version that isn't retired will do, even one that's halted or rolled back. If a later one is neither, the command is refused, and names the newest that's in the way. Halt that and try again.
 
-Rolling back 4 would take 2 with it, and any earlier reissue of 2, but not the other lists that came between them. Those aren't retired until 4 is.
+The versions that a reissue **copied** are all the earlier ones that came from the same save. Here that's 2, and any earlier reissue of 2. Rolling back 4 would take those with it, but not the other lists that came between them. If a branch rejects 4, they're bad for that branch too. Nothing from 2 onward is retired until 4 is.
 
 **prices.csv still has the bad list,** since the command doesn't write there. The watcher ignores a list that was the newest when an earlier version was reissued, until a different list has been released from prices.csv. The file's time makes no difference, so exporting those prices again, `touch`, a restart and copying OFFICE all leave it unsent. To send it on purpose, use `reissue`:
 
@@ -92,31 +121,57 @@ Both are whole seconds, up to 604800, which is a week. A version keeps the times
 
 **`trial_seconds`** is 0 by default. A branch's trial starts when the watcher records its acceptance. It passes when, at least that much later, the watcher finds it online, still on that version and with no rejection. The next wave opens when `required` branches have passed. Until then the status file says `wave 1 on trial until TIME`, or once that has gone by, `wave 1 needs N more to pass the trial`. Trials run on during a halt, and while the watcher is down. On the last wave, a trial only delays the word `complete`.
 
-A newer list overtakes one that's on trial, which then opens no more waves. So if lists are saved more often than their trials take, the later waves get none of them, unless you hurry one.
+A newer list overtakes one that's on trial. So if lists are saved more often than their trials take, the later waves get none of them, unless you hurry one.
 
-**`answer_seconds`** is at least 1, and there's no deadline by default. A branch that has been online and on a version for that long without a break, and has written no receipt for it, is silent. That's a rejection in every way, with a reason such as `no answer in 600 s`, and accepting later doesn't undo it. The wait starts again if the branch is found offline or without the list, or if the watcher restarts.
+**`answer_seconds`** is at least 1. There's no deadline by default, so a wave waits for as long as it takes, and a list that stops a branch from answering stays there until you roll it back or save another. A branch that has been online and on a version for that long without a break, and has written no receipt for it, is silent. That's a rejection in every way, with a reason such as `no answer in 600 s`, and accepting later doesn't undo it. The wait starts again if the branch is found offline or without the list, or if the watcher restarts.
 
 A branch that's closed is silent too, if its folder stays online. With the default limits, one such branch halts a list, and two in a wave roll it back, even after it has gone everywhere. So take their folders offline, or give that wave higher limits or no deadline.
 
 **Changing the machine's clock** changes the trials that are running. Setting it forward shortens them by that much, and can end them at once. Setting it back lengthens them, until you hurry or reissue the version. A trial that has passed stays passed, and a change of time zone does nothing. Deadlines don't go by that clock, so they aren't affected.
 
-## At a branch
+## If the ledger is lost
 
-Each branch has a folder in BRANCHES, which may be a mount or a folder that's synced to it. The branch counts as online while there's a `receipts` folder in there. Its system should:
+The ledger is lost if state/ledger.json is damaged or goes missing, by itself or with all of state/. The status file then has a `PROBLEM` line, and nothing is delivered until the ledger is back. No other watcher will start, and orders are refused. A watcher that's running still has its own copy, so go on from that:
 
-1. Read `current`, which has a label such as `17-9f86d081884c7d65`. That's the version, and the start of the list's SHA-256.
-2. If the label has changed, even to an earlier one, load `lists/LABEL.csv`. If `current` is gone, stop using the last list.
-3. Create `receipts/LABEL.accepted`, or `receipts/LABEL.rejected` with a reason on its first line. It may reject a list that it accepted earlier. Rejecting a reissue also rules out the versions that it copied, for that branch.
+1. Leave the watcher running, and read the `PROBLEM` line in status.txt.
+2. If it says that the watcher can't save its own copy yet, mend the cause that it gives. The watcher keeps trying.
+3. When it says to, rename state/ledger.rescued.json to state/ledger.json. The watcher then carries on.
+4. Repeat any order that status.txt doesn't show. The lost ledger may have had one that the watcher hadn't read yet, which is why it leaves the renaming to you.
 
-inotify reports local changes at once. A branch that's a mount of its own is only polled, every 5 seconds, which also finds what another machine writes.
+If no watcher was running and there's no rescued copy, restore a backup or start afresh. Both have [limits](#limits).
+
+To restore a backup:
+
+1. Stop the watcher. A running one takes a backup for a lost ledger if it lacks a version, a receipt, a passed trial, a `hurry` or a rollback. But one that lacks only a halt looks like `resume`, and the rollout goes on.
+2. Replace state/ with the backup.
+3. Halt or roll back again any version that you had stopped since the backup was made.
+4. Start the watcher.
+
+To start afresh, which forgets every rollback and every branch's last good list:
+
+1. Stop the watcher.
+2. Remove all of state/.
+3. Start the watcher.
+
+Whether you restore a backup or start afresh, look at prices.csv before you start the watcher. If that list is new to the ledger that it finds, it's released, even if you had rolled it back.
+
+## Limits
+
+- **Renaming a branch loses its last good list.** The ledger knows a branch by its name. Until it accepts a list under the new one, a rollback leaves it with none.
+- **A branch that's dropped from the plan while it's offline can stay on a rolled-back list,** with no row in the status file. The watcher forgets it once the last version that names it is retired.
+- **Restoring an older backup of state/ can put later waves back on older prices.** They get what the backup says they're due, while the list in prices.csv starts again at wave 1.
+- **After starting afresh, HAS shows the old ledger's numbers** for branches that no new list has reached. So two rows can show the same number for different prices.
+- **Removing state/watcher.lock can let a second watcher start,** and each save can then become two versions. The file is never stale, so leave it there.
+- **One copy that hangs holds up everyone's rollback for `--copy-timeout`,** which is 2 minutes by default.
+- **Rolling back a reissue of a complete list takes that list from the whole chain,** even from branches that the reissue never reached. With the default limits, two rejections in wave 1 do that. A branch with no older good list is then left with none.
 
 ## What's proved
 
-The watcher works in rounds. Each looks at the folders, records what it finds in the ledger, and then delivers the list that the ledger says each branch is *due*.
+Stet's compiler proves the rules below for every input, when you run `stet prove --thorough`. The watcher works in rounds. Each looks at the folders, records what it finds in the ledger, and then delivers the list that the ledger says each branch is due.
 
-**What's proved is which lists a branch is offered, and not that it gets one.** If the list that it's due can't be delivered, the status file says `can't be updated`, and the watcher keeps trying. Meanwhile a branch keeps a good list. One that's on a list that was rolled back, or that it rejected, gets its last good list instead, or has the bad one taken away if it has none. It stays on the bad one only while that fails too.
+**What's proved is which lists a branch is offered, and not that it gets one.**
 
-Of the ledger, which makes every decision:
+These rules are proved of the ledger, which makes every decision:
 
 - **Waves.** A round opens a wave exactly when enough branches in the wave before it have accepted that version, not rejected it, and passed any trial that wasn't waived. The version also has to be the newest, and not halted or rolled back. No branch is in two of a version's waves.
 - **Trials.** In a wave that has them, one starts in the round that first records the branch's acceptance, unless it has rejected the version too. It passes exactly when a round that began at least `trial_seconds` later, by the machine's clock, finds the branch on that exact version with no rejection. Nothing moves its start, or takes back a pass.
@@ -134,7 +189,7 @@ Of the ledger, which makes every decision:
 - **Retiring.** Old versions are retired in order, and never apart from their reissues. As many go as can, while leaving `--keep` versions that have opened their last wave and not been rolled back. That changes no branch's last good list, nor the one that it would go back to after more rollbacks. But older retired lists are forgotten, so a branch that goes on to reject retired ones can run out.
 - **Retired versions.** A branch can still accept or reject one that had reached it and was good for it, at least until it has accepted a later one that's retired too. An acceptance counts toward its last good list, though the watcher passes it to the ledger only if a whole copy of that list can still be found. A rejection rules out that version for the branch, and those that it copied. Neither changes anything else.
 
-Of the work around it:
+These are proved of the work around it:
 
 - The ledger is saved before any list is delivered, or removed from the archive in state/lists. The lists that it names to keep include every one that could be due.
 - A branch is only sent what that saved ledger says it's due, or its last good list in place of a bad one. The same goes for taking its list away. A retired list counts as bad unless the ledger remembers that it's good for that branch.
@@ -147,7 +202,7 @@ Of the work around it:
 
 ## What's only tested
 
-The proofs start from what a round saw in the folders, and end at the calls that write to them. Beyond that, these are only tested:
+The proofs start from what a round saw in the folders, and end at the calls that write to them. Beyond that, these are only tested, by `stet test --thorough --scripts`:
 
 - Telling when a list is saved, reading receipts and `current`, finding where a link leads, and comparing a branch's copy of a list.
 - That a round reads the clocks before it looks at the branches, and that each branch's wait starts at its delivery and again after any break.
@@ -164,11 +219,15 @@ The scripts in test/ run the built program with real folders, links and signals,
 
 ## The code
 
-| In src/ | |
+| In src/ | What it's for |
 |-|-|
-| plan, version, rollout, silence, ledger, past | The rules, which touch nothing outside |
-| ledger_v1 | Reading an earlier release's ledger |
-| watcher | The rounds: look, decide, save, deliver, report |
-| office, intake | The head office's folder, and when a list has been saved there |
-| branch, place, fleet, contact, probes | One branch's folder, and visiting them all when some are offline |
-| wakeups, status, main | inotify, the status file and the command line |
+| plan, version, rollout, silence, past | These are the rules for one version, and for the retired ones. They touch nothing outside. |
+| ledger | This has the rules for all the versions together. Its parts record what happens, say what a branch is due, retire versions and read the first format. |
+| watcher | It runs the rounds, each of which looks, decides, saves, delivers and reports. |
+| office, archive, intake | These handle the head office's folder, its copies of the lists, and telling when a list has been saved. office_ledger saves the ledger, and decides when it's lost. |
+| branch, place | These handle one branch's folder, and notice when two names lead to it. |
+| errand | It chooses what to try at a branch that doesn't have what it's due. |
+| fleet, contact, probes | These visit all the branches, some of which may be offline or hung. The parts of fleet recover retired lists, make up the batches and deliver. |
+| wakeups, status, main | These handle inotify, the status file and the command line. |
+
+The tests that run the whole program share the helpers in chain.tests, and read the status file through rows.tests. five.tests and timed.tests set up their starting points. NOTES.md has the rules that must always hold, and the finer points that this page leaves out.
