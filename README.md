@@ -215,7 +215,7 @@ The proofs start from what a round saw in the folders, and end at the calls that
 
 Those faults are simulated. No real network mount has been tried, and two names for one folder have been tried only with links, not bind mounts. The ledger is also compared with a model on random histories, and so are the lists that branches are left with when copies fail.
 
-The scripts in test/ run the built program with real folders, links and signals, with a system call that hangs (which needs strace), and on 1,000 branches. With every receipt arriving at once, a list reaches that many in about 6 seconds, and a rollback in under 2. Polling them takes about a tenth of a core. Trials on every wave add about 20 KB to the ledger for each version that isn't retired. While any branch in the plan stays silent, the ledger keeps about 120 bytes for each retired version, and those branches' names. With 50 of them and 5,000 versions, that's 3.4 MB, and the times are much the same.
+The scripts in test/ run the built program with real folders, links and signals, with a system call that hangs (which needs strace), and on 1,000 branches. With every receipt arriving at once, a list reaches that many in about 6 seconds, and a rollback in under 2. The time for a list grows with the square of a wave's size, and was about 3 minutes for 9,000. Polling 1,000 takes about a tenth of a core. Trials on every wave add about 20 KB to the ledger for each version that isn't retired. While any branch in the plan stays silent, the ledger keeps about 120 bytes for each retired version, and those branches' names. With 50 of them and 5,000 versions, that's 3.4 MB, and the times are much the same.
 
 ## The code
 
